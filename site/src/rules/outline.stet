@@ -1,0 +1,141 @@
+// The shape of a piece, and how a blade divides it. It's all in whole numbers, so the question of
+// whether a blade crosses a shape has an exact answer.
+
+pub const units_per_mm = 100
+
+// Two meters, which is more than twice the griddle's diagonal.
+pub const farthest = 200_000
+
+pub type Coordinate = Int where -farthest <= it <= farthest
+pub data Point { x: Coordinate, y: Coordinate }
+pub data Segment { from: Point, to: Point }
+
+// The corners of a convex shape, clockwise on a screen whose y runs down.
+pub data Outline { corners: List<Point> }
+
+// This is positive on the right of the segment's line, negative on its left, and zero on it.
+fn Segment.offset_of(self, point: Point) -> Int {
+  (@to.x - @from.x) * (point.y - @from.y) - (@to.y - @from.y) * (point.x - @from.x)
+}
+
+// Whether `side` goes from the right of the blade to its left, somewhere between the blade's tips.
+fn passes_under(side: Segment, blade: Segment) -> Bool {
+  blade.offset_of(side.from) > 0
+    and blade.offset_of(side.to) <= 0
+    and side.offset_of(blade.from) <= 0
+    and side.offset_of(blade.to) >= 0
+}
+
+fn Segment.reversed(self) -> Segment { Segment { from: @to, to: @from } }
+
+// The side that begins at this corner.
+pub fn Outline.side(self, corner: Int) -> Segment {
+  require 0 <= corner < @corners.size
+
+  next = if corner + 1 == @corners.size { 0 } else { corner + 1 }
+  Segment { from: @corners[corner], to: @corners[next] }
+}
+
+// A blade crosses a shape if it goes in through one side and out through another.
+pub fn Outline.is_crossed_by(self, blade: Segment) -> Bool {
+  @has_side_under(blade) and @has_side_under(blade.reversed())
+}
+
+fn Outline.has_side_under(self, blade: Segment) -> Bool {
+  claim result == any corner in 0..@corners.size { passes_under(@side(corner), blade) }
+
+  for corner in 0..@corners.size {
+    if passes_under(@side(corner), blade) { return true }
+  }
+
+  false
+}
+
+// The parts on the blade's right and on its left.
+pub fn Outline.split(self, blade: Segment) -> (Outline, Outline)? {
+  claim (result is not none) == @is_crossed_by(blade)
+
+  if not @is_crossed_by(blade) { return none }
+  (@part_right_of(blade), @part_right_of(blade.reversed()))
+}
+
+fn Outline.part_right_of(self, blade: Segment) -> Outline {
+  var corners = List<Point>()
+  for corner in 0..@corners.size {
+    side = @side(corner)
+    (start, end) = (blade.offset_of(side.from), blade.offset_of(side.to))
+    if start >= 0 { corners.push(side.from) }
+    if start < 0 < end or end < 0 < start { corners.push(side.divide(start.abs(), end.abs())) }
+  }
+
+  Outline { corners }
+}
+
+// The point that divides the segment in the ratio of `before` to `after`.
+fn Segment.divide(self, before: Int, after: Int) -> Point {
+  Point {
+    x: @from.x + (@to.x - @from.x) * before / (before + after),
+    y: @from.y + (@to.y - @from.y) * before / (before + after),
+  }
+}
+
+// The area in square units, rounded down.
+pub fn Outline.area(self) -> Int {
+  var doubled = 0
+  for corner in 0..@corners.size { doubled += @side(corner).offset_of(Point { x: 0, y: 0 }) }
+  doubled / 2
+}
+
+// This is negative for a point that's behind the start of the blade.
+spec fn distance_along(blade: Segment, point: Point) -> Int {
+  (blade.to.x - blade.from.x) * (point.x - blade.from.x)
+    + (blade.to.y - blade.from.y) * (point.y - blade.from.y)
+}
+
+// A blade does no harm at a distance. It never crosses a shape that lies wholly to one side of it,
+// or wholly beyond one of its tips.
+pub proof fn a_miss_cuts_nothing(outline: Outline, blade: Segment) {
+  require outline.is_crossed_by(blade)
+  claim any corner in outline.corners { blade.offset_of(corner) > 0 }
+  claim any corner in outline.corners { blade.offset_of(corner) < 0 }
+  claim any corner in outline.corners { distance_along(blade, corner) >= 0 }
+  claim any corner in outline.corners { distance_along(blade.reversed(), corner) >= 0 }
+
+  some_corner_is_ahead(outline, blade)
+  some_corner_is_ahead(outline, blade.reversed())
+}
+
+proof fn some_corner_is_ahead(outline: Outline, blade: Segment) {
+  require outline.has_side_under(blade)
+  claim any corner in outline.corners { distance_along(blade, corner) >= 0 }
+
+  prove every k in 0..outline.corners.size {
+    if passes_under(outline.side(k), blade) {
+      distance_along(blade, outline.side(k).from) >= 0
+        or distance_along(blade, outline.side(k).to) >= 0
+    }
+  } by {
+    one_end_is_ahead(outline.side(k), blade)
+  }
+}
+
+proof fn one_end_is_ahead(side: Segment, blade: Segment) {
+  claim if passes_under(side, blade) {
+    distance_along(blade, side.from) >= 0 or distance_along(blade, side.to) >= 0
+  }
+
+  // This is a multiple of how far along the blade the two lines meet.
+  spec meeting = -side.offset_of(blade.from) * distance_along(blade, blade.to)
+  spec right = blade.offset_of(side.from)
+  spec left = -blade.offset_of(side.to)
+  prove meeting == right * distance_along(blade, side.to) + left * distance_along(blade, side.from)
+  prove distance_along(blade, blade.to) >= 0
+  prove if passes_under(side, blade) { meeting >= 0 }
+  blend_is_negative(distance_along(blade, side.to), right, distance_along(blade, side.from), left)
+}
+
+proof fn blend_is_negative(a: Int, share_of_a: Int, b: Int, share_of_b: Int) {
+  claim if a < 0 and b < 0 and share_of_a > 0 and share_of_b >= 0 {
+    share_of_a * a + share_of_b * b < 0
+  }
+}
