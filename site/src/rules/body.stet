@@ -1,0 +1,88 @@
+// Where a piece is, which way up it lies, and how it slides and flies.
+import math { pi }
+import ./griddle
+import ./plane { Vec, direction, tick_seconds, vec }
+
+// This is far weaker than real gravity, so that the eye can follow a toss.
+const gravity = 2600.0
+
+// The share of its speed that a sliding piece keeps for another tick.
+const glide = 0.84
+
+pub type Face = front | back
+
+pub table opposite(face: Face) -> Face {
+  :front => :back
+  :back  => :front
+}
+
+// A piece lands on its other face after an odd number of half turns.
+pub data Flight { seconds: F64, half_turns: Int, elapsed: F64 = 0.0 }
+
+// What holds a piece up. On the `heap`, it lies on other pieces and not on the steel.
+pub type Support = steel | heap | air(Flight)
+
+// `at` is where the piece's center is. `heading` is its angle, and `spin` is in radians a second.
+pub data Body {
+  at: Vec,
+  heading: F64 = 0.0,
+  down: Face = :back,
+  support: Support = :steel,
+  velocity: Vec = Vec.zero(),
+  spin: F64 = 0.0,
+}
+
+pub fn Body.is_flying(self) -> Bool { @support is :air(_) }
+
+pub fn Body.height(self) -> F64 {
+  :air(flight) = @support else return 0.0
+  gravity / 2.0 * flight.elapsed * (flight.seconds - flight.elapsed)
+}
+
+// A piece turns over about its own x axis, so from above its y axis is scaled by this. It's 1.0
+// with the front up, 0.0 on edge, and -1.0 with the back up.
+pub fn Body.facing(self) -> F64 {
+  at_rest = if @down == :back { 1.0 } else { -1.0 }
+  :air(flight) = @support else return at_rest
+  at_rest * (pi * F64(flight.half_turns) * flight.elapsed / flight.seconds).cos()
+}
+
+// Converts an offset from the piece's center, along its own axes, to a place on the griddle.
+pub fn Body.to_griddle(self, offset: Vec) -> Vec {
+  @at + vec(offset.x, offset.y * @facing()).rotate(direction(@heading))
+}
+
+// The reverse of `to_griddle`, for a piece that lies flat.
+pub fn Body.to_offset(self, place: Vec) -> Vec {
+  (place - @at).rotate(direction(-@heading)) * vec(1.0, @facing())
+}
+
+// Nothing can throw a piece that's already in the air.
+pub fn Body.launch(edit self, velocity: Vec, spin: F64, flight: Flight) {
+  if @is_flying() { return }
+  (@velocity, @spin, @support) = (velocity, spin, :air(flight))
+}
+
+// Moves on by one tick, keeping `margin` inside the rim.
+pub fn Body.advance(edit self, margin: F64) {
+  ahead = @at + @velocity * tick_seconds
+  @at = griddle.keep_inside(ahead, margin)
+  if @at.x != ahead.x { @velocity.x *= -0.4 }
+  if @at.y != ahead.y { @velocity.y *= -0.4 }
+  @heading += @spin * tick_seconds
+
+  if edit @support is :air(flight) {
+    flight.elapsed += tick_seconds
+    if flight.elapsed >= flight.seconds { @land(flight.half_turns) }
+  } else {
+    @velocity *= glide
+    @spin *= glide
+  }
+}
+
+// It counts as on the heap until the pile finds that there's nothing under it.
+fn Body.land(edit self, half_turns: Int) {
+  if half_turns % 2 != 0 { @down = opposite(@down) }
+  @support = :heap
+  @velocity *= 0.6
+}
