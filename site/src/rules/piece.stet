@@ -1,0 +1,136 @@
+// One piece of food. Other modules may move its body, but only `cut` can divide its weight, and
+// only `cook` can brown it.
+import ./body { Body, Face }
+import ./food { Food, Weight }
+import ./griddle { Heat }
+import ./outline { Outline, Segment, units_per_mm }
+import ./plane { Vec }
+import ./shapes
+
+// The sum of the heat that something has had. A face is as black as it gets at `charcoal`.
+pub type Browning = Int where 0 <= it <= charcoal
+pub const golden = 100_000
+pub const burnt = 380_000
+pub const charcoal = 600_000
+
+// The edge of a blade, where it meets the griddle.
+pub data Edge { from: Vec, to: Vec }
+
+// `outline` and `center` are measured on the whole ingredient that the piece came from, so a piece
+// of onion keeps its own part of the rings. `doneness` is the heat that has reached its inside,
+// which steam carries up through the heap.
+pub type Piece {
+  pub readonly food: Food,
+  pub readonly weight: Weight,
+  pub readonly outline: Outline,
+  pub readonly center: Vec,
+  pub readonly reach: F64,
+  front: Browning = 0,
+  back: Browning = 0,
+  pub readonly doneness: Browning = 0,
+  pub body: Body,
+}
+  claim @weight >= @food.crumb_weight()
+
+// A raw piece, or none if the outline is too small or too large to be food.
+pub fn Piece.raw(food: Food, take outline: Outline, body: Body) -> Piece? {
+  claim if result is some(piece) {
+    every face: Face { piece.browning(face) == 0 }
+  }
+
+  weight = try Weight.of(outline.area() * food.thickness / (units_per_mm * units_per_mm))
+  if weight < food.crumb_weight() { return none }
+  center = shapes.center_of(outline)
+  Piece { food, weight, center, reach: shapes.reach_from(outline, center), outline, body }
+}
+
+pub fn Piece.browning(self, face: Face) -> Browning {
+  match face {
+    :front => @front
+    :back => @back
+  }
+}
+
+// In square millimeters.
+pub fn Piece.area(self) -> F64 { F64(@weight) / F64(@food.thickness) }
+
+// ## Cutting
+
+// The edge as it falls on this piece's outline.
+fn Piece.trace(self, edge: Edge) -> Segment {
+  Segment {
+    from: shapes.to_point(@center + @body.to_offset(edge.from)),
+    to: shapes.to_point(@center + @body.to_offset(edge.to)),
+  }
+}
+
+// A blade passes under a piece that's in the air.
+pub fn Piece.is_crossed_by(self, edge: Edge) -> Bool {
+  not @body.is_flying() and @outline.is_crossed_by(@trace(edge))
+}
+
+// Whether the two are the same food, and are equally brown on each face.
+pub spec fn Piece.is_cooked_like(self, other: Piece) -> Bool {
+  @food == other.food and @front == other.front and @back == other.back
+}
+
+// The two parts that the edge makes, or none if it misses or would only shave off a crumb.
+pub fn Piece.cut(self, edge: Edge) -> (Piece, Piece)? {
+  claim if result is some((first, second)) {
+    @is_crossed_by(edge)
+      and first.weight + second.weight == @weight
+      and first.is_cooked_like(self)
+      and second.is_cooked_like(self)
+  }
+
+  claim if @is_crossed_by(edge) and @outline.split(@trace(edge)) is some((side, _)) {
+    (result is not none)
+      == (@food.crumb_weight()
+        <= @weight * side.area() / @outline.area()
+        <= @weight - @food.crumb_weight())
+  }
+
+  if @body.is_flying() { return none }
+  (right, left) = try @outline.split(@trace(edge))
+
+  // The weight is shared by area, and the left part gets whatever rounding leaves over.
+  right_weight = try Weight.of(@weight * right.area() / @outline.area())
+  left_weight = try Weight.of(@weight - right_weight)
+  if min(right_weight, left_weight) < @food.crumb_weight() { return none }
+  (@part(right, right_weight), @part(left, left_weight))
+}
+
+fn Piece.part(self, take outline: Outline, weight: Weight) -> Piece {
+  require weight >= @food.crumb_weight()
+
+  center = shapes.center_of(outline)
+  body = Body { ..@body, at: @body.to_griddle(center - @center) }
+  Piece { ..self, weight, center, reach: shapes.reach_from(outline, center), outline, body }
+}
+
+// ## Cooking
+
+pub fn Piece.touches_steel_with(self, face: Face) -> Bool {
+  @body.support is :steel and @body.down == face
+}
+
+// Cooks the piece for one tick, over steel that has this heat.
+pub fn Piece.cook(edit self, heat: Heat) {
+  claim every face: Face {
+    @browning(face)
+      == if (old self).touches_steel_with(face) {
+        min((old self).browning(face) + heat, charcoal)
+      } else {
+        (old self).browning(face)
+      }
+  }
+
+  claim @weight == old @weight
+
+  if not @body.is_flying() { @doneness = min(@doneness + heat, charcoal) }
+  if @body.support is not :steel { return }
+  match @body.down {
+    :front => @front = min(@front + heat, charcoal)
+    :back => @back = min(@back + heat, charcoal)
+  }
+}

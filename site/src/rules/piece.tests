@@ -1,0 +1,47 @@
+import ./body { Flight }
+import ./plane { vec }
+import ./samples { edge_at, square, square_at }
+
+test "the weight is shared by area, and each part stays where it lay" {
+  roti = square_at(:roti, 100, 30, 0)
+  (first, second) = roti.cut(edge_at(5)) else panic("it wasn't cut")
+  expect (roti.weight, first.weight, second.weight) == (40_000, 10_000, 30_000)
+  expect (first.body.at, second.body.at) == (vec(-7.5, 0), vec(42.5, 0))
+}
+
+test "the cut follows the blade however the piece is turned" (tenths: u8, down: Face) {
+  roti = square(:roti, 80, Body { at: vec(20, -10), heading: F64(tenths) / 10.0, down })
+  (first, second) = roti.cut(edge_at(33)) else panic("it wasn't cut")
+  for part in [first, second] {
+    gaps = part.outline.corners.map(corner => {
+      part.body.to_griddle(shapes.to_mm(corner) - part.center).x - 33.0
+    })
+
+    expect gaps.count(gap => gap.abs() < 0.03) >= 2
+    expect gaps.all(gap => gap < 0.03) or gaps.all(gap => gap > -0.03)
+  }
+}
+
+test "a blade cuts off a crumb's weight, but no less" {
+  carrot = square_at(:carrot, 20, 0, 0)
+  expect carrot.cut(edge_at(6.5)) is not none
+  expect carrot.cut(edge_at(6.6)) is none
+}
+
+test "a piece in the air is neither cut nor cooked" {
+  flying = Body { at: vec(0, 0), support: :air(Flight { seconds: 1, half_turns: 1 }) }
+  var leek = square(:leek, 40, flying)
+  leek.cook(100)
+  expect leek.cut(edge_at(0)) is none
+  expect (leek.front, leek.back, leek.doneness) == (0, 0, 0)
+}
+
+test "each face browns while it's on the steel, and the heap only steams" {
+  var roti = square_at(:roti, 40, 0, 0)
+  roti.cook(100)
+  roti.body.down = :front
+  roti.cook(30)
+  roti.body.support = :heap
+  roti.cook(5)
+  expect (roti.front, roti.back, roti.doneness) == (30, 100, 135)
+}

@@ -1,0 +1,20 @@
+// Pieces and edges for the tests of other modules.
+import ./body { Body }
+import ./food { Food }
+import ./outline { Outline }
+import ./piece { Edge, Piece }
+import ./plane { vec }
+import ./shapes
+
+pub fn square(food: Food, width: F64, body: Body) -> Piece {
+  corners = [vec(-1, -1), vec(1, -1), vec(1, 1), vec(-1, 1)]
+  outline = Outline { corners: corners.map(corner => shapes.to_point(corner * (width / 2.0))) }
+  Piece.raw(food, outline, body) else panic("the square is too small")
+}
+
+pub fn square_at(food: Food, width: F64, x: F64, y: F64) -> Piece {
+  square(food, width, Body { at: vec(x, y) })
+}
+
+// An edge that runs toward the cook, 200 mm long.
+pub fn edge_at(x: F64) -> Edge { Edge { from: vec(x, -100), to: vec(x, 100) } }
