@@ -1,0 +1,103 @@
+// All the food on the griddle. Other modules can change it only through these methods, so the
+// spec's rules hold whatever they do.
+import ./body { Body, Face }
+import ./griddle { Flame, heat_at }
+import ./piece { Edge, Piece, charcoal }
+
+// `weight` is that of all that has been put on the griddle, and the pieces always add up to it.
+pub type Batch { pub readonly pieces: List<Piece>, pub readonly weight: Int }
+  claim @pieces.sum(piece => piece.weight) == @weight
+
+// The indexes of the two parts of a piece that was cut. `first` is the one that it had when whole.
+pub data Cut { first: Size, second: Size }
+
+pub fn Batch.new() -> Batch { Batch { pieces: [], weight: 0 } }
+
+pub fn Batch.add(edit self, take piece: Piece) {
+  claim @weight == old @weight + piece.weight
+  claim identical(@pieces, old @pieces + [piece])
+
+  @weight += piece.weight
+  @pieces.push(piece)
+}
+
+// Brings a blade down. No piece ever changes its index, so other modules can keep those.
+pub fn Batch.chop(edit self, edge: Edge) -> List<Cut> {
+  claim @weight == old @weight
+  claim @pieces.size == old @pieces.size + result.size
+
+  // A piece that the blade doesn't cross is left exactly as it was.
+  claim every index, piece in old @pieces {
+    piece.is_crossed_by(edge) or identical(@pieces[index], piece)
+  }
+
+  // Every piece that can be cut is, and no other changes.
+  claim every index, piece in old @pieces { identical(@pieces[index], remainder(piece, edge)) }
+
+  // Each new piece is the other part of one that was cut.
+  claim every k, cut in result {
+    cut.first < old @pieces.size
+      and cut.second == old @pieces.size + k
+      and is_divided((old @pieces)[cut.first], edge, @pieces[cut.first], @pieces[cut.second])
+  }
+
+  var cuts = List<Cut>()
+  count = @pieces.size
+  for index in 0..count {
+    invariant @pieces.size == count + cuts.size
+    invariant every k in 0..index { identical(@pieces[k], remainder((old @pieces)[k], edge)) }
+    invariant every k in index..count { identical(@pieces[k], (old @pieces)[k]) }
+    invariant every k, cut in cuts {
+      cut.first < index
+        and cut.second == count + k
+        and is_divided((old @pieces)[cut.first], edge, @pieces[cut.first], @pieces[cut.second])
+    }
+
+    (first, second) = @pieces[index].cut(edge) else continue
+    cuts.push(Cut { first: index, second: @pieces.size })
+    @pieces[index] = first
+    @pieces.push(second)
+  }
+
+  cuts
+}
+
+spec fn remainder(piece: Piece, edge: Edge) -> Piece {
+  if piece.cut(edge) is some((first, _)) { first } else { piece }
+}
+
+spec fn is_divided(whole: Piece, edge: Edge, first: Piece, second: Piece) -> Bool {
+  whole.is_crossed_by(edge)
+    and first.weight + second.weight == whole.weight
+    and first.is_cooked_like(whole)
+    and second.is_cooked_like(whole)
+}
+
+// Cooks everything for one tick.
+pub fn Batch.cook(edit self, flame: Flame) {
+  claim @weight == old @weight and @pieces.size == old @pieces.size
+  claim every index, piece in old @pieces { browns_only_on_hot_steel(piece, @pieces[index], flame) }
+
+  for edit piece in @pieces { piece.cook(heat_at(piece.body.at, flame)) }
+}
+
+spec fn browns_only_on_hot_steel(before: Piece, after: Piece, flame: Flame) -> Bool {
+  after.weight == before.weight and every face: Face {
+    if before.touches_steel_with(face) and flame != :off and heat_at(before.body.at, flame) > 0 {
+      after.browning(face) > before.browning(face) or after.browning(face) == charcoal
+    } else {
+      after.browning(face) == before.browning(face)
+    }
+  }
+}
+
+// Moves one piece, which can neither cut nor brown anything.
+pub fn Batch.move(edit self, index: Int, body: Body) {
+  require 0 <= index < @pieces.size
+  claim @weight == old @weight and @pieces.size == old @pieces.size
+  claim every k, piece in old @pieces {
+    @pieces[k].weight == piece.weight and @pieces[k].is_cooked_like(piece)
+  }
+
+  @pieces[index].body = body
+}
