@@ -1,4 +1,5 @@
-import test_tabs { css, open_blank_tab, open_tab, wait }
+import test_tabs { open_tab }
+import ./tabs { hue_at, look, open_stall }
 
 with test_tabs
 
@@ -6,13 +7,16 @@ test "the page says so if there's no GPU" {
   expect open_tab("/").is_visible("This page needs WebGPU.")
 }
 
-test "the dark steel is set into a teal counter" {
-  tab = open_blank_tab()
-  tab.add_gpu()
-  tab.resize(432, 270)
-  tab.visit("/")
-  wait(50ms)
-  (steel, counter) = (tab.color_at(css("canvas"), 216, 135), tab.color_at(css("canvas"), 216, 8))
-  expect steel.r < 70 and steel.g < 70 and steel.b > 30
-  expect counter.g > 60 and counter.r < 40
+test "the first picture has the stall and every ingredient" {
+  set_time_limit(120s)
+  tab = open_stall()
+  look(tab)
+  expect hue_at(tab, 70, -70) == :dark
+  expect hue_at(tab, 0, -250) == :teal
+  expect hue_at(tab, -110, 30) == :cream
+  expect hue_at(tab, -5, -38) == :orange
+  expect hue_at(tab, -150, -102) == :green
+  expect hue_at(tab, 27, -131) == :pink
+  expect hue_at(tab, 153, -107) == :orange
+  expect hue_at(tab, 0, 135) == :red
 }

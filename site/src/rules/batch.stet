@@ -92,7 +92,7 @@ spec fn browns_only_on_hot_steel(before: Piece, after: Piece, flame: Flame) -> B
 }
 
 // Moves one piece, which can neither cut nor brown anything.
-pub fn Batch.move(edit self, index: Int, body: Body) {
+pub fn Batch.move(edit self, index: Int, take body: Body) {
   require 0 <= index < @pieces.size
   claim @weight == old @weight and @pieces.size == old @pieces.size
   claim every k, piece in old @pieces {

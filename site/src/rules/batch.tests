@@ -1,6 +1,5 @@
 import ./plane { Vec, direction, vec }
 import ./samples { edge_at, square, square_at }
-import ./shapes
 
 test "a chop cuts the pieces under the blade, and leaves the rest" {
   var batch = Batch()
@@ -20,10 +19,6 @@ test "a piece in a cold corner doesn't brown" {
   expect batch.pieces.map(piece => piece.browning(:back)) == [190, 0]
 }
 
-fn corners_on_griddle(piece: Piece) -> List<Vec> {
-  piece.outline.corners.map(corner => piece.body.to_griddle(shapes.to_mm(corner) - piece.center))
-}
-
 fn distance_to(edge: Edge, at: Vec) -> F64 {
   span = edge.to - edge.from
   along = ((at - edge.from).dot(span) / span.length_squared()).clamp(0.0, 1.0)
@@ -40,7 +35,7 @@ test "every new side lies on the blade that made it" (chops: List<(i8, i8, u8)>,
     edge = Edge { from: middle - half, to: middle + half }
     for cut in batch.chop(edge) {
       for index in [cut.first, cut.second] {
-        corners = corners_on_griddle(batch.pieces[index])
+        corners = batch.pieces[index].corners()
         expect corners.count(corner => distance_to(edge, corner) < 0.03) >= 2
       }
     }

@@ -13,6 +13,9 @@ pub const golden = 100_000
 pub const burnt = 380_000
 pub const charcoal = 600_000
 
+// The doneness at which an egg has set.
+pub const cooked_through = 110_000
+
 // The edge of a blade, where it meets the griddle.
 pub data Edge { from: Vec, to: Vec }
 
@@ -53,6 +56,11 @@ pub fn Piece.browning(self, face: Face) -> Browning {
 
 // In square millimeters.
 pub fn Piece.area(self) -> F64 { F64(@weight) / F64(@food.thickness) }
+
+// Where its corners are on the griddle.
+pub fn Piece.corners(self) -> List<Vec> {
+  @outline.corners.map(corner => @body.to_griddle(shapes.to_mm(corner) - @center))
+}
 
 // ## Cutting
 

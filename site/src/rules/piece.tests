@@ -13,10 +13,7 @@ test "the cut follows the blade however the piece is turned" (tenths: u8, down: 
   roti = square(:roti, 80, Body { at: vec(20, -10), heading: F64(tenths) / 10.0, down })
   (first, second) = roti.cut(edge_at(33)) else panic("it wasn't cut")
   for part in [first, second] {
-    gaps = part.outline.corners.map(corner => {
-      part.body.to_griddle(shapes.to_mm(corner) - part.center).x - 33.0
-    })
-
+    gaps = part.corners().map(corner => corner.x - 33.0)
     expect gaps.count(gap => gap.abs() < 0.03) >= 2
     expect gaps.all(gap => gap < 0.03) or gaps.all(gap => gap > -0.03)
   }

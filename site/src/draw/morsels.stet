@@ -1,0 +1,147 @@
+// Draws pieces of food. Each is cut out of a quad by the lines of its sides.
+import gpu
+import graphics { RenderPass }
+import shading { Quad, Rgba, Vec2, black, direction, mix, noise, saturate, smoothstep, vec2 }
+import ../rules/body { Face, opposite }
+import ../rules/food { Food }
+import ../rules/piece { Piece, cooked_through, golden }
+import ../rules/plane { Vec }
+import ../rules/shapes
+import ./scene { Scene, lit, shadow_cast, upward }
+import ./skins
+
+// Where to draw a piece. `facing` is as in a Body.
+pub data Placement { at: Vec, heading: F64, facing: F64, height: F64 = 0.0 }
+
+// One side of a piece, as a line that's `distance` from its center.
+data Side { outward: Vec2, distance: F32 }
+
+// A piece or its shadow. `stretch` scales the piece's own axes, `turn` then rotates them, and
+// `upper` and `lower` are the browning of its faces.
+data Morsel {
+  food: Food,
+  at: Vec2,
+  radius: F32,
+  height: F32,
+  thickness: F32,
+  turn: Vec2,
+  stretch: Vec2,
+  center: Vec2,
+  first_side: u32,
+  last_side: u32,
+  upper: F32,
+  lower: F32,
+  doneness: F32,
+  is_shadow: Bool = false,
+}
+
+// Pieces to draw, from the lowest to the highest.
+pub type Morsels { morsels: List<Morsel> = [], sides: List<Side> = [] }
+
+pub fn Morsels.new() -> Morsels { Morsels {} }
+
+pub fn Morsels.add(edit self, piece: Piece, placement: Placement) {
+  // A piece looks larger as it flies toward the viewer, and still has some width when it's on edge.
+  flatness = max(placement.facing.abs(), 0.2).copysign(placement.facing)
+  stretch = vec2(1, F32(flatness)) * F32(1.0 + placement.height / 420.0)
+  turn = direction(F32(placement.heading))
+  up: Face = if flatness > 0.0 { :front } else { :back }
+  first_side = u32(@sides.size)
+  @add_sides(piece, stretch, turn)
+
+  morsel = Morsel {
+    food: piece.food,
+    at: placement.at.to_f32(),
+    radius: F32(piece.reach) * stretch.x + 6,
+    height: F32(placement.height),
+    thickness: F32(piece.food.thickness),
+    turn,
+    stretch,
+    center: piece.center.to_f32(),
+    first_side,
+    last_side: u32(@sides.size),
+    upper: F32(piece.browning(up)) / F32(golden),
+    lower: F32(piece.browning(opposite(up))) / F32(golden),
+    doneness: saturate(F32(piece.doneness) / F32(cooked_through)),
+  }
+
+  shadow_at = morsel.at + shadow_cast * morsel.height + vec2(0.8, 2)
+  @morsels.push(Morsel { ..morsel, at: shadow_at, is_shadow: true })
+  @morsels.push(Morsel { ..morsel, at: morsel.at + upward * morsel.height })
+}
+
+fn Morsels.add_sides(edit self, piece: Piece, stretch: Vec2, turn: Vec2) {
+  corners = piece.outline.corners.map(
+    corner => ((shapes.to_mm(corner) - piece.center).to_f32() * stretch).rotate(turn)
+  )
+  for k, corner in corners {
+    span = corners[(k + 1) % corners.size] - corner
+
+    // Rounding decides which way a very short side points, so its line could slice off anything.
+    if span.length() < 0.3 { continue }
+    outward = span.perpendicular().normalize_or_zero() * -stretch.y.sign()
+    @sides.push(Side { outward, distance: outward.dot(corner) })
+  }
+}
+
+pub fn Morsels.draw(self, edit pass: RenderPass, scene: Scene) {
+  if @morsels.is_empty() { return }
+  sides = gpu.Buffer.of(@sides)
+  pass.draw_quads(
+    gpu.Buffer.of(@morsels),
+    :alpha,
+    morsel => Quad.square(morsel.at, morsel.radius),
+    (pixel, morsel) => {
+      offset = pixel.position_2d() - morsel.at
+      (outside, outward) = morsel.nearest_side(offset, sides.items())
+      if morsel.is_shadow {
+        morsel.shadow(outside)
+      } else {
+        morsel.color(offset, outside, outward, scene)
+      }
+    },
+  )
+}
+
+// Raw egg is 1.0, and everything solid is 0.0.
+fn Morsel.runniness(self) -> F32 {
+  if @food == :egg { 1 - @doneness } else { 0 }
+}
+
+// The distance to the piece's edge, and the way out. Blending the sides rounds the corners.
+fn Morsel.nearest_side(self, offset: Vec2, sides: [Side]) -> (F32, Vec2) {
+  rounding: F32 = if @food == :egg { 5 } else { 1.6 }
+  var outside: F32 = -1000, outward = Vec2.zero()
+  for k in @first_side..@last_side {
+    side = sides.get(k) else break
+    distance = side.outward.dot(offset) - side.distance
+    share = saturate(0.5 + 0.5 * (distance - outside) / rounding)
+    outside = mix(outside, distance, share) + rounding * share * (1 - share)
+    outward = outward.mix(side.outward, share)
+  }
+
+  (outside - rounding * 0.2 - @runniness() * 1.5, outward)
+}
+
+fn Morsel.shadow(self, outside: F32) -> Rgba? {
+  if outside > 3.5 { return none }
+  darkness = mix(0.6, 0.25, max(saturate(@height / 50), @runniness()))
+  black.with_alpha(smoothstep(3.5, -2 - @height * 0.05, outside) * darkness)
+}
+
+fn Morsel.color(self, offset: Vec2, outside: F32, outward: Vec2, scene: Scene) -> Rgba? {
+  // The side that faces the cook shows below the upper face, and hints at the lower one's color.
+  wall = max(outward.y, 0) * @thickness * 0.4 * (1 - @runniness())
+  if outside > wall + scene.pixel + 0.5 { return none }
+
+  at = @center + offset.rotate(@turn * vec2(1, -1)) / @stretch
+  bumps = vec2(noise(at * 0.2), noise(at * 0.2 + 31)) - 0.5
+  edge = outside + bumps.x * 0.9
+  raw = skins.color_of(@food, at, @doneness)
+  on_top = scene.coverage(edge)
+  color = skins.seared(raw, at, mix(@lower * 0.8, @upper, on_top)) * mix(0.65, 1, on_top)
+  slope = outward * (smoothstep(-2.2, 0.3, edge) * 0.9) + bumps.rotate(@turn) * 0.4
+  clearness = @runniness() * 0.5 * smoothstep(16, 18, at.length())
+  lit(color, slope, 0.22 + @runniness() * 0.4)
+    .with_alpha(scene.coverage(edge - wall) * (1 - clearness))
+}

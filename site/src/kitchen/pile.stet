@@ -1,0 +1,109 @@
+// Which pieces lie on which. Only those at the bottom touch the steel, and a tall heap slumps.
+import ../rules/batch { Batch, Cut }
+import ../rules/griddle { half_depth, half_width }
+import ../rules/piece { Piece }
+import ../rules/plane { Vec, vec }
+
+// The griddle is divided into square cells, which are small enough that a crumb covers a few.
+const cell_size = 4.0
+const columns = (2.0 * half_width / cell_size).to_int_clamped()
+const rows = (2.0 * half_depth / cell_size).to_int_clamped()
+
+// A piece slides if there are more layers than this under it.
+const steady_layers = 1.3
+
+// `top` is the index of the highest piece, if there are any layers.
+data Cell { layers: Int = 0, top: Size = 0 }
+
+pub data Contact { upper: Size, lower: Size }
+
+// `order` has the index of every piece, from the lowest to the highest.
+pub type Pile {
+  pub readonly order: List<Size> = [],
+  pub readonly contacts: List<Contact> = [],
+  cells: List<Cell>,
+}
+
+pub fn Pile.new() -> Pile { Pile { cells: List.filled(columns * rows, Cell {}) } }
+
+pub fn Pile.put_on_top(edit self, index: Size) { @order.push(index) }
+
+// The two parts of a piece lie in the same layer.
+pub fn Pile.divide(edit self, cut: Cut) {
+  place = @order.find(cut.first) else panic("a piece is missing from the pile")
+  @order.insert(place + 1, cut.second)
+}
+
+// Lays the pieces down again from the bottom up, to find what each one rests on.
+pub fn Pile.settle(edit self, edit batch: Batch) {
+  // The sort is stable, so a piece that has been in the air comes down on top of the rest.
+  @order.sort_by(index => batch.pieces[index].body.height())
+  @contacts.clear()
+  for edit cell in @cells { cell.layers = 0 }
+
+  for index in copy @order {
+    if not batch.pieces[index].body.is_flying() { @lay(edit batch, index) }
+  }
+}
+
+fn Pile.lay(edit self, edit batch: Batch, index: Size) {
+  var body = batch.pieces[index].body
+  var covered = 0, layers = 0, downhill = Vec.zero(), lower: Size? = none
+  places = footprint(batch.pieces[index])
+  for place in places {
+    edit cell = @cells[place]
+    if cell.layers > 0 {
+      covered += 1
+      layers += cell.layers
+      downhill += body.at - batch.pieces[cell.top].body.at
+      lower = cell.top
+    }
+
+    (cell.layers, cell.top) = (cell.layers + 1, index)
+  }
+
+  if lower is some(other) { @contacts.push(Contact { upper: index, lower: other }) }
+  body.support = if covered * 2 > places.size { :heap } else { :steel }
+  excess = (F64(layers) / F64(places.size) - steady_layers).clamp(0.0, 3.0)
+  body.velocity += downhill.normalize_or_zero() * (excess * 4.0)
+  batch.move(index, body)
+}
+
+// The cells whose middles a piece covers. A sliver that misses them all gets the nearest one.
+fn footprint(piece: Piece) -> List<Int> {
+  corners = piece.corners().map(in_cells)
+  (middle, reach) = (in_cells(piece.body.at), piece.reach / cell_size)
+  var places = List<Int>()
+  for row in first_from(middle.y - reach, rows)..first_from(middle.y + reach, rows) {
+    (left, right) = span_at(corners, F64(row))
+    for column in first_from(left, columns)..first_from(right, columns) {
+      places.push(row * columns + column)
+    }
+  }
+
+  if places.is_empty() {
+    places.push(
+      first_from(middle.y - 0.5, rows - 1) * columns + first_from(middle.x - 0.5, columns - 1)
+    )
+  }
+
+  places
+}
+
+// The middles of the cells are at whole numbers.
+fn in_cells(at: Vec) -> Vec { (at + vec(half_width, half_depth)) / cell_size - 0.5 }
+
+fn first_from(position: F64, limit: Size) -> Int { position.ceil().to_int_clamped(0, limit) }
+
+// The least and greatest x of a convex shape at this y. If it misses, the least is the greater.
+fn span_at(corners: [Vec], y: F64) -> (F64, F64) {
+  var left = F64.infinity(), right = -F64.infinity()
+  for k, from in corners {
+    to = corners[(k + 1) % corners.size]
+    if (from.y <= y) == (to.y <= y) { continue }
+    x = from.x + (to.x - from.x) * (y - from.y) / (to.y - from.y)
+    (left, right) = (min(left, x), max(right, x))
+  }
+
+  (left, right)
+}
