@@ -1,0 +1,53 @@
+import ./echo { Echo }
+
+fn perform(ticks: Size, grip_at: fn(Int) -> Grip) -> List<Motion> {
+  var wrist = Wrist(), motions = List<Motion>()
+  for tick in 0..ticks { motions.push(wrist.step(grip_at(tick))) }
+  motions
+}
+
+fn chop_ticks(motions: [Motion]) -> List<Int> {
+  var ticks = List<Int>()
+  for tick, motion in motions {
+    if motion.stroke == :chop { ticks.push(tick) }
+  }
+
+  ticks
+}
+
+test "moving without pressing never touches the steel" {
+  motions = perform(60, tick => Grip { at: vec(F64(tick) * -20.0, 0) })
+  expect motions.all(motion => motion.stroke == :idle and motion.pose.lift > 40.0)
+}
+
+test "a tap chops once, exactly where it lands" {
+  motions = perform(60, tick => Grip { at: vec(-100, -50), is_pressed: tick < 6 })
+  expect chop_ticks(motions) == [3]
+  expect motions.count(motion => motion.stroke != :idle) == 1
+  expect (motions[3].pose.at - vec(-100, -50)).length() < 1e-9 and motions[3].pose.lift == 0.0
+}
+
+test "a second tap in the middle of a stroke isn't lost" {
+  motions = perform(60, tick => Grip { at: vec(0, 0), is_pressed: tick == 0 or tick == 5 })
+  expect chop_ticks(motions) == [3, 12]
+}
+
+test "holding drums, and the second scraper strikes between the first one's strokes" {
+  motions = perform(70, tick => Grip { at: vec(50.0 + F64(tick), 20), is_pressed: true })
+  var echo = Echo(Motion { pose: Wrist().pose }), echoes = List<Motion>()
+  for motion in motions { echoes.push(echo.follow(motion)) }
+  expect chop_ticks(motions) == [3, 27, 51]
+  expect chop_ticks(echoes) == [15, 39, 63]
+  for tick in 12..70 {
+    (lead, follower) = (motions[tick - 12].pose.edge(), echoes[tick].pose.edge())
+    expect (follower.to - lead.from * vec(-1, 1)).length() < 1e-9
+  }
+}
+
+test "a quick drag scrapes with the edge across its path, and ends in a toss" {
+  motions =
+    perform(40, tick => Grip { at: vec(250.0 - F64(tick) * 10.0, 0), is_pressed: tick < 25 })
+  expect motions[24].stroke is :scrape(travel) and travel.x.is_near(-10, 0.1)
+  expect motions[24].pose.normal().x.abs() > 0.99
+  expect motions[25].stroke is :toss(velocity) and velocity.x.is_near(-600, 30)
+}
