@@ -1,0 +1,67 @@
+import ../rules/griddle
+import ../rules/piece { Piece }
+import ../rules/plane { vec }
+import ../rules/samples { square_at }
+import ./menu { Dish }
+
+fn kitchen_with(pieces: [Piece]) -> Kitchen {
+  var batch = Batch()
+  for piece in pieces { batch.add(piece) }
+  Kitchen(batch, 1)
+}
+
+fn hold(edit kitchen: Kitchen, grip: Grip, ticks: Int) {
+  for _ in 0..ticks { kitchen.step(grip) }
+}
+
+// Drags leftward from the right rim to x = 100, and lets go.
+fn sweep(edit kitchen: Kitchen) {
+  for tick in 0..=19 {
+    kitchen.step(Grip { at: vec(290.0 - F64(tick) * 10.0, 0), is_pressed: true })
+  }
+
+  kitchen.step(Grip { at: vec(100, 0) })
+}
+
+test "a tap cuts under the pointer, and a beat later on the other side" {
+  var kitchen = kitchen_with([
+    square_at(:roti, 60, 150, 0), square_at(:onion, 60, -150, 0), square_at(:leek, 60, 0, 0),
+  ])
+  hold(edit kitchen, Grip { at: vec(150, 0), is_pressed: true }, 4)
+  expect kitchen.batch.pieces.map(piece => piece.food) == [:roti, :onion, :leek, :roti]
+  hold(edit kitchen, Grip { at: vec(150, 0) }, 11)
+  expect kitchen.batch.pieces.size == 4
+  hold(edit kitchen, Grip { at: vec(150, 0) }, 1)
+  expect kitchen.batch.pieces.map(piece => piece.food) == [:roti, :onion, :leek, :roti, :onion]
+  expect kitchen.batch.pieces[4].body.is_flying() and kitchen.batch.pieces[2].body.at == vec(0, 0)
+}
+
+test "a sweep carries and tosses what's in its path, and nothing else" {
+  var kitchen = kitchen_with([square_at(:roti, 10, 170, 0), square_at(:roti, 10, 170, 140)])
+  sweep(edit kitchen)
+  (swept, spared) = (kitchen.batch.pieces[0].body, kitchen.batch.pieces[1].body)
+  expect swept.is_flying() and swept.at.x < 105.0
+  expect not spared.is_flying() and spared.at == vec(170, 140)
+}
+
+test "of two stacked pieces, only the underside of the lower one browns" {
+  var kitchen = kitchen_with([square_at(:roti, 60, 0, 0), square_at(:roti, 40, 0, 0)])
+  hold(edit kitchen, Grip { at: vec(200, 0) }, 60)
+  expect kitchen.batch.pieces.map(piece => (piece.browning(:front), piece.browning(:back)))
+    == [(0, 6000), (0, 0)]
+}
+
+test "wild play keeps all the food on the griddle, and in the pile" {
+  set_time_limit(120s)
+  var rng = random.new(each(0..3))
+  var kitchen = Kitchen(Dish.egg.lay_out(edit rng), rng.next())
+  for _ in 0..200 {
+    at = vec(rng.float() - 0.5, rng.float() - 0.5) * 700.0
+    hold(edit kitchen, Grip { at, is_pressed: rng.chance(0.6) }, rng.between(1, 12))
+  }
+
+  pieces = kitchen.batch.pieces
+  expect pieces.size > 60
+  expect pieces.all(piece => griddle.keep_inside(piece.body.at, 0) == piece.body.at)
+  expect kitchen.pile.order.sorted() == List.filled_by(pieces.size, index => index)
+}

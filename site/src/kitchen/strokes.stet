@@ -1,0 +1,69 @@
+// How a scraper moves the food. Nothing here can cut it.
+import math { tau }
+import random { Rng }
+import ../rules/batch { Batch }
+import ../rules/body { Flight }
+import ../rules/plane { Vec, direction, ease, tick_seconds }
+import ./blade { Pose, half_length }
+
+// How far ahead of a scraper the food banks up.
+const bank_depth = 52.0
+
+fn spread(edit rng: Rng, low: F64, high: F64) -> F64 { low + (high - low) * rng.float() }
+
+fn scatter(edit rng: Rng, most: F64) -> Vec { direction(rng.float() * tau) * (most * rng.float().sqrt()) }
+
+// A chop makes the pieces near it hop away. Large ones barely lift, and small ones may flip.
+pub fn jolt(edit batch: Batch, pose: Pose, edit rng: Rng) {
+  for index in 0..batch.pieces.size {
+    var body = batch.pieces[index].body
+    (place, reach) = (pose.measure(body.at), batch.pieces[index].reach)
+    if place.x.abs() > half_length or place.y.abs() > reach + 12.0 { continue }
+
+    lightness = ease(60, 10, reach)
+    away = pose.normal() * (place.y.sign() * spread(edit rng, 30, 65))
+    flight = Flight {
+      seconds: 0.1 + lightness * spread(edit rng, 0.04, 0.24),
+      half_turns: if rng.chance(lightness - 0.6) { 1 } else { 0 },
+    }
+    body.launch(away + scatter(edit rng, 45.0 * lightness), spread(edit rng, -1, 1) * (0.5 + 5.0 * lightness), flight)
+    batch.move(index, body)
+  }
+}
+
+// `pose` is where the scraper is after moving by `travel`.
+pub fn push(edit batch: Batch, pose: Pose, travel: Vec) {
+  advance = pose.normal().dot(travel)
+  for index in 0..batch.pieces.size {
+    var body = batch.pieces[index].body
+    place = pose.measure(body.at)
+    ahead = place.y * advance.sign()
+
+    // Each piece rides at its own depth in the bank, or they would all end up on one line.
+    depth = 8.0 + (F64(index) * 0.618).floor_mod(1.0) * (bank_depth - 8.0)
+    if body.is_flying() or place.x.abs() > half_length or not (-advance.abs() < ahead < depth) { continue }
+
+    body.at += pose.normal() * (advance.sign() * min(depth - ahead, advance.abs()))
+    body.velocity = travel * (0.12 / tick_seconds)
+    batch.move(index, body)
+  }
+}
+
+// Throws the bank of food that's ahead of the scraper. A faster scrape throws it higher and farther.
+pub fn toss(edit batch: Batch, pose: Pose, velocity: Vec, edit rng: Rng) {
+  strength = ease(0, 1300, velocity.length())
+  for index in 0..batch.pieces.size {
+    var body = batch.pieces[index].body
+    place = pose.measure(body.at)
+    ahead = place.y * pose.normal().dot(velocity).sign()
+    if place.x.abs() > half_length or not (0.0 < ahead < bank_depth + 22.0) { continue }
+
+    forward = velocity.normalize_or_zero() * (strength * spread(edit rng, 30, 330))
+    flight = Flight {
+      seconds: spread(edit rng, 0.3, 0.45) + strength * 0.25,
+      half_turns: if rng.chance(0.6) { 1 } else { rng.between(2, 3) },
+    }
+    body.launch(forward + scatter(edit rng, 50.0 + 110.0 * strength), spread(edit rng, -7, 7), flight)
+    batch.move(index, body)
+  }
+}
