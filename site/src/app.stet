@@ -2,6 +2,8 @@
 import browser
 import gpu
 import graphics
+import ./draw/picture
+import ./pointer
 import ./rules/plane { tick_seconds }
 import ./world { World }
 
@@ -24,7 +26,7 @@ task find_gpu {
 task play {
   run while @has_gpu == true and @screen is some(canvas)
 
-  var world = World()
+  var world = World(1)
   var last_frame = await Window.next_frame(), unspent = tick_seconds / 4.0
   loop {
     now = await Window.next_frame()
@@ -33,12 +35,12 @@ task play {
     unspent = min(unspent + (now - last_frame) / 1000.0, 6.25 * tick_seconds)
     last_frame = now
     while unspent >= tick_seconds {
-      world.step()
+      world.step(pointer.grip_for_tick())
       unspent -= tick_seconds
     }
 
     graphics.resize_to_display(canvas)
-    world.draw(canvas)
+    picture.draw(canvas, world)
   }
 }
 
@@ -48,6 +50,10 @@ view Page() {
       role="img"
       aria-label="A griddle at a street stall."
       on.mount={@screen = element}
+      on.pointerdown={pointer.press(event)}
+      on.pointermove={pointer.move(event)}
+      on.pointerup={pointer.release()}
+      on.pointercancel={pointer.release()}
     ></canvas>
     if @has_gpu == false { <p>"This page needs WebGPU."</p> }
   </main>

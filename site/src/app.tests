@@ -1,5 +1,5 @@
-import test_tabs { open_tab }
-import ./tabs { hue_at, look, open_stall }
+import test_tabs { open_tab, wait }
+import ./tabs { hue_at, look, open_stall, point_at, tap_at }
 
 with test_tabs
 
@@ -19,4 +19,22 @@ test "the first picture has the stall and every ingredient" {
   expect hue_at(tab, 27, -131) == :pink
   expect hue_at(tab, 153, -107) == :orange
   expect hue_at(tab, 0, 135) == :red
+}
+
+test "a tap opens a cut in the picture, and both scrapers follow the pointer" {
+  set_time_limit(120s)
+  tab = open_stall()
+  tap_at(tab, 132, 140)
+  wait(600ms)
+  look(tab)
+  expect hue_at(tab, 150, 135) == :gray and hue_at(tab, -150, 135) == :gray
+  expect hue_at(tab, 137, 168) == :red and hue_at(tab, -137, 168) == :blue
+
+  point_at(tab, 200, -150)
+  wait(600ms)
+  look(tab)
+
+  // The tomato's halves have hopped apart, at right angles to the blade.
+  expect [-1.0, 0.0, 1.0].map(side => hue_at(tab, 132.0 + side * 20.0, 140.0 + side * 29.0))
+    == [:red, :dark, :red]
 }

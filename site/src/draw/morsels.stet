@@ -2,16 +2,12 @@
 import gpu
 import graphics { RenderPass }
 import shading { Quad, Rgba, Vec2, black, direction, mix, noise, saturate, smoothstep, vec2 }
-import ../rules/body { Face, opposite }
+import ../rules/body { Face, Placement, opposite }
 import ../rules/food { Food }
 import ../rules/piece { Piece, cooked_through, golden }
-import ../rules/plane { Vec }
 import ../rules/shapes
 import ./scene { Scene, lit, shadow_cast, upward }
 import ./skins
-
-// Where to draw a piece. `facing` is as in a Body.
-pub data Placement { at: Vec, heading: F64, facing: F64, height: F64 = 0.0 }
 
 // One side of a piece, as a line that's `distance` from its center.
 data Side { outward: Vec2, distance: F32 }

@@ -11,7 +11,9 @@ const bank_depth = 52.0
 
 fn spread(edit rng: Rng, low: F64, high: F64) -> F64 { low + (high - low) * rng.float() }
 
-fn scatter(edit rng: Rng, most: F64) -> Vec { direction(rng.float() * tau) * (most * rng.float().sqrt()) }
+fn scatter(edit rng: Rng, most: F64) -> Vec {
+  direction(rng.float() * tau) * (most * rng.float().sqrt())
+}
 
 // A chop makes the pieces near it hop away. Large ones barely lift, and small ones may flip.
 pub fn jolt(edit batch: Batch, pose: Pose, edit rng: Rng) {
@@ -26,7 +28,12 @@ pub fn jolt(edit batch: Batch, pose: Pose, edit rng: Rng) {
       seconds: 0.1 + lightness * spread(edit rng, 0.04, 0.24),
       half_turns: if rng.chance(lightness - 0.6) { 1 } else { 0 },
     }
-    body.launch(away + scatter(edit rng, 45.0 * lightness), spread(edit rng, -1, 1) * (0.5 + 5.0 * lightness), flight)
+
+    body.launch(
+      away + scatter(edit rng, 45.0 * lightness),
+      spread(edit rng, -1, 1) * (0.5 + 5.0 * lightness),
+      flight,
+    )
     batch.move(index, body)
   }
 }
@@ -41,7 +48,9 @@ pub fn push(edit batch: Batch, pose: Pose, travel: Vec) {
 
     // Each piece rides at its own depth in the bank, or they would all end up on one line.
     depth = 8.0 + (F64(index) * 0.618).floor_mod(1.0) * (bank_depth - 8.0)
-    if body.is_flying() or place.x.abs() > half_length or not (-advance.abs() < ahead < depth) { continue }
+    if body.is_flying() or place.x.abs() > half_length or not (-advance.abs() < ahead < depth) {
+      continue
+    }
 
     body.at += pose.normal() * (advance.sign() * min(depth - ahead, advance.abs()))
     body.velocity = travel * (0.12 / tick_seconds)
@@ -49,7 +58,8 @@ pub fn push(edit batch: Batch, pose: Pose, travel: Vec) {
   }
 }
 
-// Throws the bank of food that's ahead of the scraper. A faster scrape throws it higher and farther.
+// Throws the bank of food that's ahead of the scraper. A faster scrape throws it higher and
+// farther.
 pub fn toss(edit batch: Batch, pose: Pose, velocity: Vec, edit rng: Rng) {
   strength = ease(0, 1300, velocity.length())
   for index in 0..batch.pieces.size {
@@ -63,7 +73,12 @@ pub fn toss(edit batch: Batch, pose: Pose, velocity: Vec, edit rng: Rng) {
       seconds: spread(edit rng, 0.3, 0.45) + strength * 0.25,
       half_turns: if rng.chance(0.6) { 1 } else { rng.between(2, 3) },
     }
-    body.launch(forward + scatter(edit rng, 50.0 + 110.0 * strength), spread(edit rng, -7, 7), flight)
+
+    body.launch(
+      forward + scatter(edit rng, 50.0 + 110.0 * strength),
+      spread(edit rng, -7, 7),
+      flight,
+    )
     batch.move(index, body)
   }
 }

@@ -47,6 +47,13 @@ pub fn Body.facing(self) -> F64 {
   at_rest * (pi * F64(flight.half_turns) * flight.elapsed / flight.seconds).cos()
 }
 
+// Where a piece is to be seen.
+pub data Placement { at: Vec, heading: F64, facing: F64, height: F64 }
+
+pub fn Body.placement(self) -> Placement {
+  Placement { at: @at, heading: @heading, facing: @facing(), height: @height() }
+}
+
 // Converts an offset from the piece's center, along its own axes, to a place on the griddle.
 pub fn Body.to_griddle(self, offset: Vec) -> Vec {
   @at + vec(offset.x, offset.y * @facing()).rotate(direction(@heading))

@@ -1,0 +1,41 @@
+// Draws the world, from the counter up.
+import browser
+import graphics
+import shading
+import ../kitchen/kitchen { Kitchen }
+import ../world { World }
+import ./morsels { Morsels }
+import ./scene { Scene, camera_for, lamplight }
+import ./scrapers
+import ./stall
+
+pub fn draw(canvas: HTMLCanvasElement, world: World) {
+  frame = graphics.Frame.new(canvas)
+  camera = camera_for(F32(frame.width) / F32(frame.height))
+  scene = Scene {
+    camera,
+    pixel: camera.size.y / F32(frame.height),
+    time: F32(world.seconds().floor_mod(3600.0)),
+    flame: F32(world.kitchen.flame.heat) / 100,
+  }
+
+  frame.render_to_screen(shading.black, (edit pass) => {
+    pass.camera = camera
+    stall.draw(edit pass, scene)
+    food_on_griddle(world.kitchen, is_high: false).draw(edit pass, scene)
+    scrapers.draw(edit pass, scene, world.kitchen.motions)
+    food_on_griddle(world.kitchen, is_high: true).draw(edit pass, scene)
+    pass.fill_with_alpha(:multiply, pixel => lamplight(pixel.position_2d()).opaque())
+  })
+}
+
+// The pieces that have been tossed above the scrapers, or else the rest.
+fn food_on_griddle(kitchen: Kitchen, is_high: Bool = false) -> Morsels {
+  var food = Morsels()
+  for index in kitchen.pile.order {
+    piece = kitchen.batch.pieces[index]
+    if (piece.body.height() > 40.0) == is_high { food.add(piece, piece.body.placement()) }
+  }
+
+  food
+}
