@@ -1,9 +1,13 @@
 // One dish as it cooks: the food, the flame and the two scrapers.
 import random { Rng }
 import ../rules/batch { Batch }
+import ../rules/body { Flight }
 import ../rules/griddle { Flame }
-import ./blade { Motion }
+import ../rules/plane { Vec }
+import ./blade { Motion, Pose }
 import ./echo { Echo }
+import ./glue { Glue }
+import ./menu
 import ./pile { Pile }
 import ./strokes
 import ./wrist { Grip, Wrist }
@@ -12,6 +16,8 @@ import ./wrist { Grip, Wrist }
 pub type Kitchen {
   pub readonly batch: Batch,
   pub readonly pile: Pile,
+  pub readonly glue: Glue,
+  pub readonly eggs_left: Size = 3,
   pub readonly motions: [Motion; 2],
   pub flame: Flame = :medium,
   wrist: Wrist,
@@ -26,11 +32,23 @@ pub fn Kitchen.new(take batch: Batch, seed: u64) -> Kitchen {
   Kitchen {
     batch,
     pile,
+    glue: Glue(),
     motions: [at_rest, at_rest.mirrored()],
     wrist: Wrist(),
     echo: Echo(at_rest),
     rng: random.new(seed),
   }
+}
+
+pub fn Kitchen.crack_egg(edit self, at: Vec) {
+  if @eggs_left == 0 { return }
+  @eggs_left -= 1
+
+  // It begins at the top of a flight, and so falls from above.
+  var egg = menu.whole(:egg, at, @rng.float() * 3.0)
+  egg.body.launch(Vec.zero(), 0, Flight { seconds: 0.7, half_turns: 0, elapsed: 0.35 })
+  @pile.put_on_top(@batch.pieces.size)
+  @batch.add(egg)
 }
 
 pub fn Kitchen.step(edit self, grip: Grip) {
@@ -39,21 +57,27 @@ pub fn Kitchen.step(edit self, grip: Grip) {
   for motion in motions { @apply(motion) }
   @motions = motions
 
+  @glue.hold(edit @batch)
   @move_pieces()
   @pile.settle(edit @batch)
+  @glue.stick(@batch.pieces, @pile.contacts)
   @batch.cook(@flame)
 }
 
 fn Kitchen.apply(edit self, motion: Motion) {
   match motion.stroke {
     :idle => {}
-    :chop => {
-      for cut in @batch.chop(motion.pose.edge()) { @pile.divide(cut) }
-      strokes.jolt(edit @batch, motion.pose, edit @rng)
-    }
+    :chop => @chop(motion.pose)
     :scrape(travel) => strokes.push(edit @batch, motion.pose, travel)
     :toss(velocity) => strokes.toss(edit @batch, motion.pose, velocity, edit @rng)
   }
+}
+
+fn Kitchen.chop(edit self, pose: Pose) {
+  cuts = @batch.chop(pose.edge())
+  for cut in cuts { @pile.divide(cut) }
+  @glue.chop(@batch.pieces, pose.edge(), cuts)
+  strokes.jolt(edit @batch, pose, edit @rng)
 }
 
 fn Kitchen.move_pieces(edit self) {

@@ -65,3 +65,23 @@ test "wild play keeps all the food on the griddle, and in the pile" {
   expect pieces.all(piece => griddle.keep_inside(piece.body.at, 0) == piece.body.at)
   expect kitchen.pile.order.sorted() == List.filled_by(pieces.size, index => index)
 }
+
+test "an egg that's cracked over a piece glues it as it sets" {
+  var kitchen = kitchen_with([square_at(:leek, 20, 20, 0)])
+  kitchen.crack_egg(vec(0, 0))
+  expect (kitchen.eggs_left, kitchen.batch.pieces.size) == (2, 2)
+  hold(edit kitchen, Grip { at: vec(200, 0) }, 300)
+  expect kitchen.glue.bonds.is_empty()
+  hold(edit kitchen, Grip { at: vec(200, 0) }, 400)
+  expect kitchen.glue.bonds.map(bond => (bond.egg, bond.other)) == [(1, 0)]
+
+  // This chop is near enough to jolt the egg, but not the leek.
+  hold(edit kitchen, Grip { at: vec(-25, -38), is_pressed: true }, 5)
+  expect kitchen.batch.pieces[0].body.is_flying()
+}
+
+test "there are three eggs to spare" {
+  var kitchen = kitchen_with([])
+  for _ in 0..5 { kitchen.crack_egg(vec(0, 0)) }
+  expect (kitchen.eggs_left, kitchen.batch.pieces.size) == (0, 3)
+}

@@ -1,0 +1,99 @@
+// Egg sticks to whatever it touches while it sets, and holds on until it's chopped or torn away.
+import ../rules/batch { Batch, Cut }
+import ../rules/body { Body }
+import ../rules/piece { Edge, Piece, cooked_through }
+import ./pile { Contact }
+
+// An egg can hold this many pieces, which keeps clumps to a mouthful.
+const most_bonds = 3
+
+// A bond tears if it's stretched or squeezed by this many millimeters.
+const tearing_strain = 22.0
+
+// `length` is how far apart the two centers were when they stuck.
+pub data Bond { egg: Size, other: Size, length: F64 }
+
+pub type Glue { pub readonly bonds: List<Bond> = [] }
+
+pub fn Glue.new() -> Glue { Glue {} }
+
+// Raw egg is too runny to hold anything, and egg that has set is too dry.
+fn is_tacky(piece: Piece) -> Bool {
+  piece.food == :egg and cooked_through / 2 <= piece.doneness < cooked_through
+}
+
+pub fn Glue.stick(edit self, pieces: [Piece], contacts: [Contact]) {
+  for contact in contacts {
+    @bond(pieces, contact.lower, contact.upper)
+    @bond(pieces, contact.upper, contact.lower)
+  }
+}
+
+fn Glue.bond(edit self, pieces: [Piece], egg: Size, other: Size) {
+  if not is_tacky(pieces[egg]) or @bonds.count(bond => bond.holds(egg)) >= most_bonds { return }
+  if @bonds.any(bond => bond.holds(other)) { return }
+  @bonds.push(Bond { egg, other, length: gap(pieces, egg, other) })
+}
+
+fn Bond.holds(self, index: Size) -> Bool { @egg == index or @other == index }
+
+fn gap(pieces: [Piece], a: Size, b: Size) -> F64 {
+  (pieces[a].body.at - pieces[b].body.at).length()
+}
+
+// A bond to a piece that was cut goes to the nearer part, and any that runs under the edge is
+// severed.
+pub fn Glue.chop(edit self, pieces: [Piece], edge: Edge, cuts: [Cut]) {
+  for cut in cuts {
+    for edit bond in @bonds {
+      if not bond.holds(cut.first) { continue }
+      if bond.egg == cut.first {
+        bond.egg = nearer_part(pieces, cut, bond.other)
+      } else {
+        bond.other = nearer_part(pieces, cut, bond.egg)
+      }
+
+      bond.length = gap(pieces, bond.egg, bond.other)
+    }
+  }
+
+  @bonds.retain(bond => {
+    link = Edge { from: pieces[bond.egg].body.at, to: pieces[bond.other].body.at }
+    not (straddles(link, edge) and straddles(edge, link))
+  })
+}
+
+fn nearer_part(pieces: [Piece], cut: Cut, to: Size) -> Size {
+  if gap(pieces, cut.first, to) <= gap(pieces, cut.second, to) { cut.first } else { cut.second }
+}
+
+// Whether the ends of `ends` are on opposite sides of the line through `line`.
+fn straddles(ends: Edge, line: Edge) -> Bool {
+  span = line.to - line.from
+  span.cross(ends.from - line.from) * span.cross(ends.to - line.from) < 0.0
+}
+
+// Makes glued pieces slide, fly and turn over together.
+pub fn Glue.hold(edit self, edit batch: Batch) {
+  @bonds.retain(
+    bond => (gap(batch.pieces, bond.egg, bond.other) - bond.length).abs() < tearing_strain
+  )
+  for bond in @bonds {
+    var egg = copy batch.pieces[bond.egg].body, other = copy batch.pieces[bond.other].body
+    take_along(egg, edit other)
+    take_along(other, edit egg)
+
+    span = other.at - egg.at
+    pull = span.normalize_or_zero() * ((span.length() - bond.length) / 2.0)
+    shared = (egg.velocity + other.velocity) / 2.0
+    batch.move(bond.egg, Body { ..egg, at: egg.at + pull, velocity: shared, spin: 0 })
+    batch.move(bond.other, Body { ..other, at: other.at - pull, velocity: shared, spin: 0 })
+  }
+}
+
+// Only a flight that has just begun is shared, or two pieces could keep each other aloft.
+fn take_along(flier: Body, edit passenger: Body) {
+  if flier.support is :air(flight) and flight.elapsed == 0.0 {
+    passenger.launch(flier.velocity, 0, flight)
+  }
+}
