@@ -18,3 +18,12 @@ pub fn square_at(food: Food, width: F64, x: F64, y: F64) -> Piece {
 
 // An edge that runs toward the cook, 200 mm long.
 pub fn edge_at(x: F64) -> Edge { Edge { from: vec(x, -100), to: vec(x, 100) } }
+
+// The piece after each face has spent this many seconds on the hottest steel, on medium.
+pub fn fried(take piece: Piece, front_seconds: Int, back_seconds: Int) -> Piece {
+  piece.body.down = :front
+  for _ in 0..front_seconds * 60 { piece.cook(100) }
+  piece.body.down = :back
+  for _ in 0..back_seconds * 60 { piece.cook(100) }
+  piece
+}

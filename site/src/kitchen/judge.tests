@@ -1,0 +1,47 @@
+import ../rules/samples { fried, square_at }
+
+// Eight rows of eight golden squares.
+fn grid(is_leek: fn(Int, Int) -> Bool) -> List<Piece> {
+  List.filled_by(64, k => {
+    food: Food = if is_leek(k % 8, k / 8) { :leek } else { :roti }
+    fried(square_at(food, 12, F64(k % 8) * 15.0, F64(k / 8) * 15.0), 20, 20)
+  })
+}
+
+fn checkered() -> List<Piece> { grid((x, y) => (x + y) % 2 == 0) }
+
+fn bite(front_seconds: Int, back_seconds: Int) -> Piece {
+  fried(square_at(:roti, 12, 0, 0), front_seconds, back_seconds)
+}
+
+expect mark([]).stars() == 0
+expect Marks { size: 90, mixing: 60, browning: 30, neglected: 10 }.overall() == 54
+
+test "even, mixed and golden pieces get full marks" {
+  expect mark(checkered()) == Marks { size: 100, mixing: 100, browning: 100, neglected: 0 }
+  expect mark(checkered()).stars() == 5
+}
+
+test "foods that lie apart lose only the mark for mixing" {
+  apart = Marks { size: 100, mixing: 0, browning: 100, neglected: 0 }
+  expect mark(grid((x, _) => x < 4)) == apart
+  expect mark(grid((_, y) => y < 4)) == apart
+}
+
+test "one slab spoils the mark for size, and is picked out" {
+  marks = mark(checkered() + [fried(square_at(:roti, 52, 50, 50), 20, 20)])
+  expect marks.size < 10 and marks.neglected == 25
+}
+
+test "each face earns half of the mark for browning" {
+  expect mark([bite(0, 0)]).browning == 0
+  expect mark([bite(0, 20)]).browning == 50
+  expect mark([bite(70, 20)]).browning == 50
+}
+
+test "a piece is neglected if it's burnt, too big or was never browned" {
+  expect fault_of(bite(0, 4)) is none and fault_of(bite(63, 20)) is none
+  expect fault_of(bite(3, 3)) == :pale
+  expect fault_of(bite(64, 0)) == :burnt
+  expect fault_of(fried(square_at(:roti, 26, 0, 0), 20, 20)) == :too_big
+}
