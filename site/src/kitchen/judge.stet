@@ -66,11 +66,11 @@ fn evenness(pieces: [Piece]) -> F64 {
 
 // A face is at its best from golden to a deep brown.
 fn appeal(browning: Browning) -> F64 {
-  min(F64(browning) / F64(golden), ease(F64(burnt), F64(golden) * 2.6, F64(browning)))
+  min(F64(browning) / F64(golden), ease(F64(burnt), F64(golden) * 2.0, F64(browning)))
 }
 
 // How alike eight spoonfuls are. Even a perfect shuffle leaves them a little different.
-fn mixing(pieces: [Piece]) -> F64 { ease(0.45, 0.1, unlikeness(pieces, recipe_of(pieces), 3)) }
+fn mixing(pieces: [Piece]) -> F64 { ease(0.4, 0.07, unlikeness(pieces, recipe_of(pieces), 3)) }
 
 fn recipe_of(pieces: [Piece]) -> List<F64> {
   Food.all.map(food => share(pieces, piece => piece.food == food))

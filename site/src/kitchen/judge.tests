@@ -40,8 +40,8 @@ test "each face earns half of the mark for browning" {
 }
 
 test "a piece is neglected if it's burnt, too big or was never browned" {
-  expect fault_of(bite(0, 4)) is none and fault_of(bite(63, 20)) is none
+  expect fault_of(bite(0, 4)) is none and fault_of(bite(48, 20)) is none
   expect fault_of(bite(3, 3)) == :pale
-  expect fault_of(bite(64, 0)) == :burnt
+  expect fault_of(bite(49, 0)) == :burnt
   expect fault_of(fried(square_at(:roti, 26, 0, 0), 20, 20)) == :too_big
 }

@@ -10,7 +10,7 @@ import ./shapes
 // The sum of the heat that something has had. A face is as black as it gets at `charcoal`.
 pub type Browning = Int where 0 <= it <= charcoal
 pub const golden = 100_000
-pub const burnt = 380_000
+pub const burnt = 290_000
 pub const charcoal = 600_000
 
 // The doneness at which an egg has set.
