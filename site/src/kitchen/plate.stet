@@ -1,0 +1,124 @@
+// Serving: the food flies along the counter to a plate, and the neglected pieces are picked out of
+// it into a saucer for each fault.
+import math { pi, tau }
+import ../rules/batch { Batch }
+import ../rules/body { Placement }
+import ../rules/piece { Piece }
+import ../rules/plane { Vec, direction, ease, tick_seconds, vec }
+import ./judge { Fault, Marks, fault_of }
+
+pub const serving_place = vec(1050, 0)
+pub const plate_at = serving_place + vec(-95, 0)
+pub const plate_radius = 200.0
+pub const saucer_radius = 60.0
+const mound_radius = 150.0
+
+// The picking begins once the food has landed, and has been seen for a moment.
+const picking_starts = 2.4
+const picking_seconds = 1.6
+
+pub fn saucer_at(fault: Fault) -> Vec { serving_place + vec(215, F64(Int(fault)) * 148.0 - 158.0) }
+
+// `served` is the weight that stays on the plate, and `picked` has the weight for each fault.
+pub data Verdict { marks: Marks, served: Int, picked: [Int; 3] }
+
+pub fn verdict_on(batch: Batch) -> Verdict {
+  // Serving loses nothing either.
+  claim result.served + result.picked[0] + result.picked[1] + result.picked[2] == batch.weight
+
+  var served = 0, picked = [0; 3]
+  for index, piece in batch.pieces {
+    invariant served + picked[0] + picked[1] + picked[2]
+      == batch.pieces[..index].sum(each => each.weight)
+
+    if fault_of(piece) is some(fault) {
+      picked[Int(fault)] += piece.weight
+    } else {
+      served += piece.weight
+    }
+  }
+
+  Verdict { marks: judge.mark(batch.pieces), served, picked }
+}
+
+// A trip through the air, which begins this many seconds after the dish is served.
+data Trip { to: Vec, start: F64 }
+
+pub type Helping { pub readonly piece: Piece, to_plate: Trip, to_saucer: Trip? }
+
+// The helpings are in the order of the pile.
+pub type Plate {
+  pub readonly helpings: List<Helping>,
+  pub readonly verdict: Verdict,
+  pub readonly seconds: F64 = 0.0,
+}
+
+pub fn Plate.new(batch: Batch, order: [Size]) -> Plate {
+  places = mound(batch.pieces)
+  helpings = List.filled_by(order.size, layer => {
+    (piece, height) = (batch.pieces[order[layer]], F64(layer) / F64(order.size))
+    Helping {
+      piece,
+      to_plate: Trip { to: places[order[layer]], start: (1.0 - height) * 0.7 },
+      to_saucer: fault_of(piece).map(fault => Trip {
+        to: saucer_at(fault) + strewn(layer) * max(saucer_radius - 8.0 - piece.reach, 4.0),
+        start: picking_starts + (1.0 - height) * picking_seconds,
+      }),
+    }
+  })
+
+  Plate { helpings, verdict: verdict_on(batch) }
+}
+
+// Gathers the pieces into a round mound in which neighbors stay neighbors, so that a dish that
+// wasn't mixed doesn't look mixed.
+fn mound(pieces: [Piece]) -> List<Vec> {
+  var middle = Vec.zero()
+  for piece in pieces { middle += piece.body.at / F64(pieces.size) }
+  offsets = pieces.map(piece => piece.body.at - middle)
+  outward = ranks(offsets.map(offset => offset.length()))
+  around = ranks(offsets.map(offset => offset.y.atan2(offset.x)))
+  List.filled_by(pieces.size, k => {
+    radius = outward[k].pow(0.56) * (mound_radius - pieces[k].reach * 0.6)
+    plate_at + direction(around[k] * tau - pi) * radius
+  })
+}
+
+// Where each value comes among the others, from 0.0 up to 1.0.
+fn ranks(values: [F64]) -> List<F64> {
+  var ranked = List.filled(values.size, 0.0)
+  for rank, index in List.filled_by(values.size, k => k).sorted_by(k => values[k]) {
+    ranked[index] = F64(rank) / F64(values.size)
+  }
+
+  ranked
+}
+
+// Successive numbers give points that are spread evenly over a circle of radius 1.0.
+fn strewn(number: Int) -> Vec {
+  direction(F64(number) * 2.4) * (F64(number) * 0.755).floor_mod(1.0).sqrt()
+}
+
+pub fn Plate.step(edit self) { @seconds += tick_seconds }
+
+pub fn Helping.placement(self, seconds: F64) -> Placement {
+  plated = @to_plate.carry(@piece.body.placement(), seconds, 1.0.copysign(@piece.body.facing()))
+  trip = @to_saucer else return plated
+
+  // A piece that's picked out is turned to show its darker face.
+  trip.carry(
+    plated,
+    seconds,
+    if @piece.browning(:back) > @piece.browning(:front) { -1.0 } else { 1.0 },
+  )
+}
+
+fn Trip.carry(self, from: Placement, seconds: F64, facing: F64) -> Placement {
+  progress = ease(@start, @start + 0.9, seconds)
+  Placement {
+    at: from.at.mix(@to, progress),
+    heading: from.heading + progress * 2.0,
+    facing: from.facing + (facing - from.facing) * progress,
+    height: (from.height + progress * 400.0) * (1.0 - progress),
+  }
+}
