@@ -1,20 +1,96 @@
-// The whole stall, apart from how it's drawn. app.stet calls these methods.
-import random
+// The stall's evening: one order after another is cooked and served, by the player or by the cook.
+import random { Rng }
+import ./kitchen/cook { Cook }
 import ./kitchen/kitchen { Kitchen }
 import ./kitchen/menu { Dish }
-import ./kitchen/wrist { Grip }
-import ./rules/plane { tick_seconds }
+import ./kitchen/plate { Plate, serving_place }
+import ./kitchen/wrist { Grip, resting_place }
+import ./rules/griddle { Flame }
+import ./rules/plane { Vec, ease, tick_seconds, ticks_per_second, vec }
 
-pub type World { pub readonly kitchen: Kitchen, ticks: Int = 0 }
+// The cook takes the scrapers back if the player leaves them alone for this long.
+const patience_ticks = 45 * ticks_per_second
+
+pub type Command = crack_egg | set_flame(Flame) | serve | next_order | call_cook
+
+// `cook` is none while the player has the scrapers. `plate` is the last dish that was served, and
+// `pan` goes from 0.0 to 1.0 as the view moves to it.
+pub type World {
+  pub readonly dish: Dish,
+  pub readonly kitchen: Kitchen,
+  pub readonly cook: Cook?,
+  pub readonly plate: Plate? = none,
+  pub readonly is_serving: Bool = false,
+  pub readonly ticks: Int = 0,
+  pan: F64 = 0.0,
+  last_grip: Grip = Grip { at: resting_place },
+  idle_ticks: Int = 0,
+  rng: Rng,
+}
 
 pub fn World.new(seed: u64) -> World {
   var rng = random.new(seed)
-  World { kitchen: Kitchen(Dish.egg.lay_out(edit rng), rng.next()) }
+  kitchen = Kitchen(Dish.chicken.lay_out(edit rng), rng.next())
+  World { dish: :chicken, kitchen, cook: Cook(rng.next()), rng }
 }
 
-pub fn World.seconds(self) -> F64 { F64(@ticks) * tick_seconds }
+// The place that's in the middle of the view.
+pub fn World.focus(self) -> Vec { serving_place * ease(0, 1, @pan) }
 
-pub fn World.step(edit self, grip: Grip) {
+pub fn World.step(edit self, player: Grip) {
   @ticks += 1
-  @kitchen.step(grip)
+  @pan = (@pan + (if @is_serving { 0.7 } else { -1.0 }) * tick_seconds).clamp(0.0, 1.0)
+  if edit @plate is some(plate) { plate.step() }
+  if @is_serving {
+    @kitchen.step(Grip { at: resting_place })
+  } else {
+    @watch(player)
+    grip = if edit @cook is some(cook) { cook.step(@kitchen.batch.pieces) } else { player }
+    @kitchen.step(grip)
+  }
+
+  if @cooks_chore() is some(chore) { @obey(chore) }
+}
+
+// Decides who has the scrapers.
+fn World.watch(edit self, player: Grip) {
+  @idle_ticks = if player.is_pressed or player != @last_grip { 0 } else { @idle_ticks + 1 }
+  @last_grip = player
+  if player.is_pressed { @cook = none }
+  if @idle_ticks == patience_ticks { @obey(:call_cook) }
+}
+
+fn World.cooks_chore(self) -> Command? {
+  ticks = try @cook?.ticks_worked
+  if @is_serving {
+    return if (try @plate?.seconds) > 12.0 { :next_order } else { none }
+  }
+
+  if ticks % ticks_per_second == 0 { chore_after(ticks / ticks_per_second) } else { none }
+}
+
+table chore_after(seconds: Int) -> Command? {
+  34   => :crack_egg
+  58   => :set_flame(:high)
+  80   => :serve
+  else => none
+}
+
+// A command that doesn't apply now is ignored.
+pub fn World.obey(edit self, command: Command) {
+  @idle_ticks = 0
+  if @is_serving != (command == :next_order) { return }
+  match command {
+    :crack_egg => @kitchen.crack_egg(vec(@rng.float() - 0.5, @rng.float() - 0.5) * 110.0)
+    :set_flame(flame) => @kitchen.flame = flame
+    :serve => (@plate, @is_serving) = (@kitchen.serve(), true)
+    :next_order => @take_order()
+    :call_cook => if @cook is none { @cook = Cook(@rng.next()) }
+  }
+}
+
+fn World.take_order(edit self) {
+  (@dish, @is_serving) = (@dish.next(), false)
+  @kitchen = Kitchen(@dish.lay_out(edit @rng), @rng.next())
+  if @cook is not none { @cook = Cook(@rng.next()) }
 }

@@ -1,5 +1,5 @@
 // What all the shaders share: the view, the time and the light.
-import shading { Camera2d, Rgb, Vec2, Vec3, noise, rgb, saturate, smoothstep, vec2, vec3 }
+import shading { Camera2d, Rgb, Rgba, Vec2, Vec3, noise, rgb, saturate, smoothstep, vec2, vec3 }
 
 // `pixel` is a pixel's width in millimeters, and `flame` is 1.0 when the burner is on medium.
 pub data Scene { camera: Camera2d, pixel: F32, time: F32, flame: F32 }
@@ -18,6 +18,12 @@ pub fn camera_for(aspect: F32) -> Camera2d {
 
 // How much of a pixel a shape covers, given the distance to its edge, which is negative inside it.
 pub fn Scene.coverage(self, distance: F32) -> F32 { saturate(0.5 - distance / @pixel) }
+
+// A shape with a smooth edge, and around it a shadow of this darkness.
+pub fn Scene.over_shadow(self, color: Rgb, distance: F32, shadow: F32) -> Rgba {
+  covered = @coverage(distance)
+  (color * covered).with_alpha(max(covered, shadow))
+}
 
 pub fn distance_to_box(at: Vec2, half_size: Vec2, rounding: F32) -> F32 {
   beyond = at.abs() - half_size + rounding

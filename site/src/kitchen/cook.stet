@@ -11,7 +11,13 @@ import ./wrist { Grip, resting_place }
 data Gesture { to: Vec, ticks: Int, is_pressed: Bool }
 
 // `elapsed` is how many ticks of the plan's first gesture have passed, since it began at `from`.
-pub type Cook { plan: List<Gesture>, from: Vec = resting_place, elapsed: Int = 0, rng: Rng }
+pub type Cook {
+  pub readonly ticks_worked: Int = 0,
+  plan: List<Gesture>,
+  from: Vec = resting_place,
+  elapsed: Int = 0,
+  rng: Rng,
+}
 
 // He waits a moment before he starts, so that the ingredients can be seen whole.
 pub fn Cook.new(seed: u64) -> Cook {
@@ -22,6 +28,7 @@ pub fn Cook.new(seed: u64) -> Cook {
 }
 
 pub fn Cook.step(edit self, pieces: [Piece]) -> Grip {
+  @ticks_worked += 1
   if @plan.is_empty() { @plan = next_plan(pieces, edit @rng) }
   gesture = @plan[0]
   @elapsed += 1

@@ -9,6 +9,7 @@ import ./echo { Echo }
 import ./glue { Glue }
 import ./menu
 import ./pile { Pile }
+import ./plate { Plate }
 import ./strokes
 import ./wrist { Grip, Wrist }
 
@@ -49,6 +50,13 @@ pub fn Kitchen.crack_egg(edit self, at: Vec) {
   egg.body.launch(Vec.zero(), 0, Flight { seconds: 0.7, half_turns: 0, elapsed: 0.35 })
   @pile.put_on_top(@batch.pieces.size)
   @batch.add(egg)
+}
+
+// Empties the griddle onto a plate.
+pub fn Kitchen.serve(edit self) -> Plate {
+  plate = Plate(@batch, @pile.order)
+  (@batch, @pile, @glue) = (Batch(), Pile(), Glue())
+  plate
 }
 
 pub fn Kitchen.step(edit self, grip: Grip) {

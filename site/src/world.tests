@@ -1,0 +1,46 @@
+fn leave_alone(edit world: World, seconds: Int) {
+  for _ in 0..seconds * 60 { world.step(Grip { at: resting_place }) }
+}
+
+fn taken_over() -> World {
+  var world = World(1)
+  world.step(Grip { at: resting_place, is_pressed: true })
+  world
+}
+
+test "left alone, the cook serves a good dish and starts the next" {
+  set_time_limit(120s)
+  var world = World(1)
+  leave_alone(edit world, 83)
+  expect world.is_serving and world.focus() == serving_place
+  expect world.kitchen.batch.pieces.is_empty() and world.kitchen.eggs_left == 2
+  expect world.plate is some(plate) and plate.verdict.marks.stars() >= 4
+
+  leave_alone(edit world, 11)
+  expect world.dish == :vegetable and world.focus() == vec(0, 0) and world.kitchen.flame == :medium
+}
+
+test "a press takes the scrapers, and the cook comes back if they're abandoned" {
+  var world = taken_over()
+  leave_alone(edit world, 44)
+  expect world.cook is none
+  leave_alone(edit world, 2)
+  expect world.cook is not none
+}
+
+test "the player's plate stays until the next order is asked for" {
+  var world = taken_over()
+  world.obey(:serve)
+  leave_alone(edit world, 60)
+  expect world.is_serving
+  world.obey(:next_order)
+  expect not world.is_serving and world.cook is none
+}
+
+test "a dish can't be skipped, served twice or given an egg once it's served" {
+  var world = World(1)
+  world.obey(:next_order)
+  expect world.dish == :chicken
+  for command in [Command.serve, Command.crack_egg, Command.serve] { world.obey(command) }
+  expect world.plate?.helpings.size == 24 and world.kitchen.eggs_left == 3
+}
