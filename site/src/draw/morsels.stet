@@ -5,7 +5,6 @@ import shading { Quad, Rgba, Vec2, black, direction, mix, noise, saturate, smoot
 import ../rules/body { Face, Placement, opposite }
 import ../rules/food { Food }
 import ../rules/piece { Piece, cooked_through, golden }
-import ../rules/shapes
 import ./scene { Scene, lit, shadow_cast, upward }
 import ./skins
 
@@ -48,12 +47,12 @@ pub fn Morsels.add(edit self, piece: Piece, placement: Placement) {
   morsel = Morsel {
     food: piece.food,
     at: placement.at.to_f32(),
-    radius: F32(piece.reach) * stretch.x + 6,
+    radius: F32(piece.figure.reach) * stretch.x + 6,
     height: F32(placement.height),
     thickness: F32(piece.food.thickness),
     turn,
     stretch,
-    center: piece.center.to_f32(),
+    center: piece.figure.center.to_f32(),
     first_side,
     last_side: u32(@sides.size),
     upper: F32(piece.browning(up)) / F32(golden),
@@ -67,9 +66,7 @@ pub fn Morsels.add(edit self, piece: Piece, placement: Placement) {
 }
 
 fn Morsels.add_sides(edit self, piece: Piece, stretch: Vec2, turn: Vec2) {
-  corners = piece.outline.corners.map(
-    corner => ((shapes.to_mm(corner) - piece.center).to_f32() * stretch).rotate(turn)
-  )
+  corners = piece.figure.offsets.map(offset => (offset.to_f32() * stretch).rotate(turn))
   for k, corner in corners {
     span = corners[(k + 1) % corners.size] - corner
 

@@ -72,7 +72,7 @@ fn Pile.lay(edit self, edit batch: Batch, index: Size) {
 // The cells whose middles a piece covers. A sliver that misses them all gets the nearest one.
 fn footprint(piece: Piece) -> List<Int> {
   corners = piece.corners().map(in_cells)
-  (middle, reach) = (in_cells(piece.body.at), piece.reach / cell_size)
+  (middle, reach) = (in_cells(piece.body.at), piece.figure.reach / cell_size)
   var places = List<Int>()
   for row in first_from(middle.y - reach, rows)..first_from(middle.y + reach, rows) {
     (left, right) = span_at(corners, F64(row))

@@ -61,7 +61,7 @@ pub fn Plate.new(batch: Batch, order: [Size]) -> Plate {
       piece,
       to_plate: Trip { to: places[order[layer]], start: (1.0 - height) * 0.7 },
       to_saucer: fault_of(piece).map(fault => Trip {
-        to: saucer_at(fault) + strewn(layer) * max(saucer_radius - 8.0 - piece.reach, 4.0),
+        to: saucer_at(fault) + strewn(layer) * max(saucer_radius - 8.0 - piece.figure.reach, 4.0),
         start: picking_starts + (1.0 - height) * picking_seconds,
       }),
     }
@@ -79,7 +79,7 @@ fn mound(pieces: [Piece]) -> List<Vec> {
   outward = ranks(offsets.map(offset => offset.length()))
   around = ranks(offsets.map(offset => offset.y.atan2(offset.x)))
   List.filled_by(pieces.size, k => {
-    radius = outward[k].pow(0.56) * (mound_radius - pieces[k].reach * 0.6)
+    radius = outward[k].pow(0.56) * (mound_radius - pieces[k].figure.reach * 0.6)
     plate_at + direction(around[k] * tau - pi) * radius
   })
 }

@@ -19,7 +19,7 @@ test "every piece goes from where it lay to the plate" {
   for helping in sampler().helpings {
     expect helping.placement(0) == helping.piece.body.placement()
     plated = helping.placement(2)
-    expect (plated.at - plate_at).length() + helping.piece.reach < plate_radius
+    expect (plated.at - plate_at).length() + helping.piece.figure.reach < plate_radius
       and plated.height == 0.0
   }
 }

@@ -19,7 +19,7 @@ fn scatter(edit rng: Rng, most: F64) -> Vec {
 pub fn jolt(edit batch: Batch, pose: Pose, edit rng: Rng) {
   for index in 0..batch.pieces.size {
     var body = batch.pieces[index].body
-    (place, reach) = (pose.measure(body.at), batch.pieces[index].reach)
+    (place, reach) = (pose.measure(body.at), batch.pieces[index].figure.reach)
     if place.x.abs() > half_length or place.y.abs() > reach + 12.0 { continue }
 
     lightness = ease(60, 10, reach)

@@ -5,7 +5,7 @@ import ./food { Food, Weight }
 import ./griddle { Heat }
 import ./outline { Outline, Segment, units_per_mm }
 import ./plane { Vec }
-import ./shapes
+import ./shapes { Figure, figure_of }
 
 // The sum of the heat that something has had. A face is as black as it gets at `charcoal`.
 pub type Browning = Int where 0 <= it <= charcoal
@@ -19,15 +19,14 @@ pub const cooked_through = 110_000
 // The edge of a blade, where it meets the griddle.
 pub data Edge { from: Vec, to: Vec }
 
-// `outline` and `center` are measured on the whole ingredient that the piece came from, so a piece
+// `outline` is measured on the whole ingredient that the piece came from, so a piece
 // of onion keeps its own part of the rings. `doneness` is the heat that has reached its inside,
 // which steam carries up through the heap.
 pub type Piece {
   pub readonly food: Food,
   pub readonly weight: Weight,
   pub readonly outline: Outline,
-  pub readonly center: Vec,
-  pub readonly reach: F64,
+  pub readonly figure: Figure,
   front: Browning = 0,
   back: Browning = 0,
   pub readonly doneness: Browning = 0,
@@ -43,8 +42,7 @@ pub fn Piece.raw(food: Food, take outline: Outline, body: Body) -> Piece? {
 
   weight = try Weight.of(outline.area() * food.thickness / (units_per_mm * units_per_mm))
   if weight < food.crumb_weight() { return none }
-  center = shapes.center_of(outline)
-  Piece { food, weight, center, reach: shapes.reach_from(outline, center), outline, body }
+  Piece { food, weight, figure: figure_of(outline), outline, body }
 }
 
 pub fn Piece.browning(self, face: Face) -> Browning {
@@ -58,17 +56,15 @@ pub fn Piece.browning(self, face: Face) -> Browning {
 pub fn Piece.area(self) -> F64 { F64(@weight) / F64(@food.thickness) }
 
 // Where its corners are on the griddle.
-pub fn Piece.corners(self) -> List<Vec> {
-  @outline.corners.map(corner => @body.to_griddle(shapes.to_mm(corner) - @center))
-}
+pub fn Piece.corners(self) -> List<Vec> { @figure.offsets.map(offset => @body.to_griddle(offset)) }
 
 // ## Cutting
 
 // The edge as it falls on this piece's outline.
 fn Piece.trace(self, edge: Edge) -> Segment {
   Segment {
-    from: shapes.to_point(@center + @body.to_offset(edge.from)),
-    to: shapes.to_point(@center + @body.to_offset(edge.to)),
+    from: shapes.to_point(@figure.center + @body.to_offset(edge.from)),
+    to: shapes.to_point(@figure.center + @body.to_offset(edge.to)),
   }
 }
 
@@ -111,9 +107,9 @@ pub fn Piece.cut(self, edge: Edge) -> (Piece, Piece)? {
 fn Piece.part(self, take outline: Outline, weight: Weight) -> Piece {
   require weight >= @food.crumb_weight()
 
-  center = shapes.center_of(outline)
-  body = Body { ..@body, at: @body.to_griddle(center - @center) }
-  Piece { ..self, weight, center, reach: shapes.reach_from(outline, center), outline, body }
+  figure = figure_of(outline)
+  body = Body { ..@body, at: @body.to_griddle(figure.center - @figure.center) }
+  Piece { ..self, weight, figure, outline, body }
 }
 
 // ## Cooking

@@ -11,7 +11,7 @@ pub fn to_point(at: Vec) -> Point {
   }
 }
 
-pub fn to_mm(point: Point) -> Vec { vec(F64(point.x), F64(point.y)) / F64(units_per_mm) }
+fn to_mm(point: Point) -> Vec { vec(F64(point.x), F64(point.y)) / F64(units_per_mm) }
 
 // An ellipse if `squareness` is 2.0, and ever closer to a rectangle above that.
 pub fn oval(half_size: Vec, squareness: F64) -> Outline {
@@ -24,7 +24,7 @@ pub fn oval(half_size: Vec, squareness: F64) -> Outline {
 }
 
 // The point on which the shape would balance.
-pub fn center_of(shape: Outline) -> Vec {
+fn center_of(shape: Outline) -> Vec {
   var sum = Vec.zero(), doubled_area = 0.0
   for corner in 0..shape.corners.size {
     side = shape.side(corner)
@@ -36,9 +36,12 @@ pub fn center_of(shape: Outline) -> Vec {
   sum / (3.0 * doubled_area)
 }
 
-// The distance to the farthest corner.
-pub fn reach_from(shape: Outline, center: Vec) -> F64 {
-  var reach = 0.0
-  for corner in shape.corners { reach = max(reach, (to_mm(corner) - center).length()) }
-  reach
+// An outline's measurements, which are needed on every tick. `offsets` has its corners as seen from
+// its center, and `reach` is the distance to the farthest.
+pub data Figure { center: Vec, offsets: List<Vec>, reach: F64 }
+
+pub fn figure_of(shape: Outline) -> Figure {
+  center = center_of(shape)
+  offsets = shape.corners.map(corner => to_mm(corner) - center)
+  Figure { center, reach: offsets.map(offset => offset.length()).max() else 0.0, offsets }
 }
