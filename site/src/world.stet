@@ -71,7 +71,7 @@ fn World.cooks_chore(self) -> Command? {
 
 table chore_after(seconds: Int) -> Command? {
   34   => :crack_egg
-  58   => :set_flame(:high)
+  66   => :set_flame(:high)
   80   => :serve
   else => none
 }

@@ -70,6 +70,13 @@ fn Morsels.add_sides(edit self, piece: Piece, stretch: Vec2, turn: Vec2) {
   for k, corner in corners {
     span = corners[(k + 1) % corners.size] - corner
 
+    // Real food has no needle points, so another line blunts each sharp corner.
+    before = (corner - corners[(k + corners.size - 1) % corners.size]).normalize_or_zero()
+    if before.dot(span.normalize_or_zero()) < -0.35 {
+      tip = (before - span.normalize_or_zero()).normalize_or_zero()
+      @sides.push(Side { outward: tip, distance: tip.dot(corner) * 0.8 })
+    }
+
     // Rounding decides which way a very short side points, so its line could slice off anything.
     if span.length() < 0.3 { continue }
     outward = span.perpendicular().normalize_or_zero() * -stretch.y.sign()
@@ -103,7 +110,7 @@ fn Morsel.runniness(self) -> F32 {
 
 // The distance to the piece's edge, and the way out. Blending the sides rounds the corners.
 fn Morsel.nearest_side(self, offset: Vec2, sides: [Side]) -> (F32, Vec2) {
-  rounding: F32 = if @food == :egg { 5 } else { 1.6 }
+  rounding: F32 = if @food == :egg { 5 } else { 2.2 }
   var outside: F32 = -1000, outward = Vec2.zero()
   for k in @first_side..@last_side {
     side = sides.get(k) else break
@@ -113,7 +120,7 @@ fn Morsel.nearest_side(self, offset: Vec2, sides: [Side]) -> (F32, Vec2) {
     outward = outward.mix(side.outward, share)
   }
 
-  (outside - rounding * 0.2 - @runniness() * 1.5, outward)
+  (outside - rounding * 0.25 - @runniness() * 1.5, outward)
 }
 
 fn Morsel.shadow(self, outside: F32) -> Rgba? {

@@ -26,10 +26,10 @@ const burnt = F32(piece.burnt) / F32(piece.golden)
 // `browning` is 1.0 for golden. Blisters touch the steel first, so the color comes in spots.
 pub fn seared(color: Rgb, at: Vec2, browning: F32) -> Rgb {
   blister = smoothstep(0.3, 0.75, mottle(at * 0.17))
-  depth = browning * (0.6 + blister * 0.9)
+  depth = browning * (0.75 + blister * 1.1)
   toasted = color
-    .mix(color * rgb(0.95, 0.66, 0.26) + rgb(0.04, 0.012, 0), saturate(depth))
-    .mix(rgb(0.24, 0.065, 0.012), smoothstep(1, burnt, depth) * 0.9)
+    .mix(color * rgb(0.94, 0.6, 0.18) + rgb(0.04, 0.012, 0), saturate(depth))
+    .mix(rgb(0.22, 0.055, 0.01), smoothstep(0.7, burnt, depth) * 0.92)
   toasted.mix(
     rgb(0.022, 0.013, 0.01),
     smoothstep(burnt * 0.8, burnt * 1.15, browning + blister * 0.7),

@@ -11,7 +11,7 @@ pub fn draw(edit pass: RenderPass, scene: Scene) {
   pass.fill(pixel => {
     at = pixel.position_2d()
     outside = distance_to_box(at, half_size + rim_width, 22)
-    if outside < -rim_width - 1 { return steel(at, outside, scene) }
+    if outside < -rim_width - 1 { return steel(at, outside) }
     on_rim = rim(at, outside).mix(rgb(0.01, 0.01, 0.01), scene.coverage(outside + rim_width))
     counter(at, outside, scene).mix(on_rim, scene.coverage(outside))
   })
@@ -40,23 +40,36 @@ fn rim(at: Vec2, outside: F32) -> Rgb {
 
 // Years over the burner have blued the middle of the steel, and left a bronze ring where the heat
 // gives out. That shows the player where food will brown.
-fn steel(at: Vec2, outside: F32, scene: Scene) -> Rgb {
+fn steel(at: Vec2, outside: F32) -> Rgb {
   stain = mottle(at * 0.016)
   from_middle = (at / half_size).length() + (stain - 0.5) * 0.22
   heat = smoothstep(F32(griddle.cold_radius), F32(griddle.hot_radius), from_middle)
-  tempered = rgb(0.085, 0.085, 0.09)
-    .mix(rgb(0.07, 0.042, 0.022), smoothstep(0, 0.3, heat))
-    .mix(rgb(0.03, 0.022, 0.036), smoothstep(0.3, 0.65, heat))
-    .mix(rgb(0.014, 0.021, 0.036), smoothstep(0.65, 1, heat))
-  brushed = 0.78 + noise(at * vec2(0.02, 1.1)) * 0.24 + noise(at * 0.8) * 0.2
-  embers = rgb(0.012, 0.002, 0) * (heat * heat * scene.flame * scene.flame)
-  (tempered * brushed + embers + oil(at, stain)) * (0.35 + 0.65 * smoothstep(-9, -24, outside))
+  tempered = rgb(0.06, 0.066, 0.075)
+    .mix(rgb(0.04, 0.031, 0.026), smoothstep(0, 0.25, heat))
+    .mix(rgb(0.016, 0.017, 0.028), smoothstep(0.2, 0.6, heat))
+    .mix(rgb(0.008, 0.013, 0.022), smoothstep(0.6, 1, heat))
+  brushed = 0.8 + noise(at * vec2(0.02, 1.1)) * 0.22 + noise(at * 0.8) * 0.18
+  worn = tempered * brushed + rgb(0.02, 0.023, 0.028) * scratches(at)
+  (worn + oil(at, stain)) * (0.35 + 0.65 * smoothstep(-9, -24, outside))
+}
+
+fn scratches(at: Vec2) -> F32 {
+  var sum: F32 = 0
+  for turn in [vec2(0.8, 0.6), vec2(0.87, -0.5), vec2(0.17, 0.98)] {
+    sum += smoothstep(0.86, 0.98, noise(at.rotate(turn) * vec2(0.016, 0.9)))
+  }
+
+  sum
 }
 
 // A film of oil reflects the stall's pink and green tube lights.
 fn oil(at: Vec2, stain: F32) -> Rgb {
-  wobble = (stain - 0.5) * 70 + noise(at * 0.35) * 9
-  pink = exp(-((at.x + at.y * 0.45 + 190 + wobble) / 30).powi(2))
-  green = exp(-((at.x + at.y * 0.45 - 205 + wobble) / 24).powi(2))
-  (rgb(0.06, 0.012, 0.03) * pink + rgb(0.01, 0.04, 0.03) * green) * smoothstep(0.25, 0.6, stain)
+  across = at.x + at.y * 0.45 + (stain - 0.5) * 26 + noise(at * 0.3) * 7
+  tubes = rgb(0.1, 0.012, 0.04) * tube_glow(across + 215)
+    + rgb(0.008, 0.06, 0.04) * tube_glow(across - 215)
+  tubes * (smoothstep(0.2, 0.7, stain) * smoothstep(190, 60, abs(at.y)))
+}
+
+fn tube_glow(distance: F32) -> F32 {
+  exp(-abs(distance) / 9) * 0.7 + exp(-abs(distance) / 45) * 0.25
 }

@@ -14,6 +14,7 @@ data Gesture { to: Vec, ticks: Int, is_pressed: Bool }
 pub type Cook {
   pub readonly ticks_worked: Int = 0,
   plan: List<Gesture>,
+  plans_made: Int = 0,
   from: Vec = resting_place,
   elapsed: Int = 0,
   rng: Rng,
@@ -29,7 +30,7 @@ pub fn Cook.new(seed: u64) -> Cook {
 
 pub fn Cook.step(edit self, pieces: [Piece]) -> Grip {
   @ticks_worked += 1
-  if @plan.is_empty() { @plan = next_plan(pieces, edit @rng) }
+  if @plan.is_empty() { @plan = @next_plan(pieces) }
   gesture = @plan[0]
   @elapsed += 1
   at = @from.mix(gesture.to, ease(0, F64(gesture.ticks), F64(@elapsed)))
@@ -41,12 +42,25 @@ pub fn Cook.step(edit self, pieces: [Piece]) -> Grip {
   Grip { at, is_pressed: gesture.is_pressed }
 }
 
-fn next_plan(pieces: [Piece], edit rng: Rng) -> List<Gesture> {
-  if rng.chance(0.5) {
-    drum_on(choose(pieces, edit rng, piece => piece.area().powi(2)), edit rng)
-  } else {
-    sweep_in(choose(pieces, edit rng, piece => piece.area() * piece.body.at.length().powi(6)))
+// He drums on the largest pieces for a few strokes, and then brings in a stray, or spreads the food
+// out if it has all come to the middle.
+fn Cook.next_plan(edit self, pieces: [Piece]) -> List<Gesture> {
+  @plans_made += 1
+  match @plans_made % 8 {
+    0 if is_heaped(pieces) => spread_out((@rng.float() - 0.5) * 140.0)
+    0 | 7 => sweep_in(
+      choose(
+        pieces,
+        edit @rng,
+        piece => piece.area() * (piece.body.at * vec(0.7, 1)).length().powi(6),
+      )
+    )
+    else => chop_at(choose(pieces, edit @rng, piece => piece.area().powi(3)))
   }
+}
+
+fn is_heaped(pieces: [Piece]) -> Bool {
+  pieces.count(piece => piece.body.at.x.abs() < 85.0) * 2 > pieces.size
 }
 
 // The place of a piece, which is likelier the more it needs attention. He keeps his leading hand on
@@ -56,24 +70,25 @@ fn choose(pieces: [Piece], edit rng: Rng, need: fn(Piece) -> F64) -> Vec {
   vec(pieces[index].body.at.x.abs(), pieces[index].body.at.y)
 }
 
-fn drum_on(place: Vec, edit rng: Rng) -> List<Gesture> {
-  wander = vec(rng.float() * 70.0, (rng.float() - 0.5) * 120.0)
+fn chop_at(place: Vec) -> List<Gesture> {
   [
-    Gesture { to: place, ticks: beat_ticks, is_pressed: false },
-    Gesture { to: place.mix(wander, 0.5), ticks: beat_ticks * 9, is_pressed: true },
+    Gesture { to: place, ticks: 2 * beat_ticks - 3, is_pressed: false },
+    Gesture { to: place, ticks: 3, is_pressed: true },
   ]
 }
 
 // Gets behind a piece that has strayed, and tosses it onto the hot middle.
 fn sweep_in(place: Vec) -> List<Gesture> {
   outward = place.normalize_or_zero()
+  sweep(griddle.keep_inside(place + outward * 60.0, 0), outward * vec(150, 100))
+}
+
+fn spread_out(y: F64) -> List<Gesture> { sweep(vec(-30, y), vec(60, y * 0.7)) }
+
+fn sweep(from: Vec, to: Vec) -> List<Gesture> {
   [
-    Gesture {
-      to: griddle.keep_inside(place + outward * 60.0, 0),
-      ticks: beat_ticks,
-      is_pressed: false,
-    },
-    Gesture { to: outward * 85.0, ticks: beat_ticks * 2, is_pressed: true },
-    Gesture { to: outward * 150.0, ticks: beat_ticks, is_pressed: false },
+    Gesture { to: from, ticks: beat_ticks, is_pressed: false },
+    Gesture { to, ticks: beat_ticks * 4 / 3, is_pressed: true },
+    Gesture { to, ticks: beat_ticks * 2 / 3, is_pressed: false },
   ]
 }

@@ -2,15 +2,15 @@
 import ../rules/batch { Batch, Cut }
 import ../rules/griddle { half_depth, half_width }
 import ../rules/piece { Piece }
-import ../rules/plane { Vec, vec }
+import ../rules/plane { Vec, ease, vec }
 
 // The griddle is divided into square cells, which are small enough that a crumb covers a few.
 const cell_size = 4.0
 const columns = (2.0 * half_width / cell_size).to_int_clamped()
 const rows = (2.0 * half_depth / cell_size).to_int_clamped()
 
-// A piece slides if there are more layers than this under it.
-const steady_layers = 1.3
+// A piece slides if there are more layers than this under it, and a small one slides fastest.
+const steady_layers = 1.0
 
 // `top` is the index of the highest piece, if there are any layers.
 data Cell { layers: Int = 0, top: Size = 0 }
@@ -65,7 +65,8 @@ fn Pile.lay(edit self, edit batch: Batch, index: Size) {
   if lower is some(other) { @contacts.push(Contact { upper: index, lower: other }) }
   body.support = if covered * 2 > places.size { :heap } else { :steel }
   excess = (F64(layers) / F64(places.size) - steady_layers).clamp(0.0, 3.0)
-  body.velocity += downhill.normalize_or_zero() * (excess * 4.0)
+  body.velocity += downhill.normalize_or_zero()
+    * (excess * 11.0 * ease(70, 15, batch.pieces[index].figure.reach))
   batch.move(index, body)
 }
 

@@ -12,6 +12,7 @@ pub const plate_at = serving_place + vec(-95, 0)
 pub const plate_radius = 200.0
 pub const saucer_radius = 60.0
 const mound_radius = 150.0
+const ring_size = 48
 
 // The picking begins once the food has landed, and has been seen for a moment.
 const picking_starts = 2.4
@@ -76,22 +77,23 @@ fn mound(pieces: [Piece]) -> List<Vec> {
   var middle = Vec.zero()
   for piece in pieces { middle += piece.body.at / F64(pieces.size) }
   offsets = pieces.map(piece => piece.body.at - middle)
-  outward = ranks(offsets.map(offset => offset.length()))
-  around = ranks(offsets.map(offset => offset.y.atan2(offset.x)))
-  List.filled_by(pieces.size, k => {
-    radius = outward[k].pow(0.56) * (mound_radius - pieces[k].figure.reach * 0.6)
-    plate_at + direction(around[k] * tau - pi) * radius
-  })
-}
+  from_the_middle = List.filled_by(pieces.size, k => k).sorted_by(k => offsets[k].length())
 
-// Where each value comes among the others, from 0.0 up to 1.0.
-fn ranks(values: [F64]) -> List<F64> {
-  var ranked = List.filled(values.size, 0.0)
-  for rank, index in List.filled_by(values.size, k => k).sorted_by(k => values[k]) {
-    ranked[index] = F64(rank) / F64(values.size)
+  // Each ring of pieces is spread evenly around the plate, which leaves no bare patches.
+  var places = List.filled(pieces.size, plate_at), placed = 0
+  for ring in from_the_middle.chunks(ring_size) {
+    for rank, k in ring.sorted_by(k => offsets[k].y.atan2(offsets[k].x)) {
+      inside = F64(placed + ring.count(other => offsets[other].length() < offsets[k].length()))
+        / F64(pieces.size)
+      radius = inside.sqrt() * (mound_radius - pieces[k].figure.reach * 0.6)
+      places[k] += direction((F64(rank) + 0.5) / F64(ring.size) * tau - pi) * radius
+        + strewn(k) * 7.0
+    }
+
+    placed += ring.size
   }
 
-  ranked
+  places
 }
 
 // Successive numbers give points that are spread evenly over a circle of radius 1.0.

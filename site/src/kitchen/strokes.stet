@@ -61,7 +61,7 @@ pub fn push(edit batch: Batch, pose: Pose, travel: Vec) {
 // Throws the bank of food that's ahead of the scraper. A faster scrape throws it higher and
 // farther.
 pub fn toss(edit batch: Batch, pose: Pose, velocity: Vec, edit rng: Rng) {
-  strength = ease(0, 1300, velocity.length())
+  strength = ease(-300, 1100, velocity.length())
   for index in 0..batch.pieces.size {
     var body = batch.pieces[index].body
     place = pose.measure(body.at)
@@ -75,7 +75,7 @@ pub fn toss(edit batch: Batch, pose: Pose, velocity: Vec, edit rng: Rng) {
     }
 
     body.launch(
-      forward + scatter(edit rng, 50.0 + 110.0 * strength),
+      forward + scatter(edit rng, 70.0 + 130.0 * strength),
       spread(edit rng, -7, 7),
       flight,
     )
