@@ -1,14 +1,24 @@
-// The page: it steps the world 60 times a second, and draws it on each frame.
+// The page: it passes on input, steps the world 60 times a second, and draws it on each frame.
 import browser
 import gpu
 import graphics
+import widgets/shortcuts
 import ./draw/picture
-import ./pointer
+import ./page/controls { Controls }
+import ./page/pointer
+import ./page/status { Status, status_of }
+import ./page/ticket { Hint, SaucerLabels, Ticket }
 import ./rules/plane { tick_seconds }
-import ./world { World }
+import ./world { Command, World }
+
+// Judging a dish is too slow for every frame.
+const ticks_between_reports = 30
 
 var screen: HTMLCanvasElement? = none
 var has_gpu: Bool? = none
+var report: Status? = none
+var commands: List<Command> = []
+var listener = shortcuts.Listener()
 
 // A browser may take its GPU away, as after a long sleep, and then have none for a while.
 task find_gpu {
@@ -24,18 +34,21 @@ task find_gpu {
 }
 
 task play {
-  run while @has_gpu == true and @screen is some(canvas)
+  run while @screen is some(canvas)
 
-  var world = World(1)
+  var world = World(u64(Random.below(1_000_000)))
   var last_frame = await Window.next_frame(), unspent = tick_seconds / 4.0
   loop {
     now = await Window.next_frame()
+    seconds = (now - replace(edit last_frame, now)) / 1000.0
+
+    // The world keeps nothing on the GPU, so without one it just waits.
+    if @has_gpu != true { continue }
 
     // Ticks are all the same length. A hidden tab gets no frames, so the gap is limited.
-    unspent = min(unspent + (now - last_frame) / 1000.0, 6.25 * tick_seconds)
-    last_frame = now
+    unspent = min(unspent + seconds, 6.25 * tick_seconds)
     while unspent >= tick_seconds {
-      world.step(pointer.grip_for_tick())
+      tick(edit world)
       unspent -= tick_seconds
     }
 
@@ -44,17 +57,43 @@ task play {
   }
 }
 
+fn tick(edit world: World) {
+  asked = replace(edit @commands, [])
+  for command in asked { world.obey(command) }
+  world.step(pointer.grip_for_tick())
+
+  has_news = not asked.is_empty() or @report?.has_cook != (world.cook is not none)
+  if has_news or world.ticks % ticks_between_reports == 0 { @report = status_of(world) }
+}
+
 view Page() {
-  <main>
+  <main
+    class="dark"
+    on.keydown={
+      if @listener.press(event, controls.keys) is some(command) { @commands.push(command) }
+    }
+  >
     <canvas
       role="img"
-      aria-label="A griddle at a street stall."
+      aria-label="Two scrapers chop roti, vegetables and egg on a griddle."
       on.mount={@screen = element}
       on.pointerdown={pointer.press(event)}
       on.pointermove={pointer.move(event)}
       on.pointerup={pointer.release()}
       on.pointercancel={pointer.release()}
     ></canvas>
-    if @has_gpu == false { <p>"This page needs WebGPU."</p> }
+    <header>
+      <h1>"Two Blades on a Griddle"</h1>
+      if @has_gpu == false {
+        <p class="hint">"This page needs WebGPU."</p>
+      } else if @report is some(status) {
+        <Hint status={status}/>
+      }
+    </header>
+    if @report is some(status) {
+      <Ticket status={status}/>
+      if status.stage is :served(verdict) { <SaucerLabels verdict={verdict}/> }
+      <footer><Controls status={status} on.command={@commands.push(value)}/></footer>
+    }
   </main>
 }

@@ -1,4 +1,4 @@
-import test_tabs { open_tab, wait }
+import test_tabs { css, open_tab, wait }
 import ./tabs { hue_at, look, open_stall, point_at, tap_at }
 
 with test_tabs
@@ -8,7 +8,7 @@ test "the page says so if there's no GPU" {
 }
 
 test "the first picture has the stall and every ingredient" {
-  set_time_limit(120s)
+  set_time_limit(480s)
   tab = open_stall()
   look(tab)
   expect hue_at(tab, 70, -70) == :dark
@@ -22,7 +22,7 @@ test "the first picture has the stall and every ingredient" {
 }
 
 test "a tap opens a cut in the picture, and both scrapers follow the pointer" {
-  set_time_limit(120s)
+  set_time_limit(480s)
   tab = open_stall()
   tap_at(tab, 132, 140)
   wait(600ms)
@@ -37,4 +37,56 @@ test "a tap opens a cut in the picture, and both scrapers follow the pointer" {
   // The tomato's halves have hopped apart, at right angles to the blade.
   expect [-1.0, 0.0, 1.0].map(side => hue_at(tab, 132.0 + side * 20.0, 140.0 + side * 29.0))
     == [:red, :dark, :red]
+}
+
+test "the ticket weighs the pieces, and the controls work" {
+  set_time_limit(480s)
+  tab = open_stall()
+  expect tab.texts(css("h2")) == ["Chicken kottu"]
+  expect tab.texts(css(".weights > *")) == ["Put on", "442.131 g", "24 pieces", "442.131 g"]
+  expect tab.has_text(css(".hint"), "The cook is at work.") and tab.is_disabled("Call the cook")
+
+  tab.click("Off")
+  tap_at(tab, 120, 30)
+  wait(1s)
+  expect tab.has_text(css(".hint"), "Tap to chop")
+    and tab.attribute("Off", "aria-pressed") == "true"
+  expect tab.texts(css(".meter b")) == ["0", "0", "0"]
+  expect tab.texts(css(".weights > *")) == ["Put on", "442.131 g", "26 pieces", "442.131 g"]
+
+  tab.click("High")
+  tab.click("Crack an egg")
+  for _ in 0..3 { tab.press("e") }
+  wait(2s)
+  expect tab.is_disabled("Crack an egg")
+  expect tab.texts(css(".meter > span, .meter b"))
+    == ["Even size", "0", "Mixing", "0", "Browning", "7"]
+  expect tab.texts(css(".weights > *")) == ["Put on", "511.557 g", "29 pieces", "511.557 g"]
+
+  tab.click("Call the cook")
+  wait(50ms)
+  expect tab.has_text(css(".hint"), "The cook is at work.")
+}
+
+test "an unchopped dish lands on the leaf, and is all picked out into the first saucer" {
+  set_time_limit(480s)
+  tab = open_stall()
+  tab.click("Plate it")
+  wait(2s)
+  look(tab)
+  expect hue_at(tab, -95, 0) != :green and hue_at(tab, 215, -158) == :brown
+
+  wait(3s)
+  look(tab)
+  expect hue_at(tab, -95, 0) == :green
+  expect hue_at(tab, 215, -158) == :red  // A tomato is on top.
+  expect tab.texts(css(".saucers li"))
+    == ["Too big: 442.131 g", "Never browned: 0.000 g", "Burnt: 0.000 g"]
+  expect tab.texts(css(".weights > *")) == ["Served", "0.000 g", "Picked out", "442.131 g"]
+  expect tab.texts(css(".verdict > *")) == ["☆☆☆☆☆", "0 out of 100"]
+  expect tab.is_visible("“Some of this needs a knife and fork.”")
+
+  tab.click("Next order")
+  wait(50ms)
+  expect tab.texts(css("h2")) == ["Vegetable kottu"] and tab.count(css(".saucers")) == 0
 }

@@ -1,7 +1,7 @@
 // Follows the pointer, as a grip on the leading scraper.
-import ./draw/scene { camera_for }
-import ./kitchen/wrist { Grip, resting_place }
-import ./rules/plane { vec }
+import ../draw/scene { camera_for }
+import ../kitchen/wrist { Grip, resting_place }
+import ../rules/plane { vec }
 
 var grip = Grip { at: resting_place }
 

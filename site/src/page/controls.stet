@@ -1,0 +1,39 @@
+// The buttons under the griddle, and their keys.
+import icons { Icon }
+import widgets/shortcuts
+import ../rules/griddle { Flame }
+import ../world { Command }
+import ./status { Status }
+
+pub const keys: List<shortcuts.Command<Command>> = [
+  shortcuts.Command { id: :crack_egg, label: "Crack an egg", keys: "e" },
+  shortcuts.Command { id: :call_cook, label: "Call the cook", keys: "c" },
+  shortcuts.Command { id: :serve, label: "Plate it", keys: "p" },
+  shortcuts.Command { id: :next_order, label: "Next order", keys: "n" },
+]
+
+pub view Controls(status: Status, on.command: Command) {
+  if status.stage is :served(_) {
+    <button class="primary" on.click={on.command(:next_order)}>
+      "Next order" <Icon name={icons.arrow_right}/>
+    </button>
+  } else {
+    <div class="segmented" role="group" aria-label="Flame">
+      <span><Icon name={icons.flame}/></span>
+      for flame in Flame.all {
+        <button aria-pressed={flame == status.flame} on.click={on.command(:set_flame(flame))}>
+          {flame.label}
+        </button>
+      }
+    </div>
+    <button disabled={status.eggs_left == 0} on.click={on.command(:crack_egg)}>
+      <Icon name={icons.egg}/>"Crack an egg"
+    </button>
+    <button disabled={status.has_cook} on.click={on.command(:call_cook)}>
+      <Icon name={icons.chef_hat}/>"Call the cook"
+    </button>
+    <button class="primary" on.click={on.command(:serve)}>
+      <Icon name={icons.utensils}/>"Plate it"
+    </button>
+  }
+}

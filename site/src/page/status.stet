@@ -1,0 +1,57 @@
+// What the page's text says about the world.
+import ../kitchen/judge { Marks }
+import ../kitchen/menu { Dish }
+import ../kitchen/plate { Verdict }
+import ../rules/griddle { Flame }
+import ../world { World }
+
+// `put_on` is what the whole ingredients weighed, and `weight` is what their pieces add up to now.
+pub data Progress { marks: Marks, pieces: Int, put_on: Int, weight: Int }
+
+pub type Stage = cooking(Progress) | served(Verdict)
+
+pub data Status { dish: Dish, stage: Stage, flame: Flame, eggs_left: Int, has_cook: Bool }
+
+pub fn status_of(world: World) -> Status {
+  Status {
+    dish: world.dish,
+    stage: stage_of(world),
+    flame: world.kitchen.flame,
+    eggs_left: world.kitchen.eggs_left,
+    has_cook: world.cook is not none,
+  }
+}
+
+fn stage_of(world: World) -> Stage {
+  if world.is_serving and world.plate is some(plate) { return :served(plate.verdict) }
+  pieces = world.kitchen.batch.pieces
+  :cooking(Progress {
+    marks: judge.mark(pieces),
+    pieces: pieces.size,
+    put_on: world.kitchen.batch.weight,
+    weight: judge.weight_of(pieces),
+  })
+}
+
+// Every milligram is shown, so that a reader can see that the weights add up.
+pub fn in_grams(milligrams: Int) -> Text {
+  "{milligrams / 1000}.{(milligrams % 1000).zero_pad(3)} g"
+}
+
+expect in_grams(412_030) == "412.030 g" and in_grams(0) == "0.000 g"
+
+// The customer mentions whatever was worst.
+pub fn remark_on(marks: Marks) -> Str {
+  worst = min(marks.size, min(marks.mixing, marks.browning))
+  if marks.stars() == 5 { return "Niyamai! The best on Galle Road." }
+  if marks.size == worst { return "Some of this needs a knife and fork." }
+  if marks.mixing == worst {
+    "Each spoonful is a different dish."
+  } else {
+    "I like it golden, on both sides."
+  }
+}
+
+expect remark_on(Marks { size: 90, mixing: 20, browning: 60 }).starts_with("Each spoonful")
+expect remark_on(Marks { size: 90, mixing: 80, browning: 60 }).starts_with("I like it golden")
+expect remark_on(Marks { size: 90, mixing: 80, browning: 90 }).starts_with("Niyamai")

@@ -1,0 +1,78 @@
+// The order's ticket, which follows the cooking and then gives the verdict.
+import ../kitchen/judge { Fault, Marks }
+import ../kitchen/plate { Verdict, saucer_at, saucer_radius, serving_place }
+import ./status { Status, in_grams, remark_on }
+
+pub view Ticket(status: Status) {
+  <aside class="ticket" aria-label="The order">
+    <h2>{status.dish.title}</h2>
+    match status.stage {
+      :cooking(progress) => {
+        <Meters marks={progress.marks}/>
+        <dl class="weights">
+          <Weight label="Put on" milligrams={progress.put_on}/>
+          <Weight label="{progress.pieces} pieces" milligrams={progress.weight}/>
+        </dl>
+      }
+      :served(verdict) => {
+        stars = verdict.marks.stars()
+        <Meters marks={verdict.marks}/>
+        <dl class="weights">
+          <Weight label="Served" milligrams={verdict.served}/>
+          <Weight label="Picked out" milligrams={verdict.picked.sum()}/>
+        </dl>
+        <div class="verdict">
+          <span class="stars" role="img" aria-label="{stars} of 5 stars">
+            {"★".repeat(stars) + "☆".repeat(5 - stars)}
+          </span>
+          <strong>"{verdict.marks.overall()} out of 100"</strong>
+        </div>
+      }
+    }
+  </aside>
+}
+
+view Meters(marks: Marks) {
+  <div class="meters">
+    <Meter label="Even size" mark={marks.size}/>
+    <Meter label="Mixing" mark={marks.mixing}/>
+    <Meter label="Browning" mark={marks.browning}/>
+  </div>
+}
+
+view Meter(label: Str, mark: Int) {
+  <div class="meter">
+    <span>"{label} "</span>
+    <b>"{mark}"</b>
+    <div class="track"><div style.width="{mark}%"></div></div>
+  </div>
+}
+
+view Weight(label: Str, milligrams: Int) {
+  <dt>{label}</dt>
+  <dd>{in_grams(milligrams)}</dd>
+}
+
+pub view Hint(status: Status) {
+  <p class="hint" role="status">
+    if status.stage is :served(verdict) {
+      "“{remark_on(verdict.marks)}”"
+    } else if status.has_cook {
+      "The cook is at work. Press on the griddle to take the red scraper."
+    } else {
+      "Tap to chop, hold to drum, and drag fast to toss. The blue scraper follows a beat later."
+    }
+  </p>
+}
+
+pub view SaucerLabels(verdict: Verdict) {
+  // One percent of this box is a millimeter on the counter.
+  <ul class="saucers" aria-label="Picked out">
+    for fault in Fault.all {
+      at = saucer_at(fault) - serving_place
+      <li style.left="{at.x}%" style.top="{at.y + saucer_radius}%">
+        "{fault.label}: {in_grams(verdict.picked[Int(fault)])}"
+      </li>
+    }
+  </ul>
+}
