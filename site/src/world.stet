@@ -4,6 +4,7 @@ import ./kitchen/cook { Cook }
 import ./kitchen/kitchen { Kitchen }
 import ./kitchen/menu { Dish }
 import ./kitchen/plate { Plate, serving_place }
+import ./kitchen/vapor { Vapor }
 import ./kitchen/wrist { Grip, resting_place }
 import ./rules/griddle { Flame }
 import ./rules/plane { Vec, ease, tick_seconds, ticks_per_second, vec }
@@ -18,6 +19,7 @@ pub type Command = crack_egg | set_flame(Flame) | serve | next_order | call_cook
 pub type World {
   pub readonly dish: Dish,
   pub readonly kitchen: Kitchen,
+  pub readonly vapor: Vapor,
   pub readonly cook: Cook?,
   pub readonly plate: Plate? = none,
   pub readonly is_serving: Bool = false,
@@ -31,7 +33,7 @@ pub type World {
 pub fn World.new(seed: u64) -> World {
   var rng = random.new(seed)
   kitchen = Kitchen(Dish.chicken.lay_out(edit rng), rng.next())
-  World { dish: :chicken, kitchen, cook: Cook(rng.next()), rng }
+  World { dish: :chicken, kitchen, vapor: Vapor(seed), cook: Cook(rng.next()), rng }
 }
 
 // The place that's in the middle of the view.
@@ -49,7 +51,15 @@ pub fn World.step(edit self, player: Grip) {
     @kitchen.step(grip)
   }
 
+  @stir_the_air()
   if @cooks_chore() is some(chore) { @obey(chore) }
+}
+
+fn World.stir_the_air(edit self) {
+  @vapor.drift()
+  @vapor.rise_from(@kitchen.batch.pieces, @kitchen.flame)
+  for motion in @kitchen.motions { @vapor.splash(motion) }
+  if @pan == 1.0 and @plate?.verdict.served != 0 { @vapor.rise_from_plate() }
 }
 
 // Decides who has the scrapers.

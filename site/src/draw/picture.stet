@@ -6,6 +6,7 @@ import ../kitchen/kitchen { Kitchen }
 import ../kitchen/plate { Plate }
 import ../rules/plane { tick_seconds }
 import ../world { World }
+import ./haze
 import ./morsels { Morsels }
 import ./scene { Scene, camera_for, lamplight }
 import ./scrapers
@@ -29,9 +30,11 @@ pub fn draw(canvas: HTMLCanvasElement, world: World) {
     stall.draw(edit pass, scene)
     tableware.draw(edit pass, scene)
     food_on_griddle(world.kitchen, is_high: false).draw(edit pass, scene)
+    haze.draw(edit pass, scene, world.vapor.puffs.filter(puff => puff.kind == :oil))
     scrapers.draw(edit pass, scene, world.kitchen.motions)
     food_on_griddle(world.kitchen, is_high: true).draw(edit pass, scene)
     if world.plate is some(plate) and focus.x > 0 { served_food(plate).draw(edit pass, scene) }
+    haze.draw(edit pass, scene, world.vapor.puffs.filter(puff => puff.kind != :oil))
     pass.fill_with_alpha(:multiply, pixel => lamplight(pixel.position_2d() - focus).opaque())
   })
 }
