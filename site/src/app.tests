@@ -19,6 +19,15 @@ test "the first picture has the stall and every ingredient" {
   expect hue_at(tab, 27, -131) == :pink
   expect hue_at(tab, 153, -107) == :orange
   expect hue_at(tab, 0, 135) == :red
+  expect hue_at(tab, -303, 0) == :blue
+
+  // The flame goes out, and an egg goes from the bowl.
+  expect hue_at(tab, -378, -165) == :cream
+  tab.click("Off")
+  tab.click("Crack an egg")
+  wait(50ms)
+  look(tab)
+  expect hue_at(tab, -303, 0) == :dark and hue_at(tab, -378, -165) == :brown
 }
 
 test "a tap opens a cut in the picture, and both scrapers follow the pointer" {

@@ -6,6 +6,7 @@ import ../kitchen/kitchen { Kitchen }
 import ../kitchen/plate { Plate }
 import ../rules/plane { tick_seconds }
 import ../world { World }
+import ./condiments
 import ./haze
 import ./morsels { Morsels }
 import ./scene { Scene, camera_for, lamplight }
@@ -29,6 +30,7 @@ pub fn draw(canvas: HTMLCanvasElement, world: World) {
     pass.camera = camera
     stall.draw(edit pass, scene)
     tableware.draw(edit pass, scene)
+    condiments.draw(edit pass, scene, world.kitchen.eggs_left)
     food_on_griddle(world.kitchen, is_high: false).draw(edit pass, scene)
     haze.draw(edit pass, scene, world.vapor.puffs.filter(puff => puff.kind == :oil))
     scrapers.draw(edit pass, scene, world.kitchen.motions)

@@ -1,9 +1,10 @@
-// The plate with its banana leaf, and the clay saucers for what's picked out.
+// The plate with its banana leaf, and the clay saucers for condiments and for what's picked out.
 import gpu
 import graphics { RenderPass }
 import shading { Quad, Rgb, Rgba, Vec2, abs, noise, rgb, sin, smoothstep, vec2 }
 import ../kitchen/judge { Fault }
 import ../kitchen/plate { plate_at, plate_radius, saucer_at, saucer_radius }
+import ./condiments
 import ./scene { Scene, lit, mottle }
 
 data Dish { at: Vec2, radius: F32, is_plate: Bool = false }
@@ -11,6 +12,7 @@ data Dish { at: Vec2, radius: F32, is_plate: Bool = false }
 pub fn draw(edit pass: RenderPass, scene: Scene) {
   var dishes =
     Fault.all.map(fault => Dish { at: saucer_at(fault).to_f32(), radius: F32(saucer_radius) })
+  for at in condiments.bowls(scene) { dishes.push(Dish { at, radius: 57 }) }
   dishes.push(Dish { at: plate_at.to_f32(), radius: F32(plate_radius), is_plate: true })
   pass.draw_quads(
     gpu.Buffer.of(dishes),
@@ -44,7 +46,7 @@ fn leaf_on_enamel(offset: Vec2, radius: F32, scene: Scene) -> Rgb {
   enamel = lit(
     rgb(0.82, 0.8, 0.72).mix(rgb(0.015, 0.04, 0.3), stripes),
     offset.normalize_or_zero() * slope,
-    0.3,
+    0.1,
   )
   outside_leaf = 22 + noise(offset * 0.025) * 7 - inset
   (enamel * (0.5 + 0.5 * smoothstep(0, 5, outside_leaf))).mix(

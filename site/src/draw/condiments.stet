@@ -1,0 +1,103 @@
+// The things that stand around on the counter. The eggs in their bowl are the ones left to crack.
+import gpu
+import graphics { RenderPass }
+import shading { Quad, Rgb, Rgba, Vec2, abs, cos, direction, noise, rgb, smoothstep, vec2 }
+import ./scene { Scene, lit, mottle }
+
+type Kind = egg | lime | leaf | chili_flakes | gravy
+
+// An oval with these radii, which is rotated by `turn`.
+data Item { kind: Kind, at: Vec2, radii: Vec2, turn: Vec2 = vec2(1, 0) }
+
+fn is_narrow(scene: Scene) -> Bool { scene.camera.size.y > 700 }
+
+// The bowls of eggs, limes, chili and gravy are beside the griddle, or in a narrow window above and
+// below it.
+pub fn bowls(scene: Scene) -> [Vec2; 4] {
+  if is_narrow(scene) {
+    return [vec2(-190, 295), vec2(40, 305), vec2(200, 292), vec2(-170, -292)]
+  }
+
+  [vec2(-378, -140), vec2(-386, -5), vec2(-377, 130), vec2(380, 40)]
+}
+
+fn items(scene: Scene, eggs_left: Int) -> List<Item> {
+  [eggs, limes, chili, gravy] = bowls(scene)
+  var all: List<Item> = [
+    Item { kind: :chili_flakes, at: chili, radii: vec2(44, 44) },
+    Item { kind: :gravy, at: gravy, radii: vec2(49, 49) },
+  ]
+  for k in 0..3 {
+    around = direction(F32(k) * 2.1 + 0.5)
+    all.push(Item { kind: :lime, at: limes - around * 24, radii: vec2(22, 22), turn: around })
+    if k < eggs_left {
+      all.push(Item { kind: :egg, at: eggs + around * 25, radii: vec2(19, 25), turn: around })
+    }
+  }
+
+  all + sprig(gravy + (if is_narrow(scene) { vec2(300, 40) } else { vec2(-35, 190) }))
+}
+
+// Curry leaves grow in pairs, which get smaller toward the tip.
+fn sprig(base: Vec2) -> List<Item> {
+  List.filled_by(12, k => {
+    length = 20 - F32(k) * 0.6
+    turn = direction(if k % 2 == 0 { -1.9 } else { -0.1 })
+    at = base + direction(-1) * (F32(k) * 8) + turn * (length - 2)
+    Item { kind: :leaf, at, radii: vec2(length, length * 0.4), turn }
+  })
+}
+
+pub fn draw(edit pass: RenderPass, scene: Scene, eggs_left: Int) {
+  pass.draw_quads(
+    gpu.Buffer.of(items(scene, eggs_left)),
+    :alpha,
+    item => Quad.square(item.at, max(item.radii.x, item.radii.y) + 10),
+    (pixel, item) => item.color(pixel.position_2d() - item.at, scene),
+  )
+}
+
+// This is 1.0 long on the item's edge.
+fn Item.on_oval(self, offset: Vec2) -> Vec2 { offset.rotate(@turn * vec2(1, -1)) / @radii }
+
+fn Item.distance_to(self, offset: Vec2) -> F32 {
+  at = @on_oval(offset)
+  size = if @kind == :leaf { abs(at.y) + at.x * at.x } else { at.length() }
+  (size - 1) * min(@radii.x, @radii.y)
+}
+
+fn Item.color(self, offset: Vec2, scene: Scene) -> Rgba {
+  at = @on_oval(offset)
+  dome = at.rotate(@turn) * (0.6 + at.length_squared())
+  specks = mottle(offset * 0.4)
+  color = match @kind {
+    :egg => lit(rgb(0.8, 0.55, 0.35) * (0.93 + specks * 0.14), dome, 0.1)
+    :lime => lit(lime(at, specks), dome * 0.2, 0.1)
+    :leaf => lit(rgb(0.04, 0.2, 0.015) * (1 + smoothstep(0.16, 0, abs(at.y))), dome * 0.5, 0.05)
+    :chili_flakes => lit(chili_flakes(specks), dome * 0.5, 0)
+    :gravy => lit(gravy(offset, specks), dome * -0.25, 0.25)
+  }
+
+  shadow = smoothstep(5, -3, @distance_to(offset - vec2(1.5, 2))) * 0.65
+  scene.over_shadow(color, @distance_to(offset), shadow)
+}
+
+fn lime(at: Vec2, specks: F32) -> Rgb {
+  walls = smoothstep(0.1, 0.03, abs(cos(at.y.atan2(at.x + 0.0001) * 4.5)) * at.length())
+  (rgb(0.4, 0.58, 0.06) * (0.75 + specks * 0.5))
+    .mix(rgb(0.8, 0.86, 0.5), max(walls, smoothstep(0.76, 0.8, at.length())))
+    .mix(rgb(0.06, 0.28, 0.01), smoothstep(0.86, 0.92, at.length()))
+}
+
+fn chili_flakes(specks: F32) -> Rgb {
+  rgb(0.12, 0.004, 0.002)
+    .mix(rgb(0.65, 0.035, 0.008), smoothstep(0.3, 0.55, specks))
+    .mix(rgb(0.9, 0.5, 0.08), smoothstep(0.69, 0.73, specks))
+}
+
+// Red oil has separated out on top of the curry.
+fn gravy(offset: Vec2, specks: F32) -> Rgb {
+  oil = smoothstep(0.5, 0.62, noise(offset * 0.07 + 5) * 0.6 + offset.length() / 170 + specks * 0.1)
+  rgb(0.62, 0.27, 0.015).mix(rgb(0.42, 0.06, 0.004), oil)
+    * (0.4 + 0.6 * smoothstep(0.2, 0.27, specks))
+}
