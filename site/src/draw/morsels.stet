@@ -27,6 +27,7 @@ data Morsel {
   upper: F32,
   lower: F32,
   doneness: F32,
+  toward_egg: Vec2,
   is_shadow: Bool = false,
 }
 
@@ -35,7 +36,7 @@ pub type Morsels { morsels: List<Morsel> = [], sides: List<Side> = [] }
 
 pub fn Morsels.new() -> Morsels { Morsels {} }
 
-pub fn Morsels.add(edit self, piece: Piece, placement: Placement) {
+pub fn Morsels.add(edit self, piece: Piece, placement: Placement, toward_egg: Vec2 = Vec2.zero()) {
   // A piece looks larger as it flies toward the viewer, and still has some width when it's on edge.
   flatness = max(placement.facing.abs(), 0.2).copysign(placement.facing)
   stretch = vec2(1, F32(flatness)) * F32(1.0 + placement.height / 420.0)
@@ -51,6 +52,7 @@ pub fn Morsels.add(edit self, piece: Piece, placement: Placement) {
     height: F32(placement.height),
     thickness: F32(piece.food.thickness),
     turn,
+    toward_egg,
     stretch,
     center: piece.figure.center.to_f32(),
     first_side,
@@ -137,7 +139,11 @@ fn Morsel.color(self, offset: Vec2, outside: F32, outward: Vec2, scene: Scene) -
   at = @center + offset.rotate(@turn * vec2(1, -1)) / @stretch
   bumps = vec2(noise(at * 0.2), noise(at * 0.2 + 31)) - 0.5
   edge = outside + bumps.x * 0.9
-  raw = skins.color_of(@food, at, @doneness)
+
+  // A glued piece is smeared with egg on the side that's stuck.
+  smear =
+    smoothstep(0, 1.5, offset.dot(@toward_egg) + bumps.y * 7 - @radius * 0.1) * @toward_egg.length()
+  raw = skins.color_of(@food, at, @doneness).mix(skins.scrambled(bumps.x), smear * 0.9)
   on_top = scene.coverage(edge)
   color = skins.seared(raw, at, mix(@lower * 0.8, @upper, on_top)) * mix(0.65, 1, on_top)
   slope = outward * (smoothstep(-2.2, 0.3, edge) * 0.9) + bumps.rotate(@turn) * 0.4

@@ -44,9 +44,12 @@ pub fn draw(canvas: HTMLCanvasElement, world: World) {
 // The pieces that have been tossed above the scrapers, or else the rest.
 fn food_on_griddle(kitchen: Kitchen, is_high: Bool = false) -> Morsels {
   var food = Morsels()
+  bearings = kitchen.glue.bearings(kitchen.batch.pieces)
   for index in kitchen.pile.order {
     piece = kitchen.batch.pieces[index]
-    if (piece.body.height() > 40.0) == is_high { food.add(piece, piece.body.placement()) }
+    if (piece.body.height() > 40.0) == is_high {
+      food.add(piece, piece.body.placement(), bearings[index].to_f32())
+    }
   }
 
   food

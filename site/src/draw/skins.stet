@@ -53,6 +53,10 @@ fn egg(at: Vec2, blotches: F32, doneness: F32) -> Rgb {
   white.mix(yolk, smoothstep(17 + doneness * 5, 16, from_yolk)) + shine
 }
 
+pub fn scrambled(streak: F32) -> Rgb {
+  rgb(1, 0.68, 0.04).mix(rgb(0.97, 0.92, 0.7), smoothstep(-0.1, 0.4, streak))
+}
+
 fn leek(at: Vec2) -> Rgb {
   stalk = rgb(0.5, 0.72, 0.2).mix(rgb(0.035, 0.27, 0.025), smoothstep(-65, 20, at.x))
   stalk * (0.8 + noise(at * vec2(0.02, 0.8)) * 0.4)

@@ -2,6 +2,7 @@
 import ../rules/batch { Batch, Cut }
 import ../rules/body { Body }
 import ../rules/piece { Edge, Piece, cooked_through }
+import ../rules/plane { Vec, vec }
 import ./pile { Contact }
 
 // An egg can hold this many pieces, which keeps clumps to a mouthful.
@@ -71,6 +72,17 @@ fn nearer_part(pieces: [Piece], cut: Cut, to: Size) -> Size {
 fn straddles(ends: Edge, line: Edge) -> Bool {
   span = line.to - line.from
   span.cross(ends.from - line.from) * span.cross(ends.to - line.from) < 0.0
+}
+
+// For each piece, the direction of the egg that holds it, or zero.
+pub fn Glue.bearings(self, pieces: [Piece]) -> List<Vec> {
+  var bearings = List.filled(pieces.size, vec(0, 0))
+  for bond in @bonds {
+    bearings[bond.other] =
+      (pieces[bond.egg].body.at - pieces[bond.other].body.at).normalize_or_zero()
+  }
+
+  bearings
 }
 
 // Makes glued pieces slide, fly and turn over together.

@@ -1,6 +1,5 @@
 import ../rules/body { Flight }
 import ../rules/food { Food }
-import ../rules/plane { vec }
 import ../rules/samples { edge_at, square_at }
 
 // A leek lies on the right end of a piece that has cooked for this many ticks on medium.
@@ -26,6 +25,11 @@ test "a glued piece drags its egg along, unless it's jerked away" {
   batch.move(1, Body { at: vec(x, 0) })
   glue.hold(edit batch)
   expect (batch.pieces[0].body.at.x, glue.bonds.size) == (egg_x, bonds)
+}
+
+test "a glued piece knows which way its egg is" {
+  (glue, batch) = leek_on(:egg, 800)
+  expect glue.bearings(batch.pieces) == [vec(0, 0), vec(-1, 0)]
 }
 
 test "a clump is tossed as one" {
