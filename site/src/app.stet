@@ -6,6 +6,7 @@ import widgets/shortcuts
 import ./draw/picture
 import ./page/controls { Controls }
 import ./page/pointer
+import ./page/sound
 import ./page/status { Status, status_of }
 import ./page/ticket { Hint, SaucerLabels, Ticket }
 import ./rules/plane { tick_seconds }
@@ -61,6 +62,7 @@ fn tick(edit world: World) {
   asked = replace(edit @commands, [])
   for command in asked { world.obey(command) }
   world.step(pointer.grip_for_tick())
+  sound.play(world.kitchen, world.ticks)
 
   has_news = not asked.is_empty() or @report?.has_cook != (world.cook is not none)
   if has_news or world.ticks % ticks_between_reports == 0 { @report = status_of(world) }
@@ -69,6 +71,8 @@ fn tick(edit world: World) {
 view Page() {
   <main
     class="dark"
+    on.pointerdown={if not event.touch { sound.wake() }}
+    on.pointerup={sound.wake()}
     on.keydown={
       if @listener.press(event, controls.keys) is some(command) { @commands.push(command) }
     }

@@ -72,6 +72,9 @@ test "the ticket weighs the pieces, and the controls work" {
     == ["Even size", "0", "Mixing", "0", "Browning", "7"]
   expect tab.texts(css(".weights > *")) == ["Put on", "511.557 g", "29 pieces", "511.557 g"]
 
+  tab.click("Sound")
+  expect tab.attribute("Sound", "aria-pressed") == "false"
+
   tab.click("Call the cook")
   wait(50ms)
   expect tab.has_text(css(".hint"), "The cook is at work.")

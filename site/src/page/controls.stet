@@ -3,6 +3,7 @@ import icons { Icon }
 import widgets/shortcuts
 import ../rules/griddle { Flame }
 import ../world { Command }
+import ./sound
 import ./status { Status }
 
 pub const keys: List<shortcuts.Command<Command>> = [
@@ -36,4 +37,7 @@ pub view Controls(status: Status, on.command: Command) {
       <Icon name={icons.utensils}/>"Plate it"
     </button>
   }
+  <button class="icon" aria-label="Sound" aria-pressed={sound.is_on} on.click={sound.toggle()}>
+    <Icon name={if sound.is_on { icons.volume_2 } else { icons.volume_x }}/>
+  </button>
 }
