@@ -1,6 +1,7 @@
 // The stall's evening: one order after another is cooked and served, by the player or by the cook.
 import random { Rng }
 import ./kitchen/cook { Cook }
+import ./kitchen/judge { Mark }
 import ./kitchen/kitchen { Kitchen }
 import ./kitchen/menu { Dish }
 import ./kitchen/plate { Plate, serving_place }
@@ -76,14 +77,18 @@ fn World.cooks_chore(self) -> Command? {
     return if (try @plate?.seconds) > 12.0 { :next_order } else { none }
   }
 
-  if ticks % ticks_per_second == 0 { chore_after(ticks / ticks_per_second) } else { none }
+  if ticks == 0 or ticks % (2 * ticks_per_second) != 0 { return none }
+  chore_for(ticks / ticks_per_second, judge.mark(@kitchen.batch.pieces).browning)
 }
 
-table chore_after(seconds: Int) -> Command? {
-  34   => :crack_egg
-  66   => :set_flame(:high)
-  80   => :serve
-  else => none
+// The cook may take over at any point, so he goes by the browning as well as by how long he's
+// worked.
+table chore_for(seconds: Int, browning: Mark) -> Command? {
+  _  | 80..=100 => :serve
+  80 | _        => :serve
+  34 | 0..=65   => :crack_egg
+  62 | _        => :set_flame(:high)
+  _  | _        => none
 }
 
 // A command that doesn't apply now is ignored.

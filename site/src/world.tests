@@ -11,7 +11,9 @@ fn taken_over() -> World {
 test "left alone, the cook serves a good dish and starts the next" {
   set_time_limit(120s)
   var world = World(1)
-  leave_alone(edit world, 83)
+  while not world.is_serving { leave_alone(edit world, 1) }
+  expect 60 * 60 < world.ticks < 80 * 60
+  leave_alone(edit world, 3)
   expect world.is_serving and world.focus() == serving_place
   expect world.kitchen.batch.pieces.is_empty() and world.kitchen.eggs_left == 2
   expect world.plate is some(plate) and plate.verdict.marks.stars() >= 4

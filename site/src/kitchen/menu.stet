@@ -10,10 +10,10 @@ import ../rules/shapes { oval }
 
 // Each dish has the same base, and two ingredients of its own.
 pub table Dish | title: Str        | main: Food | side: Food {
-  egg          | "Egg kottu"       | :egg       | :tomato
+  egg          | "Egg kottu"       | :egg       | :cabbage
   chicken      | "Chicken kottu"   | :chicken   | :tomato
   vegetable    | "Vegetable kottu" | :cabbage   | :tomato
-  devilled     | "Devilled kottu"  | :chicken   | :cabbage
+  devilled     | "Devilled kottu"  | :chicken   | :chili
 }
 
 pub fn Dish.next(self) -> Dish { Dish.all[(Int(self) + 1) % Dish.all.size] }
