@@ -83,8 +83,8 @@ view Page() {
       on.mount={@screen = element}
       on.pointerdown={pointer.press(event)}
       on.pointermove={pointer.move(event)}
-      on.pointerup={pointer.release()}
-      on.pointercancel={pointer.release()}
+      on.pointerup={pointer.release(event)}
+      on.pointercancel={pointer.release(event)}
     ></canvas>
     <header>
       <h1>"Two Blades on a Griddle"</h1>

@@ -102,3 +102,20 @@ test "an unchopped dish lands on the leaf, and is all picked out into the first 
   wait(50ms)
   expect tab.texts(css("h2")) == ["Vegetable kottu"] and tab.count(css(".saucers")) == 0
 }
+
+test "a finger chops, and a second finger is ignored" {
+  set_time_limit(480s)
+  tab = open_stall()
+  tab.finger_down(css("canvas"), 765, 465)
+  tab.finger_down(css("canvas"), 600, 300, finger: 2)
+  wait(500ms)
+  tab.finger_up(finger: 2)
+  tab.finger_up()
+  expect tab.is_visible("24 pieces")
+
+  wait(500ms)
+  tab.finger_down(css("canvas"), 480, 232)
+  tab.finger_up()
+  wait(600ms)
+  expect not tab.is_visible("24 pieces") and tab.has_text(css(".weights"), "pieces")
+}
