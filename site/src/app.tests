@@ -1,5 +1,5 @@
-import test_tabs { css, open_tab, wait }
-import ./tabs { hue_at, look, open_stall, point_at, tap_at }
+import test_tabs { BrowserTab, css, open_tab, wait }
+import ./tabs { color_at, hue_at, look, open_stall, point_at, sweep_up, tap_at }
 
 with test_tabs
 
@@ -118,4 +118,43 @@ test "a finger chops, and a second finger is ignored" {
   tab.finger_up()
   wait(600ms)
   expect not tab.is_visible("24 pieces") and tab.has_text(css(".weights"), "pieces")
+}
+
+// How bright the bare steel is along the far side, where the steam drifts.
+fn haziness(tab: BrowserTab) -> Int {
+  List.filled_by(13, k => color_at(tab, F64(k) * 10.0 - 60.0, -185).g).max() else 0
+}
+
+test "an egg sets and steams but stays pale on top, and a toss shows its burnt underside" {
+  set_time_limit(480s)
+  tab = open_stall()
+  tab.click("High")
+  tap_at(tab, 285, 195)
+  look(tab)
+  (raw_white, clear_air) = (color_at(tab, -42, -38), haziness(tab))
+
+  tab.set_frame_rate(10)
+  wait(28s)
+  tab.set_frame_rate(60)
+  wait(100ms)
+  look(tab)
+  expect color_at(tab, -42, -38).b > raw_white.b + 50 and haziness(tab) > clear_air + 10
+  expect hue_at(tab, 5, 38) == :orange and hue_at(tab, -70, 30) == :cream
+
+  sweep_up(tab, 180, 50)
+  point_at(tab, 285, 195)
+  wait(1500ms)
+  look(tab)
+  expect hue_at(tab, -70, 30) == :dark  // The egg has landed on the roti.
+}
+
+test "the dish is still there after the GPU has been lost" {
+  set_time_limit(480s)
+  tab = open_stall()
+  tap_at(tab, 120, 30)
+  wait(500ms)
+  tab.lose_gpu(1s)
+  wait(3s)
+  look(tab)
+  expect tab.is_visible("26 pieces") and hue_at(tab, 0, 135) == :red
 }

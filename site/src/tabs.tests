@@ -28,6 +28,20 @@ pub fn tap_at(tab: BrowserTab, x: F64, y: F64) {
   tab.pointer_up()
 }
 
+// Drags quickly up the middle of the griddle, and lets go.
+pub fn sweep_up(tab: BrowserTab, from_y: Int, to_y: Int) {
+  point_at(tab, 0, F64(from_y))
+  wait(300ms)
+  tab.pointer_down()
+  for risen in 0..=from_y - to_y by 10 {
+    point_at(tab, 0, F64(from_y - risen))
+    wait(17ms)
+  }
+
+  tab.pointer_up()
+  wait(50ms)
+}
+
 pub fn color_at(tab: BrowserTab, x: F64, y: F64) -> TestColor {
   tab.color_at(css("canvas"), 480.0 + x, 270.0 + y)
 }
