@@ -75,7 +75,7 @@ fn Item.color(self, offset: Vec2, scene: Scene) -> Rgba {
     :lime => lit(lime(at, specks), dome * 0.2, 0.1)
     :leaf => lit(rgb(0.04, 0.2, 0.015) * (1 + smoothstep(0.16, 0, abs(at.y))), dome * 0.5, 0.05)
     :chili_flakes => lit(chili_flakes(specks), dome * 0.5, 0)
-    :gravy => lit(gravy(offset, specks), dome * -0.25, 0.25)
+    :gravy => lit(gravy(offset, specks), dome * -0.1, 0.1)
   }
 
   shadow = smoothstep(5, -3, @distance_to(offset - vec2(1.5, 2))) * 0.65
@@ -95,9 +95,12 @@ fn chili_flakes(specks: F32) -> Rgb {
     .mix(rgb(0.9, 0.5, 0.08), smoothstep(0.69, 0.73, specks))
 }
 
-// Red oil has separated out on top of the curry.
+// A curry with mustard seeds, a rim of red oil and a swirl of coconut milk.
 fn gravy(offset: Vec2, specks: F32) -> Rgb {
-  oil = smoothstep(0.5, 0.62, noise(offset * 0.07 + 5) * 0.6 + offset.length() / 170 + specks * 0.1)
-  rgb(0.62, 0.27, 0.015).mix(rgb(0.42, 0.06, 0.004), oil)
-    * (0.4 + 0.6 * smoothstep(0.2, 0.27, specks))
+  radius = offset.length() + noise(offset * 0.09) * 5
+  swirl = smoothstep(0.6, 1, cos(offset.y.atan2(offset.x + 0.0001) + radius * 0.5))
+  curry = rgb(0.66, 0.24, 0.012)
+    .mix(rgb(0.4, 0.05, 0.004), smoothstep(30, 50, radius))
+    .mix(rgb(0.95, 0.85, 0.6), swirl * smoothstep(36, 20, radius) * 0.8)
+  curry * (0.4 + 0.6 * smoothstep(0.17, 0.22, specks))
 }

@@ -76,7 +76,7 @@ fn Morsels.add_sides(edit self, piece: Piece, stretch: Vec2, turn: Vec2) {
     before = (corner - corners[(k + corners.size - 1) % corners.size]).normalize_or_zero()
     if before.dot(span.normalize_or_zero()) < -0.35 {
       tip = (before - span.normalize_or_zero()).normalize_or_zero()
-      @sides.push(Side { outward: tip, distance: tip.dot(corner) * 0.8 })
+      @sides.push(Side { outward: tip, distance: max(tip.dot(corner) * 0.8, tip.dot(corner) - 5) })
     }
 
     // Rounding decides which way a very short side points, so its line could slice off anything.
