@@ -67,7 +67,11 @@ fn World.stir_the_air(edit self) {
 fn World.watch(edit self, player: Grip) {
   @idle_ticks = if player.is_pressed or player != @last_grip { 0 } else { @idle_ticks + 1 }
   @last_grip = player
-  if player.is_pressed { @cook = none }
+  if player.is_pressed and @cook is not none {
+    @cook = none
+    @kitchen.hand_over()
+  }
+
   if @idle_ticks == patience_ticks { @obey(:call_cook) }
 }
 

@@ -30,6 +30,17 @@ test "a press takes the scrapers, and the cook comes back if they're abandoned" 
   expect world.cook is not none
 }
 
+test "a press in the middle of the cook's sweep is a chop, and doesn't drag his blade across" {
+  var world = World(1)
+  while world.kitchen.motions[0].stroke is not :scrape(_) { world.step(Grip { at: resting_place }) }
+  for _ in 0..5 {
+    world.step(Grip { at: vec(-200, -150), is_pressed: true })
+    expect world.kitchen.motions[0].stroke is not :scrape(_)
+  }
+
+  expect world.kitchen.motions[0].stroke == :chop
+}
+
 test "the player's plate stays until the next order is asked for" {
   var world = taken_over()
   world.obey(:serve)

@@ -48,15 +48,13 @@ fn Cook.next_plan(edit self, pieces: [Piece]) -> List<Gesture> {
   @plans_made += 1
   match @plans_made % 8 {
     0 if is_heaped(pieces) => spread_out((@rng.float() - 0.5) * 140.0)
-    0 | 7 => sweep_in(
-      choose(
-        pieces,
-        edit @rng,
-        piece => piece.area() * (piece.body.at * vec(0.7, 1)).length().powi(6),
-      )
-    )
+    0 | 7 => sweep_in(choose(pieces, edit @rng, straying))
     else => chop_at(choose(pieces, edit @rng, piece => piece.area().powi(3)))
   }
+}
+
+fn straying(piece: Piece) -> F64 {
+  piece.area() * (piece.body.at * vec(0.7, 1)).length().powi(6)
 }
 
 fn is_heaped(pieces: [Piece]) -> Bool {

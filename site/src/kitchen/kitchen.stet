@@ -59,6 +59,8 @@ pub fn Kitchen.serve(edit self) -> Plate {
   plate
 }
 
+pub fn Kitchen.hand_over(edit self) { @wrist.let_go() }
+
 pub fn Kitchen.step(edit self, grip: Grip) {
   lead = @wrist.step(grip)
   motions = [lead, @echo.follow(lead)]

@@ -56,6 +56,9 @@ pub fn Wrist.step(edit self, grip: Grip) -> Motion {
   Motion { pose: @pose, stroke }
 }
 
+// After this, any press is a new one.
+pub fn Wrist.let_go(edit self) { @grip.is_pressed = false }
+
 fn Wrist.feel(edit self, grip: Grip) {
   @velocity = @velocity.mix((grip.at - @grip.at) / tick_seconds, 0.25)
 
