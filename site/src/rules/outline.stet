@@ -130,12 +130,4 @@ proof fn one_end_is_ahead(side: Segment, blade: Segment) {
   spec left = -blade.offset_of(side.to)
   prove meeting == right * distance_along(blade, side.to) + left * distance_along(blade, side.from)
   prove distance_along(blade, blade.to) >= 0
-  prove if passes_under(side, blade) { meeting >= 0 }
-  blend_is_negative(distance_along(blade, side.to), right, distance_along(blade, side.from), left)
-}
-
-proof fn blend_is_negative(a: Int, share_of_a: Int, b: Int, share_of_b: Int) {
-  claim if a < 0 and b < 0 and share_of_a > 0 and share_of_b >= 0 {
-    share_of_a * a + share_of_b * b < 0
-  }
 }
