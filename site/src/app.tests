@@ -29,6 +29,7 @@ test "the first picture has the stall and every ingredient" {
   wait(50ms)
   look(tab)
   expect hue_at(tab, -303, 0) == :dark and hue_at(tab, -378, -165) == :brown
+  expect hue_at(tab, -21, -84) == :orange  // Its yolk is still high above the griddle.
 }
 
 test "a tap opens a cut in the picture, and both scrapers follow the pointer" {
