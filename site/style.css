@@ -36,7 +36,7 @@ footer > * { pointer-events: auto; box-shadow: 0 2px 8px #0008; }
 .meters { display: grid; gap: 0.6em; }
 .meter, .weights { display: grid; grid-template-columns: 1fr auto; gap: 0.1em 0.4em; font-variant-numeric: tabular-nums; }
 .track { grid-column: 1 / -1; height: 0.5em; border-radius: 1em; overflow: hidden; background: #38281a26; }
-.track div { height: 100%; background: #cf6a12; transition: width 0.5s linear; }
+.track div { height: 100%; background: #cf6a12; transition: translate 0.5s linear; }
 .weights { margin: 0; font-size: 0.88em; white-space: nowrap; }
 .weights > * { margin: 0; font: inherit; color: inherit; }
 .weights dd { text-align: right; }

@@ -44,7 +44,7 @@ view Meter(label: Str, mark: Int) {
   <div class="meter">
     <span>"{label} "</span>
     <b>"{mark}"</b>
-    <div class="track"><div style.width="{mark}%"></div></div>
+    <div class="track"><div style.translate="{mark - 100}%"></div></div>
   </div>
 }
 
