@@ -68,6 +68,7 @@ spec fn remainder(piece: Piece, edge: Edge) -> Piece {
 
 spec fn is_divided(whole: Piece, edge: Edge, first: Piece, second: Piece) -> Bool {
   whole.is_crossed_by(edge)
+    and identical(whole.cut(edge), some((first, second)))
     and first.weight + second.weight == whole.weight
     and first.is_cooked_like(whole)
     and second.is_cooked_like(whole)
@@ -77,6 +78,11 @@ spec fn is_divided(whole: Piece, edge: Edge, first: Piece, second: Piece) -> Boo
 pub fn Batch.cook(edit self, flame: Flame) {
   claim @weight == old @weight and @pieces.size == old @pieces.size
   claim every index, piece in old @pieces { browns_only_on_hot_steel(piece, @pieces[index], flame) }
+
+  // Heat neither cuts nor moves anything.
+  claim every index, piece in old @pieces {
+    @pieces[index].is_shaped_like(piece) and identical(@pieces[index].body, piece.body)
+  }
 
   for edit piece in @pieces { piece.cook(heat_at(piece.body.at, flame)) }
 }
@@ -96,8 +102,10 @@ pub fn Batch.move(edit self, index: Int, take body: Body) {
   require 0 <= index < @pieces.size
   claim @weight == old @weight and @pieces.size == old @pieces.size
   claim every k, piece in old @pieces {
-    @pieces[k].weight == piece.weight and @pieces[k].is_cooked_like(piece)
+    if k == index { @pieces[k].is_only_moved_from(piece) } else { identical(@pieces[k], piece) }
   }
+
+  claim identical(@pieces[index].body, body)
 
   @pieces[index].body = body
 }

@@ -34,6 +34,11 @@ pub data Body {
 
 pub fn Body.is_flying(self) -> Bool { @support is :air(_) }
 
+// Whether the two have the same face down, on the same support.
+pub spec fn Body.lies_like(self, other: Body) -> Bool {
+  @down == other.down and identical(@support, other.support)
+}
+
 pub fn Body.height(self) -> F64 {
   :air(flight) = @support else return 0.0
   gravity / 2.0 * flight.elapsed * (flight.seconds - flight.elapsed)

@@ -33,6 +33,8 @@ pub type Piece {
   pub body: Body,
 }
   claim @weight >= @food.crumb_weight()
+  // The figure is what's drawn and piled, so it has to be that of the outline that's cut.
+  claim identical(@figure, figure_of(@outline))
 
 // A raw piece, or none if the outline is too small or too large to be food.
 pub fn Piece.raw(food: Food, take outline: Outline, body: Body) -> Piece? {
@@ -57,6 +59,15 @@ pub fn Piece.area(self) -> F64 { F64(@weight) / F64(@food.thickness) }
 
 // Where its corners are on the griddle.
 pub fn Piece.corners(self) -> List<Vec> { @figure.offsets.map(offset => @body.to_griddle(offset)) }
+
+pub spec fn Piece.is_shaped_like(self, other: Piece) -> Bool {
+  @food == other.food and @weight == other.weight and identical(@outline, other.outline)
+}
+
+// Whether the two differ in nothing but their bodies.
+pub spec fn Piece.is_only_moved_from(self, before: Piece) -> Bool {
+  identical(self, Piece { ..before, body: @body })
+}
 
 // ## Cutting
 
@@ -85,6 +96,13 @@ pub fn Piece.cut(self, edge: Edge) -> (Piece, Piece)? {
       and first.weight + second.weight == @weight
       and first.is_cooked_like(self)
       and second.is_cooked_like(self)
+  }
+
+  // The parts have the outlines that the blade left, and lie as the whole did.
+  claim if result is some((first, second)) {
+    identical(@outline.split(@trace(edge)), some((first.outline, second.outline)))
+      and first.body.lies_like(@body)
+      and second.body.lies_like(@body)
   }
 
   claim if @is_crossed_by(edge) and @outline.split(@trace(edge)) is some((side, _)) {
@@ -129,7 +147,7 @@ pub fn Piece.cook(edit self, heat: Heat) {
       }
   }
 
-  claim @weight == old @weight
+  claim identical(self, Piece { ..old self, front: @front, back: @back, doneness: @doneness })
 
   if not @body.is_flying() { @doneness = min(@doneness + heat, charcoal) }
   if @body.support is not :steel { return }
