@@ -5,12 +5,13 @@ import ../rules/griddle
 import ./scene { Scene, distance_to_box, lit, mottle }
 
 const half_size = vec2(F32(griddle.half_width), F32(griddle.half_depth))
+const corner_radius = F32(griddle.corner_radius)
 const rim_width: F32 = 9
 
 pub fn draw(edit pass: RenderPass, scene: Scene) {
   pass.fill(pixel => {
     at = pixel.position_2d()
-    outside = distance_to_box(at, half_size + rim_width, 22)
+    outside = distance_to_box(at, half_size + rim_width, corner_radius + rim_width)
     if outside < -rim_width - 1 { return steel(at, outside) }
     on_rim = rim(at, outside).mix(rgb(0.01, 0.01, 0.01), scene.coverage(outside + rim_width))
     counter(at, outside, scene).mix(on_rim, scene.coverage(outside))
@@ -33,7 +34,8 @@ fn counter(at: Vec2, outside: F32, scene: Scene) -> Rgb {
 }
 
 fn rim(at: Vec2, outside: F32) -> Rgb {
-  outward = ((at.abs() - half_size + 13).max(Vec2.zero()) * at.map(F32.sign)).normalize_or_zero()
+  outward =
+    ((at.abs() - half_size + corner_radius).max(Vec2.zero()) * at.map(F32.sign)).normalize_or_zero()
   metal = rgb(0.2, 0.2, 0.21).mix(rgb(0.1, 0.06, 0.03), mottle(at * 0.05))
   lit(metal, outward * ((outside / rim_width + 0.5) * 2.2), 0.5)
 }

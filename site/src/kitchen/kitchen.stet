@@ -93,7 +93,7 @@ fn Kitchen.chop(edit self, pose: Pose) {
 fn Kitchen.move_pieces(edit self) {
   for index in 0..@batch.pieces.size {
     var body = @batch.pieces[index].body
-    body.advance(@batch.pieces[index].figure.reach * 0.8)
+    body.advance(@batch.pieces[index].figure.offsets)
     @batch.move(index, body)
   }
 }

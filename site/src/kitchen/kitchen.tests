@@ -44,6 +44,18 @@ test "a sweep carries and tosses what's in its path, and nothing else" {
   expect not spared.is_flying() and spared.at == vec(170, 140)
 }
 
+test "food that's scraped against the rim keeps its corners on the steel" {
+  var kitchen = kitchen_with([menu.whole(:leek, vec(170, 0), 0)]), farthest = 0.0
+  for tick in 0..90 {
+    kitchen.step(Grip { at: vec(F64(tick) * 10.0, 0), is_pressed: tick < 35 })
+    for piece in kitchen.batch.pieces {
+      for corner in piece.corners() { farthest = max(farthest, corner.x) }
+    }
+  }
+
+  expect 285.0 < farthest < 290.0
+}
+
 test "of two stacked pieces, only the underside of the lower one browns" {
   var kitchen = kitchen_with([square_at(:roti, 60, 0, 0), square_at(:roti, 40, 0, 0)])
   hold(edit kitchen, Grip { at: vec(200, 0) }, 60)

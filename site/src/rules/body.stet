@@ -1,7 +1,7 @@
 // Where a piece is, which way up it lies, and how it slides and flies.
 import math { pi }
 import ./griddle
-import ./plane { Vec, direction, tick_seconds, vec }
+import ./plane { Axes, Vec, direction, tick_seconds, vec }
 
 // This is far weaker than real gravity, so that the eye can follow a toss.
 const gravity = 2600.0
@@ -60,9 +60,9 @@ pub fn Body.placement(self) -> Placement {
 }
 
 // Converts an offset from the piece's center, along its own axes, to a place on the griddle.
-pub fn Body.to_griddle(self, offset: Vec) -> Vec {
-  @at + vec(offset.x, offset.y * @facing()).rotate(direction(@heading))
-}
+pub fn Body.to_griddle(self, offset: Vec) -> Vec { @at + @axes().turn(offset) }
+
+pub fn Body.axes(self) -> Axes { Axes { along: direction(@heading), facing: @facing() } }
 
 // The reverse of `to_griddle`, for a piece that lies flat.
 pub fn Body.to_offset(self, place: Vec) -> Vec {
@@ -75,12 +75,11 @@ pub fn Body.launch(edit self, velocity: Vec, spin: F64, flight: Flight) {
   (@velocity, @spin, @support) = (velocity, spin, :air(flight))
 }
 
-// Moves on by one tick, keeping `margin` inside the rim.
-pub fn Body.advance(edit self, margin: F64) {
+// Moves on by one tick. `offsets` has the piece's corners, which bounce off the rim.
+pub fn Body.advance(edit self, offsets: [Vec]) {
+  claim griddle.holds_all(@at, @axes(), offsets)
+
   ahead = @at + @velocity * tick_seconds
-  @at = griddle.keep_inside(ahead, margin)
-  if @at.x != ahead.x { @velocity.x *= -0.4 }
-  if @at.y != ahead.y { @velocity.y *= -0.4 }
   @heading += @spin * tick_seconds
 
   if edit @support is :air(flight) {
@@ -90,6 +89,12 @@ pub fn Body.advance(edit self, margin: F64) {
     @velocity *= glide
     @spin *= glide
   }
+
+  // This comes last, since spinning or turning over can swing a corner out. A piece that's already
+  // leaving the rim then carries on.
+  @at = griddle.fit_inside(ahead, @axes(), offsets)
+  if (ahead.x - @at.x) * @velocity.x > 0.0 { @velocity.x *= -0.4 }
+  if (ahead.y - @at.y) * @velocity.y > 0.0 { @velocity.y *= -0.4 }
 }
 
 // It counts as on the heap until the pile finds that there's nothing under it.

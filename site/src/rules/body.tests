@@ -1,5 +1,7 @@
 fn run(edit body: Body, ticks: Int) {
-  for _ in 0..ticks { body.advance(10) }
+  for _ in 0..ticks {
+    body.advance([vec(-10, -10), vec(10, -10), vec(10, 10), vec(-10, 10)])
+  }
 }
 
 test "a piece lands on its other face after an odd number of half turns" {
@@ -27,6 +29,12 @@ test "a piece bounces off the rim" {
   var body = Body { at: vec(270, 0), velocity: vec(2000, 0) }
   run(edit body, 3)
   expect body.at.x < 280.0 and body.velocity.x < 0.0
+}
+
+test "a corner that swings into the rim pushes its piece in, and doesn't turn it back" {
+  var body = Body { at: vec(276, 0), velocity: vec(-6, 0), spin: 15.0 * pi }
+  run(edit body, 1)
+  expect body.at.x.is_near(286.0 - 200.0.sqrt(), 1e-9) and body.velocity.x < 0.0
 }
 
 test "an offset on a turned and flipped piece converts both ways" {

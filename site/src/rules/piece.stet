@@ -58,7 +58,10 @@ pub fn Piece.browning(self, face: Face) -> Browning {
 pub fn Piece.area(self) -> F64 { F64(@weight) / F64(@food.thickness) }
 
 // Where its corners are on the griddle.
-pub fn Piece.corners(self) -> List<Vec> { @figure.offsets.map(offset => @body.to_griddle(offset)) }
+pub fn Piece.corners(self) -> List<Vec> {
+  axes = @body.axes()
+  @figure.offsets.map(offset => @body.at + axes.turn(offset))
+}
 
 pub spec fn Piece.is_shaped_like(self, other: Piece) -> Bool {
   @food == other.food and @weight == other.weight and identical(@outline, other.outline)

@@ -10,6 +10,11 @@ pub fn vec(x: F64, y: F64) -> Vec { vectors.vec2(x, y) }
 
 pub fn direction(angle: F64) -> Vec { vec(angle.cos(), angle.sin()) }
 
+// A shape's own axes. Its x axis runs `along`, and its y axis is scaled by `facing`.
+pub data Axes { along: Vec, facing: F64 }
+
+pub fn Axes.turn(self, offset: Vec) -> Vec { vec(offset.x, offset.y * @facing).rotate(@along) }
+
 // Eases from 0.0 to 1.0 as x goes from `from` to `to`, which may be the smaller of the two.
 pub fn ease(from: F64, to: F64, x: F64) -> F64 {
   t = ((x - from) / (to - from)).clamp(0.0, 1.0)
