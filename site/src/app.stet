@@ -4,13 +4,23 @@ import gpu
 import graphics
 import widgets/shortcuts
 import ./draw/picture
+import ./kitchen/kitchen { Kitchen }
 import ./page/controls { Controls }
 import ./page/pointer
 import ./page/sound
 import ./page/status { Status, status_of }
 import ./page/ticket { Hint, SaucerLabels, Ticket }
+import ./rules/batch { Batch }
+import ./rules/piece { Piece }
 import ./rules/plane { tick_seconds }
 import ./world { Command, World }
+
+// No handler or task can cut, cook or move food except by a tick, whose claims say how.
+claim never uses Batch.chop except [Kitchen.step]
+claim never uses Batch.cook except [Kitchen.step]
+claim never uses Batch.move except [Kitchen.step]
+claim never uses Piece.cut except [Batch.chop]
+claim never uses Piece.cook except [Batch.cook]
 
 // Judging a dish is too slow for every frame.
 const ticks_between_reports = 30

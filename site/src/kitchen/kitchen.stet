@@ -62,19 +62,40 @@ pub fn Kitchen.serve(edit self) -> Plate {
 pub fn Kitchen.hand_over(edit self) { @wrist.let_go() }
 
 pub fn Kitchen.step(edit self, grip: Grip) {
+  claim @batch.weight == old @batch.weight
+
+  // Only a chop cuts, and it cuts along the edge of a scraper that `motions` shows chopping.
+  claim if every motion in @motions { motion.stroke is not :chop } {
+    @batch.pieces.size == old @batch.pieces.size
+      and every index, piece in old @batch.pieces { @batch.pieces[index].is_shaped_like(piece) }
+  }
+
+  claim every Batch.chop(_, edge) returned _ {
+    any motion in @motions {
+      motion.stroke is :chop and identical(motion.pose.edge(), edge)
+    }
+  }
+
   lead = @wrist.step(grip)
-  motions = [lead, @echo.follow(lead)]
-  for motion in motions { @apply(motion) }
-  @motions = motions
+  follower = @echo.follow(lead)
+  @apply(lead)
+  @apply(follower)
+  @motions = [lead, follower]
 
   @glue.hold(edit @batch)
-  @move_pieces()
+  move_pieces(edit @batch)
   @pile.settle(edit @batch)
   @glue.stick(@batch.pieces, @pile.contacts)
   @batch.cook(@flame)
 }
 
 fn Kitchen.apply(edit self, motion: Motion) {
+  claim @batch.weight == old @batch.weight
+  claim motion.stroke is :chop or @batch.is_only_moved_from(old @batch)
+  claim every index, piece in old @batch.pieces {
+    piece.is_crossed_by(motion.pose.edge()) or @batch.pieces[index].is_only_moved_from(piece)
+  }
+
   match motion.stroke {
     :idle => {}
     :chop => @chop(motion.pose)
@@ -90,10 +111,12 @@ fn Kitchen.chop(edit self, pose: Pose) {
   strokes.jolt(edit @batch, pose, edit @rng)
 }
 
-fn Kitchen.move_pieces(edit self) {
-  for index in 0..@batch.pieces.size {
-    var body = @batch.pieces[index].body
-    body.advance(@batch.pieces[index].figure.offsets)
-    @batch.move(index, body)
+fn move_pieces(edit batch: Batch) {
+  claim batch.is_only_moved_from(old batch)
+
+  for index in 0..batch.pieces.size {
+    var body = batch.pieces[index].body
+    body.advance(batch.pieces[index].figure.offsets)
+    batch.move(index, body)
   }
 }

@@ -2,6 +2,7 @@ import ../rules/griddle
 import ../rules/piece { Piece }
 import ../rules/plane { vec }
 import ../rules/samples { square_at }
+import ./blade { Stroke }
 import ./menu { Dish }
 
 fn kitchen_with(pieces: [Piece]) -> Kitchen {
@@ -42,6 +43,13 @@ test "a sweep carries and tosses what's in its path, and nothing else" {
   (swept, spared) = (kitchen.batch.pieces[0].body, kitchen.batch.pieces[1].body)
   expect swept.is_flying() and swept.at.x < 105.0
   expect not spared.is_flying() and spared.at == vec(170, 140)
+}
+
+test "of all the strokes, only a chop cuts the piece that's under the edge" {
+  stroke = each(Stroke.idle, :chop, :scrape(vec(0, 5)), :toss(vec(0, 600)))
+  var kitchen = kitchen_with([square_at(:roti, 60, 0, 0)])
+  kitchen.apply(Motion { pose: Pose { at: vec(0, 0), angle: 0 }, stroke })
+  expect kitchen.batch.pieces.size == if stroke == :chop { 2 } else { 1 }
 }
 
 test "food that's scraped against the rim keeps its corners on the steel" {

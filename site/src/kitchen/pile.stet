@@ -36,6 +36,8 @@ pub fn Pile.divide(edit self, cut: Cut) {
 
 // Lays the pieces down again from the bottom up, to find what each one rests on.
 pub fn Pile.settle(edit self, edit batch: Batch) {
+  claim batch.is_only_moved_from(old batch)
+
   // The sort is stable, so a piece that has been in the air comes down on top of the rest.
   @order.sort_by(index => batch.pieces[index].body.height())
   @contacts.clear()

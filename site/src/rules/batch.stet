@@ -97,6 +97,13 @@ spec fn browns_only_on_hot_steel(before: Piece, after: Piece, flame: Flame) -> B
   }
 }
 
+// Whether nothing has been added, cut or cooked since `before`.
+pub spec fn Batch.is_only_moved_from(self, before: Batch) -> Bool {
+  @weight == before.weight
+    and @pieces.size == before.pieces.size
+    and every index, piece in before.pieces { @pieces[index].is_only_moved_from(piece) }
+}
+
 // Moves one piece, which can neither cut nor brown anything.
 pub fn Batch.move(edit self, index: Int, take body: Body) {
   require 0 <= index < @pieces.size
