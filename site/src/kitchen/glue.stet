@@ -45,6 +45,11 @@ fn gap(pieces: [Piece], a: Size, b: Size) -> F64 {
 // A bond to a piece that was cut goes to the nearer part, and any that runs under the edge is
 // severed.
 pub fn Glue.chop(edit self, pieces: [Piece], edge: Edge, cuts: [Cut]) {
+  claim every bond in @bonds { not bond.runs_under(edge, pieces) }
+  claim if cuts.is_empty() {
+    identical(@bonds, (old @bonds).filter(bond => not bond.runs_under(edge, pieces)))
+  }
+
   for cut in cuts {
     for edit bond in @bonds {
       if not bond.holds(cut.first) { continue }
@@ -58,10 +63,13 @@ pub fn Glue.chop(edit self, pieces: [Piece], edge: Edge, cuts: [Cut]) {
     }
   }
 
-  @bonds.retain(bond => {
-    link = Edge { from: pieces[bond.egg].body.at, to: pieces[bond.other].body.at }
-    not (straddles(link, edge) and straddles(edge, link))
-  })
+  @bonds.retain(bond => not bond.runs_under(edge, pieces))
+}
+
+// Whether the edge comes between the centers of the two pieces.
+pub fn Bond.runs_under(self, edge: Edge, pieces: [Piece]) -> Bool {
+  link = Edge { from: pieces[@egg].body.at, to: pieces[@other].body.at }
+  straddles(link, edge) and straddles(edge, link)
 }
 
 fn nearer_part(pieces: [Piece], cut: Cut, to: Size) -> Size {

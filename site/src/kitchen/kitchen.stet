@@ -76,6 +76,9 @@ pub fn Kitchen.step(edit self, grip: Grip) {
     }
   }
 
+  // The glue hears of every chop.
+  claim after Batch.chop(_, edge) returned cuts { Glue.chop(edge: edge, cuts: cuts) called }
+
   lead = @wrist.step(grip)
   follower = @echo.follow(lead)
   @apply(lead)
@@ -92,9 +95,6 @@ pub fn Kitchen.step(edit self, grip: Grip) {
 fn Kitchen.apply(edit self, motion: Motion) {
   claim @batch.weight == old @batch.weight
   claim motion.stroke is :chop or @batch.is_only_moved_from(old @batch)
-  claim every index, piece in old @batch.pieces {
-    piece.is_crossed_by(motion.pose.edge()) or @batch.pieces[index].is_only_moved_from(piece)
-  }
 
   match motion.stroke {
     :idle => {}
@@ -105,6 +105,11 @@ fn Kitchen.apply(edit self, motion: Motion) {
 }
 
 fn Kitchen.chop(edit self, pose: Pose) {
+  claim @batch.weight == old @batch.weight and @batch.pieces.size >= old @batch.pieces.size
+  claim every index, piece in old @batch.pieces {
+    piece.is_crossed_by(pose.edge()) or @batch.pieces[index].is_only_moved_from(piece)
+  }
+
   cuts = @batch.chop(pose.edge())
   for cut in cuts { @pile.divide(cut) }
   @glue.chop(@batch.pieces, pose.edge(), cuts)

@@ -100,6 +100,25 @@ test "an egg that's cracked over a piece glues it as it sets" {
   expect kitchen.batch.pieces[0].body.is_flying()
 }
 
+// The bonds that are left, by their indexes, just after a tap near a leek that an egg has glued.
+fn bonds_after_tap(at: Vec) -> List<(Size, Size)> {
+  var kitchen = kitchen_with([square_at(:leek, 20, 30, 0)])
+  kitchen.crack_egg(vec(0, 0))
+  hold(edit kitchen, Grip { at: wrist.resting_place }, 700)
+  hold(edit kitchen, Grip { at, is_pressed: true }, 4)
+  kitchen.glue.bonds.map(bond => (bond.egg, bond.other))
+}
+
+test "a tap severs the bond that it comes down on, and no other" {
+  expect bonds_after_tap(vec(66, -38)) == []        // Its tip comes between the two centers.
+  expect bonds_after_tap(vec(82, -49)) == [(1, 0)]  // Its tip stops short of them.
+}
+
+test "a tap that cuts an egg leaves its bond with the part that the leek is under" {
+  expect bonds_after_tap(vec(-15, -15)) == [(1, 0)]
+  expect bonds_after_tap(vec(15, 25)) == [(2, 0)]
+}
+
 test "there are three eggs to spare" {
   var kitchen = kitchen_with([])
   for _ in 0..5 { kitchen.crack_egg(vec(0, 0)) }
