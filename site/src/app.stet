@@ -5,6 +5,7 @@ import graphics
 import widgets/shortcuts
 import ./draw/picture
 import ./kitchen/kitchen { Kitchen }
+import ./kitchen/pile { Pile }
 import ./page/controls { Controls }
 import ./page/pointer
 import ./page/sound
@@ -19,6 +20,8 @@ import ./world { Command, World }
 claim never uses Batch.chop except [Kitchen.step]
 claim never uses Batch.cook except [Kitchen.step]
 claim never uses Batch.move except [Kitchen.step]
+claim never uses Batch.advance except [Kitchen.step]
+claim never uses Batch.set_down except [Pile.settle]
 claim never uses Piece.cut except [Batch.chop]
 claim never uses Piece.cook except [Batch.cook]
 

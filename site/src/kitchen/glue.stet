@@ -95,7 +95,7 @@ pub fn Glue.bearings(self, pieces: [Piece]) -> List<Vec> {
 
 // Makes glued pieces slide, fly and turn over together.
 pub fn Glue.hold(edit self, edit batch: Batch) {
-  claim batch.is_only_moved_from(old batch)
+  claim batch.is_nudged_from(old batch)
 
   @bonds.retain(
     bond => (gap(batch.pieces, bond.egg, bond.other) - bond.length).abs() < tearing_strain

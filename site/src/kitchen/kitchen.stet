@@ -2,7 +2,7 @@
 import random { Rng }
 import ../rules/batch { Batch }
 import ../rules/body { Flight }
-import ../rules/griddle { Flame }
+import ../rules/griddle { Flame, heat_at }
 import ../rules/plane { Vec }
 import ./blade { Motion, Pose }
 import ./echo { Echo }
@@ -62,7 +62,18 @@ pub fn Kitchen.serve(edit self) -> Plate {
 pub fn Kitchen.hand_over(edit self) { @wrist.let_go() }
 
 pub fn Kitchen.step(edit self, grip: Grip) {
-  claim @batch.weight == old @batch.weight
+  claim @batch.weight == old @batch.weight and @batch.pieces.size >= old @batch.pieces.size
+  claim every piece in @batch.pieces { piece.is_within_rim() }
+
+  // A piece turns over only in the air.
+  claim every index, piece in old @batch.pieces {
+    piece.body.is_flying() or @batch.pieces[index].body.down == piece.body.down
+  }
+
+  // The face that ends the tick on the steel gets one tick of the heat at that place.
+  claim every index, piece in old @batch.pieces {
+    @batch.pieces[index].has_browned_from(piece, heat_at(@batch.pieces[index].body.at, old @flame))
+  }
 
   // Only a chop cuts, and it cuts along the edge of a scraper that `motions` shows chopping.
   claim if every motion in @motions { motion.stroke is not :chop } {
@@ -86,7 +97,12 @@ pub fn Kitchen.step(edit self, grip: Grip) {
   @motions = [lead, follower]
 
   @glue.hold(edit @batch)
-  move_pieces(edit @batch)
+  prove keeps_faces(old @batch, @batch)
+  @batch.advance()
+  prove every index, piece in old @batch.pieces {
+    piece.body.is_flying() or @batch.pieces[index].body.down == piece.body.down
+  }
+
   @pile.settle(edit @batch)
   @glue.stick(@batch.pieces, @pile.contacts)
   @batch.cook(@flame)
@@ -94,7 +110,8 @@ pub fn Kitchen.step(edit self, grip: Grip) {
 
 fn Kitchen.apply(edit self, motion: Motion) {
   claim @batch.weight == old @batch.weight
-  claim motion.stroke is :chop or @batch.is_only_moved_from(old @batch)
+  claim motion.stroke is :chop or @batch.is_nudged_from(old @batch)
+  claim keeps_faces(old @batch, @batch)
 
   match motion.stroke {
     :idle => {}
@@ -105,7 +122,7 @@ fn Kitchen.apply(edit self, motion: Motion) {
 }
 
 fn Kitchen.chop(edit self, pose: Pose) {
-  claim @batch.weight == old @batch.weight and @batch.pieces.size >= old @batch.pieces.size
+  claim @batch.weight == old @batch.weight and keeps_faces(old @batch, @batch)
   claim every index, piece in old @batch.pieces {
     piece.is_crossed_by(pose.edge()) or @batch.pieces[index].is_only_moved_from(piece)
   }
@@ -116,12 +133,10 @@ fn Kitchen.chop(edit self, pose: Pose) {
   strokes.jolt(edit @batch, pose, edit @rng)
 }
 
-fn move_pieces(edit batch: Batch) {
-  claim batch.is_only_moved_from(old batch)
-
-  for index in 0..batch.pieces.size {
-    var body = batch.pieces[index].body
-    body.advance(batch.pieces[index].figure.offsets)
-    batch.move(index, body)
+// Whether each piece, or what's left of it, is as brown as it was and has the same face down.
+spec fn keeps_faces(before: Batch, after: Batch) -> Bool {
+  after.pieces.size >= before.pieces.size and every index, piece in before.pieces {
+    after.pieces[index].is_cooked_like(piece)
+      and after.pieces[index].body.is_nudged_from(piece.body)
   }
 }

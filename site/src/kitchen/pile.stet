@@ -36,7 +36,7 @@ pub fn Pile.divide(edit self, cut: Cut) {
 
 // Lays the pieces down again from the bottom up, to find what each one rests on.
 pub fn Pile.settle(edit self, edit batch: Batch) {
-  claim batch.is_only_moved_from(old batch)
+  claim has_stayed_put(old batch, batch)
 
   // The sort is stable, so a piece that has been in the air comes down on top of the rest.
   @order.sort_by(index => batch.pieces[index].body.height())
@@ -48,7 +48,21 @@ pub fn Pile.settle(edit self, edit batch: Batch) {
   }
 }
 
+// Whether nothing has changed but speeds, and which pieces are on the steel or on the heap.
+pub spec fn has_stayed_put(before: Batch, after: Batch) -> Bool {
+  after.weight == before.weight
+    and after.pieces.size == before.pieces.size
+    and every index, piece in before.pieces {
+      after.pieces[index].is_only_moved_from(piece)
+        and after.pieces[index].body.is_placed_like(piece.body)
+    }
+}
+
 fn Pile.lay(edit self, edit batch: Batch, index: Size) {
+  require index < batch.pieces.size
+  proved require not batch.pieces[index].body.is_flying()
+  claim has_stayed_put(old batch, batch)
+
   var body = batch.pieces[index].body
   var covered = 0, layers = 0, downhill = Vec.zero(), lower: Size? = none
   places = footprint(batch.pieces[index])
@@ -65,11 +79,11 @@ fn Pile.lay(edit self, edit batch: Batch, index: Size) {
   }
 
   if lower is some(other) { @contacts.push(Contact { upper: index, lower: other }) }
-  body.support = if covered * 2 > places.size { :heap } else { :steel }
   excess = (F64(layers) / F64(places.size) - steady_layers).clamp(0.0, 3.0)
   body.velocity += downhill.normalize_or_zero()
     * (excess * 11.0 * ease(70, 15, batch.pieces[index].figure.reach))
   batch.move(index, body)
+  batch.set_down(index, covered * 2 > places.size)
 }
 
 // The cells whose middles a piece covers. A sliver that misses them all gets the nearest one.

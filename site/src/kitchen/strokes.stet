@@ -17,7 +17,7 @@ fn scatter(edit rng: Rng, most: F64) -> Vec {
 
 // A chop makes the pieces near it hop away. Large ones barely lift, and small ones may flip.
 pub fn jolt(edit batch: Batch, pose: Pose, edit rng: Rng) {
-  claim batch.is_only_moved_from(old batch)
+  claim batch.is_nudged_from(old batch)
 
   for index in 0..batch.pieces.size {
     var body = batch.pieces[index].body
@@ -42,7 +42,7 @@ pub fn jolt(edit batch: Batch, pose: Pose, edit rng: Rng) {
 
 // `pose` is where the scraper is after moving by `travel`.
 pub fn push(edit batch: Batch, pose: Pose, travel: Vec) {
-  claim batch.is_only_moved_from(old batch)
+  claim batch.is_nudged_from(old batch)
 
   advance = pose.normal().dot(travel)
   for index in 0..batch.pieces.size {
@@ -65,7 +65,7 @@ pub fn push(edit batch: Batch, pose: Pose, travel: Vec) {
 // Throws the bank of food that's ahead of the scraper. A faster scrape throws it higher and
 // farther.
 pub fn toss(edit batch: Batch, pose: Pose, velocity: Vec, edit rng: Rng) {
-  claim batch.is_only_moved_from(old batch)
+  claim batch.is_nudged_from(old batch)
 
   strength = ease(-300, 1100, velocity.length())
   for index in 0..batch.pieces.size {

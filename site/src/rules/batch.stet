@@ -78,6 +78,9 @@ spec fn is_divided(whole: Piece, edge: Edge, first: Piece, second: Piece) -> Boo
 pub fn Batch.cook(edit self, flame: Flame) {
   claim @weight == old @weight and @pieces.size == old @pieces.size
   claim every index, piece in old @pieces { browns_only_on_hot_steel(piece, @pieces[index], flame) }
+  claim every index, piece in old @pieces {
+    @pieces[index].has_browned_from(piece, heat_at(piece.body.at, flame))
+  }
 
   // Heat neither cuts nor moves anything.
   claim every index, piece in old @pieces {
@@ -97,16 +100,19 @@ spec fn browns_only_on_hot_steel(before: Piece, after: Piece, flame: Flame) -> B
   }
 }
 
-// Whether nothing has been added, cut or cooked since `before`.
-pub spec fn Batch.is_only_moved_from(self, before: Batch) -> Bool {
+// Whether nothing has been added, cut, cooked, turned over or set down since `before`.
+pub spec fn Batch.is_nudged_from(self, before: Batch) -> Bool {
   @weight == before.weight
     and @pieces.size == before.pieces.size
-    and every index, piece in before.pieces { @pieces[index].is_only_moved_from(piece) }
+    and every index, piece in before.pieces {
+      @pieces[index].is_only_moved_from(piece) and @pieces[index].body.is_nudged_from(piece.body)
+    }
 }
 
-// Moves one piece, which can neither cut nor brown anything.
+// Moves one piece, which can neither cut it, brown it, turn it over nor put it on the steel.
 pub fn Batch.move(edit self, index: Int, take body: Body) {
   require 0 <= index < @pieces.size
+  proved require body.is_nudged_from(@pieces[index].body)
   claim @weight == old @weight and @pieces.size == old @pieces.size
   claim every k, piece in old @pieces {
     if k == index { @pieces[k].is_only_moved_from(piece) } else { identical(@pieces[k], piece) }
@@ -115,4 +121,33 @@ pub fn Batch.move(edit self, index: Int, take body: Body) {
   claim identical(@pieces[index].body, body)
 
   @pieces[index].body = body
+}
+
+// Lets everything slide or fly for one tick. Nothing else turns a piece over.
+pub fn Batch.advance(edit self) {
+  claim @weight == old @weight and @pieces.size == old @pieces.size
+  claim every index, piece in old @pieces {
+    @pieces[index].is_only_moved_from(piece) and @pieces[index].body.has_advanced_from(piece.body)
+  }
+
+  claim every piece in @pieces { piece.is_within_rim() }
+
+  for edit piece in @pieces { piece.body.advance(piece.figure.offsets) }
+}
+
+// Records what a piece that isn't in the air lies on. Nothing else puts a piece on the steel.
+pub fn Batch.set_down(edit self, index: Int, is_on_others: Bool) {
+  require 0 <= index < @pieces.size
+  proved require not @pieces[index].body.is_flying()
+  claim @weight == old @weight and @pieces.size == old @pieces.size
+  claim every k, piece in old @pieces {
+    if k == index { @pieces[k].is_only_moved_from(piece) } else { identical(@pieces[k], piece) }
+  }
+
+  claim identical(@pieces[index].body, Body {
+    ..(old @pieces)[index].body,
+    support: if is_on_others { :heap } else { :steel },
+  })
+
+  @pieces[index].body.support = if is_on_others { :heap } else { :steel }
 }

@@ -16,8 +16,9 @@ pub table opposite(face: Face) -> Face {
   :back  => :front
 }
 
-// A piece lands on its other face after an odd number of half turns.
-pub data Flight { seconds: F64, half_turns: Int, elapsed: F64 = 0.0 }
+// A piece lands on its other face after an odd number of half turns. A shorter flight could turn it
+// over without anyone seeing it leave the steel.
+pub data Flight { seconds: F64, half_turns: Int, elapsed: F64 = 0.0 } where seconds >= 0.1
 
 // What holds a piece up. On the `heap`, it lies on other pieces and not on the steel.
 pub type Support = steel | heap | air(Flight)
@@ -37,6 +38,22 @@ pub fn Body.is_flying(self) -> Bool { @support is :air(_) }
 // Whether the two have the same face down, on the same support.
 pub spec fn Body.lies_like(self, other: Body) -> Bool {
   @down == other.down and identical(@support, other.support)
+}
+
+pub spec fn Body.is_placed_like(self, other: Body) -> Bool {
+  identical(@at, other.at)
+    and identical(@axes(), other.axes())
+    and @down == other.down
+    and @is_flying() == other.is_flying()
+}
+
+// All that a scraper or the glue may do to a body: slide it, spin it, or begin a flight.
+pub spec fn Body.is_nudged_from(self, before: Body) -> Bool {
+  @lies_like(before)
+    or (@down == before.down
+      and not before.is_flying()
+      and @support is :air(flight)
+      and flight.elapsed == 0.0)
 }
 
 pub fn Body.height(self) -> F64 {
@@ -78,6 +95,7 @@ pub fn Body.launch(edit self, velocity: Vec, spin: F64, flight: Flight) {
 // Moves on by one tick. `offsets` has the piece's corners, which bounce off the rim.
 pub fn Body.advance(edit self, offsets: [Vec]) {
   claim griddle.holds_all(@at, @axes(), offsets)
+  claim @has_advanced_from(old self)
 
   ahead = @at + @velocity * tick_seconds
   @heading += @spin * tick_seconds
@@ -95,6 +113,19 @@ pub fn Body.advance(edit self, offsets: [Vec]) {
   @at = griddle.fit_inside(ahead, @axes(), offsets)
   if (ahead.x - @at.x) * @velocity.x > 0.0 { @velocity.x *= -0.4 }
   if (ahead.y - @at.y) * @velocity.y > 0.0 { @velocity.y *= -0.4 }
+}
+
+// A body lies as it did until its flight is over, which is never in the tick that it began. It only
+// turns over as it lands.
+pub spec fn Body.has_advanced_from(self, before: Body) -> Bool {
+  :air(flight) = before.support else return @lies_like(before)
+  if flight.elapsed + tick_seconds >= flight.seconds {
+    flight.elapsed != 0.0
+      and @support is :heap
+      and (@down == before.down) == (flight.half_turns % 2 == 0)
+  } else {
+    @is_flying() and @down == before.down
+  }
 }
 
 // It counts as on the heap until the pile finds that there's nothing under it.

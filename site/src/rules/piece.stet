@@ -72,6 +72,10 @@ pub spec fn Piece.is_only_moved_from(self, before: Piece) -> Bool {
   identical(self, Piece { ..before, body: @body })
 }
 
+pub spec fn Piece.is_within_rim(self) -> Bool {
+  griddle.holds_all(@body.at, @body.axes(), @figure.offsets)
+}
+
 // ## Cutting
 
 // The edge as it falls on this piece's outline.
@@ -139,17 +143,21 @@ pub fn Piece.touches_steel_with(self, face: Face) -> Bool {
   @body.support is :steel and @body.down == face
 }
 
-// Cooks the piece for one tick, over steel that has this heat.
-pub fn Piece.cook(edit self, heat: Heat) {
-  claim every face: Face {
+// Whether the face that's on the steel has gained this heat, and no other face has gained any.
+pub spec fn Piece.has_browned_from(self, before: Piece, heat: Heat) -> Bool {
+  every face: Face {
     @browning(face)
-      == if (old self).touches_steel_with(face) {
-        min((old self).browning(face) + heat, charcoal)
+      == if @touches_steel_with(face) {
+        min(before.browning(face) + heat, charcoal)
       } else {
-        (old self).browning(face)
+        before.browning(face)
       }
   }
+}
 
+// Cooks the piece for one tick, over steel that has this heat.
+pub fn Piece.cook(edit self, heat: Heat) {
+  claim @has_browned_from(old self, heat)
   claim identical(self, Piece { ..old self, front: @front, back: @back, doneness: @doneness })
 
   if not @body.is_flying() { @doneness = min(@doneness + heat, charcoal) }
