@@ -63,9 +63,14 @@ fn Pile.lay(edit self, edit batch: Batch, index: Size) {
   proved require not batch.pieces[index].body.is_flying()
   claim has_stayed_put(old batch, batch)
 
+  places = footprint(batch.pieces[index])
+  if places.is_empty() {
+    @lay_sliver(edit batch, index)
+    return
+  }
+
   var body = batch.pieces[index].body
   var covered = 0, layers = 0, downhill = Vec.zero(), lower: Size? = none
-  places = footprint(batch.pieces[index])
   for place in places {
     edit cell = @cells[place]
     if cell.layers > 0 {
@@ -86,7 +91,28 @@ fn Pile.lay(edit self, edit batch: Batch, index: Size) {
   batch.set_down(index, covered * 2 > places.size)
 }
 
-// The cells whose middles a piece covers. A sliver that misses them all gets the nearest one.
+// No cell can say what's under a sliver that falls between them, so it goes by its own center.
+fn Pile.lay_sliver(edit self, edit batch: Batch, index: Size) {
+  require index < batch.pieces.size
+  proved require not batch.pieces[index].body.is_flying()
+
+  center = batch.pieces[index].body.at
+  layer = @order.find(index) else panic("a piece is missing from the pile")
+  lower = @order[..layer].last_where(other => lies_at(batch.pieces[other], center))
+  if lower is some(other) { @contacts.push(Contact { upper: index, lower: other }) }
+  batch.set_down(index, lower is not none)
+}
+
+fn lies_at(piece: Piece, place: Vec) -> Bool {
+  if piece.body.is_flying() or (place - piece.body.at).length() > piece.figure.reach {
+    return false
+  }
+
+  (left, right) = span_at(piece.corners(), place.y)
+  left <= place.x <= right
+}
+
+// The cells whose middles a piece covers.
 fn footprint(piece: Piece) -> List<Int> {
   corners = piece.corners().map(in_cells)
   (middle, reach) = (in_cells(piece.body.at), piece.figure.reach / cell_size)
@@ -96,12 +122,6 @@ fn footprint(piece: Piece) -> List<Int> {
     for column in first_from(left, columns)..first_from(right, columns) {
       places.push(row * columns + column)
     }
-  }
-
-  if places.is_empty() {
-    places.push(
-      first_from(middle.y - 0.5, rows - 1) * columns + first_from(middle.x - 0.5, columns - 1)
-    )
   }
 
   places

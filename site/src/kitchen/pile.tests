@@ -1,5 +1,5 @@
-import ../rules/body { Flight }
-import ../rules/samples { edge_at, square_at }
+import ../rules/body { Body, Flight }
+import ../rules/samples { edge_at, rectangle, square_at }
 
 fn settled(pieces: [Piece]) -> (Pile, Batch) {
   var pile = Pile(), batch = Batch()
@@ -27,6 +27,27 @@ test "a piece is off the steel if most of it lies on others" {
   ])
   expect on_steel(batch) == [true, false, false, true, true]
   expect pile.contacts.map(contact => (contact.upper, contact.lower)) == [(1, 0), (2, 0), (3, 0)]
+}
+
+// In some of these places, the sliver falls between two rows of cells.
+test "a sliver is off the steel just inside a roti's edge, and on it just outside" {
+  edge = F64(each(0..20)) * 0.2
+  for (y, is_on_steel) in [(edge - 1.6, false), (edge + 1.6, true)] {
+    (pile, batch) = settled([
+      square_at(:roti, 100, 0, edge - 50.0),
+      rectangle(:leek, vec(30, 3), Body { at: vec(0, y) }),
+    ])
+    expect on_steel(batch) == [true, is_on_steel] and pile.contacts.is_empty() == is_on_steel
+  }
+}
+
+test "a sliver is off the steel on another sliver, and on it under a roti" {
+  (_, batch) = settled([
+    rectangle(:leek, vec(80, 3.5), Body { at: vec(0, 0) }),
+    rectangle(:leek, vec(30, 3), Body { at: vec(20, 0) }),
+    square_at(:roti, 100, 0, 0),
+  ])
+  expect on_steel(batch) == [true, false, true]
 }
 
 test "both parts of a cut piece stay under what lay on it" {

@@ -3,13 +3,17 @@ import ./body { Body }
 import ./food { Food }
 import ./outline { Outline }
 import ./piece { Edge, Piece }
-import ./plane { vec }
+import ./plane { Vec, vec }
 import ./shapes
 
-pub fn square(food: Food, width: F64, body: Body) -> Piece {
+pub fn rectangle(food: Food, size: Vec, body: Body) -> Piece {
   corners = [vec(-1, -1), vec(1, -1), vec(1, 1), vec(-1, 1)]
-  outline = Outline { corners: corners.map(corner => shapes.to_point(corner * (width / 2.0))) }
-  Piece.raw(food, outline, body) else panic("the square is too small")
+  outline = Outline { corners: corners.map(corner => shapes.to_point(corner * (size / 2.0))) }
+  Piece.raw(food, outline, body) else panic("the rectangle is too small")
+}
+
+pub fn square(food: Food, width: F64, body: Body) -> Piece {
+  rectangle(food, vec(width, width), body)
 }
 
 pub fn square_at(food: Food, width: F64, x: F64, y: F64) -> Piece {
