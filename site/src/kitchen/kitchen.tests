@@ -3,7 +3,9 @@ import ../rules/piece { Piece }
 import ../rules/plane { vec }
 import ../rules/samples { square_at }
 import ./blade { Stroke }
+import ./cook { Cook }
 import ./menu { Dish }
+import ./referee { Referee, check_layers }
 
 fn kitchen_with(pieces: [Piece]) -> Kitchen {
   var batch = Batch()
@@ -123,4 +125,64 @@ test "there are three eggs to spare" {
   var kitchen = kitchen_with([])
   for _ in 0..5 { kitchen.crack_egg(vec(0, 0)) }
   expect (kitchen.eggs_left, kitchen.batch.pieces.size) == (0, 3)
+}
+
+// ## Refereed play
+
+// The second scraper meets the food as the first one left it, so a copy of the kitchen takes the
+// tick's strokes one at a time. The real one then has to end with the same pieces.
+fn refereed_step(edit kitchen: Kitchen, edit referee: Referee, grip: Grip) {
+  before = kitchen
+  kitchen.step(grip)
+
+  var replay = copy before
+  for motion in kitchen.motions {
+    unstruck = replay.batch.pieces
+    replay.apply(motion)
+    referee.watch_stroke(unstruck, motion, replay.batch.pieces)
+  }
+
+  (struck, after) = (replay.batch.pieces, kitchen.batch.pieces)
+  referee.watch_turns(before.batch.pieces, struck, after)
+  check_layers(before.batch.pieces, before.pile.order, after, kitchen.pile.order)
+  referee.watch_browning(struck, after, kitchen.pile.order, before.flame)
+  referee.watch_rim(after)
+}
+
+fn play_wildly(dish: Dish, seed: u64, gestures: Int) -> Referee {
+  var rng = random.new(seed), referee = Referee {}
+  var kitchen = Kitchen(dish.lay_out(edit rng), rng.next())
+  for _ in 0..gestures {
+    at = vec(rng.float() - 0.5, rng.float() - 0.5) * 700.0
+    if rng.chance(0.1) { kitchen.flame = Flame.all[rng.below(4)] }
+    if rng.chance(0.02) { kitchen.crack_egg(at) }
+    grip = Grip { at, is_pressed: rng.chance(0.6) }
+    for _ in 0..rng.between(1, 12) { refereed_step(edit kitchen, edit referee, grip) }
+  }
+
+  referee
+}
+
+test "every tick of wild play keeps the rules" {
+  set_time_limit(240s)
+  number = each(0..4)
+  seen = play_wildly(Dish.all[number], u64(number), 300)
+  expect seen.cuts > 50 and seen.flips > 50 and seen.at_rim > 1000
+  expect seen.browned > 1000 and seen.shielded > 1000
+}
+
+test "every tick of a short game keeps the rules" (dish: Dish, seed: u64) {
+  set_time_limit(240s)
+  _ = play_wildly(dish, seed, 25)
+}
+
+test "every tick of the cook's first minute keeps the rules" {
+  set_time_limit(240s)
+  var rng = random.new(2), referee = Referee {}
+  var kitchen = Kitchen(Dish.egg.lay_out(edit rng), 2), cook = Cook(2)
+  for _ in 0..3600 {
+    refereed_step(edit kitchen, edit referee, cook.step(kitchen.batch.pieces))
+  }
+
+  expect referee.cuts > 500 and referee.flips > 500 and not kitchen.glue.bonds.is_empty()
 }

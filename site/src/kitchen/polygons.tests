@@ -1,0 +1,41 @@
+// Plain geometry on the griddle, for tests. It shares nothing with the outlines or the pile, so
+// that it can judge them. A shape is a list of the corners of a convex polygon, in either
+// direction.
+import ../rules/plane { Vec, vec }
+
+pub fn area_of(shape: [Vec]) -> F64 {
+  var doubled = 0.0
+  for k, corner in shape { doubled += corner.cross(shape[(k + 1) % shape.size]) }
+  doubled.abs() / 2.0
+}
+
+// The part of a shape that's on the right of the line through these two places.
+pub fn clip(shape: [Vec], from: Vec, to: Vec) -> List<Vec> {
+  var kept = List<Vec>()
+  for k, corner in shape {
+    next = shape[(k + 1) % shape.size]
+    (here, there) = ((to - from).cross(corner - from), (to - from).cross(next - from))
+    if here > 0.0 { kept.push(corner) }
+    if (here > 0.0) != (there > 0.0) { kept.push(corner.mix(next, here / (here - there))) }
+  }
+
+  kept
+}
+
+pub fn contains(shape: [Vec], place: Vec) -> Bool {
+  var has_left = false, has_right = false
+  for k, corner in shape {
+    side = (shape[(k + 1) % shape.size] - corner).cross(place - corner)
+    if side < 0.0 { has_left = true }
+    if side > 0.0 { has_right = true }
+    if has_left and has_right { return false }
+  }
+
+  true
+}
+
+test "a triangle is measured, clipped and searched" {
+  triangle = [vec(0, 0), vec(0, 6), vec(8, 0)]
+  expect area_of(triangle) == 24.0 and area_of(clip(triangle, vec(0, 3), vec(1, 3))) == 6.0
+  expect contains(triangle, vec(3, 3)) and not contains(triangle, vec(5, 3))
+}

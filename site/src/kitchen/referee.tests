@@ -1,0 +1,165 @@
+// Judges play by the spec's rules, from where the pieces lie on the griddle. It doesn't ask a piece
+// whether it's crossed or on the steel, since those are the answers that the proofs have to trust.
+import ../rules/body { Face }
+import ../rules/griddle { Flame, heat_at }
+import ../rules/piece { Piece, charcoal }
+import ../rules/plane { Vec, vec }
+import ./blade { Motion, Pose, half_length }
+import ./polygons { area_of, clip, contains }
+
+// Outlines are rounded to 0.01 mm, so a case that's this close may go either way.
+const slack_mm = 0.1
+const slack_area = 1.0
+
+// It counts what it has seen, so that a test can tell that its play put each rule to work.
+pub data Referee {
+  cuts: Int = 0,
+  flips: Int = 0,
+  browned: Int = 0,
+  shielded: Int = 0,
+  at_rim: Int = 0,
+}
+
+// ## A stroke
+
+pub fn Referee.watch_stroke(edit self, before: [Piece], motion: Motion, after: [Piece]) {
+  var next_new = before.size
+  for index, whole in before {
+    if after[index].outline == whole.outline {
+      expect after[index].weight == whole.weight and have_same_faces(after[index], whole)
+      expect motion.stroke != :chop or not is_cut_by(motion.pose, whole, doubt: -1)
+    } else {
+      expect motion.stroke == :chop and motion.pose.lift == 0.0
+      expect is_cut_by(motion.pose, whole, doubt: 1)
+      check_parts(whole, motion.pose, after[index], after[next_new])
+      next_new += 1
+      @cuts += 1
+    }
+  }
+
+  expect after.size == next_new
+}
+
+fn have_same_faces(a: Piece, b: Piece) -> Bool {
+  a.body.down == b.body.down and Face.all.all(face => a.browning(face) == b.browning(face))
+}
+
+// A piece's corners as the scraper sees them, with its edge along the x axis.
+fn seen_from(pose: Pose, piece: Piece) -> List<Vec> {
+  along = vec(pose.angle.cos(), pose.angle.sin())
+  piece.corners().map(corner => vec(along.dot(corner - pose.at), along.cross(corner - pose.at)))
+}
+
+fn halves_of(shape: [Vec]) -> (List<Vec>, List<Vec>) {
+  (clip(shape, vec(0, 0), vec(1, 0)), clip(shape, vec(0, 0), vec(-1, 0)))
+}
+
+// `doubt` is 1.0 to count the close cases in, and -1.0 to leave them out.
+fn is_cut_by(pose: Pose, piece: Piece, doubt: F64 = 0.0) -> Bool {
+  (right, left) = halves_of(seen_from(pose, piece))
+  not piece.body.is_flying()
+    and min(area_of(right), area_of(left)) >= 70.0 - doubt * slack_area
+    and right.all(corner => corner.y > 1e-9 or corner.x.abs() <= half_length + doubt * slack_mm)
+}
+
+fn check_parts(whole: Piece, pose: Pose, first: Piece, second: Piece) {
+  expect first.weight + second.weight == whole.weight
+  (right, left) = halves_of(seen_from(pose, whole))
+
+  // A piece that's upside down is a mirror image of its outline.
+  (on_right, on_left) = if whole.body.down == :back { (first, second) } else { (second, first) }
+  for (part, half, side) in [(on_right, right, 1.0), (on_left, left, -1.0)] {
+    expect part.food == whole.food and have_same_faces(part, whole)
+    expect seen_from(pose, part).all(corner => corner.y * side > -slack_mm)
+    expect area_of(part.corners()).is_near(area_of(half), 2.0 * slack_area)
+    expect part.area().is_near(area_of(half), 2.0 * slack_area)
+  }
+}
+
+// ## The rest of a tick
+
+// `lying` has the pieces as the tick began.
+pub fn Referee.watch_turns(edit self, lying: [Piece], struck: [Piece], after: [Piece]) {
+  expect after.size == struck.size
+  for index, piece in after {
+    expect piece.outline == struck[index].outline and piece.weight == struck[index].weight
+    if piece.body.down != struck[index].body.down {
+      // A tick ago it was above the griddle, and was already showing its other face.
+      expect lying[index].body.height() > 0.0
+      expect lying[index].body.facing() * piece.body.facing() > 0.0
+      @flips += 1
+    }
+  }
+}
+
+// The steel is 580 by 400 mm, and its corners are rounded by 13.
+pub fn Referee.watch_rim(edit self, pieces: [Piece]) {
+  for piece in pieces {
+    for corner in piece.corners() {
+      outward = (corner.abs() - vec(277, 187)).max(vec(0, 0)).length()
+      expect corner.is_finite() and outward <= 13.0
+      if outward > 8.0 { @at_rim += 1 }
+    }
+  }
+}
+
+// `order` is the one that the pieces are drawn in, from the lowest up.
+pub fn Referee.watch_browning(
+  edit self,
+  before: [Piece],
+  after: [Piece],
+  order: [Size],
+  flame: Flame,
+) {
+  var hidden = Set<(Int, Int)>(), below = List<List<Vec>>()
+  for index in order {
+    piece = after[index]
+    var gain = 0
+    if not piece.body.is_flying() {
+      (shape, heat) = (piece.corners(), heat_at(piece.body.at, flame))
+      spots = spots_in(shape)
+      is_on_others = if spots.is_empty() {
+        below.any(lower => contains(lower, piece.body.at))
+      } else {
+        spots.count(spot => hidden.has(spot)) * 2 > spots.size
+      }
+
+      if not is_on_others { gain = heat }
+      if heat > 0 {
+        if is_on_others { @shielded += 1 } else { @browned += 1 }
+      }
+
+      for spot in spots { hidden.add(spot) }
+      below.push(shape)
+    }
+
+    underside: Face = if piece.body.facing() > 0.0 { :back } else { :front }
+    for face in Face.all {
+      expected = before[index].browning(face) + if face == underside { gain } else { 0 }
+      expect piece.browning(face) == min(expected, charcoal)
+    }
+  }
+}
+
+// Cover is measured at spots that are 4 mm apart.
+fn spots_in(shape: [Vec]) -> List<(Int, Int)> {
+  var low = shape[0], high = shape[0], spots = List<(Int, Int)>()
+  for corner in shape { (low, high) = (low.min(corner), high.max(corner)) }
+  for x in (low.x / 4.0).ceil().to_int_clamped() * 4..=high.x.floor().to_int_clamped() by 4 {
+    for y in (low.y / 4.0).floor().to_int_clamped() * 4 + 2..=high.y.floor().to_int_clamped() by 4 {
+      if contains(shape, vec(F64(x), F64(y))) { spots.push((x, y)) }
+    }
+  }
+
+  spots
+}
+
+// Pieces that stay down keep their order, and one that has just landed is on top of them.
+pub fn check_layers(before: [Piece], order_before: [Size], after: [Piece], order: [Size]) {
+  expect order.sorted() == List.filled_by(after.size, index => index)
+  down = order.filter(index => index < before.size and not after[index].body.is_flying())
+  stayed = order_before.filter(
+    index => not before[index].body.is_flying() and not after[index].body.is_flying()
+  )
+  expect down[..stayed.size] == stayed
+}
