@@ -22,20 +22,27 @@ pub fn clip(shape: [Vec], from: Vec, to: Vec) -> List<Vec> {
   kept
 }
 
+// A place is inside if an odd number of sides pass above it.
 pub fn contains(shape: [Vec], place: Vec) -> Bool {
-  var has_left = false, has_right = false
+  var is_inside = false
   for k, corner in shape {
-    side = (shape[(k + 1) % shape.size] - corner).cross(place - corner)
-    if side < 0.0 { has_left = true }
-    if side > 0.0 { has_right = true }
-    if has_left and has_right { return false }
+    next = shape[(k + 1) % shape.size]
+    if (corner.x <= place.x) == (next.x <= place.x) { continue }
+    if corner.mix(next, (place.x - corner.x) / (next.x - corner.x)).y < place.y {
+      is_inside = not is_inside
+    }
   }
 
-  true
+  is_inside
 }
 
 test "a triangle is measured, clipped and searched" {
   triangle = [vec(0, 0), vec(0, 6), vec(8, 0)]
   expect area_of(triangle) == 24.0 and area_of(clip(triangle, vec(0, 3), vec(1, 3))) == 6.0
   expect contains(triangle, vec(3, 3)) and not contains(triangle, vec(5, 3))
+}
+
+// Play leaves such sides, which rounding may point anywhere.
+test "a very short side doesn't hide the rest of a shape" {
+  expect contains([vec(0, 0), vec(0, 6), vec(8, 0.01), vec(8.01, 0.01)], vec(1, 1))
 }
