@@ -1,4 +1,7 @@
 import test_tabs { BrowserTab, css, open_tab, wait }
+import ./kitchen/blade { Pose }
+import ./kitchen/wrist { Wrist }
+import ./rules/plane { vec }
 import ./tabs { color_at, hue_at, look, open_stall, point_at, sweep_up, tap_at }
 
 with test_tabs
@@ -48,6 +51,21 @@ test "a tap opens a cut in the picture, and both scrapers follow the pointer" {
   // The tomato's halves have hopped apart, at right angles to the blade.
   expect [-1.0, 0.0, 1.0].map(side => hue_at(tab, 132.0 + side * 20.0, 140.0 + side * 29.0))
     == [:red, :dark, :red]
+}
+
+test "a scraper that has just come down is seen to end at the tips of the edge that cuts" {
+  set_time_limit(480s)
+  tab = open_stall()
+  tap_at(tab, 210, 60)
+  wait(83ms)
+  look(tab)
+
+  pose = Pose { at: vec(210, 60), angle: Wrist().pose.angle }
+  for tip in [pose.edge().from, pose.edge().to] {
+    (on_plate, outward) = (tip + pose.normal() * 3.0, (tip - pose.at).normalize_or_zero() * 2.5)
+    expect [on_plate - outward, on_plate + outward].map(at => hue_at(tab, at.x, at.y))
+      == [:gray, :dark]
+  }
 }
 
 test "the ticket weighs the pieces, and the controls work" {
