@@ -25,10 +25,17 @@ pub type Kitchen {
   echo: Echo,
   rng: Rng,
 }
+  // A piece that was missing from the pile would never be drawn, set down or served.
+  claim @pile.has_each_of(@batch.pieces.size)
 
 pub fn Kitchen.new(take batch: Batch, seed: u64) -> Kitchen {
   var pile = Pile()
-  for index in 0..batch.pieces.size { pile.put_on_top(index) }
+  for index in 0..batch.pieces.size {
+    invariant pile.has_each_of(index)
+
+    pile.put_on_top(index)
+  }
+
   at_rest = Motion { pose: Wrist().pose }
   Kitchen {
     batch,
@@ -42,6 +49,9 @@ pub fn Kitchen.new(take batch: Batch, seed: u64) -> Kitchen {
 }
 
 pub fn Kitchen.crack_egg(edit self, at: Vec) {
+  claim @batch.pieces.size - old @batch.pieces.size == min(old @eggs_left, 1)
+  claim every index, piece in old @batch.pieces { identical(@batch.pieces[index], piece) }
+
   if @eggs_left == 0 { return }
   @eggs_left -= 1
 
@@ -54,6 +64,12 @@ pub fn Kitchen.crack_egg(edit self, at: Vec) {
 
 // Empties the griddle onto a plate.
 pub fn Kitchen.serve(edit self) -> Plate {
+  claim @batch.pieces.is_empty() and result.verdict.total() == old @batch.weight
+  claim result.helpings.size == old @batch.pieces.size
+  claim every piece in old @batch.pieces {
+    any helping in result.helpings { identical(helping.piece, piece) }
+  }
+
   plate = Plate(@batch, @pile.order)
   (@batch, @pile, @glue) = (Batch(), Pile(), Glue())
   plate
@@ -128,7 +144,12 @@ fn Kitchen.chop(edit self, pose: Pose) {
   }
 
   cuts = @batch.chop(pose.edge())
-  for cut in cuts { @pile.divide(cut) }
+  for k, cut in cuts {
+    invariant @pile.has_each_of(old @batch.pieces.size + k)
+
+    @pile.divide(cut)
+  }
+
   @glue.chop(@batch.pieces, pose.edge(), cuts)
   strokes.jolt(edit @batch, pose, edit @rng)
 }

@@ -26,10 +26,19 @@ pub type Pile {
 
 pub fn Pile.new() -> Pile { Pile { cells: List.filled(columns * rows, Cell {}) } }
 
+// Whether each of this many pieces is in the pile just once.
+pub spec fn Pile.has_each_of(self, count: Int) -> Bool {
+  @order.size == count and every index: Size {
+    if index < count { @order.has(index) }
+  }
+}
+
 pub fn Pile.put_on_top(edit self, index: Size) { @order.push(index) }
 
 // The two parts of a piece lie in the same layer.
 pub fn Pile.divide(edit self, cut: Cut) {
+  claim if (old self).has_each_of(cut.second) { @has_each_of(cut.second + 1) }
+
   place = @order.find(cut.first) else panic("a piece is missing from the pile")
   @order.insert(place + 1, cut.second)
 }
@@ -37,6 +46,7 @@ pub fn Pile.divide(edit self, cut: Cut) {
 // Lays the pieces down again from the bottom up, to find what each one rests on.
 pub fn Pile.settle(edit self, edit batch: Batch) {
   claim has_stayed_put(old batch, batch)
+  claim is_permutation(@order, old @order)
 
   // The sort is stable, so a piece that has been in the air comes down on top of the rest.
   @order.sort_by(index => batch.pieces[index].body.height())
@@ -61,7 +71,7 @@ pub spec fn has_stayed_put(before: Batch, after: Batch) -> Bool {
 fn Pile.lay(edit self, edit batch: Batch, index: Size) {
   require index < batch.pieces.size
   proved require not batch.pieces[index].body.is_flying()
-  claim has_stayed_put(old batch, batch)
+  claim has_stayed_put(old batch, batch) and @order == old @order
 
   places = footprint(batch.pieces[index])
   if places.is_empty() {

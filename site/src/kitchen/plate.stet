@@ -23,9 +23,11 @@ pub fn saucer_at(fault: Fault) -> Vec { serving_place + vec(215, F64(Int(fault))
 // `served` is the weight that stays on the plate, and `picked` has the weight for each fault.
 pub data Verdict { marks: Marks, served: Int, picked: [Int; 3] }
 
+pub spec fn Verdict.total(self) -> Int { @served + @picked[0] + @picked[1] + @picked[2] }
+
 pub fn verdict_on(batch: Batch) -> Verdict {
   // Serving loses nothing either.
-  claim result.served + result.picked[0] + result.picked[1] + result.picked[2] == batch.weight
+  claim result.total() == batch.weight
 
   var served = 0, picked = [0; 3]
   for index, piece in batch.pieces {
@@ -55,6 +57,11 @@ pub type Plate {
 }
 
 pub fn Plate.new(batch: Batch, order: [Size]) -> Plate {
+  claim result.verdict.total() == batch.weight and result.helpings.size == order.size
+  claim every layer, index in order {
+    index < batch.pieces.size and identical(result.helpings[layer].piece, batch.pieces[index])
+  }
+
   places = mound(batch.pieces)
   helpings = List.filled_by(order.size, layer => {
     (piece, height) = (batch.pieces[order[layer]], F64(layer) / F64(order.size))
