@@ -41,6 +41,8 @@ pub fn World.new(seed: u64) -> World {
 pub fn World.focus(self) -> Vec { serving_place * ease(0, 1, @pan) }
 
 pub fn World.step(edit self, player: Grip) {
+  claim Kitchen.step.calls.size == 1
+
   @ticks += 1
   @pan = (@pan + (if @is_serving { 0.7 } else { -1.0 }) * tick_seconds).clamp(0.0, 1.0)
   if edit @plate is some(plate) { plate.step() }
@@ -97,6 +99,16 @@ table chore_for(seconds: Int, browning: Mark) -> Command? {
 
 // A command that doesn't apply now is ignored.
 pub fn World.obey(edit self, command: Command) {
+  claim never uses Kitchen.step
+
+  // A dish that's cooking loses nothing until it's served.
+  claim if not old @is_serving and command is not :serve {
+    @kitchen.batch.pieces.size >= old @kitchen.batch.pieces.size
+      and every index, piece in old @kitchen.batch.pieces {
+        identical(@kitchen.batch.pieces[index], piece)
+      }
+  }
+
   @idle_ticks = 0
   if @is_serving != (command == :next_order) { return }
   match command {

@@ -25,6 +25,10 @@ pub const cold_radius = 1.2
 pub fn heat_at(at: Vec, flame: Flame) -> Heat {
   claim result <= flame.heat
 
+  // The middle has all of the flame's heat, and the corners have none.
+  claim if at.x.abs() <= 75.0 and at.y.abs() <= 50.0 { result == flame.heat }
+  claim if 255.0 <= at.x.abs() <= half_width and 175.0 <= at.y.abs() <= half_depth { result == 0 }
+
   from_middle = (at / vec(half_width, half_depth)).length()
   (F64(flame.heat) * ease(cold_radius, hot_radius, from_middle)).to_int_clamped(0, flame.heat)
 }
