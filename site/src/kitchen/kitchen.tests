@@ -149,6 +149,24 @@ fn refereed_step(edit kitchen: Kitchen, edit referee: Referee, grip: Grip) {
   referee.watch_rim(after)
 }
 
+test "both scrapers may chop one heap in the same tick" {
+  var kitchen = kitchen_with([]), referee = Referee {}
+  for tick in 0..15 {
+    kitchen.step(Grip { at: vec(0, 0), is_pressed: tick % 12 == 0 })
+  }
+
+  // The food goes on just before the second tap lands, along with the echo of the first.
+  for x in [-45.0, 0.0, 45.0] {
+    for y in [-30.0, 0.0, 30.0] {
+      kitchen.pile.put_on_top(kitchen.batch.pieces.size)
+      kitchen.batch.add(square_at(:roti, 32, x, y))
+    }
+  }
+
+  refereed_step(edit kitchen, edit referee, Grip { at: vec(0, 0) })
+  expect kitchen.motions.all(motion => motion.stroke == :chop) and referee.cuts >= 4
+}
+
 fn play_wildly(dish: Dish, seed: u64, gestures: Int) -> Referee {
   var rng = random.new(seed), referee = Referee {}
   var kitchen = Kitchen(dish.lay_out(edit rng), rng.next())
