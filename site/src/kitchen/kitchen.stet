@@ -30,12 +30,7 @@ pub type Kitchen {
 
 pub fn Kitchen.new(take batch: Batch, seed: u64) -> Kitchen {
   var pile = Pile()
-  for index in 0..batch.pieces.size {
-    invariant pile.has_each_of(index)
-
-    pile.put_on_top(index)
-  }
-
+  for index in 0..batch.pieces.size { pile.put_on_top(index) }
   at_rest = Motion { pose: Wrist().pose }
   Kitchen {
     batch,
