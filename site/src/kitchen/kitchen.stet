@@ -98,7 +98,11 @@ pub fn Kitchen.step(edit self, grip: Grip) {
     }
   }
 
-  // The glue hears of every chop.
+  // Every chop reaches the food, and then the glue.
+  claim every motion in @motions {
+    motion.stroke is not :chop or Batch.chop(edge: motion.pose.edge()) called
+  }
+
   claim after Batch.chop(_, edge) returned cuts { Glue.chop(edge: edge, cuts: cuts) called }
 
   lead = @wrist.step(grip)
