@@ -1,5 +1,5 @@
 import ./body { Flight }
-import ./plane { vec }
+import ./plane { direction, vec }
 import ./samples { edge_at, square, square_at }
 
 test "the weight is shared by area, and each part stays where it lay" {
@@ -41,4 +41,16 @@ test "each face browns while it's on the steel, and the heap only steams" {
   roti.body.support = :heap
   roti.cook(5)
   expect (roti.front, roti.back, roti.doneness) == (30, 100, 135)
+}
+
+// The first cut passes so near a corner that rounding leaves a dent of 0.01 mm beside it.
+test "a blade whose tip only reaches a dent in a roti's side doesn't cut it" {
+  roti = Piece.raw(:roti, shapes.oval(vec(52, 47), 6), Body { at: vec(0, 0) }) else panic("no roti")
+  (near_corner, half) = (vec(-48.8805, -38.6515), direction(2.99) * 78.0)
+  (_, dented) =
+    roti.cut(Edge { from: near_corner - half, to: near_corner + half }) else panic("it wasn't cut")
+
+  (dent, along) = (vec(-48.9001, -38.6394), vec(0.99677, -0.08026))
+  expect dented.cut(Edge { from: dent - along * 155.0, to: dent + along }) is none
+  expect dented.cut(Edge { from: dent - along * 20.0, to: dent + along * 136.0 }) is not none
 }
