@@ -105,6 +105,25 @@ pub proof fn a_miss_cuts_nothing(outline: Outline, blade: Segment) {
   some_corner_is_ahead(outline, blade.reversed())
 }
 
+// A cut follows the blade's line through the whole shape, so all of it has to be under the blade.
+// Wherever that line meets a side, it does so between the tips, whatever the shape.
+pub proof fn a_cut_stays_between_the_tips(outline: Outline, blade: Segment, corner: Int) {
+  require outline.is_crossed_by(blade) and 0 <= corner < outline.corners.size
+  claim is_met_between_tips(outline.side(corner), blade)
+  claim is_met_between_tips(outline.side(corner), blade.reversed())
+}
+
+// This is true of a side that doesn't go from the right of the blade's line to its left.
+spec fn is_met_between_tips(side: Segment, blade: Segment) -> Bool {
+  (right, left) = (blade.offset_of(side.from), -blade.offset_of(side.to))
+
+  // This is how far along the blade the two meet, times `right + left`.
+  meeting = right * distance_along(blade, side.to) + left * distance_along(blade, side.from)
+  if right > 0 and left >= 0 {
+    0 <= meeting <= (right + left) * distance_along(blade, blade.to)
+  }
+}
+
 proof fn some_corner_is_ahead(outline: Outline, blade: Segment) {
   require outline.has_side_under(blade)
   claim any corner in outline.corners { distance_along(blade, corner) >= 0 }
