@@ -10,7 +10,8 @@ pub type Coordinate = Int where -farthest <= it <= farthest
 pub data Point { x: Coordinate, y: Coordinate }
 pub data Segment { from: Point, to: Point }
 
-// The corners of a convex shape, clockwise on a screen whose y runs down.
+// The corners of a shape, clockwise on a screen whose y runs down. It's convex, except that
+// rounding a cut may leave a dent of about a unit.
 pub data Outline { corners: List<Point> }
 
 // This is positive on the right of the segment's line, negative on its left, and zero on it.
@@ -18,12 +19,14 @@ fn Segment.offset_of(self, point: Point) -> Int {
   (@to.x - @from.x) * (point.y - @from.y) - (@to.y - @from.y) * (point.x - @from.x)
 }
 
-// Whether `side` goes from the right of the blade to its left, somewhere between the blade's tips.
+// Whether `side` goes from the right of the blade's line to its left.
+fn passes_line(side: Segment, blade: Segment) -> Bool {
+  blade.offset_of(side.from) > 0 and blade.offset_of(side.to) <= 0
+}
+
+// Whether it does so between the blade's tips.
 fn passes_under(side: Segment, blade: Segment) -> Bool {
-  blade.offset_of(side.from) > 0
-    and blade.offset_of(side.to) <= 0
-    and side.offset_of(blade.from) <= 0
-    and side.offset_of(blade.to) >= 0
+  passes_line(side, blade) and side.offset_of(blade.from) <= 0 and side.offset_of(blade.to) >= 0
 }
 
 fn Segment.reversed(self) -> Segment { Segment { from: @to, to: @from } }
@@ -36,19 +39,28 @@ pub fn Outline.side(self, corner: Int) -> Segment {
   Segment { from: @corners[corner], to: @corners[next] }
 }
 
-// A blade crosses a shape if it goes in through one side and out through another.
+// A blade crosses a shape if it goes in through one side and out through another, and its line
+// doesn't meet the shape again beyond a tip.
 pub fn Outline.is_crossed_by(self, blade: Segment) -> Bool {
-  @has_side_under(blade) and @has_side_under(blade.reversed())
+  @passes_only_under(blade) and @passes_only_under(blade.reversed())
 }
 
-fn Outline.has_side_under(self, blade: Segment) -> Bool {
-  claim result == any corner in 0..@corners.size { passes_under(@side(corner), blade) }
-
-  for corner in 0..@corners.size {
-    if passes_under(@side(corner), blade) { return true }
+fn Outline.passes_only_under(self, blade: Segment) -> Bool {
+  spec passes = any corner in 0..@corners.size { passes_under(@side(corner), blade) }
+  spec strays = any corner in 0..@corners.size {
+    passes_line(@side(corner), blade) and not passes_under(@side(corner), blade)
   }
 
-  false
+  claim result == (passes and not strays)
+
+  var has_passed = false
+  for corner in 0..@corners.size {
+    if not passes_line(@side(corner), blade) { continue }
+    if not passes_under(@side(corner), blade) { return false }
+    has_passed = true
+  }
+
+  has_passed
 }
 
 // The parts on the blade's right and on its left.
@@ -111,6 +123,21 @@ pub proof fn a_cut_stays_between_the_tips(outline: Outline, blade: Segment, corn
   require outline.is_crossed_by(blade) and 0 <= corner < outline.corners.size
   claim is_met_between_tips(outline.side(corner), blade)
   claim is_met_between_tips(outline.side(corner), blade.reversed())
+
+  meets_between_tips(outline.side(corner), blade)
+  meets_between_tips(outline.side(corner), blade.reversed())
+}
+
+proof fn meets_between_tips(side: Segment, blade: Segment) {
+  claim if passes_under(side, blade) { is_met_between_tips(side, blade) }
+
+  spec right = blade.offset_of(side.from)
+  spec left = -blade.offset_of(side.to)
+  spec length = distance_along(blade, blade.to)
+  prove right * distance_along(blade, side.to) + left * distance_along(blade, side.from)
+    == -side.offset_of(blade.from) * length
+  prove right + left == side.offset_of(blade.to) - side.offset_of(blade.from)
+  prove length >= 0
 }
 
 // This is true of a side that doesn't go from the right of the blade's line to its left.
@@ -125,7 +152,7 @@ spec fn is_met_between_tips(side: Segment, blade: Segment) -> Bool {
 }
 
 proof fn some_corner_is_ahead(outline: Outline, blade: Segment) {
-  require outline.has_side_under(blade)
+  require outline.passes_only_under(blade)
   claim any corner in outline.corners { distance_along(blade, corner) >= 0 }
 
   prove every k in 0..outline.corners.size {
@@ -143,10 +170,5 @@ proof fn one_end_is_ahead(side: Segment, blade: Segment) {
     distance_along(blade, side.from) >= 0 or distance_along(blade, side.to) >= 0
   }
 
-  // This is a multiple of how far along the blade the two lines meet.
-  spec meeting = -side.offset_of(blade.from) * distance_along(blade, blade.to)
-  spec right = blade.offset_of(side.from)
-  spec left = -blade.offset_of(side.to)
-  prove meeting == right * distance_along(blade, side.to) + left * distance_along(blade, side.from)
-  prove distance_along(blade, blade.to) >= 0
+  meets_between_tips(side, blade)
 }
