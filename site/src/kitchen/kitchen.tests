@@ -95,20 +95,40 @@ test "an egg that's cracked over a piece glues it as it sets" {
   hold(edit kitchen, Grip { at: vec(200, 0) }, 300)
   expect kitchen.glue.bonds.is_empty()
   hold(edit kitchen, Grip { at: vec(200, 0) }, 400)
-  expect kitchen.glue.bonds.map(bond => (bond.egg, bond.other)) == [(1, 0)]
+  expect bonds_of(kitchen) == [(1, 0)]
 
   // This chop is near enough to jolt the egg, but not the leek.
   hold(edit kitchen, Grip { at: vec(-25, -38), is_pressed: true }, 5)
   expect kitchen.batch.pieces[0].body.is_flying()
 }
 
-// The bonds that are left, by their indexes, just after a tap near a leek that an egg has glued.
+// Each bond, as the indexes of the egg and of the piece that it holds.
+fn bonds_of(kitchen: Kitchen) -> List<(Size, Size)> {
+  kitchen.glue.bonds.map(bond => (bond.egg, bond.other)).sorted()
+}
+
+test "an egg that's cracked over two pieces glues them together" {
+  var kitchen = kitchen_with([square_at(:leek, 12, -20, 0), square_at(:leek, 12, 20, 0)])
+  kitchen.crack_egg(vec(0, 0))
+  hold(edit kitchen, Grip { at: wrist.resting_place }, 700)
+  expect bonds_of(kitchen) == [(2, 0), (2, 1)]
+}
+
+test "a piece that lies on an egg is glued, though its tip is on something else" {
+  var kitchen = kitchen_with([
+    square_at(:egg, 60, 0, 0), square_at(:roti, 40, 50, 0), square_at(:leek, 24, 22, 0),
+  ])
+  hold(edit kitchen, Grip { at: wrist.resting_place }, 700)
+  expect bonds_of(kitchen) == [(0, 2)]
+}
+
+// The bonds that are left just after a tap near a leek that an egg has glued.
 fn bonds_after_tap(at: Vec) -> List<(Size, Size)> {
   var kitchen = kitchen_with([square_at(:leek, 20, 30, 0)])
   kitchen.crack_egg(vec(0, 0))
   hold(edit kitchen, Grip { at: wrist.resting_place }, 700)
   hold(edit kitchen, Grip { at, is_pressed: true }, 4)
-  kitchen.glue.bonds.map(bond => (bond.egg, bond.other))
+  bonds_of(kitchen)
 }
 
 test "a tap severs the bond that it comes down on, and no other" {
