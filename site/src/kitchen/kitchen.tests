@@ -167,6 +167,7 @@ fn refereed_step(edit kitchen: Kitchen, edit referee: Referee, grip: Grip) {
   check_layers(before.batch.pieces, before.pile.order, after, kitchen.pile.order)
   referee.watch_browning(struck, after, kitchen.pile.order, before.flame)
   referee.watch_rim(after)
+  referee.watch_sticking(struck, replay.glue.bonds, after, kitchen.pile.order, kitchen.glue.bonds)
 }
 
 test "both scrapers may chop one heap in the same tick" {
@@ -223,4 +224,5 @@ test "every tick of the cook's first minute keeps the rules" {
   }
 
   expect referee.cuts > 500 and referee.flips > 500 and not kitchen.glue.bonds.is_empty()
+  expect referee.stuck > 50
 }

@@ -2,9 +2,10 @@
 // whether it's crossed or on the steel, since those are the answers that the proofs have to trust.
 import ../rules/body { Face }
 import ../rules/griddle { Flame, heat_at }
-import ../rules/piece { Piece, charcoal }
+import ../rules/piece { Piece, charcoal, cooked_through }
 import ../rules/plane { Vec, vec }
 import ./blade { Motion, Pose, half_length }
+import ./glue { Bond }
 import ./polygons { area_of, clip, contains }
 
 // Outlines are rounded to 0.01 mm, so a case that's this close may go either way.
@@ -18,6 +19,7 @@ pub data Referee {
   browned: Int = 0,
   shielded: Int = 0,
   at_rim: Int = 0,
+  stuck: Int = 0,
 }
 
 // ## A stroke
@@ -162,4 +164,61 @@ pub fn check_layers(before: [Piece], order_before: [Size], after: [Piece], order
     index => not before[index].body.is_flying() and not after[index].body.is_flying()
   )
   expect down[..stayed.size] == stayed
+}
+
+// ## The glue
+
+// Egg that's setting sticks to each loose piece that it touches, until it's stuck to three.
+// Nothing else sticks. `before` and `held` are the pieces and the bonds as the strokes left them.
+pub fn Referee.watch_sticking(
+  edit self,
+  before: [Piece],
+  held: [Bond],
+  after: [Piece],
+  order: [Size],
+  bonds: [Bond],
+) {
+  is_setting =
+    before.map(piece => piece.food == :egg and piece.doneness * 2 / cooked_through == 1)
+  var offers = Set<(Size, Size)>()
+  if is_setting.has(true) {
+    for (upper, lower) in touching(after, order) {
+      if is_setting[upper] { offers.add((upper, lower)) }
+      if is_setting[lower] { offers.add((lower, upper)) }
+    }
+  }
+
+  var counts = List.filled(after.size, 0)
+  were_held = Set.of(held.map(bond => (bond.egg, bond.other)))
+  for bond in bonds {
+    counts[bond.egg] += 1
+    counts[bond.other] += 1
+    if were_held.has((bond.egg, bond.other)) { continue }
+    expect offers.has((bond.egg, bond.other))
+    @stuck += 1
+  }
+
+  for (egg, other) in offers { expect counts[egg] == 3 or counts[other] > 0 }
+}
+
+// Each piece, with each of those that it lies directly on.
+fn touching(pieces: [Piece], order: [Size]) -> Set<(Size, Size)> {
+  var pairs = Set<(Size, Size)>(), tops = Map<(Int, Int), Size>(), below = List<Size>()
+  for index in order {
+    if pieces[index].body.is_flying() { continue }
+    spots = spots_in(pieces[index].corners())
+    for spot in spots {
+      if tops.get(spot) is some(lower) { pairs.add((index, lower)) }
+      tops[spot] = index
+    }
+
+    if spots.is_empty()
+      and below.last_where(k => contains(pieces[k].corners(), pieces[index].body.at)) is some(lower) {
+      pairs.add((index, lower))
+    }
+
+    below.push(index)
+  }
+
+  pairs
 }
