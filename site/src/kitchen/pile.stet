@@ -17,7 +17,8 @@ data Cell { layers: Int = 0, top: Size = 0 }
 
 pub data Contact { upper: Size, lower: Size }
 
-// `order` has the index of every piece, from the lowest to the highest.
+// `order` has the index of every piece, from the lowest to the highest. `contacts` pairs each piece
+// with all those that it lies directly on.
 pub type Pile {
   pub readonly order: List<Size> = [],
   pub readonly contacts: List<Contact> = [],
@@ -80,20 +81,20 @@ fn Pile.lay(edit self, edit batch: Batch, index: Size) {
   }
 
   var body = batch.pieces[index].body
-  var covered = 0, layers = 0, downhill = Vec.zero(), lower: Size? = none
+  var covered = 0, layers = 0, downhill = Vec.zero(), beneath = List<Size>()
   for place in places {
     edit cell = @cells[place]
     if cell.layers > 0 {
       covered += 1
       layers += cell.layers
       downhill += body.at - batch.pieces[cell.top].body.at
-      lower = cell.top
+      if not beneath.has(cell.top) { beneath.push(cell.top) }
     }
 
     (cell.layers, cell.top) = (cell.layers + 1, index)
   }
 
-  if lower is some(other) { @contacts.push(Contact { upper: index, lower: other }) }
+  for lower in beneath { @contacts.push(Contact { upper: index, lower }) }
   excess = (F64(layers) / F64(places.size) - steady_layers).clamp(0.0, 3.0)
   body.velocity += downhill.normalize_or_zero()
     * (excess * 11.0 * ease(70, 15, batch.pieces[index].figure.reach))
