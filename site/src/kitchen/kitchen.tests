@@ -122,6 +122,26 @@ test "a piece that lies on an egg is glued, though its tip is on something else"
   expect bonds_of(kitchen) == [(0, 2)]
 }
 
+// An egg at the middle of the griddle, which has glued a leek at each end.
+fn clump() -> Kitchen {
+  var kitchen = kitchen_with([
+    square_at(:egg, 60, 0, 0), square_at(:leek, 12, -28, 0), square_at(:leek, 12, 28, 0),
+  ])
+  hold(edit kitchen, Grip { at: wrist.resting_place }, 700)
+  kitchen
+}
+
+// The first toss reaches all three pieces, and the second only the leek that was glued last.
+test "a clump is tossed as one, however much of it the scraper reaches" {
+  x = each(0.0, 100.0)
+  var kitchen = clump()
+  kitchen.apply(Motion { pose: Pose { at: vec(x, -35), angle: 0 }, stroke: :toss(vec(0, 600)) })
+  kitchen.step(Grip { at: wrist.resting_place })
+  bodies = kitchen.batch.pieces.map(piece => piece.body)
+  expect bonds_of(kitchen) == [(0, 1), (0, 2)]
+  expect bodies.all(body => body.is_flying() and body.support == bodies[0].support)
+}
+
 // The bonds that are left just after a tap near a leek that an egg has glued.
 fn bonds_after_tap(at: Vec) -> List<(Size, Size)> {
   var kitchen = kitchen_with([square_at(:leek, 20, 30, 0)])
