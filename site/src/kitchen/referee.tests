@@ -20,6 +20,7 @@ pub data Referee {
   shielded: Int = 0,
   at_rim: Int = 0,
   stuck: Int = 0,
+  carried: Int = 0,
 }
 
 // ## A stroke
@@ -199,6 +200,15 @@ pub fn Referee.watch_sticking(
   }
 
   for (egg, other) in offers { expect counts[egg] == 3 or counts[other] > 0 }
+}
+
+// Glued pieces leave the steel, rise, turn over and land together.
+pub fn Referee.watch_clumps(edit self, pieces: [Piece], bonds: [Bond]) {
+  for bond in bonds {
+    (egg, other) = (pieces[bond.egg].body, pieces[bond.other].body)
+    expect egg.height() == other.height() and egg.facing().abs() == other.facing().abs()
+    if egg.is_flying() { @carried += 1 }
+  }
 }
 
 // Each piece, with each of those that it lies directly on.
