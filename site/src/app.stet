@@ -4,6 +4,7 @@ import gpu
 import graphics
 import widgets/shortcuts
 import ./draw/picture
+import ./kitchen/glue { Glue }
 import ./kitchen/kitchen { Kitchen }
 import ./kitchen/pile { Pile }
 import ./page/controls { Controls }
@@ -12,6 +13,7 @@ import ./page/sound
 import ./page/status { Status, status_of }
 import ./page/ticket { Hint, SaucerLabels, Ticket }
 import ./rules/batch { Batch }
+import ./rules/body { Body }
 import ./rules/piece { Piece }
 import ./rules/plane { tick_seconds }
 import ./world { Command, World }
@@ -24,6 +26,9 @@ claim never uses Batch.advance except [Kitchen.step]
 claim never uses Batch.set_down except [Pile.settle]
 claim never uses Piece.cut except [Batch.chop]
 claim never uses Piece.cook except [Batch.cook]
+
+// A stroke has to throw a piece through the glue, or it would leave the rest of a clump behind.
+claim never uses Body.launch except [Glue.launch, Kitchen.crack_egg]
 
 // Judging a dish is too slow for every frame.
 const ticks_between_reports = 30

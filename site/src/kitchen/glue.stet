@@ -1,6 +1,6 @@
 // Egg sticks to whatever it touches while it sets, and holds on until it's chopped or torn away.
 import ../rules/batch { Batch, Cut }
-import ../rules/body { Body }
+import ../rules/body { Body, Flight }
 import ../rules/piece { Edge, Piece, cooked_through }
 import ../rules/plane { Vec, vec }
 import ./pile { Contact }
@@ -93,7 +93,37 @@ pub fn Glue.bearings(self, pieces: [Piece]) -> List<Vec> {
   bearings
 }
 
-// Makes glued pieces slide, fly and turn over together.
+// Throws a piece and all that's glued to it on one flight, so that they turn over and land
+// together.
+pub fn Glue.launch(self, edit batch: Batch, index: Size, velocity: Vec, spin: F64, flight: Flight) {
+  proved require flight.elapsed == 0.0
+  claim batch.is_nudged_from(old batch)
+
+  for member in @clump_of(index) {
+    var body = batch.pieces[member].body
+    body.launch(velocity, spin, flight)
+    batch.move(member, body)
+  }
+}
+
+// A piece, and all that bonds join it to, directly or through others.
+fn Glue.clump_of(self, index: Size) -> List<Size> {
+  var clump: List<Size> = [index], searched = 0
+  while searched < clump.size {
+    member = clump[searched]
+    for bond in @bonds {
+      if not bond.holds(member) { continue }
+      partner = if bond.egg == member { bond.other } else { bond.egg }
+      if not clump.has(partner) { clump.push(partner) }
+    }
+
+    searched += 1
+  }
+
+  clump
+}
+
+// Makes glued pieces move together.
 pub fn Glue.hold(edit self, edit batch: Batch) {
   claim batch.is_nudged_from(old batch)
 
@@ -101,21 +131,11 @@ pub fn Glue.hold(edit self, edit batch: Batch) {
     bond => (gap(batch.pieces, bond.egg, bond.other) - bond.length).abs() < tearing_strain
   )
   for bond in @bonds {
-    var egg = copy batch.pieces[bond.egg].body, other = copy batch.pieces[bond.other].body
-    take_along(egg, edit other)
-    take_along(other, edit egg)
-
+    (egg, other) = (batch.pieces[bond.egg].body, batch.pieces[bond.other].body)
     span = other.at - egg.at
     pull = span.normalize_or_zero() * ((span.length() - bond.length) / 2.0)
     shared = (egg.velocity + other.velocity) / 2.0
     batch.move(bond.egg, Body { ..egg, at: egg.at + pull, velocity: shared, spin: 0 })
     batch.move(bond.other, Body { ..other, at: other.at - pull, velocity: shared, spin: 0 })
-  }
-}
-
-// Only a flight that has just begun is shared, or two pieces could keep each other aloft.
-fn take_along(flier: Body, edit passenger: Body) {
-  if flier.support is :air(flight) and flight.elapsed == 0.0 {
-    passenger.launch(flier.velocity, 0, flight)
   }
 }

@@ -1,4 +1,3 @@
-import ../rules/body { Flight }
 import ../rules/food { Food }
 import ../rules/samples { edge_at, square_at }
 
@@ -35,7 +34,7 @@ test "a glued piece knows which way its egg is" {
 test "a clump is tossed as one" {
   var (glue, batch) = leek_on(:egg, 800)
   flight = Flight { seconds: 0.5, half_turns: 1 }
-  batch.move(1, Body { at: vec(25, 0), velocity: vec(0, 90), support: :air(flight) })
+  glue.launch(edit batch, 1, vec(0, 90), 0, flight)
   glue.hold(edit batch)
   expect batch.pieces[0].body.support == :air(flight)
     and batch.pieces[0].body.velocity == vec(0, 90)

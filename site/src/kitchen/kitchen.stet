@@ -132,7 +132,7 @@ fn Kitchen.apply(edit self, motion: Motion) {
     :idle => {}
     :chop => @chop(motion.pose)
     :scrape(travel) => strokes.push(edit @batch, motion.pose, travel)
-    :toss(velocity) => strokes.toss(edit @batch, motion.pose, velocity, edit @rng)
+    :toss(velocity) => strokes.toss(edit @batch, @glue, motion.pose, velocity, edit @rng)
   }
 }
 
@@ -150,7 +150,7 @@ fn Kitchen.chop(edit self, pose: Pose) {
   }
 
   @glue.chop(@batch.pieces, pose.edge(), cuts)
-  strokes.jolt(edit @batch, pose, edit @rng)
+  strokes.jolt(edit @batch, @glue, pose, edit @rng)
 }
 
 // Whether each piece, or what's left of it, is as brown as it was and has the same face down.

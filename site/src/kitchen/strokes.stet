@@ -5,6 +5,7 @@ import ../rules/batch { Batch }
 import ../rules/body { Flight }
 import ../rules/plane { Vec, direction, ease, tick_seconds }
 import ./blade { Pose, half_length }
+import ./glue { Glue }
 
 // How far ahead of a scraper the food banks up.
 const bank_depth = 52.0
@@ -16,12 +17,11 @@ fn scatter(edit rng: Rng, most: F64) -> Vec {
 }
 
 // A chop makes the pieces near it hop away. Large ones barely lift, and small ones may flip.
-pub fn jolt(edit batch: Batch, pose: Pose, edit rng: Rng) {
+pub fn jolt(edit batch: Batch, glue: Glue, pose: Pose, edit rng: Rng) {
   claim batch.is_nudged_from(old batch)
 
   for index in 0..batch.pieces.size {
-    var body = batch.pieces[index].body
-    (place, reach) = (pose.measure(body.at), batch.pieces[index].figure.reach)
+    (place, reach) = (pose.measure(batch.pieces[index].body.at), batch.pieces[index].figure.reach)
     if place.x.abs() > half_length or place.y.abs() > reach + 12.0 { continue }
 
     lightness = ease(60, 10, reach)
@@ -31,12 +31,13 @@ pub fn jolt(edit batch: Batch, pose: Pose, edit rng: Rng) {
       half_turns: if rng.chance(lightness - 0.6) { 1 } else { 0 },
     }
 
-    body.launch(
+    glue.launch(
+      edit batch,
+      index,
       away + scatter(edit rng, 45.0 * lightness),
       spread(edit rng, -1, 1) * (0.5 + 5.0 * lightness),
       flight,
     )
-    batch.move(index, body)
   }
 }
 
@@ -64,13 +65,12 @@ pub fn push(edit batch: Batch, pose: Pose, travel: Vec) {
 
 // Throws the bank of food that's ahead of the scraper. A faster scrape throws it higher and
 // farther.
-pub fn toss(edit batch: Batch, pose: Pose, velocity: Vec, edit rng: Rng) {
+pub fn toss(edit batch: Batch, glue: Glue, pose: Pose, velocity: Vec, edit rng: Rng) {
   claim batch.is_nudged_from(old batch)
 
   strength = ease(-300, 1100, velocity.length())
   for index in 0..batch.pieces.size {
-    var body = batch.pieces[index].body
-    place = pose.measure(body.at)
+    place = pose.measure(batch.pieces[index].body.at)
     ahead = place.y * pose.normal().dot(velocity).sign()
     if place.x.abs() > half_length or not (0.0 < ahead < bank_depth + 22.0) { continue }
 
@@ -80,11 +80,12 @@ pub fn toss(edit batch: Batch, pose: Pose, velocity: Vec, edit rng: Rng) {
       half_turns: if rng.chance(0.6) { 1 } else { rng.between(2, 3) },
     }
 
-    body.launch(
+    glue.launch(
+      edit batch,
+      index,
       forward + scatter(edit rng, 70.0 + 130.0 * strength),
       spread(edit rng, -7, 7),
       flight,
     )
-    batch.move(index, body)
   }
 }
