@@ -49,3 +49,12 @@ test "a bond follows the part of the egg that it's on, and a chop between the tw
   glue.chop(batch.pieces, edge_at(16), [])
   expect glue.bonds.is_empty()
 }
+
+// The leek ends at x = 19, and is nearer the center of the strip than that of the rest.
+test "a piece stays glued when a strip is cut off its egg beside it" {
+  var (glue, batch) = leek_on(:egg, 800)
+  batch.move(1, Body { at: vec(13, 0) })
+  cuts = batch.chop(edge_at(20))
+  glue.chop(batch.pieces, edge_at(20), cuts)
+  expect glue.bonds == [Bond { egg: 0, other: 1, length: 18 }]
+}
