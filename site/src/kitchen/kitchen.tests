@@ -177,9 +177,10 @@ fn refereed_step(edit kitchen: Kitchen, edit referee: Referee, grip: Grip) {
 
   var replay = copy before
   for motion in kitchen.motions {
-    unstruck = replay.batch.pieces
+    (unstruck, held) = (replay.batch.pieces, replay.glue.bonds)
     replay.apply(motion)
     referee.watch_stroke(unstruck, motion, replay.batch.pieces)
+    referee.watch_severing(unstruck, held, motion, replay.batch.pieces, replay.glue.bonds)
   }
 
   (struck, after) = (replay.batch.pieces, kitchen.batch.pieces)
@@ -245,5 +246,5 @@ test "every tick of the cook's first minute keeps the rules" {
   }
 
   expect referee.cuts > 500 and referee.flips > 500 and not kitchen.glue.bonds.is_empty()
-  expect referee.stuck > 50 and referee.carried > 1000
+  expect referee.stuck > 50 and referee.carried > 1000 and referee.severed > 10
 }

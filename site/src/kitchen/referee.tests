@@ -21,6 +21,7 @@ pub data Referee {
   at_rim: Int = 0,
   stuck: Int = 0,
   carried: Int = 0,
+  severed: Int = 0,
 }
 
 // ## A stroke
@@ -47,10 +48,14 @@ fn have_same_faces(a: Piece, b: Piece) -> Bool {
   a.body.down == b.body.down and Face.all.all(face => a.browning(face) == b.browning(face))
 }
 
-// A piece's corners as the scraper sees them, with its edge along the x axis.
-fn seen_from(pose: Pose, piece: Piece) -> List<Vec> {
+// A place as the scraper sees it, with its edge along the x axis.
+fn place_from(pose: Pose, place: Vec) -> Vec {
   along = vec(pose.angle.cos(), pose.angle.sin())
-  piece.corners().map(corner => vec(along.dot(corner - pose.at), along.cross(corner - pose.at)))
+  vec(along.dot(place - pose.at), along.cross(place - pose.at))
+}
+
+fn seen_from(pose: Pose, piece: Piece) -> List<Vec> {
+  piece.corners().map(corner => place_from(pose, corner))
 }
 
 fn halves_of(shape: [Vec]) -> (List<Vec>, List<Vec>) {
@@ -200,6 +205,44 @@ pub fn Referee.watch_sticking(
   }
 
   for (egg, other) in offers { expect counts[egg] == 3 or counts[other] > 0 }
+}
+
+// A bond to a piece that's cut goes on, between parts that are on one side of the blade. Any other
+// is severed just if a chop comes between the two centers.
+pub fn Referee.watch_severing(
+  edit self,
+  before: [Piece],
+  held: [Bond],
+  motion: Motion,
+  after: [Piece],
+  bonds: [Bond],
+) {
+  // For each piece, the index of the one that it was part of.
+  wholes = List.filled_by(before.size, k => k)
+  were_cut = wholes.filter(k => after[k].outline != before[k].outline)
+  origins = wholes + were_cut
+
+  var kept = 0
+  for bond in held {
+    is_cut = were_cut.has(bond.egg) or were_cut.has(bond.other)
+    if motion.stroke == :chop and not is_cut and is_parted_by(motion.pose, bond, before) {
+      @severed += 1
+      continue
+    }
+
+    expect bonds.get(kept) is some(heir)
+      and (origins[heir.egg], origins[heir.other]) == (bond.egg, bond.other)
+      and not (is_cut and is_parted_by(motion.pose, heir, after))
+    kept += 1
+  }
+
+  expect bonds.size == kept
+}
+
+fn is_parted_by(pose: Pose, bond: Bond, pieces: [Piece]) -> Bool {
+  egg = place_from(pose, pieces[bond.egg].body.at)
+  other = place_from(pose, pieces[bond.other].body.at)
+  egg.y * other.y < 0.0 and egg.mix(other, egg.y / (egg.y - other.y)).x.abs() < half_length
 }
 
 // Glued pieces leave the steel, rise, turn over and land together.
