@@ -5,7 +5,7 @@ import ../rules/piece { Edge, Piece, cooked_through }
 import ../rules/plane { Vec, vec }
 import ./pile { Contact }
 
-// An egg can hold this many pieces, which keeps clumps to a mouthful.
+// An egg sticks to no more once it has this many bonds, which keeps clumps small.
 const most_bonds = 3
 
 // A bond tears if it's stretched or squeezed by this many millimeters.
@@ -42,8 +42,8 @@ fn gap(pieces: [Piece], a: Size, b: Size) -> F64 {
   (pieces[a].body.at - pieces[b].body.at).length()
 }
 
-// A bond to a piece that was cut goes to the nearer part, and any that runs under the edge is
-// severed.
+// A bond to a piece that was cut goes to the part on its own side of the edge, and any that runs
+// under the edge is severed.
 pub fn Glue.chop(edit self, pieces: [Piece], edge: Edge, cuts: [Cut]) {
   claim every bond in @bonds { not bond.runs_under(edge, pieces) }
   claim if cuts.is_empty() {
@@ -54,9 +54,9 @@ pub fn Glue.chop(edit self, pieces: [Piece], edge: Edge, cuts: [Cut]) {
     for edit bond in @bonds {
       if not bond.holds(cut.first) { continue }
       if bond.egg == cut.first {
-        bond.egg = nearer_part(pieces, cut, bond.other)
+        bond.egg = part_beside(pieces, edge, cut, bond.other)
       } else {
-        bond.other = nearer_part(pieces, cut, bond.egg)
+        bond.other = part_beside(pieces, edge, cut, bond.egg)
       }
 
       bond.length = gap(pieces, bond.egg, bond.other)
@@ -72,8 +72,10 @@ pub fn Bond.runs_under(self, edge: Edge, pieces: [Piece]) -> Bool {
   straddles(link, edge) and straddles(edge, link)
 }
 
-fn nearer_part(pieces: [Piece], cut: Cut, to: Size) -> Size {
-  if gap(pieces, cut.first, to) <= gap(pieces, cut.second, to) { cut.first } else { cut.second }
+// The part that's on the same side of the edge as the center of `partner`.
+fn part_beside(pieces: [Piece], edge: Edge, cut: Cut, partner: Size) -> Size {
+  link = Edge { from: pieces[cut.first].body.at, to: pieces[partner].body.at }
+  if straddles(link, edge) { cut.second } else { cut.first }
 }
 
 // Whether the ends of `ends` are on opposite sides of the line through `line`.
