@@ -2,7 +2,7 @@ import test_tabs { BrowserTab, css, open_tab, wait }
 import ./kitchen/blade { Pose }
 import ./kitchen/wrist { Wrist }
 import ./rules/plane { vec }
-import ./tabs { color_at, hue_at, look, open_stall, point_at, sweep_up, tap_at }
+import ./tabs { color_at, hold_key, hue_at, look, open_stall, point_at, sweep_up, tap_at }
 
 with test_tabs
 
@@ -121,6 +121,13 @@ test "an unchopped dish lands on the leaf, and is all picked out into the first 
   tab.click("Next order")
   wait(50ms)
   expect tab.texts(css("h2")) == ["Vegetable kottu"] and tab.count(css(".saucers")) == 0
+}
+
+test "holding E cracks one egg" {
+  set_time_limit(480s)
+  tab = open_stall()
+  hold_key(tab, "e")
+  expect tab.is_visible("25 pieces") and tab.is_enabled("Crack an egg")
 }
 
 test "a finger chops, and a second finger is ignored" {

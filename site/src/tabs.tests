@@ -28,6 +28,18 @@ pub fn tap_at(tab: BrowserTab, x: F64, y: F64) {
   tab.pointer_up()
 }
 
+// Keeps a key down for long enough that it repeats three times.
+pub fn hold_key(tab: BrowserTab, key: Str) {
+  tab.key_down(key)
+  for _ in 0..3 {
+    wait(33ms)
+    tab.key_repeat(key)
+  }
+
+  tab.key_up(key)
+  wait(50ms)
+}
+
 // Drags quickly up the middle of the griddle, and lets go.
 pub fn sweep_up(tab: BrowserTab, from_y: Int, to_y: Int) {
   point_at(tab, 0, F64(from_y))
