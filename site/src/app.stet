@@ -92,7 +92,8 @@ view Page() {
     on.pointerdown={if not event.touch { sound.wake() }}
     on.pointerup={sound.wake()}
     on.keydown={
-      if @listener.press(event, controls.keys) is some(command) { @commands.push(command) }
+      command = @listener.press(event, controls.keys) else return
+      if not event.repeat { @commands.push(command) }
     }
   >
     <canvas
