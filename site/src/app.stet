@@ -39,6 +39,9 @@ var report: Status? = none
 var commands: List<Command> = []
 var listener = shortcuts.Listener()
 
+// Whoever has used a control can hear the stall, however they pressed it.
+tested claim sound.is_awake or (@commands.is_empty() and sound.is_on)
+
 // A browser may take its GPU away, as after a long sleep, and then have none for a while.
 task find_gpu {
   loop {

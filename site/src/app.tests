@@ -130,6 +130,15 @@ test "holding E cracks one egg" {
   expect tab.is_visible("25 pieces") and tab.is_enabled("Crack an egg")
 }
 
+// The page's own claim is what checks this, since a test can't listen.
+test "the keyboard alone starts the sound" {
+  set_time_limit(480s)
+  (button, key) = each(("Off", "e"), ("Off", "space"), ("Sound", "enter"))
+  tab = open_stall()
+  tab.press_in(button, key)
+  wait(50ms)
+}
+
 test "a finger chops, and a second finger is ignored" {
   set_time_limit(480s)
   tab = open_stall()

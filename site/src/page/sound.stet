@@ -10,6 +10,7 @@ type Speakers { context: AudioContext, clangs: List<AudioBuffer>, sizzle: GainNo
 
 var speakers: Speakers? = none
 pub var is_on = true
+pub live is_awake = @speakers is not none
 
 // A browser allows sound only once a mouse has been pressed or a finger lifted.
 pub fn wake() {
