@@ -89,6 +89,11 @@ fn tick(edit world: World) {
   if has_news or world.ticks % ticks_between_reports == 0 { @report = status_of(world) }
 }
 
+fn ask(command: Command) {
+  sound.wake()
+  @commands.push(command)
+}
+
 view Page() {
   <main
     class="dark"
@@ -96,7 +101,7 @@ view Page() {
     on.pointerup={sound.wake()}
     on.keydown={
       command = @listener.press(event, controls.keys) else return
-      if not event.repeat { @commands.push(command) }
+      if not event.repeat { ask(command) }
     }
   >
     <canvas
@@ -119,7 +124,7 @@ view Page() {
     if @report is some(status) {
       <Ticket status={status}/>
       if status.stage is :served(verdict) { <SaucerLabels verdict={verdict}/> }
-      <footer><Controls status={status} on.command={@commands.push(value)}/></footer>
+      <footer><Controls status={status} on.command={ask(value)}/></footer>
     }
   </main>
 }

@@ -12,7 +12,7 @@ var speakers: Speakers? = none
 pub var is_on = true
 pub live is_awake = @speakers is not none
 
-// A browser allows sound only once a mouse has been pressed or a finger lifted.
+// A browser allows sound only once a mouse or a key has been pressed, or a finger lifted.
 pub fn wake() {
   if @speakers is not none or not window.supports("AudioContext") { return }
   context = AudioContext()
@@ -24,7 +24,10 @@ pub fn wake() {
   }
 }
 
-pub fn toggle() { @is_on = not @is_on }
+pub fn toggle() {
+  wake()
+  @is_on = not @is_on
+}
 
 fn buffer_of(samples: [F32]) -> AudioBuffer {
   buffer = AudioBuffer(length: samples.size, sample_rate: waves.sample_rate)
