@@ -135,8 +135,10 @@ test "the keyboard alone starts the sound" {
   set_time_limit(480s)
   (button, key) = each(("Off", "e"), ("Off", "space"), ("Sound", "enter"))
   tab = open_stall()
+  before = tab.screen()
   tab.press_in(button, key)
   wait(50ms)
+  expect tab.screen() != before
 }
 
 test "a finger chops, and a second finger is ignored" {
