@@ -123,6 +123,21 @@ test "an unchopped dish lands on the leaf, and is all picked out into the first 
   expect tab.texts(css("h2")) == ["Vegetable kottu"] and tab.count(css(".saucers")) == 0
 }
 
+test "a tap chops the roti that it's on, while the view is still sliding back to the griddle" {
+  set_time_limit(480s)
+  tab = open_stall()
+  tab.press("p")
+  wait(1500ms)
+  tab.press("n")
+  wait(650ms)
+  look(tab)
+  expect hue_at(tab, -410, 0) == :cream
+
+  tap_at(tab, -410, 0)
+  wait(500ms)
+  expect not tab.is_visible("24 pieces") and tab.has_text(css(".weights"), "pieces")
+}
+
 test "holding E cracks one egg" {
   set_time_limit(480s)
   tab = open_stall()
