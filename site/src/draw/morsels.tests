@@ -11,7 +11,7 @@ fn paint_at(piece: Piece, place: Vec) -> Rgba? {
   offset = place.to_f32() - morsel.at
   if offset.max_abs_component() > morsel.radius { return none }
 
-  scene = Scene { camera: camera_for(1), pixel: 0.1, time: 0, flame: 1 }
+  scene = Scene { camera: camera_for(1, Vec2.zero()), pixel: 0.1, time: 0, flame: 1 }
   (outside, outward) = morsel.nearest_side(offset, food.sides)
   color = try morsel.color(offset, outside, outward, scene)
   if color.a > 0.5 { color } else { none }

@@ -17,8 +17,7 @@ import ./tableware
 pub fn draw(canvas: HTMLCanvasElement, world: World) {
   frame = graphics.Frame.new(canvas)
   focus = world.focus().to_f32()
-  var camera = camera_for(F32(frame.width) / F32(frame.height))
-  camera.top_left += focus
+  camera = camera_for(F32(frame.width) / F32(frame.height), focus)
   scene = Scene {
     camera,
     pixel: camera.size.y / F32(frame.height),

@@ -10,10 +10,11 @@ pub const upward = vec2(0, -0.55)
 // Where a thing's shadow falls, for each millimeter of its height.
 pub const shadow_cast = vec2(0.22, 0.16)
 
-// The smallest view that has the whole griddle, with room for the page's text above and below it.
-pub fn camera_for(aspect: F32) -> Camera2d {
+// The view that's centered on `focus`. It's the smallest that would hold the whole griddle, with
+// room for the page's text above and below it.
+pub fn camera_for(aspect: F32, focus: Vec2) -> Camera2d {
   size = vec2(aspect, 1) * max(540, 620 / aspect)
-  Camera2d { top_left: size * -0.5, size }
+  Camera2d { top_left: focus - size * 0.5, size }
 }
 
 // How much of a pixel a shape covers, given the distance to its edge, which is negative inside it.

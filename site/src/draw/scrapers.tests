@@ -3,7 +3,7 @@ import ../rules/plane { Vec, vec }
 import ./scene { camera_for }
 
 fn is_painted(scraper: Scraper, place: Vec) -> Bool {
-  scene = Scene { camera: camera_for(1), pixel: 0.1, time: 0, flame: 1 }
+  scene = Scene { camera: camera_for(1, Vec2.zero()), pixel: 0.1, time: 0, flame: 1 }
   scraper.color(place.to_f32(), scene) is some(color) and color.a > 0.5
 }
 
