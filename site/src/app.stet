@@ -82,7 +82,7 @@ task play {
 fn tick(edit world: World) {
   asked = replace(edit @commands, [])
   for command in asked { world.obey(command) }
-  world.step(pointer.grip_for_tick())
+  world.step(pointer.grip_for_tick(world.focus()))
   sound.play(world.kitchen, world.ticks)
 
   has_news = not asked.is_empty() or @report?.has_cook != (world.cook is not none)
