@@ -6,6 +6,7 @@ import widgets/shortcuts
 import ./draw/picture
 import ./kitchen/glue { Glue }
 import ./kitchen/kitchen { Kitchen }
+import ./kitchen/menu { Dish }
 import ./kitchen/pile { Pile }
 import ./page/controls { Controls }
 import ./page/pointer
@@ -26,6 +27,9 @@ claim never uses Batch.advance except [Kitchen.step]
 claim never uses Batch.set_down except [Pile.settle]
 claim never uses Piece.cut except [Batch.chop]
 claim never uses Piece.cook except [Batch.cook]
+
+// Nor can one put changed copies of the pieces in a new Batch.
+claim never uses Batch.add except [Dish.lay_out, Kitchen.crack_egg]
 
 // A stroke has to throw a piece through the glue, or it would leave the rest of a clump behind.
 claim never uses Body.launch except [Glue.launch, Kitchen.crack_egg]

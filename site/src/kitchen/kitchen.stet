@@ -105,6 +105,12 @@ pub fn Kitchen.step(edit self, grip: Grip) {
 
   claim after Batch.chop(_, edge) returned cuts { Glue.chop(edge: edge, cuts: cuts) called }
 
+  // The second scraper does what the echo says, and the echo hears the first once in each tick.
+  claim Echo.follow.calls.size == 1
+  claim every Echo.follow(_, heard) returned echoed {
+    identical(@motions[0], heard) and identical(@motions[1], echoed)
+  }
+
   lead = @wrist.step(grip)
   follower = @echo.follow(lead)
   @apply(lead)

@@ -47,6 +47,17 @@ test "a sweep carries and tosses what's in its path, and nothing else" {
   expect not spared.is_flying() and spared.at == vec(170, 140)
 }
 
+test "a beat later, the second scraper carries and tosses food the opposite way" {
+  var kitchen = kitchen_with([square_at(:roti, 10, -170, 0)])
+  sweep(edit kitchen)
+  hold(edit kitchen, Grip { at: vec(100, 0) }, 11)
+  expect not kitchen.batch.pieces[0].body.is_flying()
+  hold(edit kitchen, Grip { at: vec(100, 0) }, 1)
+  swept = kitchen.batch.pieces[0].body
+  expect swept.is_flying() and swept.at.x > -105.0
+  expect kitchen.motions[1].stroke is :toss(velocity) and velocity.x > 0.0
+}
+
 test "of all the strokes, only a chop cuts the piece that's under the edge" {
   stroke = each(Stroke.idle, :chop, :scrape(vec(0, 5)), :toss(vec(0, 600)))
   var kitchen = kitchen_with([square_at(:roti, 60, 0, 0)])

@@ -91,9 +91,12 @@ pub fn Piece.is_crossed_by(self, edge: Edge) -> Bool {
   not @body.is_flying() and @outline.is_crossed_by(@trace(edge))
 }
 
-// Whether the two are the same food, and are equally brown on each face.
+// Whether the two are the same food, and are equally cooked on each face and inside.
 pub spec fn Piece.is_cooked_like(self, other: Piece) -> Bool {
-  @food == other.food and @front == other.front and @back == other.back
+  @food == other.food
+    and @front == other.front
+    and @back == other.back
+    and @doneness == other.doneness
 }
 
 // The two parts that the edge makes, or none if it misses or would only shave off a crumb.
