@@ -24,16 +24,23 @@ fn is_tacky(piece: Piece) -> Bool {
 }
 
 pub fn Glue.stick(edit self, pieces: [Piece], contacts: [Contact]) {
+  var bond_counts = List.filled(pieces.size, 0)
+  for bond in @bonds { bond.count_in(edit bond_counts) }
+
   for contact in contacts {
-    @bond(pieces, contact.lower, contact.upper)
-    @bond(pieces, contact.upper, contact.lower)
+    for (egg, other) in [(contact.lower, contact.upper), (contact.upper, contact.lower)] {
+      if is_tacky(pieces[egg]) and bond_counts[egg] < most_bonds and bond_counts[other] == 0 {
+        bond = Bond { egg, other, length: gap(pieces, egg, other) }
+        bond.count_in(edit bond_counts)
+        @bonds.push(bond)
+      }
+    }
   }
 }
 
-fn Glue.bond(edit self, pieces: [Piece], egg: Size, other: Size) {
-  if not is_tacky(pieces[egg]) or @bonds.count(bond => bond.holds(egg)) >= most_bonds { return }
-  if @bonds.any(bond => bond.holds(other)) { return }
-  @bonds.push(Bond { egg, other, length: gap(pieces, egg, other) })
+fn Bond.count_in(self, edit bond_counts: [Int]) {
+  bond_counts[@egg] += 1
+  bond_counts[@other] += 1
 }
 
 fn Bond.holds(self, index: Size) -> Bool { @egg == index or @other == index }
