@@ -184,8 +184,7 @@ pub fn Referee.watch_sticking(
   order: [Size],
   bonds: [Bond],
 ) {
-  is_setting =
-    before.map(piece => piece.food == :egg and piece.doneness * 2 / cooked_through == 1)
+  is_setting = before.map(piece => piece.food == :egg and piece.doneness * 2 / cooked_through == 1)
   var offers = Set<(Size, Size)>()
   if is_setting.has(true) {
     for (upper, lower) in touching(after, order) {
@@ -266,7 +265,8 @@ fn touching(pieces: [Piece], order: [Size]) -> Set<(Size, Size)> {
     }
 
     if spots.is_empty()
-      and below.last_where(k => contains(pieces[k].corners(), pieces[index].body.at)) is some(lower) {
+        and below.last_where(k => contains(pieces[k].corners(), pieces[index].body.at))
+          is some(lower) {
       pairs.add((index, lower))
     }
 

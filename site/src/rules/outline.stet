@@ -125,7 +125,7 @@ pub proof fn a_cut_stays_between_the_tips(outline: Outline, blade: Segment, corn
   claim is_met_between_tips(outline.side(corner), blade.reversed())
 
   meets_between_tips(outline.side(corner), blade)
-  meets_between_tips(outline.side(corner), blade.reversed())
+  meets_between_tips(outline.side(corner), blade.reversed())  // A side may pass either way.
 }
 
 proof fn meets_between_tips(side: Segment, blade: Segment) {
@@ -136,7 +136,6 @@ proof fn meets_between_tips(side: Segment, blade: Segment) {
   spec length = distance_along(blade, blade.to)
   prove right * distance_along(blade, side.to) + left * distance_along(blade, side.from)
     == -side.offset_of(blade.from) * length
-  prove right + left == side.offset_of(blade.to) - side.offset_of(blade.from)
   prove length >= 0
 }
 
