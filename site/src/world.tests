@@ -57,3 +57,20 @@ test "a dish can't be skipped, served twice or given an egg once it's served" {
   for command in [Command.serve, Command.crack_egg, Command.serve] { world.obey(command) }
   expect world.plate?.helpings.size == 24 and world.kitchen.eggs_left == 3
 }
+
+// The percentage of the roti's weight that's small enough to serve, after 20 seconds on one stack.
+fn roti_chopped_by_drumming(seed: u64) -> Int {
+  var world = World(seed)
+  put_on = world.kitchen.batch.weight
+  for _ in 0..20 * 60 { world.step(Grip { at: vec(155, 0), is_pressed: true }) }
+  expect judge.weight_of(world.kitchen.batch.pieces) == put_on
+
+  roti = world.kitchen.batch.pieces.filter(piece => piece.food == :roti)
+  judge.weight_of(roti.filter(piece => piece.area() <= 650.0)) * 100 / judge.weight_of(roti)
+}
+
+test "holding still on a stack of roti chops a third of all the roti in 20 seconds" {
+  set_time_limit(120s)
+  shares = List.filled_by(10, seed => roti_chopped_by_drumming(u64(seed))).sorted()
+  expect shares[4] >= 34  // This is the lower of the middle two.
+}
