@@ -74,3 +74,13 @@ test "holding still on a stack of roti chops a third of all the roti in 20 secon
   shares = List.filled_by(10, seed => roti_chopped_by_drumming(u64(seed))).sorted()
   expect shares[4] >= 34  // This is the lower of the middle two.
 }
+
+test "drumming in one place for a minute earns no star" {
+  set_time_limit(120s)
+  var world = World(1)
+  at = each(vec(155, 0), vec(70, 0))
+  for _ in 0..12 {
+    for _ in 0..5 * 60 { world.step(Grip { at, is_pressed: true }) }
+    expect judge.mark(world.kitchen.batch.pieces).stars() == 0
+  }
+}

@@ -1,3 +1,4 @@
+import ../rules/food { Food }
 import ../rules/griddle
 import ../rules/piece { Piece }
 import ../rules/plane { vec }
@@ -6,6 +7,7 @@ import ./blade { Stroke }
 import ./cook { Cook }
 import ./menu { Dish }
 import ./referee { Referee, check_layers }
+import ./judge
 
 fn kitchen_with(pieces: [Piece]) -> Kitchen {
   var batch = Batch()
@@ -37,6 +39,33 @@ test "a tap cuts under the pointer, and a beat later on the other side" {
   hold(edit kitchen, Grip { at: vec(150, 0) }, 1)
   expect kitchen.batch.pieces.map(piece => piece.food) == [:roti, :onion, :leek, :roti, :onion]
   expect kitchen.batch.pieces[4].body.is_flying() and kitchen.batch.pieces[2].body.at == vec(0, 0)
+}
+
+// Drums for 20 seconds on a whole ingredient, which the seed lays anywhere that it fits. The
+// scraper's way there sets the angle that it starts at.
+fn drummed(food: Food, seed: u64) -> List<Piece> {
+  var rng = random.new(seed)
+  at = vec(rng.float() - 0.5, rng.float() - 0.5) * vec(440, 260)
+  var kitchen = kitchen_with([menu.whole(food, at, rng.float() * 6.3)])
+  hold(edit kitchen, Grip { at }, 30)
+  hold(edit kitchen, Grip { at, is_pressed: true }, 20 * 60)
+  kitchen.batch.pieces
+}
+
+fn is_a_third_chopped(pieces: [Piece]) -> Bool {
+  judge.weight_of(pieces.filter(piece => piece.area() <= 650.0)) * 3 >= judge.weight_of(pieces)
+}
+
+test "drumming chops a roti wherever it lies, and flips some of the pieces" (seed: u64) {
+  set_time_limit(120s)
+  pieces = drummed(:roti, seed)
+  expect is_a_third_chopped(pieces)
+  expect pieces.any(piece => piece.body.down == :front)
+}
+
+test "drumming chops every ingredient" {
+  set_time_limit(120s)
+  expect is_a_third_chopped(drummed(each(Food.all), each(1, 2, 3)))
 }
 
 test "a sweep carries and tosses what's in its path, and nothing else" {

@@ -44,6 +44,12 @@ test "holding drums, and the second scraper strikes between the first one's stro
   }
 }
 
+test "every drummed stroke lands under the pointer, on the beat" {
+  motions = perform(20 * 60, _ => Grip { at: vec(155, 0), is_pressed: true })
+  expect chop_ticks(motions) == List.filled_by(50, k => 3 + 24 * k)
+  for tick in chop_ticks(motions) { expect (motions[tick].pose.at - vec(155, 0)).length() < 1e-9 }
+}
+
 test "a quick drag scrapes with the edge across its path, and ends in a toss" {
   motions =
     perform(40, tick => Grip { at: vec(250.0 - F64(tick) * 10.0, 0), is_pressed: tick < 25 })
