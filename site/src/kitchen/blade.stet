@@ -11,7 +11,8 @@ pub data Pose { at: Vec, angle: F64, lift: F64 = 0.0, lean: F64 = 1.0 }
 // A scrape holds how far the blade moved in this tick, and a toss holds its velocity.
 pub type Stroke = idle | chop | scrape(Vec) | toss(Vec)
 
-pub data Motion { pose: Pose, stroke: Stroke = :idle }
+// `is_drummed` marks a chop that came by itself, on the beat, because the grip was still held.
+pub data Motion { pose: Pose, stroke: Stroke = :idle, is_drummed: Bool = false }
 
 pub fn Pose.normal(self) -> Vec { direction(@angle).perpendicular() }
 
@@ -27,6 +28,7 @@ pub fn Pose.measure(self, place: Vec) -> Vec { (place - @at).rotate(direction(-@
 pub fn Motion.mirrored(self) -> Motion {
   mirror = vec(-1, 1)
   Motion {
+    ..self,
     pose: Pose { ..@pose, at: @pose.at * mirror, angle: -@pose.angle },
     stroke: match @stroke {
       :idle | :chop => @stroke

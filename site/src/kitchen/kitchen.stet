@@ -136,13 +136,13 @@ fn Kitchen.apply(edit self, motion: Motion) {
 
   match motion.stroke {
     :idle => {}
-    :chop => @chop(motion.pose)
+    :chop => @chop(motion.pose, motion.is_drummed)
     :scrape(travel) => strokes.push(edit @batch, motion.pose, travel)
     :toss(velocity) => strokes.toss(edit @batch, @glue, motion.pose, velocity, edit @rng)
   }
 }
 
-fn Kitchen.chop(edit self, pose: Pose) {
+fn Kitchen.chop(edit self, pose: Pose, is_drummed: Bool) {
   claim @batch.weight == old @batch.weight and keeps_faces(old @batch, @batch)
   claim every index, piece in old @batch.pieces {
     piece.is_crossed_by(pose.edge()) or @batch.pieces[index].is_only_moved_from(piece)
@@ -156,7 +156,7 @@ fn Kitchen.chop(edit self, pose: Pose) {
   }
 
   @glue.chop(@batch.pieces, pose.edge(), cuts)
-  strokes.jolt(edit @batch, @glue, pose, edit @rng)
+  strokes.jolt(edit @batch, @glue, pose, is_drummed, edit @rng)
 }
 
 // Whether each piece, or what's left of it, is as brown as it was and has the same face down.

@@ -277,6 +277,18 @@ test "every tick of a short game keeps the rules" (dish: Dish, seed: u64) {
   _ = play_wildly(dish, seed, 25)
 }
 
+test "every tick of drumming keeps the rules, with an egg setting in the heap" {
+  set_time_limit(240s)
+  var rng = random.new(3), referee = Referee {}
+  var kitchen = Kitchen(Dish.egg.lay_out(edit rng), 3)
+  kitchen.crack_egg(vec(120, 0))
+  for _ in 0..20 * 60 {
+    refereed_step(edit kitchen, edit referee, Grip { at: vec(120, 0), is_pressed: true })
+  }
+
+  expect referee.cuts > 200 and referee.flips > 200 and referee.carried > 100
+}
+
 test "every tick of the cook's first minute keeps the rules" {
   set_time_limit(240s)
   var rng = random.new(2), referee = Referee {}

@@ -10,6 +10,10 @@ import ./glue { Glue }
 // How far ahead of a scraper the food banks up.
 const bank_depth = 52.0
 
+// Drumming also draws each piece that hops toward the middle of the edge, at this share of its
+// distance in a second. Otherwise the food would soon lie in a ring, just beyond the tips.
+const gathering = 1.2
+
 fn spread(edit rng: Rng, low: F64, high: F64) -> F64 { low + (high - low) * rng.float() }
 
 fn scatter(edit rng: Rng, most: F64) -> Vec {
@@ -17,7 +21,7 @@ fn scatter(edit rng: Rng, most: F64) -> Vec {
 }
 
 // A chop makes the pieces near it hop away. Large ones barely lift, and small ones may flip.
-pub fn jolt(edit batch: Batch, glue: Glue, pose: Pose, edit rng: Rng) {
+pub fn jolt(edit batch: Batch, glue: Glue, pose: Pose, is_drummed: Bool, edit rng: Rng) {
   claim batch.is_nudged_from(old batch)
 
   for index in 0..batch.pieces.size {
@@ -26,6 +30,7 @@ pub fn jolt(edit batch: Batch, glue: Glue, pose: Pose, edit rng: Rng) {
 
     lightness = ease(60, 10, reach)
     away = pose.normal() * (place.y.sign() * spread(edit rng, 30, 65))
+    inward = (pose.at - batch.pieces[index].body.at) * if is_drummed { gathering } else { 0.0 }
     flight = Flight {
       seconds: 0.1 + lightness * spread(edit rng, 0.04, 0.24),
       half_turns: if rng.chance(lightness - 0.6) { 1 } else { 0 },
@@ -34,7 +39,7 @@ pub fn jolt(edit batch: Batch, glue: Glue, pose: Pose, edit rng: Rng) {
     glue.launch(
       edit batch,
       index,
-      away + scatter(edit rng, 45.0 * lightness),
+      away + inward + scatter(edit rng, 45.0 * lightness),
       spread(edit rng, -1, 1) * (0.5 + 5.0 * lightness),
       flight,
     )

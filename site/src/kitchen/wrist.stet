@@ -26,7 +26,8 @@ pub data Grip { at: Vec, is_pressed: Bool = false }
 type Phase = raised(Int) | falling(Int) | planted(Int) | scraping(Vec)
 
 // `velocity` is the grip's, `aim` is the angle that the blade is turning to, and `owes_chop` keeps
-// a press that came in the middle of a stroke.
+// a press that came in the middle of a stroke. `is_drumming` means that neither a press nor a drag
+// began this stroke.
 pub type Wrist {
   pub readonly pose: Pose,
   grip: Grip,
@@ -35,6 +36,7 @@ pub type Wrist {
   aim: F64 = -0.6,
   chops: Int = 0,
   owes_chop: Bool = false,
+  is_drumming: Bool = false,
 }
 
 pub fn Wrist.new() -> Wrist {
@@ -53,7 +55,7 @@ pub fn Wrist.step(edit self, grip: Grip) -> Motion {
     :scraping(best) => @scrape(best)
   }
 
-  Motion { pose: @pose, stroke }
+  Motion { pose: @pose, stroke, is_drummed: stroke == :chop and @is_drumming }
 }
 
 // After this, any press is a new one.
@@ -78,7 +80,9 @@ fn Wrist.hover(edit self, ticks: Int) -> Stroke {
   if not @grip.is_pressed { @aim_across(travel, 0.012) }
   @turn(vec(@pose.at.x / 250.0, 0.7))
 
-  is_due = @owes_chop or @is_dragged() or (@grip.is_pressed and ticks <= 1)
+  is_asked = @owes_chop or @is_dragged()
+  @is_drumming = not is_asked and @grip.is_pressed and ticks <= 1
+  is_due = is_asked or @is_drumming
   @phase = if is_due { :falling(falling_ticks) } else { :raised(max(ticks - 1, 0)) }
   @owes_chop = false
   :idle

@@ -50,6 +50,13 @@ test "every drummed stroke lands under the pointer, on the beat" {
   for tick in chop_ticks(motions) { expect (motions[tick].pose.at - vec(155, 0)).length() < 1e-9 }
 }
 
+test "only the strokes that a hold repeats are drummed, by either scraper" {
+  motions = perform(90, tick => Grip { at: vec(50, 0), is_pressed: tick < 55 or tick == 70 })
+  expect chop_ticks(motions) == [3, 27, 51, 73]
+  expect chop_ticks(motions).filter(tick => motions[tick].is_drummed) == [27, 51]
+  expect motions.all(motion => motion.mirrored().is_drummed == motion.is_drummed)
+}
+
 test "a quick drag scrapes with the edge across its path, and ends in a toss" {
   motions =
     perform(40, tick => Grip { at: vec(250.0 - F64(tick) * 10.0, 0), is_pressed: tick < 25 })
