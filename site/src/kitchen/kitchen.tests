@@ -1,8 +1,10 @@
+import math { pi }
+import ../rules/body { Body }
 import ../rules/food { Food }
 import ../rules/griddle
 import ../rules/piece { Piece }
 import ../rules/plane { vec }
-import ../rules/samples { square_at }
+import ../rules/samples { polygon, rectangle, square_at }
 import ./blade { Stroke }
 import ./cook { Cook }
 import ./menu { Dish }
@@ -199,6 +201,56 @@ test "a tap severs the bond that it comes down on, and no other" {
 test "a tap that cuts an egg leaves its bond with the part that the leek is under" {
   expect bonds_after_tap(vec(-15, -15)) == [(1, 0)]
   expect bonds_after_tap(vec(15, 25)) == [(2, 0)]
+}
+
+// A strip of egg whose near side is at y = 10. It has glued the leek, and is too dry to glue more.
+fn set_egg_with(leek: Piece) -> Kitchen {
+  var kitchen = kitchen_with([rectangle(:egg, vec(120, 20), Body { at: vec(0, 0) }), leek])
+  hold(edit kitchen, Grip { at: wrist.resting_place }, 1200)
+  expect bonds_of(kitchen) == [(0, 1)]
+  kitchen
+}
+
+// Tosses the egg from its far side, with a scraper that doesn't reach the leek.
+fn is_leek_tossed_with_egg(take kitchen: Kitchen) -> Bool {
+  behind = kitchen.batch.pieces[0].body.at - vec(0, 70)
+  kitchen.apply(Motion { pose: Pose { at: behind, angle: 0 }, stroke: :toss(vec(0, 600)) })
+  kitchen.step(Grip { at: wrist.resting_place })
+  expect kitchen.batch.pieces[0].body.is_flying()
+  kitchen.batch.pieces[1].body.support == kitchen.batch.pieces[0].body.support
+}
+
+test "a cut that leaves 5 mm between two glued pieces tears their bond, and 3 mm doesn't" {
+  (gap, holds) = each((5.0, false), (3.0, true))
+
+  // The leek's tip lies on the egg, and the rest slants away. At x = 20, it's `gap` from the egg.
+  slant = [vec(45, -52), vec(45, -38), vec(-45, 52), vec(-45, 38)]
+  var kitchen = set_egg_with(polygon(:leek, slant, Body { at: vec(-7, 44.0 + gap) }))
+
+  // The blade's tip comes down in the gap. The leek hops, and only a bond could lift the egg.
+  kitchen.apply(Motion { pose: Pose { at: vec(20, 89), angle: pi / 2.0 }, stroke: :chop })
+  expect kitchen.batch.pieces.size == 3 and kitchen.batch.pieces[1].body.is_flying()
+  expect kitchen.batch.pieces[0].body.is_flying() == holds
+
+  hold(edit kitchen, Grip { at: wrist.resting_place }, 60)
+  expect bonds_of(kitchen) == if holds { [(0, 1)] } else { [] }
+  expect is_leek_tossed_with_egg(kitchen) == holds
+}
+
+test "a flip that leaves 5 mm between two glued pieces tears their bond, and 3 mm doesn't" {
+  (gap, holds) = each((5.0, false), (3.0, true))
+
+  // The wedge's point lies on the egg. Once it's turned over, its blunt end is `gap` away.
+  wedge = [vec(0, -20), vec(30, 10), vec(-30, 10)]
+  var kitchen = set_egg_with(polygon(:leek, wedge, Body { at: vec(0, 20.0 + gap) }))
+  kitchen.glue.launch(edit kitchen.batch, 0, vec(0, 0), 0, Flight { seconds: 0.3, half_turns: 1 })
+  while kitchen.batch.pieces[0].body.is_flying() {
+    expect bonds_of(kitchen) == [(0, 1)]
+    kitchen.step(Grip { at: wrist.resting_place })
+  }
+
+  expect bonds_of(kitchen) == if holds { [(0, 1)] } else { [] }
+  expect is_leek_tossed_with_egg(kitchen) == holds
 }
 
 test "there are three eggs to spare" {

@@ -6,10 +6,14 @@ import ./piece { Edge, Piece }
 import ./plane { Vec, vec }
 import ./shapes
 
+pub fn polygon(food: Food, corners: [Vec], body: Body) -> Piece {
+  outline = Outline { corners: corners.map(shapes.to_point) }
+  Piece.raw(food, outline, body) else panic("the polygon is too small")
+}
+
 pub fn rectangle(food: Food, size: Vec, body: Body) -> Piece {
   corners = [vec(-1, -1), vec(1, -1), vec(1, 1), vec(-1, 1)]
-  outline = Outline { corners: corners.map(corner => shapes.to_point(corner * (size / 2.0))) }
-  Piece.raw(food, outline, body) else panic("the rectangle is too small")
+  polygon(food, corners.map(corner => corner * (size / 2.0)), body)
 }
 
 pub fn square(food: Food, width: F64, body: Body) -> Piece {
