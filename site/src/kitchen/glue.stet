@@ -1,6 +1,7 @@
 // Egg sticks to whatever it touches while it sets, and holds on until it's chopped or torn away.
 import ../rules/batch { Batch, Cut }
 import ../rules/body { Body, Flight }
+import ../rules/gap { gap_between }
 import ../rules/piece { Edge, Piece, cooked_through }
 import ../rules/plane { Vec, vec }
 import ./pile { Contact }
@@ -10,6 +11,9 @@ const most_bonds = 3
 
 // A bond tears if it's stretched or squeezed by this many millimeters.
 const tearing_strain = 22.0
+
+// The most bare steel that a bond can span, in millimeters from outline to outline.
+const widest_gap = 4.0
 
 // `length` is how far apart the two centers were when they stuck.
 pub data Bond { egg: Size, other: Size, length: F64 }
@@ -30,7 +34,7 @@ pub fn Glue.stick(edit self, pieces: [Piece], contacts: [Contact]) {
   for contact in contacts {
     for (egg, other) in [(contact.lower, contact.upper), (contact.upper, contact.lower)] {
       if is_tacky(pieces[egg]) and bond_counts[egg] < most_bonds and bond_counts[other] == 0 {
-        bond = Bond { egg, other, length: gap(pieces, egg, other) }
+        bond = Bond { egg, other, length: spacing(pieces, egg, other) }
         bond.count_in(edit bond_counts)
         @bonds.push(bond)
       }
@@ -45,7 +49,15 @@ fn Bond.count_in(self, edit bond_counts: [Int]) {
 
 fn Bond.holds(self, index: Size) -> Bool { @egg == index or @other == index }
 
-fn gap(pieces: [Piece], a: Size, b: Size) -> F64 {
+// In the air, each piece of a clump turns over by itself, so the gap only counts once they're down.
+pub fn Bond.can_reach(self, pieces: [Piece]) -> Bool {
+  (egg, other) = (pieces[@egg], pieces[@other])
+  egg.body.is_flying()
+    or other.body.is_flying()
+    or gap_between(egg.corners(), other.corners()) <= widest_gap
+}
+
+fn spacing(pieces: [Piece], a: Size, b: Size) -> F64 {
   (pieces[a].body.at - pieces[b].body.at).length()
 }
 
@@ -66,7 +78,7 @@ pub fn Glue.chop(edit self, pieces: [Piece], edge: Edge, cuts: [Cut]) {
         bond.other = part_beside(pieces, edge, cut, bond.egg)
       }
 
-      bond.length = gap(pieces, bond.egg, bond.other)
+      bond.length = spacing(pieces, bond.egg, bond.other)
     }
   }
 
@@ -137,7 +149,7 @@ pub fn Glue.hold(edit self, edit batch: Batch) {
   claim batch.is_nudged_from(old batch)
 
   @bonds.retain(
-    bond => (gap(batch.pieces, bond.egg, bond.other) - bond.length).abs() < tearing_strain
+    bond => (spacing(batch.pieces, bond.egg, bond.other) - bond.length).abs() < tearing_strain
   )
   for bond in @bonds {
     (egg, other) = (batch.pieces[bond.egg].body, batch.pieces[bond.other].body)

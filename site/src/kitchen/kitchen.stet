@@ -76,6 +76,9 @@ pub fn Kitchen.step(edit self, grip: Grip) {
   claim @batch.weight == old @batch.weight and @batch.pieces.size >= old @batch.pieces.size
   claim every piece in @batch.pieces { piece.is_within_rim() }
 
+  // Egg holds together only pieces that lie within 4 mm of each other.
+  claim every bond in @glue.bonds { bond.can_reach(@batch.pieces) }
+
   // A piece turns over only in the air.
   claim every index, piece in old @batch.pieces {
     piece.body.is_flying() or @batch.pieces[index].body.down == piece.body.down

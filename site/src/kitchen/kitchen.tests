@@ -281,6 +281,7 @@ fn refereed_step(edit kitchen: Kitchen, edit referee: Referee, grip: Grip) {
   referee.watch_browning(struck, after, kitchen.pile.order, before.flame)
   referee.watch_rim(after)
   referee.watch_sticking(struck, replay.glue.bonds, after, kitchen.pile.order, kitchen.glue.bonds)
+  referee.watch_tearing(struck, replay.glue.bonds, after, kitchen.glue.bonds)
   referee.watch_clumps(after, kitchen.glue.bonds)
 }
 
@@ -351,4 +352,5 @@ test "every tick of the cook's first minute keeps the rules" {
 
   expect referee.cuts > 500 and referee.flips > 500 and not kitchen.glue.bonds.is_empty()
   expect referee.stuck > 50 and referee.carried > 1000 and referee.severed > 10
+  expect referee.cut_adrift > 0 and referee.torn > 10
 }

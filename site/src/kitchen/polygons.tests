@@ -36,6 +36,31 @@ pub fn contains(shape: [Vec], place: Vec) -> Bool {
   is_inside
 }
 
+// The least distance between a place in one shape and a place in the other.
+pub fn distance_between(a: [Vec], b: [Vec]) -> F64 {
+  if contains(a, b[0]) or contains(b, a[0]) { return 0.0 }
+  var least = F64.infinity()
+  for i, p in a {
+    for j, r in b {
+      (q, s) = (a[(i + 1) % a.size], b[(j + 1) % b.size])
+      if are_either_side(p, q, r, s) and are_either_side(r, s, p, q) { return 0.0 }
+      least = min(least, min(distance_to_side(p, r, s), distance_to_side(r, p, q)))
+    }
+  }
+
+  least
+}
+
+fn are_either_side(a: Vec, b: Vec, from: Vec, to: Vec) -> Bool {
+  (to - from).cross(a - from) * (to - from).cross(b - from) < 0.0
+}
+
+fn distance_to_side(place: Vec, from: Vec, to: Vec) -> F64 {
+  if (place - from).dot(to - from) <= 0.0 { return (place - from).length() }
+  if (place - to).dot(from - to) <= 0.0 { return (place - to).length() }
+  (to - from).cross(place - from).abs() / (to - from).length()
+}
+
 test "a triangle is measured, clipped and searched" {
   triangle = [vec(0, 0), vec(0, 6), vec(8, 0)]
   expect area_of(triangle) == 24.0 and area_of(clip(triangle, vec(0, 3), vec(1, 3))) == 6.0

@@ -6,7 +6,7 @@ import ../rules/piece { Piece, charcoal, cooked_through }
 import ../rules/plane { Vec, vec }
 import ./blade { Motion, Pose, half_length }
 import ./glue { Bond }
-import ./polygons { area_of, clip, contains }
+import ./polygons { area_of, clip, contains, distance_between }
 
 // Outlines are rounded to 0.01 mm, so a case that's this close may go either way.
 const slack_mm = 0.1
@@ -22,6 +22,8 @@ pub data Referee {
   stuck: Int = 0,
   carried: Int = 0,
   severed: Int = 0,
+  cut_adrift: Int = 0,
+  torn: Int = 0,
 }
 
 // ## A stroke
@@ -206,8 +208,8 @@ pub fn Referee.watch_sticking(
   for (egg, other) in offers { expect counts[egg] == 3 or counts[other] > 0 }
 }
 
-// A bond to a piece that's cut goes on, between parts that are on one side of the blade. Any other
-// is severed just if a chop comes between the two centers.
+// A bond to a piece that's cut goes on, between parts that are on one side of the blade, unless
+// those are over 4 mm apart. Any other is severed just if a chop comes between the two centers.
 pub fn Referee.watch_severing(
   edit self,
   before: [Piece],
@@ -229,13 +231,49 @@ pub fn Referee.watch_severing(
       continue
     }
 
-    expect bonds.get(kept) is some(heir)
-      and (origins[heir.egg], origins[heir.other]) == (bond.egg, bond.other)
-      and not (is_cut and is_parted_by(motion.pose, heir, after))
-    kept += 1
+    if bonds.get(kept) is some(heir)
+        and (origins[heir.egg], origins[heir.other]) == (bond.egg, bond.other) {
+      expect not is_cut or (not is_parted_by(motion.pose, heir, after) and gap_of(heir, after) <= 4.0)
+      kept += 1
+    } else {
+      expect is_cut and heirs_of(bond, origins).any(
+        heir => not is_parted_by(motion.pose, heir, after) and gap_of(heir, after) > 4.0
+      )
+      @cut_adrift += 1
+    }
   }
 
   expect bonds.size == kept
+}
+
+// Each way that a bond could join the parts of its two pieces.
+fn heirs_of(bond: Bond, origins: [Int]) -> List<Bond> {
+  parts = List.filled_by(origins.size, k => k)
+  others = parts.filter(k => origins[k] == bond.other)
+  parts.filter(k => origins[k] == bond.egg)
+    .flat_map(egg => others.map(other => Bond { ..bond, egg, other }))
+}
+
+fn gap_of(bond: Bond, pieces: [Piece]) -> F64 {
+  distance_between(pieces[bond.egg].corners(), pieces[bond.other].corners())
+}
+
+// No bond ends a tick lying across more than 4 mm. Any other holds, unless the strokes jerked its
+// centers 22 mm out of place. `before` and `held` are as the strokes left them.
+pub fn Referee.watch_tearing(
+  edit self,
+  before: [Piece],
+  held: [Bond],
+  after: [Piece],
+  bonds: [Bond],
+) {
+  for bond in bonds { expect after[bond.egg].body.is_flying() or gap_of(bond, after) <= 4.0 }
+  for bond in held {
+    strain = (before[bond.egg].body.at - before[bond.other].body.at).length() - bond.length
+    if bonds.has(bond) or strain.abs() >= 22.0 { continue }
+    expect not after[bond.egg].body.is_flying() and gap_of(bond, after) > 4.0
+    @torn += 1
+  }
 }
 
 fn is_parted_by(pose: Pose, bond: Bond, pieces: [Piece]) -> Bool {
