@@ -28,6 +28,10 @@ fn is_tacky(piece: Piece) -> Bool {
 }
 
 pub fn Glue.stick(edit self, pieces: [Piece], contacts: [Contact]) {
+  claim if every bond in old @bonds { bond.can_reach(pieces) } {
+    every bond in @bonds { bond.can_reach(pieces) }
+  }
+
   var bond_counts = List.filled(pieces.size, 0)
   for bond in @bonds { bond.count_in(edit bond_counts) }
 
@@ -35,6 +39,7 @@ pub fn Glue.stick(edit self, pieces: [Piece], contacts: [Contact]) {
     for (egg, other) in [(contact.lower, contact.upper), (contact.upper, contact.lower)] {
       if is_tacky(pieces[egg]) and bond_counts[egg] < most_bonds and bond_counts[other] == 0 {
         bond = Bond { egg, other, length: spacing(pieces, egg, other) }
+        if not bond.can_reach(pieces) { continue }
         bond.count_in(edit bond_counts)
         @bonds.push(bond)
       }
@@ -61,8 +66,15 @@ fn spacing(pieces: [Piece], a: Size, b: Size) -> F64 {
   (pieces[a].body.at - pieces[b].body.at).length()
 }
 
-// A bond to a piece that was cut goes to the part on its own side of the edge, and any that runs
-// under the edge is severed.
+// Drops the bonds that lie across too wide a gap.
+pub fn Glue.tear(edit self, pieces: [Piece]) {
+  claim identical(@bonds, (old @bonds).filter(bond => bond.can_reach(pieces)))
+
+  @bonds.retain(bond => bond.can_reach(pieces))
+}
+
+// A bond to a piece that was cut goes to the part on its own side of the edge, if it can reach
+// that, and any that runs under the edge is severed.
 pub fn Glue.chop(edit self, pieces: [Piece], edge: Edge, cuts: [Cut]) {
   claim every bond in @bonds { not bond.runs_under(edge, pieces) }
   claim if cuts.is_empty() {
@@ -82,7 +94,13 @@ pub fn Glue.chop(edit self, pieces: [Piece], edge: Edge, cuts: [Cut]) {
     }
   }
 
+  // This can't wait for the end of the tick, since the chop is about to throw whatever is glued.
+  @bonds.retain(bond => not bond.holds_a_part(cuts) or bond.can_reach(pieces))
   @bonds.retain(bond => not bond.runs_under(edge, pieces))
+}
+
+fn Bond.holds_a_part(self, cuts: [Cut]) -> Bool {
+  cuts.any(cut => @holds(cut.first) or @holds(cut.second))
 }
 
 // Whether the edge comes between the centers of the two pieces.

@@ -128,6 +128,7 @@ pub fn Kitchen.step(edit self, grip: Grip) {
   }
 
   @pile.settle(edit @batch)
+  @glue.tear(@batch.pieces)
   @glue.stick(@batch.pieces, @pile.contacts)
   @batch.cook(@flame)
 }
