@@ -22,12 +22,36 @@ test "left alone, the cook serves a good dish and starts the next" {
   expect world.dish == :vegetable and world.focus() == vec(0, 0) and world.kitchen.flame == :medium
 }
 
-test "a press takes the scrapers, and the cook comes back if they're abandoned" {
+test "a dish that the player leaves waits for five minutes, and the cook serves it once called" {
+  set_time_limit(120s)
   var world = taken_over()
-  leave_alone(edit world, 44)
+  world.obey(:set_flame(:off))
+  leave_alone(edit world, 5)
+  left = world.kitchen.batch.pieces.map(piece => (piece.weight, piece.outline))
+
+  leave_alone(edit world, 295)
+  expect world.cook is none and world.dish == :chicken and world.plate is none
+  expect world.kitchen.batch.pieces.map(piece => (piece.weight, piece.outline)) == left
+  expect world.kitchen.eggs_left == 3 and world.kitchen.flame == :off
+
+  world.obey(:call_cook)
+  leave_alone(edit world, 81)
+  expect world.is_serving and world.dish == :chicken
+  expect world.plate is some(plate) and plate.helpings.size > 500
+
+  // He goes on to the next order, until the player presses again.
+  leave_alone(edit world, 15)
+  expect world.dish == :vegetable and world.kitchen.batch.pieces.size > 24
+  world.step(Grip { at: resting_place, is_pressed: true })
   expect world.cook is none
-  leave_alone(edit world, 2)
-  expect world.cook is not none
+}
+
+test "once the player has the scrapers, the cook leaves the next order alone too" {
+  var world = taken_over()
+  world.obey(:serve)
+  world.obey(:next_order)
+  leave_alone(edit world, 60)
+  expect world.cook is none and world.dish == :vegetable and world.kitchen.batch.pieces.size == 24
 }
 
 test "a press in the middle of the cook's sweep is a chop, and doesn't drag his blade across" {
