@@ -43,6 +43,20 @@ pub fn World.focus(self) -> Vec { serving_place * ease(0, 1, @pan) }
 pub fn World.step(edit self, player: Grip) {
   claim Kitchen.step.calls.size == 1
 
+  // The cook works until the player presses on the griddle, and no tick brings him back.
+  claim (@cook is none) == (old @cook is none or (player.is_pressed and not old @is_serving))
+
+  // While he's away, only the player's grip reaches the dish, and nothing serves it, clears it,
+  // adds an egg or sets the flame.
+  claim if @cook is none { World.obey never called and Cook.step never called }
+  claim if @cook is none and not old @is_serving { Kitchen.step(grip: player) called }
+  claim if @cook is none {
+    @dish == old @dish
+      and @is_serving == old @is_serving
+      and @kitchen.batch.weight == old @kitchen.batch.weight
+      and @kitchen.flame == old @kitchen.flame
+  }
+
   @ticks += 1
   @pan = (@pan + (if @is_serving { 0.7 } else { -1.0 }) * tick_seconds).clamp(0.0, 1.0)
   if edit @plate is some(plate) { plate.step() }
@@ -100,6 +114,10 @@ table chore_for(seconds: Int, browning: Mark) -> Command? {
 // A command that doesn't apply now is ignored.
 pub fn World.obey(edit self, command: Command) {
   claim never uses Kitchen.step
+
+  // Only a call brings the cook back, and no command sends him away, not even the next order.
+  claim (@cook is not none)
+    == (old @cook is not none or (command is :call_cook and not old @is_serving))
 
   // A dish that's cooking loses nothing until it's served.
   claim if not old @is_serving and command is not :serve {

@@ -233,12 +233,13 @@ pub fn Referee.watch_severing(
 
     if bonds.get(kept) is some(heir)
         and (origins[heir.egg], origins[heir.other]) == (bond.egg, bond.other) {
-      expect not is_cut or (not is_parted_by(motion.pose, heir, after) and gap_of(heir, after) <= 4.0)
+      expect not is_cut
+        or (not is_parted_by(motion.pose, heir, after) and gap_of(heir, after) <= 4.0)
       kept += 1
     } else {
-      expect is_cut and heirs_of(bond, origins).any(
-        heir => not is_parted_by(motion.pose, heir, after) and gap_of(heir, after) > 4.0
-      )
+      expect is_cut
+        and heirs_of(bond, origins)
+          .any(heir => not is_parted_by(motion.pose, heir, after) and gap_of(heir, after) > 4.0)
       @cut_adrift += 1
     }
   }
@@ -250,7 +251,8 @@ pub fn Referee.watch_severing(
 fn heirs_of(bond: Bond, origins: [Int]) -> List<Bond> {
   parts = List.filled_by(origins.size, k => k)
   others = parts.filter(k => origins[k] == bond.other)
-  parts.filter(k => origins[k] == bond.egg)
+  parts
+    .filter(k => origins[k] == bond.egg)
     .flat_map(egg => others.map(other => Bond { ..bond, egg, other }))
 }
 
@@ -267,7 +269,10 @@ pub fn Referee.watch_tearing(
   after: [Piece],
   bonds: [Bond],
 ) {
-  for bond in bonds { expect after[bond.egg].body.is_flying() or gap_of(bond, after) <= 4.0 }
+  for bond in bonds {
+    expect after[bond.egg].body.is_flying() or gap_of(bond, after) <= 4.0
+  }
+
   for bond in held {
     strain = (before[bond.egg].body.at - before[bond.other].body.at).length() - bond.length
     if bonds.has(bond) or strain.abs() >= 22.0 { continue }
