@@ -138,6 +138,20 @@ test "a tap chops the roti that it's on, while the view is still sliding back to
   expect not tab.is_visible("24 pieces") and tab.has_text(css(".weights"), "pieces")
 }
 
+test "the cook stays away from a dish that the player has left, until C is pressed" {
+  set_time_limit(480s)
+  tab = open_stall()
+  tap_at(tab, 120, 30)
+  tab.click("Off")
+  tab.set_frame_rate(10)
+  wait(60s)
+  expect tab.has_text(css(".hint"), "Tap to chop") and tab.is_visible("26 pieces")
+
+  tab.press("c")
+  wait(4s)
+  expect tab.has_text(css(".hint"), "The cook is at work.") and not tab.is_visible("26 pieces")
+}
+
 test "holding E cracks one egg" {
   set_time_limit(480s)
   tab = open_stall()

@@ -10,9 +10,6 @@ import ./kitchen/wrist { Grip, resting_place }
 import ./rules/griddle { Flame }
 import ./rules/plane { Vec, ease, tick_seconds, ticks_per_second, vec }
 
-// The cook takes the scrapers back if the player leaves them alone for this long.
-const patience_ticks = 45 * ticks_per_second
-
 pub type Command = crack_egg | set_flame(Flame) | serve | next_order | call_cook
 
 // `cook` is none while the player has the scrapers. `plate` is the last dish that was served, and
@@ -26,8 +23,6 @@ pub type World {
   pub readonly is_serving: Bool = false,
   pub readonly ticks: Int = 0,
   pan: F64 = 0.0,
-  last_grip: Grip = Grip { at: resting_place },
-  idle_ticks: Int = 0,
   rng: Rng,
 }
 
@@ -81,14 +76,10 @@ fn World.stir_the_air(edit self) {
 
 // Decides who has the scrapers.
 fn World.watch(edit self, player: Grip) {
-  @idle_ticks = if player.is_pressed or player != @last_grip { 0 } else { @idle_ticks + 1 }
-  @last_grip = player
   if player.is_pressed and @cook is not none {
     @cook = none
     @kitchen.hand_over()
   }
-
-  if @idle_ticks == patience_ticks { @obey(:call_cook) }
 }
 
 fn World.cooks_chore(self) -> Command? {
@@ -127,7 +118,6 @@ pub fn World.obey(edit self, command: Command) {
       }
   }
 
-  @idle_ticks = 0
   if @is_serving != (command == :next_order) { return }
   match command {
     :crack_egg => @kitchen.crack_egg(vec(@rng.float() - 0.5, @rng.float() - 0.5) * 110.0)

@@ -1,5 +1,5 @@
-// The stall's own cook, who works the scrapers while nobody else does. He has only a grip to move,
-// just as the player has.
+// The stall's own cook, who works the scrapers until the player takes them. He has only a grip to
+// move, just as the player has.
 import random { Rng }
 import ../rules/griddle
 import ../rules/piece { Piece }
