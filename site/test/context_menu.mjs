@@ -1,6 +1,6 @@
 #!/usr/bin/env node
-// Asks the built page for a context menu in the middle of drumming. A page test can't hold two
-// buttons or see a menu, so this drives Chromium itself.
+// Asks the built page for a context menu, in the middle of drumming and everywhere else. A page test
+// can't hold two buttons or see a menu, so this drives Chromium itself.
 import assert from "node:assert/strict";
 import { spawn } from "node:child_process";
 import { once } from "node:events";
@@ -61,7 +61,7 @@ async function inPage(expression) {
 // ## The stall
 
 // This window shows one millimeter in each pixel. Drawing in software is slow, so it's turned off.
-async function openStall() {
+async function openTab() {
   const { targetId } = await send("Target.createTarget", { url: "about:blank" });
   ({ sessionId } = await send("Target.attachToTarget", { targetId, flatten: true }));
   await send("Emulation.setDeviceMetricsOverride", { width: 960, height: 540, deviceScaleFactor: 1, mobile: false });
@@ -72,6 +72,9 @@ async function openStall() {
       window.menus = [];
       addEventListener("contextmenu", (event) => menus.push(event), true);`,
   });
+}
+
+async function openStall() {
   await send("Page.navigate", { url: `http://127.0.0.1:${server.address().port}/` });
   while (!(await pieces())) await wait(1);
 }
@@ -95,6 +98,12 @@ async function mouse(type, button, at) {
 const press = (button, at) => mouse("mousePressed", button, at);
 const release = (button, at) => mouse("mouseReleased", button, at);
 
+async function pressMenuKey() {
+  for (const type of ["rawKeyDown", "keyUp"]) {
+    await send("Input.dispatchKeyEvent", { type, key: "ContextMenu", windowsVirtualKeyCode: 93 });
+  }
+}
+
 // The ticket is brought up to date every 30 ticks, and the second scraper is 12 behind.
 async function isChopping() {
   await wait(60);
@@ -106,9 +115,9 @@ async function isChopping() {
 // ## The checks
 
 try {
+  await openTab();
   const roti = { x: 480 + 155, y: 270 };
   for (const order of [["left", "right"], ["right", "left"]]) {
-    sessionId = undefined;
     await openStall();
     await press("left", roti);
     assert(await isChopping(), "holding the button should drum");
@@ -118,6 +127,23 @@ try {
     assert.deepEqual(await menus(), ["refused"], "the right button, while drumming");
     assert(!(await isChopping()), `the drumming should stop once ${order.join(" and ")} are let go`);
   }
+
+  // The picture fills the window, so the text and the controls are over it too.
+  await openStall();
+  await pressMenuKey();
+  assert.deepEqual(await menus(), ["refused"], "the menu key, with nothing focused");
+  const middles = await inPage(`[...document.querySelectorAll("h1, .hint, .ticket, button")]
+    .map((element) => element.getBoundingClientRect())
+    .map((box) => ({ x: box.x + box.width / 2, y: box.y + box.height / 2 }))`);
+  for (const at of middles) {
+    await press("right", at);
+    await release("right", at);
+    assert.deepEqual(await menus(), ["refused"], `the right button, at ${at.x}, ${at.y}`);
+  }
+
+  await inPage(`document.querySelector("button").focus()`);
+  await pressMenuKey();
+  assert.deepEqual(await menus(), ["refused"], "the menu key, on a button");
 } finally {
   browser.kill();
   await closed;
