@@ -103,6 +103,8 @@ view Page() {
     class="dark"
     on.pointerdown={if not event.touch { sound.wake() }}
     on.pointerup={sound.wake()}
+    // A menu could swallow the end of a press, and leave the scraper drumming.
+    on.contextmenu={event.prevent_default()}
     on.keydown={
       command = @listener.press(event, controls.keys) else return
       if not event.repeat { ask(command) }
