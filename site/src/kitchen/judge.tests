@@ -1,4 +1,6 @@
-import ../rules/samples { fried, square_at }
+import ../rules/body { Body }
+import ../rules/plane { vec }
+import ../rules/samples { fried, rectangle, square_at }
 
 // Eight rows of eight golden squares.
 fn grid(is_leek: fn(Int, Int) -> Bool) -> List<Piece> {
@@ -44,4 +46,22 @@ test "a piece is neglected if it's burnt, too big or was never browned" {
   expect fault_of(bite(3, 3)) == :pale
   expect fault_of(bite(49, 0)) == :burnt
   expect fault_of(fried(square_at(:roti, 26, 0, 0), 20, 20)) == :too_big
+}
+
+test "a piece of any food is too big just above 650 square millimeters" {
+  food = each(Food.all)
+  fits = fried(rectangle(food, vec(26, 25), Body { at: vec(0, 0) }), 20, 20)
+  too_big = fried(rectangle(food, vec(31, 21), Body { at: vec(0, 0) }), 20, 20)
+  expect fault_of(fits) is none and fault_of(too_big) == :too_big
+  expect mark([fits]).size == 100 and mark([too_big]).size == 0
+}
+
+fn stars_for(score: Mark) -> Int {
+  Marks { size: score, mixing: score, browning: score }.stars()
+}
+
+test "the stars come at scores of 15, 35, 55, 72 and 85" {
+  (stars, lowest, highest) =
+    each((0, 0, 14), (1, 15, 34), (2, 35, 54), (3, 55, 71), (4, 72, 84), (5, 85, 100))
+  for score in lowest..=highest { expect stars_for(score) == stars }
 }

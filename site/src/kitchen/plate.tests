@@ -1,4 +1,5 @@
-import ../rules/samples { fried, square_at }
+import ../rules/body { Body }
+import ../rules/samples { fried, rectangle, square_at }
 
 // One piece is good, one too big, one pale and one burnt on its underside.
 fn sampler() -> Plate {
@@ -13,6 +14,16 @@ fn sampler() -> Plate {
 test "the verdict weighs what's served and what's picked out" {
   expect sampler().verdict.served == 1600
   expect sampler().verdict.picked == [10_000, 400, 900]
+}
+
+test "a golden 2.600 g of roti is served, and 2.604 g is picked out as too big" {
+  var batch = Batch()
+  for size in [vec(26, 25), vec(31, 21)] {
+    batch.add(fried(rectangle(:roti, size, Body { at: vec(0, 0) }), 20, 20))
+  }
+
+  verdict = verdict_on(batch)
+  expect verdict.served == 2600 and verdict.picked == [2604, 0, 0]
 }
 
 test "every piece goes from where it lay to the plate" {
