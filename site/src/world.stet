@@ -74,7 +74,7 @@ fn World.stir_the_air(edit self) {
   if @pan == 1.0 and @plate?.verdict.served != 0 { @vapor.rise_from_plate() }
 }
 
-// Decides who has the scrapers.
+// A press takes the scrapers from the cook.
 fn World.watch(edit self, player: Grip) {
   if player.is_pressed and @cook is not none {
     @cook = none

@@ -1,6 +1,6 @@
 #!/usr/bin/env node
-// Asks the built page for a context menu, in the middle of drumming and everywhere else. A page test
-// can't hold two buttons or see a menu, so this drives Chromium itself.
+// Asks the built page for a context menu, in the middle of drumming and everywhere else. A page
+// test can't hold two buttons or see a menu, so this drives Chromium itself.
 import assert from "node:assert/strict";
 import { spawn } from "node:child_process";
 import { once } from "node:events";
@@ -13,12 +13,13 @@ const { SITE, CHROME, CHROME_PATH } = process.env;
 
 // ## The site and the browser
 
-const types = { ".html": "text/html", ".js": "text/javascript", ".css": "text/css", ".wasm": "application/wasm" };
+const types = { ".html": "text/html", ".js": "text/javascript", ".css": "text/css" };
 const server = createServer((request, response) => {
   const { pathname } = new URL(request.url, "http://localhost");
   const file = join(SITE, pathname === "/" ? "index.html" : pathname);
   readFile(file, (error, bytes) => {
-    response.writeHead(error ? 404 : 200, { "content-type": types[extname(file)] ?? "text/plain" }).end(bytes);
+    response.writeHead(error ? 404 : 200, { "content-type": types[extname(file)] ?? "text/plain" });
+    response.end(bytes);
   });
 }).listen(0, "127.0.0.1");
 await once(server, "listening");
@@ -41,7 +42,7 @@ let unread = "", lastId = 0, sessionId;
 browser.stdio[4].setEncoding("utf8").on("data", (text) => {
   const messages = (unread + text).split("\0");
   unread = messages.pop();
-  for (const message of messages.map((json) => JSON.parse(json))) waiting.get(message.id)?.(message);
+  for (const reply of messages.map((json) => JSON.parse(json))) waiting.get(reply.id)?.(reply);
 });
 
 async function send(method, params = {}) {
@@ -53,7 +54,8 @@ async function send(method, params = {}) {
 }
 
 async function inPage(expression) {
-  const reply = await send("Runtime.evaluate", { expression, awaitPromise: true, returnByValue: true });
+  const options = { awaitPromise: true, returnByValue: true };
+  const reply = await send("Runtime.evaluate", { expression, ...options });
   assert.equal(reply.exceptionDetails, undefined);
   return reply.result.value;
 }
@@ -64,7 +66,8 @@ async function inPage(expression) {
 async function openTab() {
   const { targetId } = await send("Target.createTarget", { url: "about:blank" });
   ({ sessionId } = await send("Target.attachToTarget", { targetId, flatten: true }));
-  await send("Emulation.setDeviceMetricsOverride", { width: 960, height: 540, deviceScaleFactor: 1, mobile: false });
+  const screen = { width: 960, height: 540, deviceScaleFactor: 1, mobile: false };
+  await send("Emulation.setDeviceMetricsOverride", screen);
   await send("Page.enable");
   await send("Page.addScriptToEvaluateOnNewDocument", {
     source: `
@@ -87,7 +90,8 @@ const wait = (frames) => inPage(`(async () => {
 const pieces = () => inPage(`Number(document.body?.innerText.match(/(\\d+) pieces/)?.[1] ?? 0)`);
 
 // What became of each menu that has been asked for since the last call.
-const menus = () => inPage(`menus.splice(0).map((event) => event.defaultPrevented ? "refused" : "opened")`);
+const menus = () =>
+  inPage(`menus.splice(0).map((event) => event.defaultPrevented ? "refused" : "opened")`);
 
 let held = 0;
 async function mouse(type, button, at) {
@@ -125,7 +129,7 @@ try {
     await press("right", roti);
     for (const button of order) await release(button, roti);
     assert.deepEqual(await menus(), ["refused"], "the right button, while drumming");
-    assert(!(await isChopping()), `the drumming should stop once ${order.join(" and ")} are let go`);
+    assert(!(await isChopping()), `drumming should stop once ${order.join(" and ")} are let go`);
   }
 
   // The picture fills the window, so the text and the controls are over it too.

@@ -39,7 +39,7 @@ pub fn Glue.stick(edit self, pieces: [Piece], contacts: [Contact]) {
     for (egg, other) in [(contact.lower, contact.upper), (contact.upper, contact.lower)] {
       if is_tacky(pieces[egg]) and bond_counts[egg] < most_bonds and bond_counts[other] == 0 {
         bond = Bond { egg, other, length: spacing(pieces, egg, other) }
-        if not bond.can_reach(pieces) { continue }
+        if not bond.can_reach(pieces) { continue }  // The pile's contacts aren't proved to touch.
         bond.count_in(edit bond_counts)
         @bonds.push(bond)
       }

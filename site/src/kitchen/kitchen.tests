@@ -228,7 +228,12 @@ test "a cut that leaves 5 mm between two glued pieces tears their bond, and 3 mm
   var kitchen = set_egg_with(polygon(:leek, slant, Body { at: vec(-7, 44.0 + gap) }))
 
   // The blade's tip comes down in the gap. The leek hops, and only a bond could lift the egg.
-  kitchen.apply(Motion { pose: Pose { at: vec(20, 89), angle: pi / 2.0 }, stroke: :chop })
+  chop = Motion { pose: Pose { at: vec(20, 89), angle: pi / 2.0 }, stroke: :chop }
+  var referee = Referee {}
+  (uncut, held) = (kitchen.batch.pieces, kitchen.glue.bonds)
+  kitchen.apply(chop)
+  referee.watch_severing(uncut, held, chop, kitchen.batch.pieces, kitchen.glue.bonds)
+  expect referee.cut_adrift == if holds { 0 } else { 1 }
   expect kitchen.batch.pieces.size == 3 and kitchen.batch.pieces[1].body.is_flying()
   expect kitchen.batch.pieces[0].body.is_flying() == holds
 
@@ -352,5 +357,5 @@ test "every tick of the cook's first minute keeps the rules" {
 
   expect referee.cuts > 500 and referee.flips > 500 and not kitchen.glue.bonds.is_empty()
   expect referee.stuck > 50 and referee.carried > 1000 and referee.severed > 10
-  expect referee.cut_adrift > 0 and referee.torn > 10
+  expect referee.torn > 10
 }
