@@ -70,6 +70,9 @@ spec fn is_divided(whole: Piece, edge: Edge, first: Piece, second: Piece) -> Boo
   whole.is_crossed_by(edge)
     and identical(whole.cut(edge), some((first, second)))
     and first.weight + second.weight == whole.weight
+    and first.gravy + second.gravy == whole.gravy
+    and first.is_wet_like(whole)
+    and second.is_wet_like(whole)
     and first.is_cooked_like(whole)
     and second.is_cooked_like(whole)
 }

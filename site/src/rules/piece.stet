@@ -21,7 +21,8 @@ pub data Edge { from: Vec, to: Vec }
 
 // `outline` is measured on the whole ingredient that the piece came from, so a piece
 // of onion keeps its own part of the rings. `doneness` is the heat that has reached its inside,
-// which steam carries up through the heap.
+// which steam carries up through the heap. `gravy` is the milligrams that it holds, which are no
+// part of its `weight`.
 pub type Piece {
   pub readonly food: Food,
   pub readonly weight: Weight,
@@ -30,6 +31,7 @@ pub type Piece {
   front: Browning = 0,
   back: Browning = 0,
   pub readonly doneness: Browning = 0,
+  pub readonly gravy: Size = 0,
   pub body: Body,
 }
   claim @weight >= @food.crumb_weight()
@@ -39,7 +41,7 @@ pub type Piece {
 // A raw piece, or none if the outline is too small or too large to be food.
 pub fn Piece.raw(food: Food, take outline: Outline, body: Body) -> Piece? {
   claim if result is some(piece) {
-    every face: Face { piece.browning(face) == 0 }
+    piece.gravy == 0 and every face: Face { piece.browning(face) == 0 }
   }
 
   weight = try Weight.of(outline.area() * food.thickness / (units_per_mm * units_per_mm))
@@ -99,6 +101,11 @@ pub spec fn Piece.is_cooked_like(self, other: Piece) -> Bool {
     and @doneness == other.doneness
 }
 
+// Whether this part's gravy is within a milligram of its share, by weight, of the whole's.
+pub spec fn Piece.is_wet_like(self, whole: Piece) -> Bool {
+  (@gravy - 1) * whole.weight < whole.gravy * @weight < (@gravy + 1) * whole.weight
+}
+
 // The two parts that the edge makes, or none if it misses or would only shave off a crumb.
 pub fn Piece.cut(self, edge: Edge) -> (Piece, Piece)? {
   claim if result is some((first, second)) {
@@ -106,6 +113,10 @@ pub fn Piece.cut(self, edge: Edge) -> (Piece, Piece)? {
       and first.weight + second.weight == @weight
       and first.is_cooked_like(self)
       and second.is_cooked_like(self)
+  }
+
+  claim if result is some((first, second)) {
+    first.gravy + second.gravy == @gravy and first.is_wet_like(self) and second.is_wet_like(self)
   }
 
   // The parts have the outlines that the blade left, and lie as the whole did.
@@ -129,16 +140,21 @@ pub fn Piece.cut(self, edge: Edge) -> (Piece, Piece)? {
   right_weight = try Weight.of(@weight * right.area() / @outline.area())
   left_weight = try Weight.of(@weight - right_weight)
   if min(right_weight, left_weight) < @food.crumb_weight() { return none }
-  (@part(right, right_weight), @part(left, left_weight))
+  right_gravy = @gravy * right_weight / @weight
+  (@part(right, right_weight, right_gravy), @part(left, left_weight, @gravy - right_gravy))
 }
 
-fn Piece.part(self, take outline: Outline, weight: Weight) -> Piece {
+fn Piece.part(self, take outline: Outline, weight: Weight, gravy: Size) -> Piece {
   require weight >= @food.crumb_weight()
 
   figure = figure_of(outline)
   body = Body { ..@body, at: @body.to_griddle(figure.center - @figure.center) }
-  Piece { ..self, weight, figure, outline, body }
+  Piece { ..self, weight, gravy, figure, outline, body }
 }
+
+// ## Gravy
+
+pub fn Piece.gain_gravy(edit self, milligrams: Size) { @gravy += milligrams }
 
 // ## Cooking
 

@@ -1,12 +1,24 @@
 import ./body { Flight }
 import ./plane { direction, vec }
-import ./samples { edge_at, square, square_at }
+import ./samples { edge_at, rectangle, square, square_at, wetted }
 
 test "the weight is shared by area, and each part stays where it lay" {
   roti = square_at(:roti, 100, 30, 0)
   (first, second) = roti.cut(edge_at(5)) else panic("it wasn't cut")
   expect (roti.weight, first.weight, second.weight) == (40_000, 10_000, 30_000)
   expect (first.body.at, second.body.at) == (vec(-7.5, 0), vec(42.5, 0))
+}
+
+// The weight and the gravy of each part of 4 g of roti.
+fn quartered(gravy: Size) -> List<(Int, Int)> {
+  roti = wetted(rectangle(:roti, vec(40, 25), Body { at: vec(0, 0) }), gravy)
+  (first, second) = roti.cut(edge_at(-10)) else panic("it wasn't cut")
+  [(first.weight, first.gravy), (second.weight, second.gravy)]
+}
+
+test "a cut shares the gravy by weight, and loses no milligram" {
+  expect quartered(600) == [(1000, 150), (3000, 450)]
+  expect quartered(601) == [(1000, 150), (3000, 451)]
 }
 
 test "the cut follows the blade however the piece is turned" (tenths: u8, down: Face) {

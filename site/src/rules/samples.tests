@@ -35,3 +35,8 @@ pub fn fried(take piece: Piece, front_seconds: Int, back_seconds: Int) -> Piece 
   for _ in 0..back_seconds * 60 { piece.cook(100) }
   piece
 }
+
+pub fn wetted(take piece: Piece, milligrams: Size) -> Piece {
+  piece.gain_gravy(milligrams)
+  piece
+}
