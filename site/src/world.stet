@@ -10,7 +10,7 @@ import ./kitchen/wrist { Grip, resting_place }
 import ./rules/griddle { Flame }
 import ./rules/plane { Vec, ease, tick_seconds, ticks_per_second, vec }
 
-pub type Command = crack_egg | set_flame(Flame) | serve | next_order | call_cook
+pub type Command = crack_egg | pour_gravy | set_flame(Flame) | serve | next_order | call_cook
 
 // `cook` is none while the player has the scrapers. `plate` is the last dish that was served, and
 // `pan` goes from 0.0 to 1.0 as the view moves to it.
@@ -114,13 +114,19 @@ pub fn World.obey(edit self, command: Command) {
   claim if not old @is_serving and command is not :serve {
     @kitchen.batch.pieces.size >= old @kitchen.batch.pieces.size
       and every index, piece in old @kitchen.batch.pieces {
-        identical(@kitchen.batch.pieces[index], piece)
+        if command is :pour_gravy {
+          @kitchen.batch.pieces[index].is_only_wetted_from(piece)
+            and @kitchen.batch.pieces[index].gravy >= piece.gravy
+        } else {
+          identical(@kitchen.batch.pieces[index], piece)
+        }
       }
   }
 
   if @is_serving != (command == :next_order) { return }
   match command {
     :crack_egg => @kitchen.crack_egg(vec(@rng.float() - 0.5, @rng.float() - 0.5) * 110.0)
+    :pour_gravy => @kitchen.pour_gravy()
     :set_flame(flame) => @kitchen.flame = flame
     :serve => (@plate, @is_serving) = (@kitchen.serve(), true)
     :next_order => @take_order()

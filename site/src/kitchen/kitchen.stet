@@ -1,4 +1,4 @@
-// One dish as it cooks: the food, the flame and the two scrapers.
+// One dish as it cooks: the food, the gravy, the flame and the two scrapers.
 import random { Rng }
 import ../rules/batch { Batch }
 import ../rules/body { Flight }
@@ -7,6 +7,7 @@ import ../rules/plane { Vec }
 import ./blade { Motion, Pose }
 import ./echo { Echo }
 import ./glue { Glue }
+import ./ladle { Ladle }
 import ./menu
 import ./pile { Pile }
 import ./plate { Plate }
@@ -18,6 +19,7 @@ pub type Kitchen {
   pub readonly batch: Batch,
   pub readonly pile: Pile,
   pub readonly glue: Glue,
+  pub readonly ladle: Ladle,
   pub readonly eggs_left: Size = 3,
   pub readonly motions: [Motion; 2],
   pub flame: Flame = :medium,
@@ -36,6 +38,7 @@ pub fn Kitchen.new(take batch: Batch, seed: u64) -> Kitchen {
     batch,
     pile,
     glue: Glue(),
+    ladle: Ladle(),
     motions: [at_rest, at_rest.mirrored()],
     wrist: Wrist(),
     echo: Echo(at_rest),
@@ -57,7 +60,9 @@ pub fn Kitchen.crack_egg(edit self, at: Vec) {
   @batch.add(egg)
 }
 
-// Empties the griddle onto a plate.
+pub fn Kitchen.pour_gravy(edit self) { @ladle.pour(edit @batch, @pile) }
+
+// Empties the griddle onto a plate, and leaves the puddles behind.
 pub fn Kitchen.serve(edit self) -> Plate {
   claim @batch.pieces.is_empty() and result.verdict.total() == old @batch.weight
   claim result.helpings.size == old @batch.pieces.size
@@ -66,7 +71,8 @@ pub fn Kitchen.serve(edit self) -> Plate {
   }
 
   plate = Plate(@batch, @pile.order)
-  (@batch, @pile, @glue) = (Batch(), Pile(), Glue())
+  @batch.clear_food()
+  (@pile, @glue) = (Pile(), Glue())
   plate
 }
 
@@ -128,6 +134,7 @@ pub fn Kitchen.step(edit self, grip: Grip) {
   }
 
   @pile.settle(edit @batch)
+  @batch.spread_puddles()
   @glue.tear(@batch.pieces)
   @glue.stick(@batch.pieces, @pile.contacts)
   @batch.cook(@flame)

@@ -11,13 +11,13 @@ import ./menu { Dish }
 import ./referee { Referee, check_layers }
 import ./judge
 
-fn kitchen_with(pieces: [Piece]) -> Kitchen {
+pub fn kitchen_with(pieces: [Piece]) -> Kitchen {
   var batch = Batch()
   for piece in pieces { batch.add(piece) }
   Kitchen(batch, 1)
 }
 
-fn hold(edit kitchen: Kitchen, grip: Grip, ticks: Int) {
+pub fn hold(edit kitchen: Kitchen, grip: Grip, ticks: Int) {
   for _ in 0..ticks { kitchen.step(grip) }
 }
 

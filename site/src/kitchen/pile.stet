@@ -114,6 +114,11 @@ fn Pile.lay_sliver(edit self, edit batch: Batch, index: Size) {
   batch.set_down(index, lower is not none)
 }
 
+// The highest of the pieces that lie over a place.
+pub fn Pile.top_at(self, pieces: [Piece], place: Vec) -> Size? {
+  @order.last_where(index => lies_at(pieces[index], place))
+}
+
 fn lies_at(piece: Piece, place: Vec) -> Bool {
   if piece.body.is_flying() or (place - piece.body.at).length() > piece.figure.reach {
     return false

@@ -1,23 +1,35 @@
-// All the food on the griddle. Other modules can change it only through these methods, so the
-// spec's rules hold whatever they do.
+// All the food and the gravy on the griddle. Other modules can change them only through these
+// methods, so the spec's rules hold whatever they do.
 import ./body { Body, Face }
 import ./griddle { Flame, heat_at }
 import ./piece { Edge, Piece, charcoal }
+import ./plane { Vec }
+import ./puddles { Puddles, cell_at }
 
-// `weight` is that of all that has been put on the griddle, and the pieces always add up to it.
-pub type Batch { pub readonly pieces: List<Piece>, pub readonly weight: Int }
+// `weight` is that of all the food that has been put on the griddle, and the pieces always add up
+// to it. `poured` is that of all the gravy, of which `boiled_off` has gone.
+pub type Batch {
+  pub readonly pieces: List<Piece>,
+  pub readonly weight: Int,
+  pub readonly puddles: Puddles,
+  pub readonly poured: Size = 0,
+  pub readonly boiled_off: Size = 0,
+}
   claim @pieces.sum(piece => piece.weight) == @weight
+  claim @pieces.sum(piece => piece.gravy) + @puddles.weight + @boiled_off == @poured
 
 // The indexes of the two parts of a piece that was cut. `first` is the one that it had when whole.
 pub data Cut { first: Size, second: Size }
 
-pub fn Batch.new() -> Batch { Batch { pieces: [], weight: 0 } }
+pub fn Batch.new() -> Batch { Batch { pieces: [], weight: 0, puddles: Puddles() } }
 
+// Any gravy that the piece brings with it counts as poured.
 pub fn Batch.add(edit self, take piece: Piece) {
   claim @weight == old @weight + piece.weight
   claim identical(@pieces, old @pieces + [piece])
 
   @weight += piece.weight
+  @poured += piece.gravy
   @pieces.push(piece)
 }
 
@@ -153,4 +165,53 @@ pub fn Batch.set_down(edit self, index: Int, is_on_others: Bool) {
   })
 
   @pieces[index].body.support = if is_on_others { :heap } else { :steel }
+}
+
+// ## Gravy
+
+// Where the gravy that was poured has gone, in milligrams.
+pub data Tally { poured: Int, in_food: Int, on_steel: Int, boiled_off: Int }
+
+pub fn Batch.tally(self) -> Tally {
+  claim result.poured == result.in_food + result.on_steel + result.boiled_off
+
+  Tally {
+    poured: @poured,
+    in_food: @pieces.sum(piece => piece.gravy),
+    on_steel: @puddles.weight,
+    boiled_off: @boiled_off,
+  }
+}
+
+// Whether the food differs in nothing but its gravy, and what's in the air not even in that.
+pub spec fn Batch.is_only_wetted_from(self, before: Batch) -> Bool {
+  @weight == before.weight
+    and @pieces.size == before.pieces.size
+    and every index, piece in before.pieces {
+      @pieces[index].is_only_wetted_from(piece)
+        and (@pieces[index].gravy == piece.gravy or not piece.body.is_flying())
+    }
+}
+
+// Lets gravy fall at a place. If it lands on a piece, at least half of it runs off onto the steel.
+pub fn Batch.drip(edit self, milligrams: Size, place: Vec, onto: Size?) {
+  claim @poured == old @poured + milligrams and @boiled_off == old @boiled_off
+  claim @is_only_wetted_from(old self)
+
+  var rest = milligrams
+  if onto is some(index) {
+    caught = min(milligrams / 2, @pieces[index].room_for_gravy())
+    @pieces[index].gain_gravy(caught)
+    rest -= caught
+  }
+
+  @puddles.add(cell_at(place), rest)
+  @poured += milligrams
+}
+
+pub fn Batch.spread_puddles(edit self) { @puddles.spread() }
+
+// Lifts the food off. The puddles stay, and the tally starts again from them.
+pub fn Batch.clear_food(edit self) {
+  (@pieces, @weight, @poured, @boiled_off) = ([], 0, @puddles.weight, 0)
 }

@@ -154,6 +154,17 @@ fn Piece.part(self, take outline: Outline, weight: Weight, gravy: Size) -> Piece
 
 // ## Gravy
 
+// How many more milligrams it could take up. It's full at half its own weight, and takes none in
+// the air.
+pub fn Piece.room_for_gravy(self) -> Size {
+  if @body.is_flying() { 0 } else { max(@weight / 2 - @gravy, 0) }
+}
+
+// Whether the two differ in nothing but their gravy.
+pub spec fn Piece.is_only_wetted_from(self, before: Piece) -> Bool {
+  identical(self, Piece { ..before, gravy: @gravy })
+}
+
 pub fn Piece.gain_gravy(edit self, milligrams: Size) { @gravy += milligrams }
 
 // ## Cooking

@@ -1,0 +1,31 @@
+// The ladle, and the gravy that's left in its bowl.
+import ../rules/batch { Batch }
+import ../rules/plane { Vec, direction }
+import ./pile { Pile }
+
+pub const servings = 6
+
+// A ladleful falls as this many drops, of this many milligrams, evenly over a circle.
+const drops = 100
+const drop_weight = 250
+const splash_radius = 36.0
+
+// `at` is where it was last emptied.
+pub type Ladle { pub readonly servings_left: Size = servings, pub readonly at: Vec = Vec.zero() }
+
+pub fn Ladle.new() -> Ladle { Ladle {} }
+
+// It all lands at once, so neither plating nor taking over from the cook can cut a ladleful short.
+pub fn Ladle.pour(edit self, edit batch: Batch, pile: Pile) {
+  claim @servings_left == max(old @servings_left - 1, 0)
+  claim batch.poured == old batch.poured + (old @servings_left - @servings_left) * 25_000
+  claim batch.is_only_wetted_from(old batch)
+
+  if @servings_left == 0 { return }
+  @servings_left -= 1
+  @at = direction(F64(@servings_left) * 2.4) * 20.0
+  for k in 0..drops {
+    place = @at + direction(F64(k) * 2.4) * (splash_radius * (F64(k) / F64(drops)).sqrt())
+    batch.drip(drop_weight, place, pile.top_at(batch.pieces, place))
+  }
+}
