@@ -2,7 +2,7 @@
 import random { Rng }
 import ../rules/batch { Batch }
 import ../rules/body { Flight }
-import ../rules/griddle { Flame, heat_at }
+import ../rules/griddle { Flame }
 import ../rules/plane { Vec }
 import ./blade { Motion, Pose }
 import ./echo { Echo }
@@ -23,6 +23,7 @@ pub type Kitchen {
   pub readonly eggs_left: Size = 3,
   pub readonly motions: [Motion; 2],
   pub flame: Flame = :medium,
+  ticks: Size = 0,
   wrist: Wrist,
   echo: Echo,
   rng: Rng,
@@ -90,9 +91,21 @@ pub fn Kitchen.step(edit self, grip: Grip) {
     piece.body.is_flying() or @batch.pieces[index].body.down == piece.body.down
   }
 
-  // The face that ends the tick on the steel gets one tick of the heat at that place.
+  // A tick pours no gravy, and boils none off without a flame.
+  claim @batch.poured == old @batch.poured
+  claim old @flame != :off or @batch.boiled_off == old @batch.boiled_off
+
+  // A piece in the air neither gains gravy nor loses any.
   claim every index, piece in old @batch.pieces {
-    @batch.pieces[index].has_browned_from(piece, heat_at(@batch.pieces[index].body.at, old @flame))
+    if piece.body.is_flying() and @batch.pieces[index].body.is_flying() {
+      @batch.pieces[index].gravy == piece.gravy
+    }
+  }
+
+  // The face that ends the tick on the steel gets one tick of the heat at that place, unless
+  // there's a puddle there.
+  claim every index, piece in old @batch.pieces {
+    @batch.pieces[index].has_browned_from(piece, @batch.searing_at(@batch.pieces[index].body.at, old @flame))
   }
 
   // Only a chop cuts, and it cuts along the edge of a scraper that `motions` shows chopping.
@@ -134,10 +147,26 @@ pub fn Kitchen.step(edit self, grip: Grip) {
   }
 
   @pile.settle(edit @batch)
-  @batch.spread_puddles()
+  @move_gravy()
   @glue.tear(@batch.pieces)
   @glue.stick(@batch.pieces, @pile.contacts)
   @batch.cook(@flame)
+  @ticks += 1
+}
+
+fn Kitchen.move_gravy(edit self) {
+  claim @batch.is_only_wetted_from(old @batch) and @batch.poured == old @batch.poured
+  claim @flame != :off or @batch.boiled_off == old @batch.boiled_off
+
+  if @batch.poured == 0 { return }
+  @batch.spread_puddles()
+  @batch.soak(@ticks)
+  for contact in @pile.contacts {
+    @batch.seep(contact.upper, contact.lower, @ticks)
+    @batch.seep(contact.lower, contact.upper, @ticks)
+  }
+
+  @batch.boil(@flame, @ticks)
 }
 
 fn Kitchen.apply(edit self, motion: Motion) {

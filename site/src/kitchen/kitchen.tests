@@ -17,6 +17,11 @@ pub fn kitchen_with(pieces: [Piece]) -> Kitchen {
   Kitchen(batch, 1)
 }
 
+pub fn put_on(edit kitchen: Kitchen, take piece: Piece) {
+  kitchen.pile.put_on_top(kitchen.batch.pieces.size)
+  kitchen.batch.add(piece)
+}
+
 pub fn hold(edit kitchen: Kitchen, grip: Grip, ticks: Int) {
   for _ in 0..ticks { kitchen.step(grip) }
 }
@@ -298,10 +303,7 @@ test "both scrapers may chop one heap in the same tick" {
 
   // The food goes on just before the second tap lands, along with the echo of the first.
   for x in [-45.0, 0.0, 45.0] {
-    for y in [-30.0, 0.0, 30.0] {
-      kitchen.pile.put_on_top(kitchen.batch.pieces.size)
-      kitchen.batch.add(square_at(:roti, 32, x, y))
-    }
+    for y in [-30.0, 0.0, 30.0] { put_on(edit kitchen, square_at(:roti, 32, x, y)) }
   }
 
   refereed_step(edit kitchen, edit referee, Grip { at: vec(0, 0) })

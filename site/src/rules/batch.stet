@@ -1,10 +1,11 @@
 // All the food and the gravy on the griddle. Other modules can change them only through these
 // methods, so the spec's rules hold whatever they do.
 import ./body { Body, Face }
-import ./griddle { Flame, heat_at }
+import ./griddle { Flame, Heat, heat_at }
 import ./piece { Edge, Piece, charcoal }
 import ./plane { Vec }
 import ./puddles { Puddles, cell_at }
+import ./trickle { trickle }
 
 // `weight` is that of all the food that has been put on the griddle, and the pieces always add up
 // to it. `poured` is that of all the gravy, of which `boiled_off` has gone.
@@ -92,9 +93,11 @@ spec fn is_divided(whole: Piece, edge: Edge, first: Piece, second: Piece) -> Boo
 // Cooks everything for one tick.
 pub fn Batch.cook(edit self, flame: Flame) {
   claim @weight == old @weight and @pieces.size == old @pieces.size
-  claim every index, piece in old @pieces { browns_only_on_hot_steel(piece, @pieces[index], flame) }
   claim every index, piece in old @pieces {
-    @pieces[index].has_browned_from(piece, heat_at(piece.body.at, flame))
+    browns_only_on_hot_steel(piece, @pieces[index], flame, @puddles)
+  }
+  claim every index, piece in old @pieces {
+    @pieces[index].has_browned_from(piece, @searing_at(piece.body.at, flame))
   }
 
   // Heat neither cuts nor moves anything.
@@ -102,12 +105,19 @@ pub fn Batch.cook(edit self, flame: Flame) {
     @pieces[index].is_shaped_like(piece) and identical(@pieces[index].body, piece.body)
   }
 
-  for edit piece in @pieces { piece.cook(heat_at(piece.body.at, flame)) }
+  for edit piece in @pieces {
+    piece.cook(heat_at(piece.body.at, flame), is_in_puddle: @puddles.cover(piece.body.at))
+  }
 }
 
-spec fn browns_only_on_hot_steel(before: Piece, after: Piece, flame: Flame) -> Bool {
+// The heat that browns a piece whose center is at this place.
+pub spec fn Batch.searing_at(self, place: Vec, flame: Flame) -> Heat {
+  if @puddles.cover(place) { 0 } else { heat_at(place, flame) }
+}
+
+spec fn browns_only_on_hot_steel(before: Piece, after: Piece, flame: Flame, puddles: Puddles) -> Bool {
   after.weight == before.weight and every face: Face {
-    if before.touches_steel_with(face) and flame != :off and heat_at(before.body.at, flame) > 0 {
+    if before.touches_steel_with(face) and flame != :off and heat_at(before.body.at, flame) > 0 and not puddles.cover(before.body.at) {
       after.browning(face) > before.browning(face) or after.browning(face) == charcoal
     } else {
       after.browning(face) == before.browning(face)
@@ -210,6 +220,74 @@ pub fn Batch.drip(edit self, milligrams: Size, place: Vec, onto: Size?) {
 }
 
 pub fn Batch.spread_puddles(edit self) { @puddles.spread() }
+
+// Lets each piece that's in a puddle soak it up for one tick, by a quarter of its weight in a second.
+pub fn Batch.soak(edit self, tick: Size) {
+  claim @poured == old @poured and @boiled_off == old @boiled_off
+  claim @is_only_wetted_from(old self)
+
+  // Only a piece on the steel with its center in a puddle gains any, and not beyond 50%.
+  claim every index, piece in old @pieces {
+    @pieces[index].gravy == piece.gravy
+      or (piece.body.support is :steel
+        and (old @puddles).cover(piece.body.at)
+        and piece.gravy < @pieces[index].gravy <= piece.weight / 2)
+  }
+
+  if @puddles.weight == 0 { return }
+  for index in 0..@pieces.size {
+    piece = @pieces[index]
+    if piece.body.support is not :steel { continue }
+
+    // It leaves most of what's under it, or it would dry a spot for itself in a deep puddle.
+    cell = cell_at(piece.body.at)
+    thirst = min(trickle(piece.weight * 250, tick), piece.room_for_gravy())
+    soaked = min(thirst, @puddles.cells[cell].ceil_div(4))
+    @puddles.draw_off(cell, soaked)
+    @pieces[index].gain_gravy(soaked)
+  }
+}
+
+// How fast two pieces that touch even out, in thousandths of the wetter one's surplus a second.
+const seeping = 2000
+
+// Lets gravy pass for one tick between two pieces that touch, if the first is the wetter.
+pub fn Batch.seep(edit self, from: Size, to: Size, tick: Size) {
+  require from < @pieces.size and to < @pieces.size
+  claim @poured == old @poured and @boiled_off == old @boiled_off
+  claim @is_only_wetted_from(old self)
+
+  // The piece that gives doesn't end up the drier.
+  claim @pieces[from].gravy == (old @pieces)[from].gravy
+    or (@pieces[from].gravy < (old @pieces)[from].gravy
+      and @pieces[from].gravy * @pieces[to].weight >= @pieces[to].gravy * @pieces[from].weight)
+
+  if @pieces[from].body.is_flying() or @pieces[to].body.is_flying() { return }
+  passed = trickle(@pieces[from].surplus_over(@pieces[to]) * seeping, tick)
+  @pieces[from].lose_gravy(passed)
+  @pieces[to].gain_gravy(passed)
+}
+
+// Boils the gravy for one tick. Nothing else adds to what has boiled off.
+pub fn Batch.boil(edit self, flame: Flame, tick: Size) {
+  claim @poured == old @poured and @boiled_off >= old @boiled_off
+  claim flame != :off or @boiled_off == old @boiled_off
+  claim @is_only_wetted_from(old self)
+  claim every index, piece in old @pieces {
+    @pieces[index].gravy == piece.gravy
+      or (piece.body.support is :steel and heat_at(piece.body.at, flame) > 0)
+  }
+
+  in_puddles = @puddles.weight
+  @puddles.boil(flame, tick)
+  @boiled_off += in_puddles - @puddles.weight
+  for index in 0..@pieces.size {
+    held = @pieces[index].gravy
+    if held == 0 { continue }
+    @pieces[index].simmer(heat_at(@pieces[index].body.at, flame), tick)
+    @boiled_off += held - @pieces[index].gravy
+  }
+}
 
 // Lifts the food off. The puddles stay, and the tally starts again from them.
 pub fn Batch.clear_food(edit self) {

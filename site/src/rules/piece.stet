@@ -6,6 +6,7 @@ import ./griddle { Heat }
 import ./outline { Outline, Segment, units_per_mm }
 import ./plane { Vec }
 import ./shapes { Figure, figure_of }
+import ./trickle { trickle }
 
 // The sum of the heat that something has had. A face is as black as it gets at `charcoal`.
 pub type Browning = Int where 0 <= it <= charcoal
@@ -167,6 +168,30 @@ pub spec fn Piece.is_only_wetted_from(self, before: Piece) -> Bool {
 
 pub fn Piece.gain_gravy(edit self, milligrams: Size) { @gravy += milligrams }
 
+pub fn Piece.lose_gravy(edit self, milligrams: Size) {
+  require milligrams <= @gravy
+
+  @gravy -= milligrams
+}
+
+// The most milligrams that it could give the other without ending up the drier of the two.
+pub fn Piece.surplus_over(self, other: Piece) -> Size {
+  claim result <= @gravy
+  claim result == 0 or (@gravy - result) * other.weight >= (other.gravy + result) * @weight
+
+  max(@gravy * other.weight - other.gravy * @weight, 0) / (@weight + other.weight)
+}
+
+// Boils its gravy for one tick, over steel that has this heat. A square centimeter of food loses a
+// thirtieth of what that much puddle does.
+pub fn Piece.simmer(edit self, heat: Heat, tick: Size) {
+  claim @is_only_wetted_from(old self) and @gravy <= old @gravy
+  claim @gravy == old @gravy or (@body.support is :steel and heat > 0)
+
+  if @body.support is not :steel { return }
+  @gravy -= min(trickle(@weight / @food.thickness * heat / 30, tick), @gravy)
+}
+
 // ## Cooking
 
 pub fn Piece.touches_steel_with(self, face: Face) -> Bool {
@@ -185,13 +210,14 @@ pub spec fn Piece.has_browned_from(self, before: Piece, heat: Heat) -> Bool {
   }
 }
 
-// Cooks the piece for one tick, over steel that has this heat.
-pub fn Piece.cook(edit self, heat: Heat) {
-  claim @has_browned_from(old self, heat)
+// Cooks the piece for one tick, over steel that has this heat. In a puddle it cooks through, but
+// doesn't brown.
+pub fn Piece.cook(edit self, heat: Heat, is_in_puddle: Bool = false) {
+  claim @has_browned_from(old self, if is_in_puddle { 0 } else { heat })
   claim identical(self, Piece { ..old self, front: @front, back: @back, doneness: @doneness })
 
   if not @body.is_flying() { @doneness = min(@doneness + heat, charcoal) }
-  if @body.support is not :steel { return }
+  if @body.support is not :steel or is_in_puddle { return }
   match @body.down {
     :front => @front = min(@front + heat, charcoal)
     :back => @back = min(@back + heat, charcoal)

@@ -1,7 +1,8 @@
 // The gravy that lies on the steel. It's kept in square cells, and there are none beyond the rim,
 // so it has nowhere else to go.
-import ./griddle { half_depth, half_width }
+import ./griddle { Flame, half_depth, half_width, heat_at }
 import ./plane { Vec, vec }
+import ./trickle { trickle }
 
 pub const cell_size = 10.0
 pub const columns = 58
@@ -12,6 +13,9 @@ expect vec(F64(columns), F64(rows)) * cell_size == vec(half_width, half_depth) *
 // Gravy runs onto bare steel only from a cell that has more milligrams than this, which is a depth
 // of 2.5 mm.
 const brimful = 250
+
+// The micrograms that a cell loses in a second, for each unit of heat under it.
+const boiling = 100
 
 // The cells are numbered in rows, from the far left corner.
 pub type Cell = Int where 0 <= it < columns * rows
@@ -38,6 +42,27 @@ pub fn Puddles.cover(self, place: Vec) -> Bool { @cells[cell_at(place)] > 0 }
 pub fn Puddles.add(edit self, cell: Cell, milligrams: Size) {
   @cells[cell] += milligrams
   @weight += milligrams
+}
+
+pub fn Puddles.draw_off(edit self, cell: Cell, milligrams: Size) {
+  require milligrams <= @cells[cell]
+
+  @cells[cell] -= milligrams
+  @weight -= milligrams
+}
+
+// Boils the gravy for one tick.
+pub fn Puddles.boil(edit self, flame: Flame, tick: Size) {
+  claim @weight <= old @weight and (flame != :off or @weight == old @weight)
+  claim every cell: Cell {
+    heat_at(middle_of(cell), flame) > 0 or @cells[cell] == (old @cells)[cell]
+  }
+
+  if @weight == 0 { return }
+  for cell in 0..columns * rows {
+    if @cells[cell] == 0 { continue }
+    @draw_off(cell, min(trickle(heat_at(middle_of(cell), flame) * boiling, tick), @cells[cell]))
+  }
 }
 
 // Lets the gravy find its level for one tick.
