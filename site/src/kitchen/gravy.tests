@@ -3,8 +3,8 @@ import ../rules/batch { Tally }
 import ../rules/body { Body, Flight }
 import ../rules/griddle { Flame }
 import ../rules/piece { Piece }
-import ../rules/plane { vec }
-import ../rules/puddles { wet_places }
+import ../rules/plane { Vec, vec }
+import ../rules/puddles { middle_of, wet_places }
 import ../rules/samples { rectangle, square, square_at, wetted }
 import ./kitchen { Kitchen, hold, kitchen_with, put_on }
 import ./menu
@@ -127,4 +127,40 @@ test "gravy passes from the wetter piece, though the drier one holds more" {
   kitchen.flame = :off
   leave(edit kitchen, 10)
   expect gravy_in(kitchen) == [1500, 300]
+}
+
+// The milligrams of gravy that lie on one part of the steel.
+fn lying(kitchen: Kitchen, is_there: fn(Vec) -> Bool) -> Int {
+  var total = 0
+  for cell, milligrams in kitchen.batch.puddles.cells {
+    if is_there(middle_of(cell)) { total += milligrams }
+  }
+
+  total
+}
+
+// Drags from the far rim toward the cook, as far as `y`.
+fn scrape_down(edit kitchen: Kitchen, x: F64, y: F64) {
+  hold(edit kitchen, Grip { at: vec(x, -200) }, 30)
+  for tick in 0..60 {
+    kitchen.step(Grip { at: vec(x, min(F64(tick) * 10.0 - 200.0, y)), is_pressed: true })
+  }
+}
+
+test "scraping pushes a puddle along, and leaves one that it misses" {
+  (x, is_pushed) = each((0.0, true), (200.0, false))
+  var kitchen = ladled([], :off)
+  leave(edit kitchen, 3)
+  expect lying(kitchen, place => place.y > 70.0) == 0
+
+  scrape_down(edit kitchen, x, 140)
+  pushed = lying(kitchen, place => place.y > 70.0)
+  expect if is_pushed { pushed > 22_000 } else { pushed == 0 }
+}
+
+test "a puddle that's scraped against the rim stays on the steel" {
+  var kitchen = ladled([], :off)
+  scrape_down(edit kitchen, 0, 400)
+  expect lying(kitchen, place => 120.0 < place.y < 200.0) > 22_000
+  expect lying(kitchen, _ => true) == 25_000
 }

@@ -177,7 +177,10 @@ fn Kitchen.apply(edit self, motion: Motion) {
   match motion.stroke {
     :idle => {}
     :chop => @chop(motion.pose, motion.is_drummed)
-    :scrape(travel) => strokes.push(edit @batch, motion.pose, travel)
+    :scrape(travel) => {
+      strokes.push(edit @batch, motion.pose, travel)
+      strokes.push_gravy(edit @batch, motion.pose, travel)
+    }
     :toss(velocity) => strokes.toss(edit @batch, @glue, motion.pose, velocity, edit @rng)
   }
 }

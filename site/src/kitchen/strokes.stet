@@ -1,9 +1,10 @@
-// How a scraper moves the food. Nothing here can cut it.
+// How a scraper moves the food and the gravy. Nothing here can cut the food.
 import math { tau }
 import random { Rng }
 import ../rules/batch { Batch }
 import ../rules/body { Flight }
 import ../rules/plane { Vec, direction, ease, tick_seconds }
+import ../rules/puddles { cell_at, cell_size, columns, middle_of, rows }
 import ./blade { Pose, half_length }
 import ./glue { Glue }
 
@@ -65,6 +66,23 @@ pub fn push(edit batch: Batch, pose: Pose, travel: Vec) {
     body.at += pose.normal() * (advance.sign() * min(depth - ahead, advance.abs()))
     body.velocity = travel * (0.12 / tick_seconds)
     batch.move(index, body)
+  }
+}
+
+// The gravy that the edge has just passed over ends up a cell ahead of it, along with any that has
+// run back under it.
+pub fn push_gravy(edit batch: Batch, pose: Pose, travel: Vec) {
+  claim batch.is_nudged_from(old batch)
+
+  advance = pose.normal().dot(travel)
+  for cell in 0..columns * rows {
+    if batch.puddles.cells[cell] == 0 { continue }
+    place = pose.measure(middle_of(cell))
+    behind = -place.y * advance.sign()
+    if place.x.abs() > half_length or not (0.0 < behind < advance.abs() + cell_size) { continue }
+
+    ahead = middle_of(cell) + pose.normal() * (advance.sign() * (behind + cell_size))
+    batch.push_puddle(cell, cell_at(ahead))
   }
 }
 

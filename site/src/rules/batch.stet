@@ -4,7 +4,7 @@ import ./body { Body, Face }
 import ./griddle { Flame, Heat, heat_at }
 import ./piece { Edge, Piece, charcoal }
 import ./plane { Vec }
-import ./puddles { Puddles, cell_at }
+import ./puddles { Cell, Puddles, cell_at }
 import ./trickle { trickle }
 
 // `weight` is that of all the food that has been put on the griddle, and the pieces always add up
@@ -125,9 +125,11 @@ spec fn browns_only_on_hot_steel(before: Piece, after: Piece, flame: Flame, pudd
   }
 }
 
-// Whether nothing has been added, cut, cooked, turned over or set down since `before`.
+// Whether nothing has been added, cut, cooked, wetted, turned over or set down since `before`.
 pub spec fn Batch.is_nudged_from(self, before: Batch) -> Bool {
   @weight == before.weight
+    and @poured == before.poured
+    and @boiled_off == before.boiled_off
     and @pieces.size == before.pieces.size
     and every index, piece in before.pieces {
       @pieces[index].is_only_moved_from(piece) and @pieces[index].body.is_nudged_from(piece.body)
@@ -220,6 +222,15 @@ pub fn Batch.drip(edit self, milligrams: Size, place: Vec, onto: Size?) {
 }
 
 pub fn Batch.spread_puddles(edit self) { @puddles.spread() }
+
+// Moves all the gravy that's in one cell to another.
+pub fn Batch.push_puddle(edit self, from: Cell, to: Cell) {
+  claim identical(self, Batch { ..old self, puddles: @puddles })
+
+  pushed = @puddles.cells[from]
+  @puddles.draw_off(from, pushed)
+  @puddles.add(to, pushed)
+}
 
 // Lets each piece that's in a puddle soak it up for one tick, by a quarter of its weight in a second.
 pub fn Batch.soak(edit self, tick: Size) {
