@@ -105,7 +105,10 @@ pub fn Kitchen.step(edit self, grip: Grip) {
   // The face that ends the tick on the steel gets one tick of the heat at that place, unless
   // there's a puddle there.
   claim every index, piece in old @batch.pieces {
-    @batch.pieces[index].has_browned_from(piece, @batch.searing_at(@batch.pieces[index].body.at, old @flame))
+    @batch.pieces[index].has_browned_from(
+      piece,
+      @batch.searing_at(@batch.pieces[index].body.at, old @flame),
+    )
   }
 
   // Only a chop cuts, and it cuts along the edge of a scraper that `motions` shows chopping.

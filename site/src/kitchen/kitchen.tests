@@ -288,7 +288,11 @@ fn refereed_step(edit kitchen: Kitchen, edit referee: Referee, grip: Grip) {
   (struck, after) = (replay.batch.pieces, kitchen.batch.pieces)
   referee.watch_turns(before.batch.pieces, struck, after)
   check_layers(before.batch.pieces, before.pile.order, after, kitchen.pile.order)
-  referee.watch_browning(struck, after, kitchen.pile.order, before.flame)
+  referee.watch_browning(
+    struck, after, kitchen.pile.order, before.flame, kitchen.batch.puddles.cells,
+  )
+  referee.watch_gravy(replay.batch, kitchen.batch, kitchen.pile.order, before.flame)
+  expect kitchen.batch.poured == before.batch.poured
   referee.watch_rim(after)
   referee.watch_sticking(struck, replay.glue.bonds, after, kitchen.pile.order, kitchen.glue.bonds)
   referee.watch_tearing(struck, replay.glue.bonds, after, kitchen.glue.bonds)
@@ -313,10 +317,11 @@ test "both scrapers may chop one heap in the same tick" {
 fn play_wildly(dish: Dish, seed: u64, gestures: Int) -> Referee {
   var rng = random.new(seed), referee = Referee {}
   var kitchen = Kitchen(dish.lay_out(edit rng), rng.next())
-  for _ in 0..gestures {
+  for gesture in 0..gestures {
     at = vec(rng.float() - 0.5, rng.float() - 0.5) * 700.0
     if rng.chance(0.1) { kitchen.flame = Flame.all[rng.below(4)] }
     if rng.chance(0.02) { kitchen.crack_egg(at) }
+    if gesture % 40 == 15 { kitchen.pour_gravy() }
     grip = Grip { at, is_pressed: rng.chance(0.6) }
     for _ in 0..rng.between(1, 12) { refereed_step(edit kitchen, edit referee, grip) }
   }
@@ -329,7 +334,8 @@ test "every tick of wild play keeps the rules" {
   number = each(0..4)
   seen = play_wildly(Dish.all[number], u64(number), 300)
   expect seen.cuts > 50 and seen.flips > 50 and seen.at_rim > 1000
-  expect seen.browned > 1000 and seen.shielded > 1000
+  expect seen.browned > 1000 and seen.shielded > 1000 and seen.puddled > 100
+  expect seen.wet_cuts > 20 and seen.soaked > 100 and seen.dried > 50 and seen.shared > 1000
 }
 
 test "every tick of a short game keeps the rules" (dish: Dish, seed: u64) {

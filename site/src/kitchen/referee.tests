@@ -1,5 +1,6 @@
 // Judges play by the spec's rules, from where the pieces lie on the griddle. It doesn't ask a piece
 // whether it's crossed or on the steel, since those are the answers that the proofs have to trust.
+import ../rules/batch { Batch }
 import ../rules/body { Face }
 import ../rules/griddle { Flame, heat_at }
 import ../rules/piece { Piece, charcoal, cooked_through }
@@ -24,6 +25,11 @@ pub data Referee {
   severed: Int = 0,
   cut_adrift: Int = 0,
   torn: Int = 0,
+  wet_cuts: Int = 0,
+  puddled: Int = 0,
+  soaked: Int = 0,
+  dried: Int = 0,
+  shared: Int = 0,
 }
 
 // ## A stroke
@@ -33,6 +39,7 @@ pub fn Referee.watch_stroke(edit self, before: [Piece], motion: Motion, after: [
   for index, whole in before {
     if after[index].outline == whole.outline {
       expect after[index].weight == whole.weight and have_same_faces(after[index], whole)
+      expect after[index].gravy == whole.gravy
       expect motion.stroke != :chop or not is_cut_by(motion.pose, whole, doubt: -1)
     } else {
       expect motion.stroke == :chop and motion.pose.lift == 0.0
@@ -40,6 +47,7 @@ pub fn Referee.watch_stroke(edit self, before: [Piece], motion: Motion, after: [
       check_parts(whole, motion.pose, after[index], after[next_new])
       next_new += 1
       @cuts += 1
+      if whole.gravy > 0 { @wet_cuts += 1 }
     }
   }
 
@@ -73,7 +81,8 @@ fn is_cut_by(pose: Pose, piece: Piece, doubt: F64 = 0.0) -> Bool {
 }
 
 fn check_parts(whole: Piece, pose: Pose, first: Piece, second: Piece) {
-  expect first.weight + second.weight == whole.weight
+  expect first.weight + second.weight == whole.weight and first.gravy + second.gravy == whole.gravy
+  expect F64(first.gravy).is_near(F64(whole.gravy * first.weight) / F64(whole.weight), 1.0)
   (right, left) = halves_of(seen_from(pose, whole))
 
   // A piece that's upside down is a mirror image of its outline.
@@ -120,6 +129,7 @@ pub fn Referee.watch_browning(
   after: [Piece],
   order: [Size],
   flame: Flame,
+  puddles: [Size],
 ) {
   var hidden = Set<(Int, Int)>(), below = List<List<Vec>>()
   for index in order {
@@ -134,9 +144,15 @@ pub fn Referee.watch_browning(
         spots.count(spot => hidden.has(spot)) * 2 > spots.size
       }
 
-      if not is_on_others { gain = heat }
       if heat > 0 {
-        if is_on_others { @shielded += 1 } else { @browned += 1 }
+        if is_on_others {
+          @shielded += 1
+        } else if gravy_under(piece, puddles) > 0 {
+          @puddled += 1
+        } else {
+          gain = heat
+          @browned += 1
+        }
       }
 
       for spot in spots { hidden.add(spot) }
@@ -172,6 +188,53 @@ pub fn check_layers(before: [Piece], order_before: [Size], after: [Piece], order
     index => not before[index].body.is_flying() and not after[index].body.is_flying()
   )
   expect down[..stayed.size] == stayed
+}
+
+// ## The gravy
+
+// `puddles` has the milligrams on each square centimeter of the steel, in rows from the far left.
+fn gravy_under(piece: Piece, puddles: [Size]) -> Int {
+  square = (piece.body.at + vec(290, 200)) / 10.0
+  puddles[square.y.floor().to_int_clamped() * 58 + square.x.floor().to_int_clamped()]
+}
+
+// `before` is as the strokes left it. Gravy spreads before it's soaked up, so a piece may find some
+// that wasn't under it a tick ago, and may take the last of it.
+pub fn Referee.watch_gravy(edit self, before: Batch, after: Batch, order: [Size], flame: Flame) {
+  in_food = after.pieces.sum(piece => piece.gravy)
+  expect after.poured == before.poured
+  expect after.poured == in_food + after.puddles.cells.sum() + after.boiled_off
+  expect after.boiled_off == before.boiled_off or (flame != :off and after.boiled_off > before.boiled_off)
+  if after.poured == 0 { return }
+
+  var is_touched = List.filled(after.pieces.size, false)
+  for (upper, lower) in touching(after.pieces, order) {
+    (is_touched[upper], is_touched[lower]) = (true, true)
+  }
+
+  for index, piece in after.pieces {
+    gain = piece.gravy - before.pieces[index].gravy
+    if gain == 0 { continue }
+    expect not piece.body.is_flying()
+    if is_touched[index] {
+      @shared += 1
+    } else if gain > 0 {
+      expect is_beside_gravy(piece, before.puddles.cells) and piece.gravy * 2 <= piece.weight
+      @soaked += 1
+    } else {
+      expect heat_at(piece.body.at, flame) > 0
+      @dried += 1
+    }
+  }
+}
+
+fn is_beside_gravy(piece: Piece, puddles: [Size]) -> Bool {
+  for square, milligrams in puddles {
+    middle = vec(F64(square % 58), F64(square / 58)) * 10.0 - vec(285, 195)
+    if milligrams > 0 and (middle - piece.body.at).length() < 30.0 { return true }
+  }
+
+  false
 }
 
 // ## The glue
