@@ -5,6 +5,7 @@ import ./kitchen/judge { Mark }
 import ./kitchen/kitchen { Kitchen }
 import ./kitchen/menu { Dish }
 import ./kitchen/plate { Plate, serving_place }
+import ./kitchen/request { Request }
 import ./kitchen/vapor { Vapor }
 import ./kitchen/wrist { Grip, resting_place }
 import ./rules/griddle { Flame }
@@ -16,6 +17,7 @@ pub type Command = crack_egg | pour_gravy | set_flame(Flame) | serve | next_orde
 // `pan` goes from 0.0 to 1.0 as the view moves to it.
 pub type World {
   pub readonly dish: Dish,
+  pub readonly request: Request = :with_gravy,
   pub readonly kitchen: Kitchen,
   pub readonly vapor: Vapor,
   pub readonly cook: Cook?,
@@ -47,6 +49,7 @@ pub fn World.step(edit self, player: Grip) {
   claim if @cook is none and not old @is_serving { Kitchen.step(grip: player) called }
   claim if @cook is none {
     @dish == old @dish
+      and @request == old @request
       and @is_serving == old @is_serving
       and @kitchen.batch.weight == old @kitchen.batch.weight
       and @kitchen.flame == old @kitchen.flame
@@ -89,7 +92,7 @@ fn World.cooks_chore(self) -> Command? {
   }
 
   if ticks == 0 or ticks % (2 * ticks_per_second) != 0 { return none }
-  chore_for(ticks / ticks_per_second, judge.mark(@kitchen.batch.pieces).browning)
+  chore_for(ticks / ticks_per_second, judge.mark(@kitchen.batch.pieces, @request).browning)
 }
 
 // The cook may take over at any point, so he goes by the browning as well as by how long he's
@@ -128,14 +131,14 @@ pub fn World.obey(edit self, command: Command) {
     :crack_egg => @kitchen.crack_egg(vec(@rng.float() - 0.5, @rng.float() - 0.5) * 110.0)
     :pour_gravy => @kitchen.pour_gravy()
     :set_flame(flame) => @kitchen.flame = flame
-    :serve => (@plate, @is_serving) = (@kitchen.serve(), true)
+    :serve => (@plate, @is_serving) = (@kitchen.serve(@request), true)
     :next_order => @take_order()
     :call_cook => if @cook is none { @cook = Cook(@rng.next()) }
   }
 }
 
 fn World.take_order(edit self) {
-  (@dish, @is_serving) = (@dish.next(), false)
+  (@dish, @request, @is_serving) = (@dish.next(), @request.next(), false)
   @kitchen = Kitchen(@dish.lay_out(edit @rng), @rng.next())
   if @cook is not none { @cook = Cook(@rng.next()) }
 }

@@ -82,6 +82,20 @@ test "a dish can't be skipped, served twice or given an egg once it's served" {
   expect world.plate?.helpings.size == 24 and world.kitchen.eggs_left == 3
 }
 
+test "the requests go round, beside the dishes" {
+  var world = taken_over(), orders = List<(Dish, Request)>()
+  for _ in 0..5 {
+    orders.push((world.dish, world.request))
+    world.obey(:serve)
+    world.obey(:next_order)
+  }
+
+  expect orders == [
+    (:chicken, :with_gravy), (:vegetable, :dry), (:devilled, :extra_gravy), (:egg, :with_gravy),
+    (:chicken, :dry),
+  ]
+}
+
 // The percentage of the roti's weight that's small enough to serve, after 20 seconds on one stack.
 fn roti_chopped_by_drumming(seed: u64) -> Int {
   var world = World(seed)
@@ -105,6 +119,6 @@ test "drumming in one place for a minute earns no star" {
   at = each(vec(155, 0), vec(70, 0))
   for _ in 0..12 {
     for _ in 0..5 * 60 { world.step(Grip { at, is_pressed: true }) }
-    expect judge.mark(world.kitchen.batch.pieces).stars() == 0
+    expect judge.mark(world.kitchen.batch.pieces, :dry).stars() == 0
   }
 }

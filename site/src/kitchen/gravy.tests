@@ -63,7 +63,7 @@ test "a ladle on bare steel is all there after five minutes with the flame off" 
 test "plating leaves the puddles behind" {
   var kitchen = ladled([square_at(:roti, 120, 0, 0)], :off)
   puddles = kitchen.batch.puddles
-  _ = kitchen.serve()
+  _ = kitchen.serve(:dry)
   expect kitchen.batch.puddles == puddles and puddles.weight == 12_500
 }
 

@@ -1,7 +1,8 @@
-// Marks a dish for even size, thorough mixing and browning, and finds the neglected pieces.
+// Marks a dish for even size, thorough mixing, browning and gravy, and finds the neglected pieces.
 import ../rules/food { Food }
 import ../rules/piece { Browning, Piece, burnt, golden }
 import ../rules/plane { ease }
+import ./request { Request }
 
 pub type Mark = Int where 0 <= it <= 100
 
@@ -11,8 +12,16 @@ pub table Fault | label: Str {
   burnt         | "Burnt"
 }
 
-// `neglected` is the percentage of the weight that has a fault.
-pub data Marks { size: Mark = 0, mixing: Mark = 0, browning: Mark = 0, neglected: Mark = 0 }
+// `neglected` is the percentage of the weight that has a fault. `leans_wet` means that more of the
+// weight is wetter than was asked than is drier.
+pub data Marks {
+  size: Mark = 0,
+  mixing: Mark = 0,
+  browning: Mark = 0,
+  gravy: Mark = 0,
+  neglected: Mark = 0,
+  leans_wet: Bool = false,
+}
 
 // The most that fits in a mouthful, in square millimeters.
 const largest_bite = 650.0
@@ -24,8 +33,10 @@ pub fn fault_of(piece: Piece) -> Fault? {
   if darker_face < golden / 5 { :pale } else { none }
 }
 
-pub fn mark(pieces: [Piece]) -> Marks {
+pub fn mark(pieces: [Piece], request: Request) -> Marks {
   if pieces.is_empty() { return Marks {} }
+  too_dry = pieces.sum(piece => if request.finds_too_dry(piece) { piece.weight } else { 0 })
+  too_wet = pieces.sum(piece => if request.finds_too_wet(piece) { piece.weight } else { 0 })
   Marks {
     size: to_mark(evenness(pieces)),
     mixing: to_mark(mixing(pieces)),
@@ -35,7 +46,9 @@ pub fn mark(pieces: [Piece]) -> Marks {
         piece => (appeal(piece.browning(:front)) + appeal(piece.browning(:back))) / 2.0,
       )
     ),
+    gravy: (weight_of(pieces) - too_dry - too_wet) * 100 / weight_of(pieces),
     neglected: to_mark(share(pieces, piece => fault_of(piece) is not none)),
+    leans_wet: too_wet > too_dry,
   }
 }
 

@@ -1,6 +1,6 @@
 import ../rules/body { Body }
 import ../rules/plane { vec }
-import ../rules/samples { fried, rectangle, square_at }
+import ../rules/samples { fried, rectangle, square_at, wetted }
 
 // Eight rows of eight golden squares.
 fn grid(is_leek: fn(Int, Int) -> Bool) -> List<Piece> {
@@ -16,29 +16,30 @@ fn bite(front_seconds: Int, back_seconds: Int) -> Piece {
   fried(square_at(:roti, 12, 0, 0), front_seconds, back_seconds)
 }
 
-expect mark([]).stars() == 0
+expect mark([], :dry).stars() == 0
 expect Marks { size: 90, mixing: 60, browning: 30, neglected: 10 }.overall() == 54
 
 test "even, mixed and golden pieces get full marks" {
-  expect mark(checkered()) == Marks { size: 100, mixing: 100, browning: 100, neglected: 0 }
-  expect mark(checkered()).stars() == 5
+  expect mark(checkered(), :dry)
+    == Marks { size: 100, mixing: 100, browning: 100, gravy: 100, neglected: 0 }
+  expect mark(checkered(), :dry).stars() == 5
 }
 
 test "foods that lie apart lose only the mark for mixing" {
-  apart = Marks { size: 100, mixing: 0, browning: 100, neglected: 0 }
-  expect mark(grid((x, _) => x < 4)) == apart
-  expect mark(grid((_, y) => y < 4)) == apart
+  apart = Marks { size: 100, mixing: 0, browning: 100, gravy: 100, neglected: 0 }
+  expect mark(grid((x, _) => x < 4), :dry) == apart
+  expect mark(grid((_, y) => y < 4), :dry) == apart
 }
 
 test "one slab spoils the mark for size, and is picked out" {
-  marks = mark(checkered() + [fried(square_at(:roti, 52, 50, 50), 20, 20)])
+  marks = mark(checkered() + [fried(square_at(:roti, 52, 50, 50), 20, 20)], :dry)
   expect marks.size < 10 and marks.neglected == 25
 }
 
 test "each face earns half of the mark for browning" {
-  expect mark([bite(0, 0)]).browning == 0
-  expect mark([bite(0, 20)]).browning == 50
-  expect mark([bite(70, 20)]).browning == 50
+  expect mark([bite(0, 0)], :dry).browning == 0
+  expect mark([bite(0, 20)], :dry).browning == 50
+  expect mark([bite(70, 20)], :dry).browning == 50
 }
 
 test "a piece is neglected if it's burnt, too big or was never browned" {
@@ -53,7 +54,7 @@ test "a piece of any food is too big just above 650 square millimeters" {
   fits = fried(rectangle(food, vec(26, 25), Body { at: vec(0, 0) }), 20, 20)
   too_big = fried(rectangle(food, vec(31, 21), Body { at: vec(0, 0) }), 20, 20)
   expect fault_of(fits) is none and fault_of(too_big) == :too_big
-  expect mark([fits]).size == 100 and mark([too_big]).size == 0
+  expect mark([fits], :dry).size == 100 and mark([too_big], :dry).size == 0
 }
 
 fn stars_for(score: Mark) -> Int {
@@ -64,4 +65,35 @@ test "the stars come at scores of 15, 35, 55, 72 and 85" {
   (stars, lowest, highest) =
     each((0, 0, 14), (1, 15, 34), (2, 35, 54), (3, 55, 71), (4, 72, 84), (5, 85, 100))
   for score in lowest..=highest { expect stars_for(score) == stars }
+}
+
+// Two grams of roti that holds this much gravy, after this long on each face.
+fn wet_bite(gravy: Size, seconds: Int = 20) -> Piece {
+  wetted(fried(rectangle(:roti, vec(25, 20), Body { at: vec(0, 0) }), seconds, seconds), gravy)
+}
+
+fn suited_by(piece: Piece) -> List<Request> {
+  Request.all.filter(request => mark([piece], request).gravy == 100)
+}
+
+test "the requests meet at wetnesses of 5%, 15% and 30%" {
+  for gravy in [0, 99] { expect suited_by(wet_bite(gravy)) == [:dry] }
+  for gravy in [100, 299] { expect suited_by(wet_bite(gravy)) == [:with_gravy] }
+  for gravy in [300, 599] { expect suited_by(wet_bite(gravy)) == [:extra_gravy] }
+  expect suited_by(wet_bite(600)) == []
+}
+
+test "the mark for gravy is the share of the weight that suits, rounded down" {
+  pieces = [wet_bite(200), wet_bite(200), wet_bite(0)]
+  expect [Request.with_gravy, :dry, :extra_gravy].map(request => mark(pieces, request).gravy)
+    == [66, 33, 0]
+
+  // This slab weighs 10 g, and counts though it's picked out.
+  expect mark(pieces + [square_at(:roti, 50, 0, 0)], :dry).gravy == 75
+}
+
+test "a dish leans wet only if more weight is over the request than under it" {
+  expect mark([wet_bite(300), wet_bite(100)], :with_gravy).leans_wet
+  expect not mark([wet_bite(300), wet_bite(99)], :with_gravy).leans_wet
+  expect not mark([wet_bite(900), wet_bite(900), square_at(:roti, 50, 0, 0)], :with_gravy).leans_wet
 }

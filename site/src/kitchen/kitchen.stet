@@ -11,6 +11,7 @@ import ./ladle { Ladle }
 import ./menu
 import ./pile { Pile }
 import ./plate { Plate }
+import ./request { Request }
 import ./strokes
 import ./wrist { Grip, Wrist }
 
@@ -64,14 +65,14 @@ pub fn Kitchen.crack_egg(edit self, at: Vec) {
 pub fn Kitchen.pour_gravy(edit self) { @ladle.pour(edit @batch, @pile) }
 
 // Empties the griddle onto a plate, and leaves the puddles behind.
-pub fn Kitchen.serve(edit self) -> Plate {
+pub fn Kitchen.serve(edit self, request: Request) -> Plate {
   claim @batch.pieces.is_empty() and result.verdict.total() == old @batch.weight
   claim result.helpings.size == old @batch.pieces.size
   claim every piece in old @batch.pieces {
     any helping in result.helpings { identical(helping.piece, piece) }
   }
 
-  plate = Plate(@batch, @pile.order)
+  plate = Plate(@batch, @pile.order, request)
   @batch.clear_food()
   (@pile, @glue) = (Pile(), Glue())
   plate

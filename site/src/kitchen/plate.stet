@@ -1,11 +1,12 @@
 // Serving: the food flies along the counter to a plate, and the neglected pieces are picked out of
 // it into a saucer for each fault.
 import math { pi, tau }
-import ../rules/batch { Batch }
+import ../rules/batch { Batch, Tally }
 import ../rules/body { Placement }
 import ../rules/piece { Piece }
 import ../rules/plane { Vec, direction, ease, tick_seconds, vec }
 import ./judge { Fault, Marks, fault_of }
+import ./request { Request }
 
 pub const serving_place = vec(1050, 0)
 pub const plate_at = serving_place + vec(-95, 0)
@@ -21,11 +22,11 @@ const picking_seconds = 1.6
 pub fn saucer_at(fault: Fault) -> Vec { serving_place + vec(215, F64(Int(fault)) * 148.0 - 158.0) }
 
 // `served` is the weight that stays on the plate, and `picked` has the weight for each fault.
-pub data Verdict { marks: Marks, served: Int, picked: [Int; 3] }
+pub data Verdict { marks: Marks, served: Int, picked: [Int; 3], gravy: Tally }
 
 pub spec fn Verdict.total(self) -> Int { @served + @picked[0] + @picked[1] + @picked[2] }
 
-pub fn verdict_on(batch: Batch) -> Verdict {
+pub fn verdict_on(batch: Batch, request: Request) -> Verdict {
   // Serving loses nothing either.
   claim result.total() == batch.weight
 
@@ -41,7 +42,7 @@ pub fn verdict_on(batch: Batch) -> Verdict {
     }
   }
 
-  Verdict { marks: judge.mark(batch.pieces), served, picked }
+  Verdict { marks: judge.mark(batch.pieces, request), served, picked, gravy: batch.tally() }
 }
 
 // A trip through the air, which begins this many seconds after the dish is served.
@@ -56,7 +57,7 @@ pub type Plate {
   pub readonly seconds: F64 = 0.0,
 }
 
-pub fn Plate.new(batch: Batch, order: [Size]) -> Plate {
+pub fn Plate.new(batch: Batch, order: [Size], request: Request) -> Plate {
   claim result.verdict.total() == batch.weight and result.helpings.size == order.size
   claim every layer, index in order {
     index < batch.pieces.size and identical(result.helpings[layer].piece, batch.pieces[index])
@@ -75,7 +76,7 @@ pub fn Plate.new(batch: Batch, order: [Size]) -> Plate {
     }
   })
 
-  Plate { helpings, verdict: verdict_on(batch) }
+  Plate { helpings, verdict: verdict_on(batch, request) }
 }
 
 // Gathers the pieces into a round mound in which neighbors stay neighbors, so that a dish that

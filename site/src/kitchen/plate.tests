@@ -8,7 +8,7 @@ fn sampler() -> Plate {
   batch.add(fried(square_at(:roti, 50, 0, 40), 20, 20))
   batch.add(square_at(:roti, 10, 50, 0))
   batch.add(fried(square_at(:roti, 15, 90, -30), 0, 80))
-  Plate(batch, [0, 1, 2, 3])
+  Plate(batch, [0, 1, 2, 3], :dry)
 }
 
 test "the verdict weighs what's served and what's picked out" {
@@ -22,7 +22,7 @@ test "a golden 2.600 g of roti is served, and 2.604 g is picked out as too big" 
     batch.add(fried(rectangle(:roti, size, Body { at: vec(0, 0) }), 20, 20))
   }
 
-  verdict = verdict_on(batch)
+  verdict = verdict_on(batch, :dry)
   expect verdict.served == 2600 and verdict.picked == [2604, 0, 0]
 }
 

@@ -204,7 +204,8 @@ pub fn Referee.watch_gravy(edit self, before: Batch, after: Batch, order: [Size]
   in_food = after.pieces.sum(piece => piece.gravy)
   expect after.poured == before.poured
   expect after.poured == in_food + after.puddles.cells.sum() + after.boiled_off
-  expect after.boiled_off == before.boiled_off or (flame != :off and after.boiled_off > before.boiled_off)
+  expect after.boiled_off == before.boiled_off
+    or (flame != :off and after.boiled_off > before.boiled_off)
   if after.poured == 0 { return }
 
   var is_touched = List.filled(after.pieces.size, false)

@@ -26,7 +26,7 @@ fn stage_of(world: World) -> Stage {
   if world.is_serving and world.plate is some(plate) { return :served(plate.verdict) }
   pieces = world.kitchen.batch.pieces
   :cooking(Progress {
-    marks: judge.mark(pieces),
+    marks: judge.mark(pieces, world.request),
     pieces: pieces.size,
     put_on: world.kitchen.batch.weight,
     weight: judge.weight_of(pieces),

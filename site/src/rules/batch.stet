@@ -96,6 +96,7 @@ pub fn Batch.cook(edit self, flame: Flame) {
   claim every index, piece in old @pieces {
     browns_only_on_hot_steel(piece, @pieces[index], flame, @puddles)
   }
+
   claim every index, piece in old @pieces {
     @pieces[index].has_browned_from(piece, @searing_at(piece.body.at, flame))
   }
@@ -115,9 +116,17 @@ pub spec fn Batch.searing_at(self, place: Vec, flame: Flame) -> Heat {
   if @puddles.cover(place) { 0 } else { heat_at(place, flame) }
 }
 
-spec fn browns_only_on_hot_steel(before: Piece, after: Piece, flame: Flame, puddles: Puddles) -> Bool {
+spec fn browns_only_on_hot_steel(
+  before: Piece,
+  after: Piece,
+  flame: Flame,
+  puddles: Puddles,
+) -> Bool {
   after.weight == before.weight and every face: Face {
-    if before.touches_steel_with(face) and flame != :off and heat_at(before.body.at, flame) > 0 and not puddles.cover(before.body.at) {
+    if before.touches_steel_with(face)
+        and flame != :off
+        and heat_at(before.body.at, flame) > 0
+        and not puddles.cover(before.body.at) {
       after.browning(face) > before.browning(face) or after.browning(face) == charcoal
     } else {
       after.browning(face) == before.browning(face)
@@ -232,7 +241,8 @@ pub fn Batch.push_puddle(edit self, from: Cell, to: Cell) {
   @puddles.add(to, pushed)
 }
 
-// Lets each piece that's in a puddle soak it up for one tick, by a quarter of its weight in a second.
+// Lets each piece that's in a puddle soak it up for one tick, by a quarter of its weight in a
+// second.
 pub fn Batch.soak(edit self, tick: Size) {
   claim @poured == old @poured and @boiled_off == old @boiled_off
   claim @is_only_wetted_from(old self)

@@ -155,6 +155,8 @@ fn Piece.part(self, take outline: Outline, weight: Weight, gravy: Size) -> Piece
 
 // ## Gravy
 
+pub fn Piece.is_as_wet_as(self, percent: Int) -> Bool { @gravy * 100 >= @weight * percent }
+
 // How many more milligrams it could take up. It's full at half its own weight, and takes none in
 // the air.
 pub fn Piece.room_for_gravy(self) -> Size {
