@@ -106,14 +106,14 @@ test "an unchopped dish lands on the leaf, and is all picked out into the first 
   tab.click("Plate it")
   wait(2s)
   look(tab)
-  expect hue_at(tab, -95, 0) != :green and hue_at(tab, 215, -158) == :brown
+  expect hue_at(tab, -95, 0) != :green and hue_at(tab, 215, -172) == :brown
 
   wait(3s)
   look(tab)
   expect hue_at(tab, -95, 0) == :green
-  expect hue_at(tab, 215, -158) == :red  // A tomato is on top.
+  expect hue_at(tab, 215, -172) == :red  // A tomato is on top.
   expect tab.texts(css(".saucers li"))
-    == ["Too big: 442.131 g", "Never browned: 0.000 g", "Burnt: 0.000 g"]
+    == ["Too big: 442.131 g", "Never browned: 0.000 g", "Burnt: 0.000 g", "Soggy: 0.000 g"]
   expect tab.texts(css(".weights > *")) == ["Served", "0.000 g", "Picked out", "442.131 g"]
   expect tab.texts(css(".verdict > *")) == ["☆☆☆☆☆", "0 out of 100"]
   expect tab.is_visible("“Some of this needs a knife and fork.”")

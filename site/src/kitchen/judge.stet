@@ -10,6 +10,7 @@ pub table Fault | label: Str {
   too_big       | "Too big"
   pale          | "Never browned"
   burnt         | "Burnt"
+  soggy         | "Soggy"
 }
 
 // `neglected` is the percentage of the weight that has a fault. `leans_wet` means that more of the
@@ -30,7 +31,8 @@ pub fn fault_of(piece: Piece) -> Fault? {
   darker_face = max(piece.browning(:front), piece.browning(:back))
   if darker_face >= burnt { return :burnt }
   if piece.area() > largest_bite { return :too_big }
-  if darker_face < golden / 5 { :pale } else { none }
+  if darker_face < golden / 5 { return :pale }
+  if piece.is_as_wet_as(30) { :soggy } else { none }
 }
 
 pub fn mark(pieces: [Piece], request: Request) -> Marks {

@@ -11,7 +11,7 @@ import ./request { Request }
 pub const serving_place = vec(1050, 0)
 pub const plate_at = serving_place + vec(-95, 0)
 pub const plate_radius = 200.0
-pub const saucer_radius = 60.0
+pub const saucer_radius = 46.0
 const mound_radius = 150.0
 const ring_size = 48
 
@@ -19,20 +19,22 @@ const ring_size = 48
 const picking_starts = 2.4
 const picking_seconds = 1.6
 
-pub fn saucer_at(fault: Fault) -> Vec { serving_place + vec(215, F64(Int(fault)) * 148.0 - 158.0) }
+pub fn saucer_at(fault: Fault) -> Vec { serving_place + vec(215, F64(Int(fault)) * 113.0 - 172.0) }
 
 // `served` is the weight that stays on the plate, and `picked` has the weight for each fault.
-pub data Verdict { marks: Marks, served: Int, picked: [Int; 3], gravy: Tally }
+pub data Verdict { marks: Marks, served: Int, picked: [Int; 4], gravy: Tally }
 
-pub spec fn Verdict.total(self) -> Int { @served + @picked[0] + @picked[1] + @picked[2] }
+pub spec fn Verdict.total(self) -> Int {
+  @served + @picked[0] + @picked[1] + @picked[2] + @picked[3]
+}
 
 pub fn verdict_on(batch: Batch, request: Request) -> Verdict {
   // Serving loses nothing either.
   claim result.total() == batch.weight
 
-  var served = 0, picked = [0; 3]
+  var served = 0, picked = [0; 4]
   for index, piece in batch.pieces {
-    invariant served + picked[0] + picked[1] + picked[2]
+    invariant served + picked[0] + picked[1] + picked[2] + picked[3]
       == batch.pieces[..index].sum(each => each.weight)
 
     if fault_of(piece) is some(fault) {
