@@ -30,6 +30,15 @@ claim never uses Piece.cook except [Batch.cook]
 
 // Nor can one put changed copies of the pieces in a new Batch.
 claim never uses Batch.add except [Dish.lay_out, Kitchen.crack_egg]
+claim never uses Batch.clear_food except [Kitchen.serve]
+
+// Gravy is poured only on a command, and is moved or boiled off only by a tick.
+claim never uses Batch.drip except [Kitchen.pour_gravy]
+claim never uses Kitchen.pour_gravy except [World.obey]
+claim never uses Batch.push_puddle except [Kitchen.step]
+claim never uses Batch.soak except [Kitchen.step]
+claim never uses Batch.seep except [Kitchen.step]
+claim never uses Batch.boil except [Kitchen.step]
 
 // A stroke has to throw a piece through the glue, or it would leave the rest of a clump behind.
 claim never uses Body.launch except [Glue.launch, Kitchen.crack_egg]

@@ -1,6 +1,6 @@
 // The stall's evening: one order after another is cooked and served, by the player or by the cook.
 import random { Rng }
-import ./kitchen/cook { Cook }
+import ./kitchen/cook { Cook, GravyJob, gravy_job }
 import ./kitchen/judge { Mark }
 import ./kitchen/kitchen { Kitchen }
 import ./kitchen/menu { Dish }
@@ -44,7 +44,7 @@ pub fn World.step(edit self, player: Grip) {
   claim (@cook is none) == (old @cook is none or (player.is_pressed and not old @is_serving))
 
   // While he's away, only the player's grip reaches the dish, and nothing serves it, clears it,
-  // adds an egg or sets the flame.
+  // adds an egg, pours gravy or sets the flame.
   claim if @cook is none { World.obey never called and Cook.step never called }
   claim if @cook is none and not old @is_serving { Kitchen.step(grip: player) called }
   claim if @cook is none {
@@ -52,6 +52,7 @@ pub fn World.step(edit self, player: Grip) {
       and @request == old @request
       and @is_serving == old @is_serving
       and @kitchen.batch.weight == old @kitchen.batch.weight
+      and @kitchen.batch.poured == old @kitchen.batch.poured
       and @kitchen.flame == old @kitchen.flame
   }
 
@@ -92,17 +93,23 @@ fn World.cooks_chore(self) -> Command? {
   }
 
   if ticks == 0 or ticks % (2 * ticks_per_second) != 0 { return none }
-  chore_for(ticks / ticks_per_second, judge.mark(@kitchen.batch.pieces, @request).browning)
+  marks = judge.mark(@kitchen.batch.pieces, @request)
+  chore_for(ticks / ticks_per_second, marks.browning, gravy_job(@kitchen, @request, marks.gravy))
 }
 
 // The cook may take over at any point, so he goes by the browning as well as by how long he's
-// worked.
-table chore_for(seconds: Int, browning: Mark) -> Command? {
-  _  | 80..=100 => :serve
-  80 | _        => :serve
-  34 | 0..=65   => :crack_egg
-  62 | _        => :set_flame(:high)
-  _  | _        => none
+// worked. He pours early enough to stir the gravy in, and turns the flame down under a dish that's
+// browned before that's done.
+table chore_for(seconds: Int, browning: Mark, gravy: GravyJob) -> Command? {
+  _       | 80..=100 | :nothing => :serve
+  80      | _        | _        => :serve
+  34      | 0..=65   | _        => :crack_egg
+  4..=18  | 80..=100 | :pour    => :pour_gravy
+  20..=56 | _        | :pour    => :pour_gravy
+  58..=78 | 80..=100 | :pour    => :serve
+  _       | 80..=100 | _        => :set_flame(:low)
+  62      | _        | _        => :set_flame(:high)
+  _       | _        | _        => none
 }
 
 // A command that doesn't apply now is ignored.
@@ -126,6 +133,23 @@ pub fn World.obey(edit self, command: Command) {
       }
   }
 
+  // Asking for gravy pours exactly one ladle, if there's one left, and no other command pours any.
+  spec pours = command is :pour_gravy and old @kitchen.ladle.servings_left > 0
+  claim if not old @is_serving and command is not :serve {
+    @kitchen.batch.poured == old @kitchen.batch.poured + (if pours { 25_000 } else { 0 })
+      and @kitchen.ladle.servings_left
+        == old @kitchen.ladle.servings_left - (if pours { 1 } else { 0 })
+  }
+
+  // Nothing is poured once the dish is plated, and the next order has clean steel and six ladles.
+  claim if old @is_serving {
+    if command is :next_order {
+      @kitchen.batch.poured == 0 and @kitchen.ladle.servings_left == 6
+    } else {
+      identical(self, old self)
+    }
+  }
+
   if @is_serving != (command == :next_order) { return }
   match command {
     :crack_egg => @kitchen.crack_egg(vec(@rng.float() - 0.5, @rng.float() - 0.5) * 110.0)
@@ -133,8 +157,13 @@ pub fn World.obey(edit self, command: Command) {
     :set_flame(flame) => @kitchen.flame = flame
     :serve => (@plate, @is_serving) = (@kitchen.serve(@request), true)
     :next_order => @take_order()
-    :call_cook => if @cook is none { @cook = Cook(@rng.next()) }
+    :call_cook => if @cook is none { @bring_cook() }
   }
+}
+
+fn World.bring_cook(edit self) {
+  @cook = Cook(@rng.next())
+  if @kitchen.flame == :off { @kitchen.flame = :medium }
 }
 
 fn World.take_order(edit self) {

@@ -1,3 +1,5 @@
+import ./kitchen/plate { Verdict }
+
 fn leave_alone(edit world: World, seconds: Int) {
   for _ in 0..seconds * 60 { world.step(Grip { at: resting_place }) }
 }
@@ -121,4 +123,96 @@ test "drumming in one place for a minute earns no star" {
     for _ in 0..5 * 60 { world.step(Grip { at, is_pressed: true }) }
     expect judge.mark(world.kitchen.batch.pieces, :dry).stars() == 0
   }
+}
+
+// ## Gravy
+
+// Waits for the cook to serve, and checks on each tick that the gravy adds up.
+fn next_verdict(edit world: World) -> Verdict {
+  while world.is_serving { world.step(Grip { at: resting_place }) }
+  while not world.is_serving {
+    batch = world.kitchen.batch
+    expect batch.poured
+      == batch.pieces.sum(piece => piece.gravy) + batch.puddles.cells.sum() + batch.boiled_off
+    world.step(Grip { at: resting_place })
+  }
+
+  world.plate?.verdict else panic("nothing was served")
+}
+
+test "the cook earns four stars on each of his first three orders, and pours nothing for Dry" {
+  set_time_limit(240s)
+  var world = World(each(2, 3))
+  for request in [Request.with_gravy, :dry, :extra_gravy] {
+    verdict = next_verdict(edit world)
+    expect world.request == request and verdict.marks.stars() >= 4 and verdict.marks.gravy >= 85
+    expect (verdict.gravy.poured == 0) == (request == :dry)
+  }
+}
+
+test "the cook allows for the gravy that's already in a dish" {
+  set_time_limit(120s)
+  (ladles, poured) = each((1, 50_000), (3, 75_000))
+  var world = taken_over()
+  for _ in 0..ladles { world.obey(:pour_gravy) }
+  world.obey(:call_cook)
+  leave_alone(edit world, 24)
+  expect world.kitchen.batch.poured == poured
+}
+
+// The player can't change a request. Here that's a quick way to a browned dish with no gravy.
+test "the cook stirs gravy into a dish that's already browned, before he serves it" {
+  set_time_limit(120s)
+  var world = World(1)
+  world.request = :dry
+  while judge.mark(world.kitchen.batch.pieces, :dry).browning < 79 { leave_alone(edit world, 1) }
+  world.step(Grip { at: resting_place, is_pressed: true })
+
+  world.request = each(Request.with_gravy, :extra_gravy)
+  world.obey(:call_cook)
+  marks = next_verdict(edit world).marks
+  expect marks.gravy >= 85 and marks.stars() >= 4
+}
+
+test "called with the flame off, the cook lights it at once, and leaves any other as it is" {
+  (before, after) = each((Flame.off, Flame.medium), (:low, :low), (:high, :high))
+  var world = taken_over()
+  world.obey(:set_flame(before))
+  world.obey(:call_cook)
+  expect world.kitchen.flame == after
+}
+
+test "six ladles stay in a cold dish through a minute of play, and the next order starts afresh" {
+  set_time_limit(120s)
+  var world = taken_over(), rng = random.new(1)
+  world.obey(:set_flame(:off))
+  for _ in 0..7 {
+    world.obey(:pour_gravy)
+    leave_alone(edit world, 2)
+  }
+
+  for _ in 0..300 {
+    grip = Grip {
+      at: vec(rng.float() - 0.5, rng.float() - 0.5) * 500.0,
+      is_pressed: rng.chance(0.7),
+    }
+
+    for _ in 0..12 { world.step(grip) }
+  }
+
+  tally = world.kitchen.batch.tally()
+  expect (tally.poured, tally.in_food + tally.on_steel, tally.boiled_off) == (150_000, 150_000, 0)
+  expect world.kitchen.batch.weight == 442_131 and world.kitchen.batch.pieces.size > 100
+
+  world.obey(:serve)
+  leave_alone(edit world, 5)
+  expect world.plate?.verdict.gravy == tally
+  world.obey(:next_order)
+  expect world.kitchen.batch.puddles.cells.sum() == 0 and world.kitchen.ladle.servings_left == 6
+}
+
+test "nothing is poured once the dish is plated" {
+  var world = taken_over()
+  for command in [Command.serve, :pour_gravy] { world.obey(command) }
+  expect world.kitchen.batch.poured == 0 and world.kitchen.ladle.servings_left == 6
 }

@@ -5,6 +5,10 @@ import ../rules/griddle
 import ../rules/piece { Piece }
 import ../rules/plane { Vec, ease, vec }
 import ./echo { beat_ticks }
+import ./judge { Mark }
+import ./kitchen { Kitchen }
+import ./ladle { ladleful }
+import ./request { Request }
 import ./wrist { Grip, resting_place }
 
 // The grip glides to `to` over this many ticks.
@@ -89,4 +93,22 @@ fn sweep(from: Vec, to: Vec) -> List<Gesture> {
     Gesture { to, ticks: beat_ticks * 4 / 3, is_pressed: true },
     Gesture { to, ticks: beat_ticks * 2 / 3, is_pressed: false },
   ]
+}
+
+// ## Gravy
+
+// What the cook can still do about the gravy.
+pub type GravyJob = pour | stir | nothing
+
+// `mark` is the dish's mark for gravy. He counts what's on the steel, since it will soak in.
+pub fn gravy_job(kitchen: Kitchen, request: Request, mark: Mark) -> GravyJob {
+  claim request != :dry or result != :pour
+
+  (held, food) = (kitchen.batch.poured - kitchen.batch.boiled_off, kitchen.batch.weight)
+
+  // He pours if a ladle would bring the dish nearer to the middle of the request's range.
+  is_short = (held + ladleful / 2) * 200 < food * (request.from + request.under)
+  if request != :dry and is_short and kitchen.ladle.servings_left > 0 { return :pour }
+  would_suit = food * request.from <= held * 100 < food * request.under
+  if would_suit and mark < 90 { :stir } else { :nothing }
 }

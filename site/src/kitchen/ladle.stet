@@ -5,9 +5,12 @@ import ./pile { Pile }
 
 pub const servings = 6
 
-// A ladleful falls as this many drops, of this many milligrams, evenly over a circle.
+// In milligrams.
+pub const ladleful = 25_000
+
+// A ladleful falls as this many drops, evenly over a circle.
 const drops = 100
-const drop_weight = 250
+const drop_weight = ladleful / drops
 const splash_radius = 36.0
 
 // `at` is where it was last emptied.

@@ -270,7 +270,7 @@ pub fn Batch.soak(edit self, tick: Size) {
 }
 
 // How fast two pieces that touch even out, in thousandths of the wetter one's surplus a second.
-const seeping = 2000
+const seeping = 1000
 
 // Lets gravy pass for one tick between two pieces that touch, if the first is the wetter.
 pub fn Batch.seep(edit self, from: Size, to: Size, tick: Size) {
