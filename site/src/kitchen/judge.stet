@@ -54,8 +54,12 @@ pub fn mark(pieces: [Piece], request: Request) -> Marks {
   }
 }
 
-// The average of the three marks, for the part of the dish that's fit to serve.
-pub fn Marks.overall(self) -> Mark { (@size + @mixing + @browning) * (100 - @neglected) / 300 }
+// The average of the first three marks, for the part of the dish that's fit to serve. The wrong
+// gravy costs up to half of that.
+pub fn Marks.overall(self) -> Mark {
+  cooking = (@size + @mixing + @browning) * (100 - @neglected) / 300
+  cooking * (100 + @gravy) / 200
+}
 
 pub fn Marks.stars(self) -> Int { [15, 35, 55, 72, 85].count(needed => @overall() >= needed) }
 

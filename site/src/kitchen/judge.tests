@@ -17,7 +17,7 @@ fn bite(front_seconds: Int, back_seconds: Int) -> Piece {
 }
 
 expect mark([], :dry).stars() == 0
-expect Marks { size: 90, mixing: 60, browning: 30, neglected: 10 }.overall() == 54
+expect Marks { size: 90, mixing: 60, browning: 30, gravy: 100, neglected: 10 }.overall() == 54
 
 test "even, mixed and golden pieces get full marks" {
   expect mark(checkered(), :dry)
@@ -58,7 +58,7 @@ test "a piece of any food is too big just above 650 square millimeters" {
 }
 
 fn stars_for(score: Mark) -> Int {
-  Marks { size: score, mixing: score, browning: score }.stars()
+  Marks { size: score, mixing: score, browning: score, gravy: 100 }.stars()
 }
 
 test "the stars come at scores of 15, 35, 55, 72 and 85" {
@@ -97,3 +97,12 @@ test "a dish leans wet only if more weight is over the request than under it" {
   expect not mark([wet_bite(300), wet_bite(99)], :with_gravy).leans_wet
   expect not mark([wet_bite(900), wet_bite(900), square_at(:roti, 50, 0, 0)], :with_gravy).leans_wet
 }
+
+test "the mark for gravy scales the score, down to a half" {
+  (gravy, score, stars) = each((100, 85, 5), (80, 76, 4), (0, 42, 2))
+  marks = Marks { size: 90, mixing: 90, browning: 75, gravy }
+  expect (marks.overall(), marks.stars()) == (score, stars)
+}
+
+// The score is rounded down before it's scaled, from 85.67 to 85, as well as after.
+expect Marks { size: 90, mixing: 90, browning: 77, gravy: 80 }.overall() == 76

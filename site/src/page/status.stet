@@ -44,6 +44,14 @@ expect in_grams(412_030) == "412.030 g" and in_grams(0) == "0.000 g"
 pub fn remark_on(marks: Marks) -> Str {
   worst = min(marks.size, min(marks.mixing, marks.browning))
   if marks.stars() == 5 { return "Niyamai! The best on Galle Road." }
+  if marks.gravy < worst {
+    return if marks.leans_wet {
+      "It's too wet. I didn't order soup."
+    } else {
+      "It's too dry. Where's my gravy?"
+    }
+  }
+
   if marks.size == worst { return "Some of this needs a knife and fork." }
   if marks.mixing == worst {
     "Each spoonful is a different dish."
@@ -52,6 +60,18 @@ pub fn remark_on(marks: Marks) -> Str {
   }
 }
 
-expect remark_on(Marks { size: 90, mixing: 20, browning: 60 }).starts_with("Each spoonful")
-expect remark_on(Marks { size: 90, mixing: 80, browning: 60 }).starts_with("I like it golden")
-expect remark_on(Marks { size: 90, mixing: 80, browning: 90 }).starts_with("Niyamai")
+expect remark_on(Marks { size: 90, mixing: 20, browning: 60, gravy: 100 })
+  .starts_with("Each spoonful")
+
+expect remark_on(Marks { size: 90, mixing: 80, browning: 60, gravy: 100 })
+  .starts_with("I like it golden")
+
+expect remark_on(Marks { size: 90, mixing: 80, browning: 90, gravy: 100 }).starts_with("Niyamai")
+
+test "the customer speaks of the gravy only below five stars, and if it's the lowest mark" {
+  marks = Marks { size: 90, mixing: 90, browning: 75, gravy: 0 }
+  expect remark_on(marks).contains("too dry")
+  expect remark_on(Marks { ..marks, gravy: 74, leans_wet: true }).contains("too wet")
+  expect remark_on(Marks { ..marks, gravy: 75 }).starts_with("I like it golden")
+  expect remark_on(Marks { size: 99, mixing: 99, browning: 99, gravy: 80 }).starts_with("Niyamai")
+}
