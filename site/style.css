@@ -33,13 +33,15 @@ footer > * { pointer-events: auto; box-shadow: 0 2px 8px #0008; }
   box-shadow: 3px 5px 14px #000a;
 }
 .ticket h2 { margin: 0; font: italic 700 1.3em / 1.1 var(--serif); color: #a32914; }
+.ticket hgroup, .request { margin: 0; }
+.request { font-size: 1.1em; font-weight: 700; color: inherit; }
 .meters { display: grid; gap: 0.6em; }
-.meter, .weights { display: grid; grid-template-columns: 1fr auto; gap: 0.1em 0.4em; font-variant-numeric: tabular-nums; }
+.meter, .weights, .gravy { display: grid; grid-template-columns: 1fr auto; gap: 0.1em 0.4em; font-variant-numeric: tabular-nums; }
 .track { grid-column: 1 / -1; height: 0.5em; border-radius: 1em; overflow: hidden; background: #38281a26; }
 .track div { height: 100%; background: #cf6a12; transition: translate 0.5s linear; }
-.weights { margin: 0; font-size: 0.88em; white-space: nowrap; }
-.weights > * { margin: 0; font: inherit; color: inherit; }
-.weights dd { text-align: right; }
+.weights, .gravy { margin: 0; font-size: 0.88em; white-space: nowrap; }
+.weights > *, .gravy > * { margin: 0; font: inherit; color: inherit; }
+.weights dd, .gravy dd { text-align: right; }
 .verdict { display: grid; text-align: center; }
 .stars { font-size: 1.9em; line-height: 1.1; color: #cf6a12; }
 
@@ -50,7 +52,7 @@ footer > * { pointer-events: auto; box-shadow: 0 2px 8px #0008; }
 /* With no room beside the griddle, the ticket becomes a strip above it, in place of the title. */
 @media (max-aspect-ratio: 31 / 20) {
   .ticket { inset: 0 0 auto; width: auto; rotate: none; padding: 0.3em 1em; font-size: 12px; grid-auto-flow: column; grid-template-columns: auto 1fr; align-items: center; gap: 0.4em 1.5em; }
-  .meters { grid-template-columns: repeat(3, 1fr); gap: 1em; }
+  .meters { grid-template-columns: repeat(4, 1fr); gap: 1em; }
   .stars { font-size: 1.2em; }
   header { top: 46px; }
   h1 { display: none; }

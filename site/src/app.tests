@@ -80,7 +80,7 @@ test "the ticket weighs the pieces, and the controls work" {
   wait(1s)
   expect tab.has_text(css(".hint"), "Tap to chop")
     and tab.attribute("Off", "aria-pressed") == "true"
-  expect tab.texts(css(".meter b")) == ["0", "0", "0"]
+  expect tab.texts(css(".meter b")) == ["0", "0", "0", "0"]
   expect tab.texts(css(".weights > *")) == ["Put on", "442.131 g", "26 pieces", "442.131 g"]
 
   tab.click("High")
@@ -89,7 +89,7 @@ test "the ticket weighs the pieces, and the controls work" {
   wait(2s)
   expect tab.is_disabled("Crack an egg")
   expect tab.texts(css(".meter > span, .meter b"))
-    == ["Even size", "0", "Mixing", "0", "Browning", "7"]
+    == ["Even size", "0", "Mixing", "0", "Browning", "7", "Gravy", "0"]
   expect tab.texts(css(".weights > *")) == ["Put on", "511.557 g", "29 pieces", "511.557 g"]
 
   tab.click("Sound")
@@ -152,11 +152,59 @@ test "the cook stays away from a dish that the player has left, until C is press
   expect tab.has_text(css(".hint"), "The cook is at work.") and not tab.is_visible("26 pieces")
 }
 
-test "holding E cracks one egg" {
+test "holding E cracks one egg, and holding G pours one ladle" {
   set_time_limit(480s)
   tab = open_stall()
   hold_key(tab, "e")
   expect tab.is_visible("25 pieces") and tab.is_enabled("Crack an egg")
+  hold_key(tab, "g")
+  expect gravy_weights(tab)[0] == 25_000
+}
+
+// The milligrams that the ticket shows as poured, in the food, on the steel and boiled off.
+fn gravy_weights(tab: BrowserTab) -> List<Int> {
+  expect tab.texts(css(".gravy dt"))
+    == ["Gravy poured", "In the food", "On the steel", "Boiled off"]
+  tab.texts(css(".gravy dd")).map(
+    text => text.replace(".", "").replace(" g", "").to_int() else panic("{text} isn't a weight")
+  )
+}
+
+test "the ticket accounts for six ladles, keeps its figures once plated, and then starts afresh" {
+  set_time_limit(480s)
+  tab = open_stall()
+  tab.set_frame_rate(10)
+  expect tab.texts(css(".request")) == ["With gravy"] and gravy_weights(tab) == [0, 0, 0, 0]
+  tap_at(tab, 120, 30)
+  tab.click("Off")
+  for _ in 0..7 {
+    tab.press("g")
+    wait(2s)
+  }
+
+  [poured, in_food, on_steel, boiled_off] = gravy_weights(tab) else panic("a weight is missing")
+  expect (poured, in_food + on_steel, boiled_off) == (150_000, 150_000, 0) and in_food > 0
+  expect tab.is_disabled("Pour gravy")
+    and tab.texts(css(".weights dd")) == ["442.131 g", "442.131 g"]
+
+  // The puddles go on boiling after the food has left them.
+  tab.click("High")
+  wait(1s)
+  tab.click("Plate it")
+  wait(200ms)
+  plated = gravy_weights(tab)
+  expect plated[0] == 150_000 and plated[1..].sum() == 150_000 and plated.all(weight => weight > 0)
+  tab.press("g")
+  wait(3s)
+  expect gravy_weights(tab) == plated and tab.texts(css(".weights dd")) == ["0.000 g", "442.131 g"]
+
+  tab.click("Next order")
+  wait(200ms)
+  expect tab.texts(css(".request")) == ["Dry"] and gravy_weights(tab) == [0, 0, 0, 0]
+  expect tab.texts(css(".meter b")).last() == "100"
+  tab.click("Pour gravy")
+  wait(200ms)
+  expect gravy_weights(tab)[0] == 25_000 and tab.texts(css(".meter b")).last() != "100"
 }
 
 // The page's own claim is what checks this, since a test can't listen.

@@ -2,22 +2,34 @@
 import ../kitchen/judge { Marks }
 import ../kitchen/menu { Dish }
 import ../kitchen/plate { Verdict }
+import ../kitchen/request { Request }
+import ../rules/batch { Tally }
 import ../rules/griddle { Flame }
 import ../world { World }
 
 // `put_on` is what the whole ingredients weighed, and `weight` is what their pieces add up to now.
-pub data Progress { marks: Marks, pieces: Int, put_on: Int, weight: Int }
+pub data Progress { marks: Marks, pieces: Int, put_on: Int, weight: Int, gravy: Tally }
 
 pub type Stage = cooking(Progress) | served(Verdict)
 
-pub data Status { dish: Dish, stage: Stage, flame: Flame, eggs_left: Int, has_cook: Bool }
+pub data Status {
+  dish: Dish,
+  request: Request,
+  stage: Stage,
+  flame: Flame,
+  eggs_left: Int,
+  ladles_left: Int,
+  has_cook: Bool,
+}
 
 pub fn status_of(world: World) -> Status {
   Status {
     dish: world.dish,
+    request: world.request,
     stage: stage_of(world),
     flame: world.kitchen.flame,
     eggs_left: world.kitchen.eggs_left,
+    ladles_left: world.kitchen.ladle.servings_left,
     has_cook: world.cook is not none,
   }
 }
@@ -30,6 +42,7 @@ fn stage_of(world: World) -> Stage {
     pieces: pieces.size,
     put_on: world.kitchen.batch.weight,
     weight: judge.weight_of(pieces),
+    gravy: world.kitchen.batch.tally(),
   })
 }
 

@@ -1,11 +1,15 @@
 // The order's ticket, which follows the cooking and then gives the verdict.
 import ../kitchen/judge { Fault, Marks }
 import ../kitchen/plate { Verdict, saucer_at, saucer_radius, serving_place }
+import ../rules/batch { Tally }
 import ./status { Status, in_grams, remark_on }
 
 pub view Ticket(status: Status) {
   <aside class="ticket" aria-label="The order">
-    <h2>{status.dish.title}</h2>
+    <hgroup>
+      <h2>{status.dish.title}</h2>
+      <p class="request">{status.request.label}</p>
+    </hgroup>
     match status.stage {
       :cooking(progress) => {
         <Meters marks={progress.marks}/>
@@ -13,6 +17,7 @@ pub view Ticket(status: Status) {
           <Weight label="Put on" milligrams={progress.put_on}/>
           <Weight label="{progress.pieces} pieces" milligrams={progress.weight}/>
         </dl>
+        <GravyWeights tally={progress.gravy}/>
       }
       :served(verdict) => {
         stars = verdict.marks.stars()
@@ -21,6 +26,7 @@ pub view Ticket(status: Status) {
           <Weight label="Served" milligrams={verdict.served}/>
           <Weight label="Picked out" milligrams={verdict.picked.sum()}/>
         </dl>
+        <GravyWeights tally={verdict.gravy}/>
         <div class="verdict">
           <span class="stars" role="img" aria-label="{stars} of 5 stars">
             {"★".repeat(stars) + "☆".repeat(5 - stars)}
@@ -37,6 +43,7 @@ view Meters(marks: Marks) {
     <Meter label="Even size" mark={marks.size}/>
     <Meter label="Mixing" mark={marks.mixing}/>
     <Meter label="Browning" mark={marks.browning}/>
+    <Meter label="Gravy" mark={marks.gravy}/>
   </div>
 }
 
@@ -46,6 +53,15 @@ view Meter(label: Str, mark: Int) {
     <b>"{mark}"</b>
     <div class="track"><div style.translate="{mark - 100}%"></div></div>
   </div>
+}
+
+view GravyWeights(tally: Tally) {
+  <dl class="gravy" aria-label="Gravy">
+    <Weight label="Gravy poured" milligrams={tally.poured}/>
+    <Weight label="In the food" milligrams={tally.in_food}/>
+    <Weight label="On the steel" milligrams={tally.on_steel}/>
+    <Weight label="Boiled off" milligrams={tally.boiled_off}/>
+  </dl>
 }
 
 view Weight(label: Str, milligrams: Int) {
