@@ -27,6 +27,7 @@ data Morsel {
   upper: F32,
   lower: F32,
   doneness: F32,
+  wetness: F32,
   toward_egg: Vec2,
   is_shadow: Bool = false,
 }
@@ -60,6 +61,7 @@ pub fn Morsels.add(edit self, piece: Piece, placement: Placement, toward_egg: Ve
     upper: F32(piece.browning(up)) / F32(golden),
     lower: F32(piece.browning(opposite(up))) / F32(golden),
     doneness: saturate(F32(piece.doneness) / F32(cooked_through)),
+    wetness: F32(piece.gravy) / F32(piece.weight),
   }
 
   shadow_at = morsel.at + shadow_cast * morsel.height + vec2(0.8, 2)
@@ -148,6 +150,12 @@ fn Morsel.color(self, offset: Vec2, outside: F32, outward: Vec2, scene: Scene) -
   color = skins.seared(raw, at, mix(@lower * 0.8, @upper, on_top)) * mix(0.65, 1, on_top)
   slope = outward * (smoothstep(-2.2, 0.3, edge) * 0.9) + bumps.rotate(@turn) * 0.4
   clearness = @runniness() * 0.5 * smoothstep(16, 18, at.length())
-  lit(color, slope, 0.22 + @runniness() * 0.4)
-    .with_alpha(scene.coverage(edge - wall) * (1 - clearness))
+  skins.glazed(
+    lit(color, slope, 0.22 + @runniness() * 0.4),
+    at,
+    edge,
+    outward,
+    @wetness,
+    scene.time,
+  ).with_alpha(scene.coverage(edge - wall) * (1 - clearness))
 }

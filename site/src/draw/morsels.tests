@@ -1,7 +1,7 @@
 // These run the food's shader on the CPU, to see where it paints and how dark.
 import ../rules/body { Body }
 import ../rules/plane { Vec, vec }
-import ../rules/samples { edge_at, fried, rectangle, square_at }
+import ../rules/samples { edge_at, fried, rectangle, square_at, wetted }
 import ./scene { camera_for }
 
 fn paint_at(piece: Piece, place: Vec) -> Rgba? {
@@ -43,4 +43,18 @@ test "a burnt face is seen only when it's up" {
     roti.body.down = opposite(burnt_face)
     expect paint_at(roti, vec(0, 0)) is some(charred) and charred.r < 0.1
   }
+}
+
+// The colors of a roti's face, away from its edge, from the darkest up.
+fn face_of(roti: Piece) -> List<Rgba> {
+  places = List.filled_by(900, k => vec(F64(k % 30), F64(k / 30)) - 15.0)
+  places.filter_map(place => paint_at(roti, place)).sorted_by(color => color.b)
+}
+
+test "a wet face glistens and keeps its color, where a browned one is darker and dull" {
+  raw = square_at(:roti, 40, 0, 0)
+  (dry, browned) = (face_of(raw), face_of(fried(raw, 20, 20)))
+  wet = face_of(wetted(raw, each(320, 1280, 3200)))
+  expect wet[450].b.is_near(dry[450].b, 0.03) and browned[450].b < dry[450].b / 2
+  expect wet[899].b > 0.95 and dry[899].b < 0.8 and browned[899].b < 0.8
 }

@@ -9,6 +9,7 @@ import ../world { World }
 import ./condiments
 import ./haze
 import ./morsels { Morsels }
+import ./sauce
 import ./scene { Scene, camera_for, lamplight }
 import ./scrapers
 import ./stall
@@ -30,6 +31,7 @@ pub fn draw(canvas: HTMLCanvasElement, world: World) {
     stall.draw(edit pass, scene)
     tableware.draw(edit pass, scene)
     condiments.draw(edit pass, scene, world.kitchen.eggs_left)
+    sauce.draw(edit pass, scene, world.kitchen.batch.puddles)
     food_on_griddle(world.kitchen, is_high: false).draw(edit pass, scene)
     haze.draw(edit pass, scene, world.vapor.puffs.filter(puff => puff.kind == :oil))
     scrapers.draw(edit pass, scene, world.kitchen.motions)

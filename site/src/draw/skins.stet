@@ -1,6 +1,8 @@
 // What each food looks like. A place is in millimeters from the middle of the whole ingredient, so
 // the pattern runs on across every cut.
-import shading { Rgb, Vec2, abs, cos, fract, noise, rgb, saturate, sin, smoothstep, vec2 }
+import shading {
+  Rgb, Vec2, abs, cos, direction, fract, noise, rgb, saturate, sin, smoothstep, vec2,
+}
 import ../rules/food { Food }
 import ../rules/piece
 import ./scene { mottle }
@@ -34,6 +36,24 @@ pub fn seared(color: Rgb, at: Vec2, browning: F32) -> Rgb {
     rgb(0.022, 0.013, 0.01),
     smoothstep(burnt * 0.8, burnt * 1.15, browning + blister * 0.7),
   )
+}
+
+// Browning darkens a whole face and leaves it dull. So gravy leaves the face its own color, and
+// shows as a gloss and a rim of red oil that widens with the wetness. `edge` is the distance to the
+// piece's edge, which is negative inside it, and `outward` points that way.
+pub fn glazed(color: Rgb, at: Vec2, edge: F32, outward: Vec2, wetness: F32, time: F32) -> Rgb {
+  if wetness == 0 { return color }
+  (coat, soak) = (smoothstep(0, 0.06, wetness), saturate(wetness / 0.4))
+  ripple = vec2(noise(at * 0.13 + 5), noise(at * 0.13 + 23)) - 0.5
+  rim = smoothstep(-0.5, 0.3, edge + 0.2 + soak * (2 + ripple.x * 2.4))
+
+  // The film is domed, so the lamp shows on the shoulder that faces it, and it trembles a little.
+  tremble = direction(time * 3 + ripple.y * 9) * 0.04
+  film = outward * (smoothstep(-6, 0, edge) * 0.7) + ripple * 0.75 + tremble
+  shine = smoothstep(0.24 + soak * 0.1, 0.07, (film - vec2(-0.3, -0.34)).length())
+  color
+    .mix(rgb(0.75, 0.08 + ripple.y * 0.08, 0.008), rim * coat * 0.9)
+    .mix(rgb(1.2, 1.2, 1.25), shine * shine * coat * 0.9)
 }
 
 // Godamba roti is stretched thin and folded into a square, and its flaps show through.
