@@ -2,7 +2,11 @@
 @palette { color: #f0a020; gray: warm }
 
 /* --mm is one millimeter on the counter, and has to agree with camera_for in draw/scene.stet. */
-:root { --mm: min(100dvh / 540, 100vw / 620); --serif: "Iowan Old Style", Palatino, Georgia, serif; }
+:root {
+  --mm: max(min(100dvh / 540, 100vw / 780), min(100dvh / 780, 100vw / 620));
+  --beyond-rim: calc(50dvh - 209 * var(--mm));
+  --serif: "Iowan Old Style", Palatino, Georgia, serif;
+}
 
 html, body { margin: 0; height: 100%; overflow: hidden; background: #0b2e30; }
 main { user-select: none; color: #fdf3dc; }
@@ -11,10 +15,13 @@ header, footer, .ticket, .saucers { position: fixed; margin: 0; pointer-events: 
 
 header { inset: calc(5 * var(--mm)) 1rem auto; text-align: center; text-shadow: 0 1px 4px #000c; }
 h1 { margin: 0; font: italic 700 max(20px, 20 * var(--mm)) / 1.2 var(--serif); color: #ffd27a; }
-.hint { margin: 0; font-size: max(13px, 10.5 * var(--mm)); line-height: 1.35; }
+.hint { width: fit-content; margin: 0 auto; font-size: max(13px, 10.5 * var(--mm)); line-height: 1.35; }
 
-footer { inset: auto 0.5rem calc(14 * var(--mm)); display: flex; flex-wrap: wrap; gap: 0.5rem; justify-content: center; }
-footer > * { pointer-events: auto; box-shadow: 0 2px 8px #0008; }
+/* The controls shrink to stay on one row. */
+footer { inset: auto 0.5rem calc(10 * var(--mm)); font-size: min(14px, 100vw / 51); }
+footer, .actions { display: flex; gap: 0.5em; justify-content: center; }
+footer > :not(.actions), .actions > * { pointer-events: auto; box-shadow: 0 2px 8px #0008; }
+footer button { font-size: inherit; padding-inline: 0.7em; white-space: nowrap; }
 .segmented > span { display: flex; align-items: center; padding-inline: 0.5rem 0.2rem; color: #6db1ff; }
 
 .ticket {
@@ -49,18 +56,45 @@ footer > * { pointer-events: auto; box-shadow: 0 2px 8px #0008; }
 .saucers li { position: absolute; margin: 0; translate: -50% -15%; padding: 0.1em 0.6em; border-radius: 1em; white-space: nowrap; font-size: max(8px, 9.5 * var(--mm)); background: #1c130cdd; }
 @keyframes appear { from { opacity: 0; } }
 
+@media (max-width: 830px) {
+  .actions svg { display: none; }
+}
+
+/* A short window has no room for a touch screen's taller buttons. */
+@media (max-height: 620px) {
+  footer, footer * { min-height: 0; }
+  footer button, .segmented { box-sizing: border-box; height: min(32px, var(--beyond-rim) - 6px); }
+  footer button { padding-block: 0; }
+  .segmented button { height: 100%; }
+}
+
 /* With no room beside the griddle, the ticket becomes a strip above it, in place of the title. */
 @media (max-aspect-ratio: 31 / 20) {
-  .ticket { inset: 0 0 auto; width: auto; rotate: none; padding: 0.3em 1em; font-size: 12px; grid-auto-flow: column; grid-template-columns: auto 1fr; align-items: center; gap: 0.4em 1.5em; }
+  main { display: flex; flex-direction: column; }
+  .ticket, header { position: relative; inset: 0; z-index: 1; }
+  .ticket { order: -1; width: auto; rotate: none; padding: 0.3em 1em; font-size: min(12px, 100vw / 84); grid-auto-flow: column; grid-template-columns: auto 1fr; align-items: center; gap: 0.4em 1.2em; }
   .meters { grid-template-columns: repeat(4, 1fr); gap: 1em; }
+  .gravy { grid-template-columns: repeat(4, auto); }
+  .gravy dt:nth-of-type(even) { padding-left: 0.8em; }
   .stars { font-size: 1.2em; }
-  header { top: 46px; }
+  header { padding: 2px 1rem; }
   h1 { display: none; }
 }
 
-@media (max-aspect-ratio: 3 / 4) {
-  .ticket { grid-auto-flow: row dense; grid-template-columns: 1fr auto auto; padding-block: 0.8em; }
-  .meters { grid-column: 1 / -1; }
-  header { top: 100px; }
+/* A narrower window has room for a second row of it. */
+@media (max-aspect-ratio: 8 / 7) {
+  .ticket { grid-auto-flow: row; grid-template-columns: 1fr auto auto; font-size: min(12px, 100vw / 32, var(--beyond-rim) / 12); }
+  .meters { grid-area: 2 / 1 / 3 / -1; }
+  .gravy { grid-area: 3 / 1 / 4 / -1; grid-template-columns: 1fr auto 1fr auto; }
+}
+
+@media (max-aspect-ratio: 3 / 4) and (min-height: 640px) {
+  header { padding-top: 0.6rem; }
   h1 { display: block; }
+}
+
+/* On an upright phone, the flame and the sound have one row, and the other controls another. */
+@media (max-aspect-ratio: 7 / 10) and (max-width: 680px) {
+  footer { flex-wrap: wrap; font-size: min(14px, 100vw / 28); }
+  .actions { order: 1; width: 100%; }
 }

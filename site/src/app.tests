@@ -23,7 +23,7 @@ test "the first picture has the stall and every ingredient" {
   expect hue_at(tab, 153, -107) == :orange
   expect hue_at(tab, 0, 135) == :red
   expect hue_at(tab, -303, 0) == :blue
-  expect hue_at(tab, -385, 28) == :green and hue_at(tab, 415, 40) == :brown
+  expect hue_at(tab, -385, 28) == :green and hue_at(tab, 368, 115) == :brown
 
   // The flame goes out, and an egg goes from the bowl.
   expect hue_at(tab, -378, -165) == :cream

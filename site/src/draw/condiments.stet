@@ -9,16 +9,15 @@ type Kind = egg | lime | leaf | chili_flakes | gravy
 // An oval with these radii, which is rotated by `turn`.
 data Item { kind: Kind, at: Vec2, radii: Vec2, turn: Vec2 = vec2(1, 0) }
 
-fn is_narrow(scene: Scene) -> Bool { scene.camera.size.y > 700 }
+fn is_narrow(scene: Scene) -> Bool { scene.camera.size.x < scene.camera.size.y }
 
-// The bowls of eggs, limes, chili and gravy are beside the griddle, or in a narrow window above and
-// below it.
+// The bowls of eggs, limes, chili and gravy are beside the griddle, or in a narrow window below it.
 pub fn bowls(scene: Scene) -> [Vec2; 4] {
   if is_narrow(scene) {
-    return [vec2(-190, 295), vec2(40, 305), vec2(200, 292), vec2(-170, -292)]
+    return [vec2(-228, 272), vec2(-84, 272), vec2(60, 272), vec2(204, 272)]
   }
 
-  [vec2(-378, -140), vec2(-386, -5), vec2(-377, 130), vec2(380, 40)]
+  [vec2(-378, -140), vec2(-386, -5), vec2(-377, 130), vec2(368, 146)]
 }
 
 fn items(scene: Scene, eggs_left: Int) -> List<Item> {
@@ -35,7 +34,9 @@ fn items(scene: Scene, eggs_left: Int) -> List<Item> {
     }
   }
 
-  all + sprig(gravy + (if is_narrow(scene) { vec2(300, 40) } else { vec2(-35, 190) }))
+  // Above the griddle, the leaves would be under the page's text in all but a tall window.
+  if not is_narrow(scene) { return all + sprig(vec2(-505, 210)) }
+  if scene.camera.size.y > 1250 { all + sprig(vec2(130, -232)) } else { all }
 }
 
 // Curry leaves grow in pairs, which get smaller toward the tip.

@@ -11,9 +11,10 @@ pub const upward = vec2(0, -0.55)
 pub const shadow_cast = vec2(0.22, 0.16)
 
 // The view that's centered on `focus`. It's the smallest that would hold the whole griddle, with
-// room for the page's text above and below it.
+// room for the page's text above and below it, and for the gravy bowl beside it or else below it.
 pub fn camera_for(aspect: F32, focus: Vec2) -> Camera2d {
-  size = vec2(aspect, 1) * max(540, 620 / aspect)
+  (beside, below) = (max(540, 780 / aspect), max(780, 620 / aspect))
+  size = vec2(aspect, 1) * min(beside, below)
   Camera2d { top_left: focus - size * 0.5, size }
 }
 

@@ -28,18 +28,20 @@ pub view Controls(status: Status, on.command: Command) {
         </button>
       }
     </div>
-    <button disabled={status.eggs_left == 0} on.click={on.command(:crack_egg)}>
-      <Icon name={icons.egg}/>"Crack an egg"
-    </button>
-    <button disabled={status.ladles_left == 0} on.click={on.command(:pour_gravy)}>
-      <Icon name={icons.soup}/>"Pour gravy"
-    </button>
-    <button disabled={status.has_cook} on.click={on.command(:call_cook)}>
-      <Icon name={icons.chef_hat}/>"Call the cook"
-    </button>
-    <button class="primary" on.click={on.command(:serve)}>
-      <Icon name={icons.utensils}/>"Plate it"
-    </button>
+    <div class="actions">
+      <button disabled={status.eggs_left == 0} on.click={on.command(:crack_egg)}>
+        <Icon name={icons.egg}/>"Crack an egg"
+      </button>
+      <button disabled={status.ladles_left == 0} on.click={on.command(:pour_gravy)}>
+        <Icon name={icons.soup}/>"Pour gravy"
+      </button>
+      <button disabled={status.has_cook} on.click={on.command(:call_cook)}>
+        <Icon name={icons.chef_hat}/>"Call the cook"
+      </button>
+      <button class="primary" on.click={on.command(:serve)}>
+        <Icon name={icons.utensils}/>"Plate it"
+      </button>
+    </div>
   }
   <button class="icon" aria-label="Sound" aria-pressed={sound.is_on} on.click={sound.toggle()}>
     <Icon name={if sound.is_on { icons.volume_2 } else { icons.volume_x }}/>
