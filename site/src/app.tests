@@ -35,6 +35,35 @@ test "the first picture has the stall and every ingredient" {
   expect hue_at(tab, -21, -84) == :orange  // Its yolk is still high above the griddle.
 }
 
+// Gravy has far more green in it than the bowl's clay has.
+fn is_gravy_at(tab: BrowserTab, x: F64, y: F64) -> Bool {
+  color = color_at(tab, x, y)
+  color.r > 150 and color.g > 100 and color.g > color.b * 2
+}
+
+test "the ladle is seen to pour, and to leave a puddle and an empty bowl" {
+  set_time_limit(480s)
+  tab = open_stall()
+  tap_at(tab, 285, -195)
+  tab.click("Off")
+  look(tab)
+  expect is_gravy_at(tab, 356, 136) and hue_at(tab, 395, 173) == :gray
+  expect hue_at(tab, 45, 0) == :dark and hue_at(tab, 62, -63) == :dark
+
+  tab.click("Pour gravy")
+  wait(350ms)
+  look(tab)
+  expect hue_at(tab, 62, -63) == :gray and hue_at(tab, 395, 173) != :gray
+  expect is_gravy_at(tab, 22, -40)  // The stream hides the white of an egg.
+
+  for _ in 0..5 { tab.press("g") }
+  wait(2s)
+  look(tab)
+  expect [45.0, -45.0].any(x => is_gravy_at(tab, x, 0))  // Either may be under a highlight.
+  expect not is_gravy_at(tab, 22, -40)
+  expect not is_gravy_at(tab, 356, 136) and hue_at(tab, 395, 173) == :gray
+}
+
 test "a tap opens a cut in the picture, and both scrapers follow the pointer" {
   set_time_limit(480s)
   tab = open_stall()

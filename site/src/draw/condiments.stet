@@ -1,7 +1,10 @@
-// The things that stand around on the counter. The eggs in their bowl are the ones left to crack.
+// The things that stand around on the counter. The eggs in their bowl are the ones left to crack,
+// and the gravy sinks with each ladle.
 import gpu
 import graphics { RenderPass }
 import shading { Quad, Rgb, Rgba, Vec2, abs, cos, direction, noise, rgb, smoothstep, vec2 }
+import ../kitchen/ladle { servings }
+import ./sauce { curry, red_oil }
 import ./scene { Scene, lit, mottle }
 
 type Kind = egg | lime | leaf | chili_flakes | gravy
@@ -20,12 +23,14 @@ pub fn bowls(scene: Scene) -> [Vec2; 4] {
   [vec2(-378, -140), vec2(-386, -5), vec2(-377, 130), vec2(368, 146)]
 }
 
-fn items(scene: Scene, eggs_left: Int) -> List<Item> {
+fn items(scene: Scene, eggs_left: Int, ladles_left: Int) -> List<Item> {
   [eggs, limes, chili, gravy] = bowls(scene)
-  var all: List<Item> = [
-    Item { kind: :chili_flakes, at: chili, radii: vec2(44, 44) },
-    Item { kind: :gravy, at: gravy, radii: vec2(49, 49) },
-  ]
+  var all: List<Item> = [Item { kind: :chili_flakes, at: chili, radii: vec2(44, 44) }]
+  if ladles_left > 0 {
+    radius = 13 + 36 * F32(ladles_left) / F32(servings)
+    all.push(Item { kind: :gravy, at: gravy, radii: vec2(radius, radius) })
+  }
+
   for k in 0..3 {
     around = direction(F32(k) * 2.1 + 0.5)
     all.push(Item { kind: :lime, at: limes - around * 24, radii: vec2(22, 22), turn: around })
@@ -49,9 +54,9 @@ fn sprig(base: Vec2) -> List<Item> {
   })
 }
 
-pub fn draw(edit pass: RenderPass, scene: Scene, eggs_left: Int) {
+pub fn draw(edit pass: RenderPass, scene: Scene, eggs_left: Int, ladles_left: Int) {
   pass.draw_quads(
-    gpu.Buffer.of(items(scene, eggs_left)),
+    gpu.Buffer.of(items(scene, eggs_left, ladles_left)),
     :alpha,
     item => Quad.square(item.at, max(item.radii.x, item.radii.y) + 10),
     (pixel, item) => item.color(pixel.position_2d() - item.at, scene),
@@ -76,7 +81,7 @@ fn Item.color(self, offset: Vec2, scene: Scene) -> Rgba {
     :lime => lit(lime(at, specks), dome * 0.2, 0.1)
     :leaf => lit(rgb(0.04, 0.2, 0.015) * (1 + smoothstep(0.16, 0, abs(at.y))), dome * 0.5, 0.05)
     :chili_flakes => lit(chili_flakes(specks), dome * 0.5, 0)
-    :gravy => lit(gravy(offset, specks), dome * -0.1, 0.1)
+    :gravy => lit(gravy(at * 49, specks), dome * -0.1, 0.1)
   }
 
   shadow = smoothstep(5, -3, @distance_to(offset - vec2(1.5, 2))) * 0.65
@@ -100,8 +105,8 @@ fn chili_flakes(specks: F32) -> Rgb {
 fn gravy(offset: Vec2, specks: F32) -> Rgb {
   radius = offset.length() + noise(offset * 0.09) * 5
   swirl = smoothstep(0.6, 1, cos(offset.y.atan2(offset.x + 0.0001) + radius * 0.5))
-  curry = rgb(0.66, 0.24, 0.012)
-    .mix(rgb(0.4, 0.05, 0.004), smoothstep(30, 50, radius))
+  color = curry
+    .mix(red_oil, smoothstep(30, 50, radius))
     .mix(rgb(0.95, 0.85, 0.6), swirl * smoothstep(36, 20, radius) * 0.8)
-  curry * (0.4 + 0.6 * smoothstep(0.17, 0.22, specks))
+  color * (0.4 + 0.6 * smoothstep(0.17, 0.22, specks))
 }

@@ -8,6 +8,7 @@ import ../rules/plane { tick_seconds }
 import ../world { World }
 import ./condiments
 import ./haze
+import ./ladling
 import ./morsels { Morsels }
 import ./sauce
 import ./scene { Scene, camera_for, lamplight }
@@ -30,12 +31,13 @@ pub fn draw(canvas: HTMLCanvasElement, world: World) {
     pass.camera = camera
     stall.draw(edit pass, scene)
     tableware.draw(edit pass, scene)
-    condiments.draw(edit pass, scene, world.kitchen.eggs_left)
+    condiments.draw(edit pass, scene, world.kitchen.eggs_left, world.kitchen.ladle.servings_left)
     sauce.draw(edit pass, scene, world.kitchen.batch.puddles)
     food_on_griddle(world.kitchen, is_high: false).draw(edit pass, scene)
     haze.draw(edit pass, scene, world.vapor.puffs.filter(puff => puff.kind == :oil))
     scrapers.draw(edit pass, scene, world.kitchen.motions)
     food_on_griddle(world.kitchen, is_high: true).draw(edit pass, scene)
+    ladling.draw(edit pass, scene, world.kitchen.ladle)
     if world.plate is some(plate) and focus.x > 0 { served_food(plate).draw(edit pass, scene) }
     haze.draw(edit pass, scene, world.vapor.puffs.filter(puff => puff.kind != :oil))
     pass.fill_with_alpha(:multiply, pixel => lamplight(pixel.position_2d() - focus).opaque())

@@ -155,6 +155,7 @@ pub fn Kitchen.step(edit self, grip: Grip) {
   @glue.tear(@batch.pieces)
   @glue.stick(@batch.pieces, @pile.contacts)
   @batch.cook(@flame)
+  @ladle.step()
   @ticks += 1
 }
 

@@ -1,6 +1,6 @@
 // The ladle, and the gravy that's left in its bowl.
 import ../rules/batch { Batch }
-import ../rules/plane { Vec, direction }
+import ../rules/plane { Vec, direction, tick_seconds }
 import ./pile { Pile }
 
 pub const servings = 6
@@ -13,8 +13,10 @@ const drops = 100
 const drop_weight = ladleful / drops
 const splash_radius = 36.0
 
-// `at` is where it was last emptied.
-pub type Ladle { pub readonly servings_left: Size = servings, pub readonly at: Vec = Vec.zero() }
+// Where the ladle was last emptied, and how long ago.
+pub data Pouring { at: Vec, seconds: F64 = 0.0 }
+
+pub type Ladle { pub readonly servings_left: Size = servings, pub readonly last: Pouring? = none }
 
 pub fn Ladle.new() -> Ladle { Ladle {} }
 
@@ -26,9 +28,14 @@ pub fn Ladle.pour(edit self, edit batch: Batch, pile: Pile) {
 
   if @servings_left == 0 { return }
   @servings_left -= 1
-  @at = direction(F64(@servings_left) * 2.4) * 20.0
+  at = direction(F64(@servings_left) * 2.4) * 20.0
+  @last = Pouring { at }
   for k in 0..drops {
-    place = @at + direction(F64(k) * 2.4) * (splash_radius * (F64(k) / F64(drops)).sqrt())
+    place = at + direction(F64(k) * 2.4) * (splash_radius * (F64(k) / F64(drops)).sqrt())
     batch.drip(drop_weight, place, pile.top_at(batch.pieces, place))
   }
+}
+
+pub fn Ladle.step(edit self) {
+  if edit @last is some(pouring) { pouring.seconds += tick_seconds }
 }
