@@ -73,7 +73,8 @@ pub fn World.step(edit self, player: Grip) {
 
 fn World.stir_the_air(edit self) {
   @vapor.drift()
-  @vapor.rise_from(@kitchen.batch.pieces, @kitchen.flame)
+  @vapor.rise_from(@kitchen.batch.pieces, @kitchen.batch.puddles, @kitchen.flame)
+  @vapor.rise_from_puddles(@kitchen.batch.puddles, @kitchen.flame)
   for motion in @kitchen.motions { @vapor.splash(motion) }
   if @pan == 1.0 and @plate?.verdict.served != 0 { @vapor.rise_from_plate() }
 }

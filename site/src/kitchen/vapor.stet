@@ -1,10 +1,11 @@
-// Steam, smoke and spitting oil. They don't affect the food, but they show where it's frying, and
-// smoke warns of an underside that's about to burn.
+// Steam, smoke and spitting oil. They don't affect the food, but they show where it's frying or
+// boiling, and smoke warns of an underside that's about to burn.
 import math { tau }
 import random { Rng }
 import ../rules/griddle { Flame, heat_at }
 import ../rules/piece { Piece, burnt }
 import ../rules/plane { Vec, direction, tick_seconds, vec }
+import ../rules/puddles { Puddles, middle_of }
 import ./blade { Motion }
 import ./plate { plate_at }
 
@@ -42,10 +43,32 @@ pub fn sizzle_of(piece: Piece, flame: Flame) -> F64 {
   piece.area() * F64(heat_at(piece.body.at, flame)) / 8_000_000.0
 }
 
-pub fn Vapor.rise_from(edit self, pieces: [Piece], flame: Flame) {
+// How hard the gravy on the steel is boiling. One ladle on the middle on medium comes to about 1.0.
+pub fn hiss_of(puddles: Puddles, flame: Flame) -> F64 {
+  var heat = 0
+  for cell, milligrams in puddles.cells {
+    if milligrams > 0 { heat += heat_at(middle_of(cell), flame) }
+  }
+
+  F64(heat) / 12_000.0
+}
+
+pub fn Vapor.rise_from_puddles(edit self, puddles: Puddles, flame: Flame) {
+  if puddles.weight == 0 { return }
+  for _ in 0..samples {
+    at = middle_of(@rng.below(puddles.cells.size))
+    if puddles.cover(at) and @rng.chance(F64(heat_at(at, flame)) / 400.0) {
+      @puffs.push(Puff { kind: :steam, at, velocity: breeze })
+    }
+  }
+}
+
+// A piece in a puddle isn't frying, and can't burn.
+pub fn Vapor.rise_from(edit self, pieces: [Piece], puddles: Puddles, flame: Flame) {
   if pieces.is_empty() { return }
   for _ in 0..samples {
     piece = pieces[@rng.below(pieces.size)]
+    if puddles.cover(piece.body.at) { continue }
     if @rng.chance(sizzle_of(piece, flame) * 2.0 * F64(pieces.size) / F64(samples)) {
       @give_off(piece)
     }

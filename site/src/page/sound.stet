@@ -1,12 +1,19 @@
-// Plays the drumming of the scrapers and the sizzle of the food.
+// Plays the drumming of the scrapers, the sizzle of the food and the hiss of the gravy.
 import browser
 import ../kitchen/kitchen { Kitchen }
-import ../kitchen/vapor { sizzle_of }
+import ../kitchen/vapor { hiss_of, sizzle_of }
+import ../rules/plane { ease }
 import ./waves
 
-// Each scraper has a clang of its own. The sizzle and the rasp play all the time, and are turned up
-// when they're wanted.
-type Speakers { context: AudioContext, clangs: List<AudioBuffer>, sizzle: GainNode, rasp: GainNode }
+// Each scraper has a clang of its own. The other sounds play all the time, and are turned up when
+// they're wanted.
+type Speakers {
+  context: AudioContext,
+  clangs: List<AudioBuffer>,
+  sizzle: GainNode,
+  hiss: GainNode,
+  rasp: GainNode,
+}
 
 var speakers: Speakers? = none
 pub var is_on = true
@@ -20,6 +27,7 @@ pub fn wake() {
     context,
     clangs: [buffer_of(waves.clang(820)), buffer_of(waves.clang(655))],
     sizzle: start_hiss(context, 6000),
+    hiss: start_hiss(context, 3600),
     rasp: start_hiss(context, 1900),
   }
 }
@@ -65,6 +73,16 @@ pub fn play(kitchen: Kitchen, tick: Int) {
       0.6,
     )
   }
+
+  if tick % 5 == 0 and kitchen.batch.puddles.weight > 0 {
+    swell(playing.hiss, hiss_level(kitchen), 0.2)
+  }
+}
+
+// Gravy is loudest as it hits the steel.
+fn hiss_level(kitchen: Kitchen) -> F64 {
+  freshness = ease(1.5, 0.3, kitchen.ladle.last?.seconds else 0.0)
+  min(hiss_of(kitchen.batch.puddles, kitchen.flame) * (0.3 + freshness * 1.2), 0.9)
 }
 
 fn strike(context: AudioContext, clang: AudioBuffer, pan: F64) {
