@@ -67,6 +67,7 @@ pub fn Kitchen.pour_gravy(edit self) { @ladle.pour(edit @batch, @pile) }
 // Empties the griddle onto a plate, and leaves the puddles behind.
 pub fn Kitchen.serve(edit self, request: Request) -> Plate {
   claim @batch.pieces.is_empty() and result.verdict.total() == old @batch.weight
+  claim result.verdict.gravy == (old @batch).tally()
   claim result.helpings.size == old @batch.pieces.size
   claim every piece in old @batch.pieces {
     any helping in result.helpings { identical(helping.piece, piece) }
@@ -147,7 +148,11 @@ pub fn Kitchen.step(edit self, grip: Grip) {
   prove keeps_faces(old @batch, @batch)
   @batch.advance()
   prove every index, piece in old @batch.pieces {
-    piece.body.is_flying() or @batch.pieces[index].body.down == piece.body.down
+    if piece.body.is_flying() {
+      @batch.pieces[index].gravy == piece.gravy
+    } else {
+      @batch.pieces[index].body.down == piece.body.down
+    }
   }
 
   @pile.settle(edit @batch)
@@ -207,10 +212,12 @@ fn Kitchen.chop(edit self, pose: Pose, is_drummed: Bool) {
   strokes.jolt(edit @batch, @glue, pose, is_drummed, edit @rng)
 }
 
-// Whether each piece, or what's left of it, is as brown as it was and has the same face down.
+// Whether each piece, or what's left of it, is as brown as it was and has the same face down, and
+// each one that was in the air has the same gravy.
 spec fn keeps_faces(before: Batch, after: Batch) -> Bool {
   after.pieces.size >= before.pieces.size and every index, piece in before.pieces {
     after.pieces[index].is_cooked_like(piece)
       and after.pieces[index].body.is_nudged_from(piece.body)
+      and (after.pieces[index].gravy == piece.gravy or not piece.body.is_flying())
   }
 }

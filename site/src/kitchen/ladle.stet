@@ -25,6 +25,7 @@ pub fn Ladle.pour(edit self, edit batch: Batch, pile: Pile) {
   claim @servings_left == max(old @servings_left - 1, 0)
   claim batch.poured == old batch.poured + (old @servings_left - @servings_left) * 25_000
   claim batch.is_only_wetted_from(old batch)
+  claim every index, piece in old batch.pieces { batch.pieces[index].gravy >= piece.gravy }
 
   if @servings_left == 0 { return }
   @servings_left -= 1

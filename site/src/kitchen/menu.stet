@@ -52,6 +52,8 @@ fn Dish.portions(self) -> List<Portion> {
 }
 
 pub fn Dish.lay_out(self, edit rng: Rng) -> Batch {
+  claim result.poured == 0
+
   var batch = Batch()
   for portion in @portions() {
     for k in 0..portion.count {

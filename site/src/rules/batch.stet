@@ -218,6 +218,7 @@ pub spec fn Batch.is_only_wetted_from(self, before: Batch) -> Bool {
 pub fn Batch.drip(edit self, milligrams: Size, place: Vec, onto: Size?) {
   claim @poured == old @poured + milligrams and @boiled_off == old @boiled_off
   claim @is_only_wetted_from(old self)
+  claim every index, piece in old @pieces { @pieces[index].gravy >= piece.gravy }
 
   var rest = milligrams
   if onto is some(index) {
@@ -248,15 +249,14 @@ pub fn Batch.soak(edit self, tick: Size) {
   claim @is_only_wetted_from(old self)
 
   // Only a piece on the steel with its center in a puddle gains any, and not beyond 50%.
-  claim every index, piece in old @pieces {
-    @pieces[index].gravy == piece.gravy
-      or (piece.body.support is :steel
-        and (old @puddles).cover(piece.body.at)
-        and piece.gravy < @pieces[index].gravy <= piece.weight / 2)
-  }
+  claim every index, piece in old @pieces { may_soak(piece, @pieces[index], old @puddles) }
 
   if @puddles.weight == 0 { return }
   for index in 0..@pieces.size {
+    invariant every k in 0..index { may_soak((old @pieces)[k], @pieces[k], old @puddles) }
+    invariant every k in index..@pieces.size { identical(@pieces[k], (old @pieces)[k]) }
+    invariant every cell: Cell { @puddles.cells[cell] <= (old @puddles).cells[cell] }
+
     piece = @pieces[index]
     if piece.body.support is not :steel { continue }
 
@@ -267,6 +267,13 @@ pub fn Batch.soak(edit self, tick: Size) {
     @puddles.draw_off(cell, soaked)
     @pieces[index].gain_gravy(soaked)
   }
+}
+
+spec fn may_soak(before: Piece, after: Piece, puddles: Puddles) -> Bool {
+  after.gravy == before.gravy
+    or (before.body.support is :steel
+      and puddles.cover(before.body.at)
+      and before.gravy < after.gravy <= before.weight / 2)
 }
 
 // How fast two pieces that touch even out, in thousandths of the wetter one's surplus a second.
