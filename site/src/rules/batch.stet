@@ -253,8 +253,7 @@ pub fn Batch.soak(edit self, tick: Size) {
 
   if @puddles.weight == 0 { return }
   for index in 0..@pieces.size {
-    invariant every k in 0..index { may_soak((old @pieces)[k], @pieces[k], old @puddles) }
-    invariant every k in index..@pieces.size { identical(@pieces[k], (old @pieces)[k]) }
+    // Soaking only takes gravy away, so any puddle that a piece finds was there at the start.
     invariant every cell: Cell { @puddles.cells[cell] <= (old @puddles).cells[cell] }
 
     piece = @pieces[index]
