@@ -72,13 +72,15 @@ fn bite(x: F64, y: F64, gravy: Size = 0) -> Piece {
   wetted(rectangle(:roti, vec(25, 20), Body { at: vec(x, y) }), gravy)
 }
 
-test "on Medium, a ladle on bare steel is gone in 10 to 30 seconds" {
-  var kitchen = ladled([], :medium)
-  leave(edit kitchen, 10)
-  expect kitchen.batch.puddles.weight > 5000
-  leave(edit kitchen, 20)
-  expect kitchen.batch.tally()
-    == Tally { poured: 25_000, in_food: 0, on_steel: 0, boiled_off: 25_000 }
+test "on Medium, each ladle on bare steel is gone in 10 to 30 seconds, with some to spare" {
+  var kitchen = kitchen_with([])
+  for poured in 25_000..=150_000 by 25_000 {
+    kitchen.pour_gravy()
+    leave(edit kitchen, 10)
+    expect kitchen.batch.puddles.weight > 5000
+    leave(edit kitchen, 15)
+    expect kitchen.batch.tally() == Tally { poured, in_food: 0, on_steel: 0, boiled_off: poured }
+  }
 }
 
 test "a piece in a fresh puddle soaks it up and doesn't brown, and one on bare steel browns" {

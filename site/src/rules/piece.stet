@@ -184,8 +184,8 @@ pub fn Piece.surplus_over(self, other: Piece) -> Size {
   max(@gravy * other.weight - other.gravy * @weight, 0) / (@weight + other.weight)
 }
 
-// Boils its gravy for one tick, over steel that has this heat. A square centimeter of food loses a
-// thirtieth of what that much puddle does.
+// Boils its gravy for one tick, over steel that has this heat. A square centimeter of food loses
+// about a fortieth of what that much puddle does.
 pub fn Piece.simmer(edit self, heat: Heat, tick: Size) {
   claim @is_only_wetted_from(old self) and @gravy <= old @gravy
   claim @gravy == old @gravy or (@body.support is :steel and heat > 0)

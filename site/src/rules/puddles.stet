@@ -15,7 +15,7 @@ expect vec(F64(columns), F64(rows)) * cell_size == vec(half_width, half_depth) *
 const brimful = 250
 
 // The micrograms that a cell loses in a second, for each unit of heat under it.
-const boiling = 100
+const boiling = 140
 
 // The cells are numbered in rows, from the far left corner.
 pub type Cell = Int where 0 <= it < columns * rows
