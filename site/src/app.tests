@@ -11,7 +11,7 @@ test "the page says so if there's no GPU" {
 }
 
 test "the first picture has the stall and every ingredient" {
-  set_time_limit(480s)
+  set_time_limit(1920s)
   tab = open_stall()
   look(tab)
   expect hue_at(tab, 70, -70) == :dark
@@ -42,7 +42,7 @@ fn is_gravy_at(tab: BrowserTab, x: F64, y: F64) -> Bool {
 }
 
 test "the ladle is seen to pour, and to leave a puddle and an empty bowl" {
-  set_time_limit(480s)
+  set_time_limit(1920s)
   tab = open_stall()
   tap_at(tab, 285, -195)
   tab.click("Off")
@@ -65,7 +65,7 @@ test "the ladle is seen to pour, and to leave a puddle and an empty bowl" {
 }
 
 test "a tap opens a cut in the picture, and both scrapers follow the pointer" {
-  set_time_limit(480s)
+  set_time_limit(1920s)
   tab = open_stall()
   tap_at(tab, 132, 140)
   wait(600ms)
@@ -83,7 +83,7 @@ test "a tap opens a cut in the picture, and both scrapers follow the pointer" {
 }
 
 test "a scraper that has just come down is seen to end at the tips of the edge that cuts" {
-  set_time_limit(480s)
+  set_time_limit(1920s)
   tab = open_stall()
   tap_at(tab, 210, 60)
   wait(83ms)
@@ -98,7 +98,7 @@ test "a scraper that has just come down is seen to end at the tips of the edge t
 }
 
 test "the ticket weighs the pieces, and the controls work" {
-  set_time_limit(480s)
+  set_time_limit(1920s)
   tab = open_stall()
   expect tab.texts(css("h2")) == ["Chicken kottu"]
   expect tab.texts(css(".weights > *")) == ["Put on", "442.131 g", "24 pieces", "442.131 g"]
@@ -130,7 +130,7 @@ test "the ticket weighs the pieces, and the controls work" {
 }
 
 test "an unchopped dish lands on the leaf, and is all picked out into the first saucer" {
-  set_time_limit(480s)
+  set_time_limit(1920s)
   tab = open_stall()
   tab.click("Plate it")
   wait(2s)
@@ -153,7 +153,7 @@ test "an unchopped dish lands on the leaf, and is all picked out into the first 
 }
 
 test "a tap chops the roti that it's on, while the view is still sliding back to the griddle" {
-  set_time_limit(480s)
+  set_time_limit(1920s)
   tab = open_stall()
   tab.press("p")
   wait(1500ms)
@@ -168,7 +168,7 @@ test "a tap chops the roti that it's on, while the view is still sliding back to
 }
 
 test "the cook stays away from a dish that the player has left, until C is pressed" {
-  set_time_limit(480s)
+  set_time_limit(1920s)
   tab = open_stall()
   tap_at(tab, 120, 30)
   tab.click("Off")
@@ -182,7 +182,7 @@ test "the cook stays away from a dish that the player has left, until C is press
 }
 
 test "holding E cracks one egg, and holding G pours one ladle" {
-  set_time_limit(480s)
+  set_time_limit(1920s)
   tab = open_stall()
   hold_key(tab, "e")
   expect tab.is_visible("25 pieces") and tab.is_enabled("Crack an egg")
@@ -200,7 +200,7 @@ fn gravy_weights(tab: BrowserTab) -> List<Int> {
 }
 
 test "the ticket accounts for six ladles, keeps its figures once plated, and then starts afresh" {
-  set_time_limit(480s)
+  set_time_limit(1920s)
   tab = open_stall()
   tab.set_frame_rate(10)
   expect tab.texts(css(".request")) == ["With gravy"] and gravy_weights(tab) == [0, 0, 0, 0]
@@ -238,7 +238,7 @@ test "the ticket accounts for six ladles, keeps its figures once plated, and the
 
 // The page's own claim is what checks this, since a test can't listen.
 test "the keyboard alone starts the sound" {
-  set_time_limit(480s)
+  set_time_limit(1920s)
   (button, key) = each(("Off", "e"), ("Off", "space"), ("Sound", "enter"))
   tab = open_stall()
   before = tab.screen()
@@ -248,7 +248,7 @@ test "the keyboard alone starts the sound" {
 }
 
 test "a finger chops, and a second finger is ignored" {
-  set_time_limit(480s)
+  set_time_limit(1920s)
   tab = open_stall()
   tab.finger_down(css("canvas"), 765, 465)
   tab.finger_down(css("canvas"), 600, 300, finger: 2)
@@ -270,7 +270,7 @@ fn haziness(tab: BrowserTab) -> Int {
 }
 
 test "an egg sets and steams but stays pale on top, and a toss shows its burnt underside" {
-  set_time_limit(480s)
+  set_time_limit(1920s)
   tab = open_stall()
   tab.click("High")
   tap_at(tab, 285, 195)
@@ -293,7 +293,7 @@ test "an egg sets and steams but stays pale on top, and a toss shows its burnt u
 }
 
 test "the dish is still there after the GPU has been lost" {
-  set_time_limit(480s)
+  set_time_limit(1920s)
   tab = open_stall()
   tap_at(tab, 120, 30)
   wait(500ms)

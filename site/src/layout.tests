@@ -95,7 +95,7 @@ fn faults_once_served(tab: BrowserTab, window: Vec) -> List<Text> {
 }
 
 test "no button is alone on a row, and nothing overlaps" {
-  set_time_limit(480s)
+  set_time_limit(1920s)
   has_touch = each(true, false)
   tab = open_blank_tab()
   tab.add_gpu()

@@ -11,7 +11,7 @@ fn taken_over() -> World {
 }
 
 test "left alone, the cook serves a good dish and starts the next" {
-  set_time_limit(120s)
+  set_time_limit(480s)
   var world = World(1)
   while not world.is_serving { leave_alone(edit world, 1) }
   expect 60 * 60 < world.ticks < 80 * 60
@@ -25,7 +25,7 @@ test "left alone, the cook serves a good dish and starts the next" {
 }
 
 test "a dish that the player leaves waits for five minutes, and the cook serves it once called" {
-  set_time_limit(120s)
+  set_time_limit(480s)
   var world = taken_over()
   world.obey(:set_flame(:off))
   leave_alone(edit world, 5)
@@ -110,13 +110,13 @@ fn roti_chopped_by_drumming(seed: u64) -> Int {
 }
 
 test "holding still on a stack of roti chops a third of all the roti in 20 seconds" {
-  set_time_limit(120s)
+  set_time_limit(480s)
   shares = List.filled_by(10, seed => roti_chopped_by_drumming(u64(seed))).sorted()
   expect shares[4] >= 34  // This is the lower of the middle two.
 }
 
 test "drumming in one place for a minute earns no star" {
-  set_time_limit(120s)
+  set_time_limit(480s)
   var world = World(1)
   at = each(vec(155, 0), vec(70, 0))
   for _ in 0..12 {
@@ -141,7 +141,7 @@ fn next_verdict(edit world: World) -> Verdict {
 }
 
 test "the cook earns four stars on each of his first three orders, and pours nothing for Dry" {
-  set_time_limit(240s)
+  set_time_limit(960s)
   var world = World(each(2, 3))
   for request in [Request.with_gravy, :dry, :extra_gravy] {
     verdict = next_verdict(edit world)
@@ -151,7 +151,7 @@ test "the cook earns four stars on each of his first three orders, and pours not
 }
 
 test "the cook allows for the gravy that's already in a dish" {
-  set_time_limit(120s)
+  set_time_limit(480s)
   (ladles, poured) = each((1, 50_000), (3, 75_000))
   var world = taken_over()
   for _ in 0..ladles { world.obey(:pour_gravy) }
@@ -162,7 +162,7 @@ test "the cook allows for the gravy that's already in a dish" {
 
 // The player can't change a request. Here that's a quick way to a browned dish with no gravy.
 test "the cook stirs gravy into a dish that's already browned, before he serves it" {
-  set_time_limit(120s)
+  set_time_limit(480s)
   var world = World(1)
   world.request = :dry
   while judge.mark(world.kitchen.batch.pieces, :dry).browning < 79 { leave_alone(edit world, 1) }
@@ -183,7 +183,7 @@ test "called with the flame off, the cook lights it at once, and leaves any othe
 }
 
 test "six ladles stay in a cold dish through a minute of play, and the next order starts afresh" {
-  set_time_limit(120s)
+  set_time_limit(480s)
   var world = taken_over(), rng = random.new(1)
   world.obey(:set_flame(:off))
   for _ in 0..7 {

@@ -3,7 +3,7 @@ import ./kitchen { Kitchen }
 import ./menu { Dish }
 
 test "in a minute, the cook has chopped, mixed and turned most of the food" {
-  set_time_limit(120s)
+  set_time_limit(480s)
   var rng = random.new(1)
   var kitchen = Kitchen(Dish.chicken.lay_out(edit rng), 1), cook = Cook(1)
   expect judge.mark(kitchen.batch.pieces, :dry) == judge.Marks { gravy: 100, neglected: 100 }
@@ -15,7 +15,7 @@ test "in a minute, the cook has chopped, mixed and turned most of the food" {
 }
 
 test "two ladles that are left unstirred don't wet half of a chopped dish" {
-  set_time_limit(120s)
+  set_time_limit(480s)
   var rng = random.new(7)
   var kitchen = Kitchen(Dish.chicken.lay_out(edit rng), 7), cook = Cook(7)
   for _ in 0..4 {

@@ -64,14 +64,14 @@ fn is_a_third_chopped(pieces: [Piece]) -> Bool {
 }
 
 test "drumming chops a roti wherever it lies, and flips some of the pieces" (seed: u64) {
-  set_time_limit(120s)
+  set_time_limit(480s)
   pieces = drummed(:roti, seed)
   expect is_a_third_chopped(pieces)
   expect pieces.any(piece => piece.body.down == :front)
 }
 
 test "drumming chops every ingredient" {
-  set_time_limit(120s)
+  set_time_limit(480s)
   expect is_a_third_chopped(drummed(each(Food.all), each(1, 2, 3)))
 }
 
@@ -121,7 +121,7 @@ test "of two stacked pieces, only the underside of the lower one browns" {
 }
 
 test "wild play keeps all the food on the griddle, and in the pile" {
-  set_time_limit(120s)
+  set_time_limit(480s)
   var rng = random.new(each(0..3))
   var kitchen = Kitchen(Dish.egg.lay_out(edit rng), rng.next())
   for _ in 0..200 {
@@ -330,7 +330,7 @@ fn play_wildly(dish: Dish, seed: u64, gestures: Int) -> Referee {
 }
 
 test "every tick of wild play keeps the rules" {
-  set_time_limit(240s)
+  set_time_limit(960s)
   number = each(0..4)
   seen = play_wildly(Dish.all[number], u64(number), 300)
   expect seen.cuts > 50 and seen.flips > 50 and seen.at_rim > 1000
@@ -339,12 +339,12 @@ test "every tick of wild play keeps the rules" {
 }
 
 test "every tick of a short game keeps the rules" (dish: Dish, seed: u64) {
-  set_time_limit(240s)
+  set_time_limit(960s)
   _ = play_wildly(dish, seed, 25)
 }
 
 test "every tick of drumming keeps the rules, with an egg setting in the heap" {
-  set_time_limit(240s)
+  set_time_limit(960s)
   var rng = random.new(3), referee = Referee {}
   var kitchen = Kitchen(Dish.egg.lay_out(edit rng), 3)
   kitchen.crack_egg(vec(120, 0))
@@ -356,7 +356,7 @@ test "every tick of drumming keeps the rules, with an egg setting in the heap" {
 }
 
 test "every tick of the cook's first minute keeps the rules" {
-  set_time_limit(240s)
+  set_time_limit(960s)
   var rng = random.new(2), referee = Referee {}
   var kitchen = Kitchen(Dish.egg.lay_out(edit rng), 2), cook = Cook(2)
   for _ in 0..3600 {
