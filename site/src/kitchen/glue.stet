@@ -1,5 +1,5 @@
 // Egg sticks to whatever it touches while it sets, and holds on until it's chopped or torn away.
-import ../rules/batch { Batch, Cut }
+import ../rules/batch { Batch, Cut, renumbered }
 import ../rules/body { Body, Flight }
 import ../rules/gap { gap_between }
 import ../rules/piece { Edge, Piece, cooked_through }
@@ -71,6 +71,14 @@ pub fn Glue.tear(edit self, pieces: [Piece]) {
   claim identical(@bonds, (old @bonds).filter(bond => bond.can_reach(pieces)))
 
   @bonds.retain(bond => bond.can_reach(pieces))
+}
+
+// Lets go of a piece that was tasted. Every other bond holds the same two pieces as it did.
+pub fn Glue.remove(edit self, tasted: Size) {
+  @bonds.retain(bond => not bond.holds(tasted))
+  for edit bond in @bonds {
+    (bond.egg, bond.other) = (renumbered(bond.egg, tasted), renumbered(bond.other, tasted))
+  }
 }
 
 // A bond to a piece that was cut goes to the part on its own side of the edge, if it can reach

@@ -27,10 +27,12 @@ pub data Marks {
 // The most that fits in a mouthful, in square millimeters.
 const largest_bite = 650.0
 
+pub fn is_too_big(piece: Piece) -> Bool { piece.area() > largest_bite }
+
 pub fn fault_of(piece: Piece) -> Fault? {
   darker_face = max(piece.browning(:front), piece.browning(:back))
   if darker_face >= burnt { return :burnt }
-  if piece.area() > largest_bite { return :too_big }
+  if is_too_big(piece) { return :too_big }
   if darker_face < golden / 5 { return :pale }
   if piece.is_as_wet_as(30) { :soggy } else { none }
 }

@@ -12,6 +12,7 @@ import ./menu
 import ./pile { Pile }
 import ./plate { Plate }
 import ./request { Request }
+import ./spoon { Spoon }
 import ./strokes
 import ./wrist { Grip, Wrist }
 
@@ -21,6 +22,7 @@ pub type Kitchen {
   pub readonly pile: Pile,
   pub readonly glue: Glue,
   pub readonly ladle: Ladle,
+  pub readonly spoon: Spoon,
   pub readonly eggs_left: Size = 3,
   pub readonly motions: [Motion; 2],
   pub flame: Flame = :medium,
@@ -41,6 +43,7 @@ pub fn Kitchen.new(take batch: Batch, seed: u64) -> Kitchen {
     pile,
     glue: Glue(),
     ladle: Ladle(),
+    spoon: Spoon(),
     motions: [at_rest, at_rest.mirrored()],
     wrist: Wrist(),
     echo: Echo(at_rest),
@@ -63,6 +66,14 @@ pub fn Kitchen.crack_egg(edit self, at: Vec) {
 }
 
 pub fn Kitchen.pour_gravy(edit self) { @ladle.pour(edit @batch, @pile) }
+
+pub fn Kitchen.taste(edit self) {
+  if @spoon.tastes_left() == 0 { return }
+  index = spoon.choose(@batch.pieces, @pile.order) else return
+  @spoon.lift(@batch.taste(index))
+  @pile.remove(index)
+  @glue.remove(index)
+}
 
 // Empties the griddle onto a plate, and leaves the puddles behind.
 pub fn Kitchen.serve(edit self, request: Request) -> Plate {

@@ -1,5 +1,5 @@
 // Which pieces lie on which. Only those at the bottom touch the steel, and a tall heap slumps.
-import ../rules/batch { Batch, Cut }
+import ../rules/batch { Batch, Cut, renumbered }
 import ../rules/griddle { half_depth, half_width }
 import ../rules/piece { Piece }
 import ../rules/plane { Vec, ease, vec }
@@ -42,6 +42,14 @@ pub fn Pile.divide(edit self, cut: Cut) {
 
   place = @order.find(cut.first) else panic("a piece is missing from the pile")
   @order.insert(place + 1, cut.second)
+}
+
+// Forgets a piece that was tasted. What lies on what is found again when the pile next settles.
+pub fn Pile.remove(edit self, tasted: Size) {
+  place = @order.find(tasted) else panic("a piece is missing from the pile")
+  _ = @order.remove(place)
+  @order = @order.map(index => renumbered(index, tasted))
+  @contacts.clear()
 }
 
 // Lays the pieces down again from the bottom up, to find what each one rests on.

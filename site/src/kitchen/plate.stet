@@ -22,10 +22,11 @@ const picking_seconds = 1.6
 pub fn saucer_at(fault: Fault) -> Vec { serving_place + vec(215, F64(Int(fault)) * 113.0 - 172.0) }
 
 // `served` is the weight that stays on the plate, and `picked` has the weight for each fault.
-pub data Verdict { marks: Marks, served: Int, picked: [Int; 4], gravy: Tally }
+// What was `tasted` never got there.
+pub data Verdict { marks: Marks, served: Int, picked: [Int; 4], tasted: Int, gravy: Tally }
 
 pub spec fn Verdict.total(self) -> Int {
-  @served + @picked[0] + @picked[1] + @picked[2] + @picked[3]
+  @served + @picked[0] + @picked[1] + @picked[2] + @picked[3] + @tasted
 }
 
 pub fn verdict_on(batch: Batch, request: Request) -> Verdict {
@@ -44,7 +45,7 @@ pub fn verdict_on(batch: Batch, request: Request) -> Verdict {
     }
   }
 
-  Verdict { marks: judge.mark(batch.pieces, request), served, picked, gravy: batch.tally() }
+  Verdict { marks: judge.mark(batch.pieces, request), served, picked, tasted: batch.tasted, gravy: batch.tally() }
 }
 
 // A trip through the air, which begins this many seconds after the dish is served.

@@ -8,16 +8,19 @@ import ./puddles { Cell, Puddles, cell_at }
 import ./trickle { trickle }
 
 // `weight` is that of all the food that has been put on the griddle, and the pieces always add up
-// to it. `poured` is that of all the gravy, of which `boiled_off` has gone.
+// to it with what was `tasted`. `poured` is that of all the gravy, of which `boiled_off` has gone,
+// and `tasted_gravy` was in the pieces that were tasted.
 pub type Batch {
   pub readonly pieces: List<Piece>,
   pub readonly weight: Int,
+  pub readonly tasted: Size = 0,
   pub readonly puddles: Puddles,
   pub readonly poured: Size = 0,
   pub readonly boiled_off: Size = 0,
+  pub readonly tasted_gravy: Size = 0,
 }
-  claim @pieces.sum(piece => piece.weight) == @weight
-  claim @pieces.sum(piece => piece.gravy) + @puddles.weight + @boiled_off == @poured
+  claim @pieces.sum(piece => piece.weight) + @tasted == @weight
+  claim @pieces.sum(piece => piece.gravy) + @tasted_gravy + @puddles.weight + @boiled_off == @poured
 
 // The indexes of the two parts of a piece that was cut. `first` is the one that it had when whole.
 pub data Cut { first: Size, second: Size }
@@ -34,7 +37,34 @@ pub fn Batch.add(edit self, take piece: Piece) {
   @pieces.push(piece)
 }
 
-// Brings a blade down. No piece ever changes its index, so other modules can keep those.
+// Takes a piece away to be eaten, with the gravy that it holds. Each later piece moves down by one
+// index. Nothing else changes an index, so other modules can keep those.
+pub fn Batch.taste(edit self, index: Size) -> Piece {
+  require index < @pieces.size
+  claim identical(result, (old @pieces)[index]) and @has_lost_only(index, old self)
+
+  piece = @pieces.remove(index)
+  @tasted += piece.weight
+  @tasted_gravy += piece.gravy
+  piece
+}
+
+// Whether this one piece of `before` has been tasted, whole, and all else is exactly as it was.
+pub spec fn Batch.has_lost_only(self, index: Int, before: Batch) -> Bool {
+  0 <= index < before.pieces.size and identical(self, Batch {
+    ..before,
+    pieces: before.pieces[..index] + before.pieces[index + 1..],
+    tasted: before.tasted + before.pieces[index].weight,
+    tasted_gravy: before.tasted_gravy + before.pieces[index].gravy,
+  })
+}
+
+// The index that a piece has once another has been tasted.
+pub fn renumbered(index: Size, tasted: Size) -> Size {
+  if index > tasted { index - 1 } else { index }
+}
+
+// Brings a blade down.
 pub fn Batch.chop(edit self, edge: Edge) -> List<Cut> {
   claim @weight == old @weight
   claim @pieces.size == old @pieces.size + result.size
@@ -190,7 +220,7 @@ pub fn Batch.set_down(edit self, index: Int, is_on_others: Bool) {
 
 // ## Gravy
 
-// Where the gravy that was poured has gone, in milligrams.
+// Where the gravy that was poured has gone, in milligrams. `in_food` includes tasted food.
 pub data Tally { poured: Int, in_food: Int, on_steel: Int, boiled_off: Int }
 
 pub fn Batch.tally(self) -> Tally {
@@ -198,7 +228,7 @@ pub fn Batch.tally(self) -> Tally {
 
   Tally {
     poured: @poured,
-    in_food: @pieces.sum(piece => piece.gravy),
+    in_food: @pieces.sum(piece => piece.gravy) + @tasted_gravy,
     on_steel: @puddles.weight,
     boiled_off: @boiled_off,
   }
@@ -319,4 +349,5 @@ pub fn Batch.boil(edit self, flame: Flame, tick: Size) {
 // Lifts the food off. The puddles stay, and the tally starts again from them.
 pub fn Batch.clear_food(edit self) {
   (@pieces, @weight, @poured, @boiled_off) = ([], 0, @puddles.weight, 0)
+  (@tasted, @tasted_gravy) = (0, 0)
 }

@@ -24,6 +24,11 @@ pub fn square_at(food: Food, width: F64, x: F64, y: F64) -> Piece {
   square(food, width, Body { at: vec(x, y) })
 }
 
+// Raw roti that's 25 mm wide, and as long as this weight makes it.
+pub fn roti_at(milligrams: Int, x: F64, y: F64) -> Piece {
+  rectangle(:roti, vec(F64(milligrams) / 100.0, 25), Body { at: vec(x, y) })
+}
+
 // An edge that runs toward the cook, 200 mm long.
 pub fn edge_at(x: F64) -> Edge { Edge { from: vec(x, -100), to: vec(x, 100) } }
 
