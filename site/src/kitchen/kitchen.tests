@@ -299,6 +299,12 @@ fn refereed_step(edit kitchen: Kitchen, edit referee: Referee, grip: Grip) {
   referee.watch_clumps(after, kitchen.glue.bonds)
 }
 
+fn refereed_taste(edit kitchen: Kitchen, edit referee: Referee) {
+  before = kitchen
+  kitchen.taste()
+  referee.watch_taste(before, kitchen)
+}
+
 test "both scrapers may chop one heap in the same tick" {
   var kitchen = kitchen_with([]), referee = Referee {}
   for tick in 0..15 {
@@ -322,6 +328,7 @@ fn play_wildly(dish: Dish, seed: u64, gestures: Int) -> Referee {
     if rng.chance(0.1) { kitchen.flame = Flame.all[rng.below(4)] }
     if rng.chance(0.02) { kitchen.crack_egg(at) }
     if gesture % 40 == 15 { kitchen.pour_gravy() }
+    if gesture % 50 == 20 { refereed_taste(edit kitchen, edit referee) }
     grip = Grip { at, is_pressed: rng.chance(0.6) }
     for _ in 0..rng.between(1, 12) { refereed_step(edit kitchen, edit referee, grip) }
   }
@@ -336,6 +343,7 @@ test "every tick of wild play keeps the rules" {
   expect seen.cuts > 50 and seen.flips > 50 and seen.at_rim > 1000
   expect seen.browned > 1000 and seen.shielded > 1000 and seen.puddled > 100
   expect seen.wet_cuts > 20 and seen.soaked > 100 and seen.dried > 50 and seen.shared > 1000
+  expect seen.tasted == 3
 }
 
 test "every tick of a short game keeps the rules" (dish: Dish, seed: u64) {
@@ -359,11 +367,17 @@ test "every tick of the cook's first minute keeps the rules" {
   set_time_limit(960s)
   var rng = random.new(2), referee = Referee {}
   var kitchen = Kitchen(Dish.egg.lay_out(edit rng), 2), cook = Cook(2)
-  for _ in 0..3600 {
+  for tick in 0..3600 {
     refereed_step(edit kitchen, edit referee, cook.step(kitchen.batch.pieces))
+
+    // A dish has only three tastes, so these are taken from copies of it.
+    if tick % 30 == 0 {
+      var sample = copy kitchen
+      for _ in 0..4 { refereed_taste(edit sample, edit referee) }
+    }
   }
 
   expect referee.cuts > 500 and referee.flips > 500 and not kitchen.glue.bonds.is_empty()
   expect referee.stuck > 50 and referee.carried > 1000 and referee.severed > 10
-  expect referee.torn > 10
+  expect referee.torn > 10 and referee.tasted > 200 and referee.tasted_glued > 10
 }

@@ -7,6 +7,7 @@ import ../rules/piece { Piece, charcoal, cooked_through }
 import ../rules/plane { Vec, vec }
 import ./blade { Motion, Pose, half_length }
 import ./glue { Bond }
+import ./kitchen { Kitchen }
 import ./polygons { area_of, clip, contains, distance_between }
 
 // Outlines are rounded to 0.01 mm, so a case that's this close may go either way.
@@ -30,6 +31,8 @@ pub data Referee {
   soaked: Int = 0,
   dried: Int = 0,
   shared: Int = 0,
+  tasted: Int = 0,
+  tasted_glued: Int = 0,
 }
 
 // ## A stroke
@@ -201,7 +204,7 @@ fn gravy_under(piece: Piece, puddles: [Size]) -> Int {
 // `before` is as the strokes left it. Gravy spreads before it's soaked up, so a piece may find some
 // that wasn't under it a tick ago, and may take the last of it.
 pub fn Referee.watch_gravy(edit self, before: Batch, after: Batch, order: [Size], flame: Flame) {
-  in_food = after.pieces.sum(piece => piece.gravy)
+  in_food = after.pieces.sum(piece => piece.gravy) + before.tasted_gravy
   expect after.poured == before.poured
   expect after.poured == in_food + after.puddles.cells.sum() + after.boiled_off
   expect after.boiled_off == before.boiled_off
@@ -236,6 +239,40 @@ fn is_beside_gravy(piece: Piece, puddles: [Size]) -> Bool {
   }
 
   false
+}
+
+// ## A taste
+
+// It knows a piece by what it is and where it lies, since a taste changes the indexes.
+pub fn Referee.watch_taste(edit self, before: Kitchen, after: Kitchen) {
+  from_the_top = in_pile(before).reversed()
+  bites = from_the_top.filter(
+    piece => piece.weight <= 650 * piece.food.thickness and piece.body.support is not :air(_)
+  )
+  if bites.is_empty() or before.spoon.eaten.size == 3 {
+    expect after.batch == before.batch and in_pile(after) == in_pile(before)
+    expect glued(after) == glued(before) and after.spoon.eaten.size == before.spoon.eaten.size
+    return
+  }
+
+  bite = bites.sorted_by(piece => piece.body.at.length())[0]
+  expect in_pile(after) == in_pile(before).filter(piece => piece != bite)
+  expect after.batch.pieces == before.batch.pieces.filter(piece => piece != bite)
+  expect glued(after) == glued(before).filter(((egg, other, _)) => egg != bite and other != bite)
+  expect after.batch.tasted == before.batch.tasted + bite.weight
+  expect after.batch.weight == after.batch.tasted + after.batch.pieces.sum(piece => piece.weight)
+  expect after.batch.tally() == before.batch.tally()
+  @tasted += 1
+  if after.glue.bonds.size < before.glue.bonds.size { @tasted_glued += 1 }
+}
+
+fn in_pile(kitchen: Kitchen) -> List<Piece> {
+  kitchen.pile.order.map(index => kitchen.batch.pieces[index])
+}
+
+fn glued(kitchen: Kitchen) -> List<(Piece, Piece, F64)> {
+  pieces = kitchen.batch.pieces
+  kitchen.glue.bonds.map(bond => (pieces[bond.egg], pieces[bond.other], bond.length))
 }
 
 // ## The glue
