@@ -11,7 +11,14 @@ import ./kitchen/wrist { Grip, resting_place }
 import ./rules/griddle { Flame }
 import ./rules/plane { Vec, ease, tick_seconds, ticks_per_second, vec }
 
-pub type Command = crack_egg | pour_gravy | set_flame(Flame) | serve | next_order | call_cook
+pub type Command =
+  | crack_egg
+  | pour_gravy
+  | taste
+  | set_flame(Flame)
+  | serve
+  | next_order
+  | call_cook
 
 // `cook` is none while the player has the scrapers. `plate` is the last dish that was served, and
 // `pan` goes from 0.0 to 1.0 as the view moves to it.
@@ -121,8 +128,8 @@ pub fn World.obey(edit self, command: Command) {
   claim (@cook is not none)
     == (old @cook is not none or (command is :call_cook and not old @is_serving))
 
-  // A dish that's cooking loses nothing until it's served.
-  claim if not old @is_serving and command is not :serve {
+  // A dish that's cooking loses nothing until it's served, except to a taste.
+  claim if not old @is_serving and command is not :serve and command is not :taste {
     @kitchen.batch.pieces.size >= old @kitchen.batch.pieces.size
       and every index, piece in old @kitchen.batch.pieces {
         if command is :pour_gravy {
@@ -155,6 +162,7 @@ pub fn World.obey(edit self, command: Command) {
   match command {
     :crack_egg => @kitchen.crack_egg(vec(@rng.float() - 0.5, @rng.float() - 0.5) * 110.0)
     :pour_gravy => @kitchen.pour_gravy()
+    :taste => @kitchen.taste(@request)
     :set_flame(flame) => @kitchen.flame = flame
     :serve => (@plate, @is_serving) = (@kitchen.serve(@request), true)
     :next_order => @take_order()

@@ -216,3 +216,49 @@ test "nothing is poured once the dish is plated" {
   for command in [Command.serve, :pour_gravy] { world.obey(command) }
   expect world.kitchen.batch.poured == 0 and world.kitchen.ladle.servings_left == 6
 }
+
+// ## Tasting
+
+test "the cook never tastes, and his first three orders end as they did before there was tasting" {
+  set_time_limit(960s)
+  var world = World(2)
+  for figures in [(4320, 86, 460_087), (9480, 86, 422_183), (14_520, 85, 434_191)] {
+    verdict = next_verdict(edit world)
+    expect (world.ticks, verdict.marks.overall(), verdict.served) == figures
+    expect verdict.tasted == 0 and world.kitchen.spoon.tastes_left() == 3
+  }
+}
+
+test "the cook carries on through three tastes of his Dry order, and the next has three more" {
+  set_time_limit(960s)
+  var world = World(1)
+  _ = next_verdict(edit world)
+  while world.is_serving { world.step(Grip { at: resting_place }) }
+  leave_alone(edit world, 40)
+  for tastes_left in [2, 1, 0, 0] {
+    (had_one, count) = (world.kitchen.spoon.tastes_left() > 0, world.kitchen.batch.pieces.size)
+    world.obey(:taste)
+    expect world.kitchen.spoon.tastes_left() == tastes_left and world.cook is not none
+    expect world.kitchen.batch.pieces.size == if had_one { count - 1 } else { count }
+    leave_alone(edit world, 1)
+  }
+
+  (put_on, eaten) = (world.kitchen.batch.weight, judge.weight_of(world.kitchen.spoon.eaten))
+  verdict = next_verdict(edit world)
+  expect world.request == :dry and verdict.marks.stars() >= 4 and verdict.tasted == eaten
+  expect verdict.served + verdict.picked.sum() + verdict.tasted == put_on
+
+  while world.is_serving { world.step(Grip { at: resting_place }) }
+  expect world.kitchen.batch.tasted == 0 and world.kitchen.spoon.tastes_left() == 3
+}
+
+test "a taste does nothing once the dish is plated" {
+  var world = World(1)
+  leave_alone(edit world, 10)
+  for command in [Command.taste, :serve] { world.obey(command) }
+  (spoon, verdict) = (world.kitchen.spoon, world.plate?.verdict)
+  world.obey(:taste)
+  expect spoon.tastes_left() == 2
+    and world.kitchen.spoon == spoon
+    and world.plate?.verdict == verdict
+}

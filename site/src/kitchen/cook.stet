@@ -100,11 +100,13 @@ fn sweep(from: Vec, to: Vec) -> List<Gesture> {
 // What the cook can still do about the gravy.
 pub type GravyJob = pour | stir | nothing
 
-// `mark` is the dish's mark for gravy. He counts what's on the steel, since it will soak in.
+// `mark` is the dish's mark for gravy. He counts what's on the steel, since it will soak in,
+// and leaves out what was tasted.
 pub fn gravy_job(kitchen: Kitchen, request: Request, mark: Mark) -> GravyJob {
   claim request != :dry or result != :pour
 
-  (held, food) = (kitchen.batch.poured - kitchen.batch.boiled_off, kitchen.batch.weight)
+  batch = kitchen.batch
+  (held, food) = (batch.poured - batch.boiled_off - batch.tasted_gravy, batch.weight - batch.tasted)
 
   // He pours if a ladle would bring the dish nearer to the middle of the request's range.
   is_short = (held + ladleful / 2) * 200 < food * (request.from + request.under)

@@ -1,5 +1,6 @@
+import ../rules/samples { roti_at, square_at, wetted }
 import ./judge
-import ./kitchen { Kitchen }
+import ./kitchen { Kitchen, kitchen_with }
 import ./menu { Dish }
 
 test "in a minute, the cook has chopped, mixed and turned most of the food" {
@@ -25,4 +26,14 @@ test "two ladles that are left unstirred don't wet half of a chopped dish" {
     for _ in 0..600 { left.step(Grip { at: resting_place }) }
     expect judge.mark(left.batch.pieces, :with_gravy).gravy < 50
   }
+}
+
+// For With gravy, a first ladle is worth pouring on more than 125 g of dry food. These slabs weigh
+// 122.5 g and 129.6 g.
+test "the cook pours for what a taste has left, without the piece or its gravy" {
+  (width, gravy, before, after) = each((175.0, 0, true, false), (180.0, 1000, false, true))
+  var kitchen = kitchen_with([square_at(:roti, width, 0, 0), wetted(roti_at(2600, 0, 0), gravy)])
+  expect (gravy_job(kitchen, :with_gravy, 0) == :pour) == before
+  kitchen.taste(:with_gravy)
+  expect (gravy_job(kitchen, :with_gravy, 0) == :pour) == after
 }

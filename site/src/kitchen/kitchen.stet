@@ -7,6 +7,7 @@ import ../rules/plane { Vec }
 import ./blade { Motion, Pose }
 import ./echo { Echo }
 import ./glue { Glue }
+import ./judge
 import ./ladle { Ladle }
 import ./menu
 import ./pile { Pile }
@@ -67,12 +68,17 @@ pub fn Kitchen.crack_egg(edit self, at: Vec) {
 
 pub fn Kitchen.pour_gravy(edit self) { @ladle.pour(edit @batch, @pile) }
 
-pub fn Kitchen.taste(edit self) {
+pub fn Kitchen.taste(edit self, request: Request) {
   if @spoon.tastes_left() == 0 { return }
-  index = spoon.choose(@batch.pieces, @pile.order) else return
+  index = spoon.choose(@batch.pieces, @pile.order) else {
+    @spoon.tell(:nothing_to_taste)
+    return
+  }
+
   @spoon.lift(@batch.taste(index))
   @pile.remove(index)
   @glue.remove(index)
+  @spoon.tell(:marked(judge.mark(@batch.pieces, request)))
 }
 
 // Empties the griddle onto a plate, and leaves the puddles behind.
@@ -172,6 +178,7 @@ pub fn Kitchen.step(edit self, grip: Grip) {
   @glue.stick(@batch.pieces, @pile.contacts)
   @batch.cook(@flame)
   @ladle.step()
+  @spoon.step()
   @ticks += 1
 }
 

@@ -9,7 +9,6 @@ import ./blade { Stroke }
 import ./cook { Cook }
 import ./menu { Dish }
 import ./referee { Referee, check_layers }
-import ./judge
 
 pub fn kitchen_with(pieces: [Piece]) -> Kitchen {
   var batch = Batch()
@@ -301,7 +300,7 @@ fn refereed_step(edit kitchen: Kitchen, edit referee: Referee, grip: Grip) {
 
 fn refereed_taste(edit kitchen: Kitchen, edit referee: Referee) {
   before = kitchen
-  kitchen.taste()
+  kitchen.taste(:dry)
   referee.watch_taste(before, kitchen)
 }
 

@@ -1,10 +1,20 @@
-// The tasting spoon: which piece it takes, and what it has taken from this dish.
+// The tasting spoon: which piece it takes, what it has taken from this dish, and what it tells.
 import ../rules/piece { Piece }
-import ./judge { is_too_big }
+import ../rules/plane { ticks_per_second }
+import ./judge { Marks, is_too_big }
 
 const tastes = 3
+const telling_ticks = 4 * ticks_per_second
 
-pub type Spoon { pub readonly eaten: List<Piece> = [] }
+// The marks of what a taste left behind, or else that no piece would do.
+pub type Finding = marked(Marks) | nothing_to_taste
+
+// `finding` is the last taste's, for `ticks_left` more ticks.
+pub type Spoon {
+  pub readonly eaten: List<Piece> = [],
+  pub readonly finding: Finding? = none,
+  ticks_left: Size = 0,
+}
   claim @eaten.size <= tastes
 
 pub fn Spoon.new() -> Spoon { Spoon {} }
@@ -32,4 +42,11 @@ pub fn Spoon.lift(edit self, take piece: Piece) {
   require @tastes_left() > 0
 
   @eaten.push(piece)
+}
+
+pub fn Spoon.tell(edit self, finding: Finding) { (@finding, @ticks_left) = (finding, telling_ticks) }
+
+pub fn Spoon.step(edit self) {
+  if @ticks_left > 0 { @ticks_left -= 1 }
+  if @ticks_left == 0 { @finding = none }
 }

@@ -4,7 +4,9 @@ import ../rules/body { Body, Flight }
 import ../rules/piece { Piece }
 import ../rules/plane { vec }
 import ../rules/samples { fried, rectangle, roti_at, square_at, wetted }
+import ./judge
 import ./kitchen { Kitchen, hold, kitchen_with }
+import ./request { Request }
 import ./wrist { Grip, resting_place }
 
 fn leave(edit kitchen: Kitchen, ticks: Int) {
@@ -16,7 +18,7 @@ fn weights_in(kitchen: Kitchen) -> List<Int> { kitchen.batch.pieces.map(piece =>
 // The weight that one taste takes from these pieces, which are in the order of the pile.
 fn taste_of(pieces: [Piece]) -> Int {
   var kitchen = kitchen_with(pieces)
-  kitchen.taste()
+  kitchen.taste(:dry)
   kitchen.batch.tasted
 }
 
@@ -29,7 +31,7 @@ test "tastes take the nearest pieces that aren't too big, and one that finds non
   var kitchen = kitchen_with([roti_at(4000, 0, 0), roti_at(2600, 40, 0), roti_at(1000, 0, -80)])
   kitchen.flame = :off
   for (left, tasted, tastes_left) in [(5000, 2600, 2), (4000, 3600, 1), (4000, 3600, 1)] {
-    kitchen.taste()
+    kitchen.taste(:dry)
     leave(edit kitchen, 60)
     expect (kitchen.batch.weight, weights_in(kitchen).sum()) == (7600, left)
     expect (kitchen.batch.tasted, kitchen.spoon.tastes_left()) == (tasted, tastes_left)
@@ -45,7 +47,7 @@ test "a taste passes over a piece in the air, and takes the upper of two at one 
     kitchen_with([thrown(roti_at(1000, 0, 0)), roti_at(2000, 60, 0), roti_at(1500, 60, 0)])
   leave(edit kitchen, 1)
   before = kitchen.batch.pieces
-  kitchen.taste()
+  kitchen.taste(:dry)
   expect kitchen.batch.tasted == 1500 and kitchen.batch.pieces == before[..2]
 
   leave(edit kitchen, 10)
@@ -56,7 +58,7 @@ test "a taste passes over a piece in the air, and takes the upper of two at one 
 test "a tie goes by the pile, and not by which piece came first" {
   var kitchen = kitchen_with([thrown(roti_at(1000, 36, 48)), roti_at(2000, -60, 0)])
   leave(edit kitchen, 60)
-  kitchen.taste()
+  kitchen.taste(:dry)
   expect weights_in(kitchen) == [2000]
 }
 
@@ -71,14 +73,14 @@ test "only size rules out a piece that's lying down, whatever other fault it has
 
 test "there are three tastes" {
   var kitchen = kitchen_with(List.filled_by(5, k => roti_at(1000 + k * 100, F64(k) * 30.0, 0)))
-  for _ in 0..5 { kitchen.taste() }
+  for _ in 0..5 { kitchen.taste(:dry) }
   expect weights_in(kitchen) == [1300, 1400] and kitchen.spoon.tastes_left() == 0
 }
 
 test "a piece that lay on the tasted one comes down onto the steel, and browns" {
   var kitchen = kitchen_with([roti_at(2000, 0, 0), roti_at(1500, 1, 0)])
   leave(edit kitchen, 10)
-  kitchen.taste()
+  kitchen.taste(:dry)
   expect kitchen.batch.pieces.map(piece => (piece.weight, piece.browning(:back))) == [(1500, 0)]
   leave(edit kitchen, 10)
   expect kitchen.batch.pieces[0].browning(:back) == 1000
@@ -90,7 +92,7 @@ test "a tasted piece comes out of its clump alone, and the other bonds hold" {
   ])
   leave(edit kitchen, 700)
   expect kitchen.glue.bonds.size == 2
-  kitchen.taste()
+  kitchen.taste(:dry)
   leave(edit kitchen, 1)
   expect weights_in(kitchen) == [588, 18_000]
   expect kitchen.glue.bonds.map(bond => (bond.egg, bond.other)) == [(1, 0)]
@@ -99,11 +101,51 @@ test "a tasted piece comes out of its clump alone, and the other bonds hold" {
 test "a tasted piece's gravy is eaten with it, and still counts as in the food" {
   var kitchen = kitchen_with([wetted(roti_at(2000, 0, 0), 700), wetted(roti_at(1000, 50, 0), 100)])
   kitchen.flame = :off
-  kitchen.taste()
+  kitchen.taste(:dry)
   leave(edit kitchen, 60)
   expect kitchen.batch.pieces.map(piece => piece.gravy) == [100]
 
   verdict = kitchen.serve(:with_gravy).verdict
   expect verdict.gravy == Tally { poured: 800, in_food: 800, on_steel: 0, boiled_off: 0 }
   expect verdict.tasted == 2000 and verdict.marks.gravy == 100
+}
+
+// ## What it tells
+
+test "a taste has the marks that plating would give just after it, however the dish cooks on" {
+  request = each(Request.all)
+  var kitchen = kitchen_with([
+    wetted(roti_at(2000, 0, 0), 900), fried(roti_at(1000, 50, 0), 10, 10), roti_at(3000, -50, 0),
+  ])
+  before = judge.mark(kitchen.batch.pieces, request)
+  kitchen.taste(request)
+  var plated = copy kitchen
+  marks = plated.serve(request).verdict.marks
+
+  leave(edit kitchen, 239)
+  expect kitchen.spoon.finding == :marked(marks)
+  expect marks != before and marks != judge.mark(kitchen.batch.pieces, request)
+  leave(edit kitchen, 1)
+  expect kitchen.spoon.finding is none
+}
+
+test "another taste starts the four seconds again, even if it finds nothing" {
+  var kitchen = kitchen_with([roti_at(1000, 0, 0), roti_at(4000, 50, 0)])
+  kitchen.taste(:dry)
+  leave(edit kitchen, 180)
+  kitchen.taste(:dry)
+  leave(edit kitchen, 239)
+  expect kitchen.spoon.finding == :nothing_to_taste
+  leave(edit kitchen, 1)
+  expect kitchen.spoon.finding is none
+}
+
+test "asking for a fourth taste neither replaces the third's words nor prolongs them" {
+  var kitchen = kitchen_with(List.filled_by(3, k => roti_at(1000, F64(k) * 30.0, 0)))
+  for _ in 0..3 { kitchen.taste(:dry) }
+  leave(edit kitchen, 239)
+  kitchen.taste(:dry)
+  expect kitchen.spoon.finding is some(:marked(_))
+  leave(edit kitchen, 1)
+  expect kitchen.spoon.finding is none
 }
