@@ -18,7 +18,7 @@ h1 { margin: 0; font: italic 700 max(20px, 20 * var(--mm)) / 1.2 var(--serif); c
 .hint { width: fit-content; margin: 0 auto; font-size: max(13px, 10.5 * var(--mm)); line-height: 1.35; }
 
 /* The controls shrink to stay on one row. */
-footer { inset: auto 0.5rem calc(10 * var(--mm)); font-size: min(14px, 100vw / 51); }
+footer { inset: auto 0.5rem calc(10 * var(--mm)); font-size: min(14px, 100vw / 55); }
 footer, .actions { display: flex; gap: 0.5em; justify-content: center; }
 footer > :not(.actions), .actions > * { pointer-events: auto; box-shadow: 0 2px 8px #0008; }
 footer button { font-size: inherit; padding-inline: 0.7em; white-space: nowrap; }
@@ -56,7 +56,7 @@ footer button { font-size: inherit; padding-inline: 0.7em; white-space: nowrap; 
 .saucers li { position: absolute; margin: 0; translate: -50% -15%; padding: 0.1em 0.6em; border-radius: 1em; white-space: nowrap; font-size: max(8px, 9.5 * var(--mm)); background: #1c130cdd; }
 @keyframes appear { from { opacity: 0; } }
 
-@media (max-width: 830px) {
+@media (max-width: 840px) {
   .actions svg { display: none; }
 }
 
@@ -95,6 +95,7 @@ footer button { font-size: inherit; padding-inline: 0.7em; white-space: nowrap; 
 
 /* On an upright phone, the flame and the sound have one row, and the other controls another. */
 @media (max-aspect-ratio: 7 / 10) and (max-width: 680px) {
-  footer { flex-wrap: wrap; font-size: min(14px, 100vw / 28); }
-  .actions { order: 1; width: 100%; }
+  footer { flex-wrap: wrap; font-size: min(14px, 100vw / 29); }
+  .actions { order: 1; width: 100%; gap: 0.3em; }
+  .actions button { padding-inline: 0.4em; }
 }

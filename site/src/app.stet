@@ -98,7 +98,9 @@ fn tick(edit world: World) {
   world.step(pointer.grip_for_tick(world.focus()))
   sound.play(world.kitchen, world.ticks)
 
-  has_news = not asked.is_empty() or @report?.has_cook != (world.cook is not none)
+  has_news = not asked.is_empty()
+    or @report?.has_cook != (world.cook is not none)
+    or @report?.finding != world.kitchen.spoon.finding
   if has_news or world.ticks % ticks_between_reports == 0 { @report = status_of(world) }
 }
 

@@ -101,7 +101,8 @@ test "the ticket weighs the pieces, and the controls work" {
   set_time_limit(1920s)
   tab = open_stall()
   expect tab.texts(css("h2")) == ["Chicken kottu"]
-  expect tab.texts(css(".weights > *")) == ["Put on", "442.131 g", "24 pieces", "442.131 g"]
+  expect tab.texts(css(".weights > *"))
+    == ["Put on", "442.131 g", "24 pieces", "442.131 g", "Tasted", "0.000 g"]
   expect tab.has_text(css(".hint"), "The cook is at work.") and tab.is_disabled("Call the cook")
 
   tab.click("Off")
@@ -110,7 +111,8 @@ test "the ticket weighs the pieces, and the controls work" {
   expect tab.has_text(css(".hint"), "Tap to chop")
     and tab.attribute("Off", "aria-pressed") == "true"
   expect tab.texts(css(".meter b")) == ["0", "0", "0", "0"]
-  expect tab.texts(css(".weights > *")) == ["Put on", "442.131 g", "26 pieces", "442.131 g"]
+  expect tab.texts(css(".weights > *"))
+    == ["Put on", "442.131 g", "26 pieces", "442.131 g", "Tasted", "0.000 g"]
 
   tab.click("High")
   tab.click("Crack an egg")
@@ -119,7 +121,8 @@ test "the ticket weighs the pieces, and the controls work" {
   expect tab.is_disabled("Crack an egg")
   expect tab.texts(css(".meter > span, .meter b"))
     == ["Even size", "0", "Mixing", "0", "Browning", "7", "Gravy", "0"]
-  expect tab.texts(css(".weights > *")) == ["Put on", "511.557 g", "29 pieces", "511.557 g"]
+  expect tab.texts(css(".weights > *"))
+    == ["Put on", "511.557 g", "29 pieces", "511.557 g", "Tasted", "0.000 g"]
 
   tab.click("Sound")
   expect tab.attribute("Sound", "aria-pressed") == "false"
@@ -143,7 +146,8 @@ test "an unchopped dish lands on the leaf, and is all picked out into the first 
   expect hue_at(tab, 215, -172) == :red  // A tomato is on top.
   expect tab.texts(css(".saucers li"))
     == ["Too big: 442.131 g", "Never browned: 0.000 g", "Burnt: 0.000 g", "Soggy: 0.000 g"]
-  expect tab.texts(css(".weights > *")) == ["Served", "0.000 g", "Picked out", "442.131 g"]
+  expect tab.texts(css(".weights > *"))
+    == ["Served", "0.000 g", "Picked out", "442.131 g", "Tasted", "0.000 g"]
   expect tab.texts(css(".verdict > *")) == ["☆☆☆☆☆", "0 out of 100"]
   expect tab.is_visible("“Some of this needs a knife and fork.”")
 
@@ -194,7 +198,11 @@ test "holding E cracks one egg, and holding G pours one ladle" {
 fn gravy_weights(tab: BrowserTab) -> List<Int> {
   expect tab.texts(css(".gravy dt"))
     == ["Gravy poured", "In the food", "On the steel", "Boiled off"]
-  tab.texts(css(".gravy dd")).map(
+  milligrams_in(tab, ".gravy dd")
+}
+
+fn milligrams_in(tab: BrowserTab, selector: Str) -> List<Int> {
+  tab.texts(css(selector)).map(
     text => text.replace(".", "").replace(" g", "").to_int() else panic("{text} isn't a weight")
   )
 }
@@ -214,7 +222,7 @@ test "the ticket accounts for six ladles, keeps its figures once plated, and the
   [poured, in_food, on_steel, boiled_off] = gravy_weights(tab) else panic("a weight is missing")
   expect (poured, in_food + on_steel, boiled_off) == (150_000, 150_000, 0) and in_food > 0
   expect tab.is_disabled("Pour gravy")
-    and tab.texts(css(".weights dd")) == ["442.131 g", "442.131 g"]
+    and tab.texts(css(".weights dd")) == ["442.131 g", "442.131 g", "0.000 g"]
 
   // The puddles go on boiling after the food has left them.
   tab.click("High")
@@ -225,7 +233,8 @@ test "the ticket accounts for six ladles, keeps its figures once plated, and the
   expect plated[0] == 150_000 and plated[1..].sum() == 150_000 and plated.all(weight => weight > 0)
   tab.press("g")
   wait(3s)
-  expect gravy_weights(tab) == plated and tab.texts(css(".weights dd")) == ["0.000 g", "442.131 g"]
+  expect gravy_weights(tab) == plated
+    and tab.texts(css(".weights dd")) == ["0.000 g", "442.131 g", "0.000 g"]
 
   tab.click("Next order")
   wait(200ms)
@@ -301,4 +310,78 @@ test "the dish is still there after the GPU has been lost" {
   wait(3s)
   look(tab)
   expect tab.is_visible("26 pieces") and hue_at(tab, 0, 135) == :red
+}
+
+// ## Tasting
+
+fn hint(tab: BrowserTab) -> Text { tab.texts(css(".hint")).join("") }
+
+test "a taste before any chop takes nothing, and says so for four seconds" {
+  set_time_limit(1920s)
+  tab = open_stall()
+  tab.press("t")
+  wait(50ms)
+  expect hint(tab) == "Chop it smaller first."
+  expect tab.texts(css(".weights > *"))
+    == ["Put on", "442.131 g", "24 pieces", "442.131 g", "Tasted", "0.000 g"]
+
+  wait(3900ms)
+  expect hint(tab) == "Chop it smaller first."
+  wait(100ms)
+  expect hint(tab).starts_with("The cook is at work.")
+
+  // There are still three tastes.
+  tab.set_frame_rate(10)
+  wait(8s)
+  for _ in 0..3 {
+    expect tab.is_enabled("Taste")
+    tab.click("Taste")
+    wait(200ms)
+  }
+
+  expect tab.is_disabled("Taste") and tab.is_disabled("Call the cook")
+}
+
+test "the ticket weighs three tastes, before and after plating, and then starts afresh" {
+  set_time_limit(1920s)
+  tab = open_stall()
+  tab.set_frame_rate(10)
+  wait(12s)
+  var tasted = 0
+  for is_eaten in [true, true, true, false] {
+    hold_key(tab, "t")
+    wait(1s)
+    [put_on, left, now] = milligrams_in(tab, ".weights dd") else panic("a weight is missing")
+    expect (put_on, left + now) == (442_131, 442_131) and (now > tasted) == is_eaten
+    expect hint(tab) == "“It's too dry. Where's my gravy?”"
+    tasted = now
+  }
+
+  expect tab.is_disabled("Taste") and tab.is_disabled("Call the cook")
+  tab.press("p")
+  wait(200ms)
+  [served, picked, eaten] = milligrams_in(tab, ".weights dd") else panic("a weight is missing")
+  expect tab.texts(css(".weights dt")) == ["Served", "Picked out", "Tasted"]
+  expect (served + picked + eaten, eaten) == (442_131, tasted)
+
+  tab.press("n")
+  wait(200ms)
+  expect tab.texts(css(".weights dd")).last() == "0.000 g" and tab.is_enabled("Taste")
+}
+
+test "plating ends a taste's words, and T then does nothing" {
+  set_time_limit(1920s)
+  tab = open_stall()
+  for key in ["t", "p"] {
+    tab.press(key)
+    wait(50ms)
+  }
+
+  plated = tab.screen()
+  tab.press("t")
+  wait(50ms)
+  expect hint(tab) == "“Some of this needs a knife and fork.”" and tab.screen() == plated
+  tab.press("n")
+  wait(50ms)
+  expect hint(tab).starts_with("The cook is at work.")
 }

@@ -73,8 +73,8 @@ fn faults_while_cooking(tab: BrowserTab, window: Vec) -> List<Text> {
     tab,
     window,
     [
-      "Off", "Low", "Medium", "High", "Crack an egg", "Pour gravy", "Call the cook", "Plate it",
-      "Sound",
+      "Off", "Low", "Medium", "High", "Crack an egg", "Pour gravy", "Taste", "Call the cook",
+      "Plate it", "Sound",
     ],
     [bowl, drawn("the steel", window, vec(0, 0), vec(290, 200))],
   )

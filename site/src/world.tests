@@ -1,4 +1,7 @@
+import ./kitchen/kitchen { kitchen_with }
 import ./kitchen/plate { Verdict }
+import ./page/status { status_of }
+import ./rules/samples { fried, roti_at, square_at }
 
 fn leave_alone(edit world: World, seconds: Int) {
   for _ in 0..seconds * 60 { world.step(Grip { at: resting_place }) }
@@ -261,4 +264,33 @@ test "a taste does nothing once the dish is plated" {
   expect spoon.tastes_left() == 2
     and world.kitchen.spoon == spoon
     and world.plate?.verdict == verdict
+}
+
+// The hint that the page shows, after a wait.
+fn hint_after(edit world: World, seconds: Int) -> Text {
+  leave_alone(edit world, seconds)
+  status_of(world).hint()
+}
+
+test "for four seconds, the hint has the customer's remark on what a taste left" {
+  (request, remark) = each(
+    (Request.with_gravy, "“It's too dry. Where's my gravy?”"),
+    (Request.dry, "“Niyamai! The best on Galle Road.”"),
+  )
+
+  // The pieces are of two sizes, and some leek lies along one side. The raw one is what's tasted.
+  dish = List.filled_by(64, k => {
+    (x, y) = (F64(k % 8) * 30.0 - 105.0, F64(k / 8) * 30.0 - 105.0)
+    width = if (k % 8 + k / 8) % 2 == 0 { 22.2 } else { 12.0 }
+    fried(square_at(if k < 11 { :leek } else { :roti }, width, x, y), 12, 13)
+  })
+
+  var world = taken_over()
+  (world.kitchen, world.request) = (kitchen_with(dish + [roti_at(2600, 0, 0)]), request)
+  world.obey(:taste)
+  marks = judge.mark(world.kitchen.batch.pieces, request)
+  expect (marks.size, marks.mixing, marks.browning, marks.neglected) == (90, 90, 75, 0)
+
+  expect hint_after(edit world, 0) == remark and hint_after(edit world, 3) == remark
+  expect hint_after(edit world, 2).starts_with("Tap to chop")
 }

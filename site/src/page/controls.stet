@@ -9,6 +9,7 @@ import ./status { Status }
 pub const keys: List<shortcuts.Command<Command>> = [
   shortcuts.Command { id: :crack_egg, label: "Crack an egg", keys: "e" },
   shortcuts.Command { id: :pour_gravy, label: "Pour gravy", keys: "g" },
+  shortcuts.Command { id: :taste, label: "Taste", keys: "t" },
   shortcuts.Command { id: :call_cook, label: "Call the cook", keys: "c" },
   shortcuts.Command { id: :serve, label: "Plate it", keys: "p" },
   shortcuts.Command { id: :next_order, label: "Next order", keys: "n" },
@@ -34,6 +35,9 @@ pub view Controls(status: Status, on.command: Command) {
       </button>
       <button disabled={status.ladles_left == 0} on.click={on.command(:pour_gravy)}>
         <Icon name={icons.soup}/>"Pour gravy"
+      </button>
+      <button disabled={status.tastes_left == 0} on.click={on.command(:taste)}>
+        <Icon name={icons.smile}/>"Taste"
       </button>
       <button disabled={status.has_cook} on.click={on.command(:call_cook)}>
         <Icon name={icons.chef_hat}/>"Call the cook"

@@ -3,12 +3,13 @@ import ../kitchen/judge { Marks }
 import ../kitchen/menu { Dish }
 import ../kitchen/plate { Verdict }
 import ../kitchen/request { Request }
+import ../kitchen/spoon { Finding }
 import ../rules/batch { Tally }
 import ../rules/griddle { Flame }
 import ../world { World }
 
 // `put_on` is what the whole ingredients weighed, and `weight` is what their pieces add up to now.
-pub data Progress { marks: Marks, pieces: Int, put_on: Int, weight: Int, gravy: Tally }
+pub data Progress { marks: Marks, pieces: Int, put_on: Int, weight: Int, tasted: Int, gravy: Tally }
 
 pub type Stage = cooking(Progress) | served(Verdict)
 
@@ -19,6 +20,8 @@ pub data Status {
   flame: Flame,
   eggs_left: Int,
   ladles_left: Int,
+  tastes_left: Int,
+  finding: Finding?,
   has_cook: Bool,
 }
 
@@ -30,6 +33,8 @@ pub fn status_of(world: World) -> Status {
     flame: world.kitchen.flame,
     eggs_left: world.kitchen.eggs_left,
     ladles_left: world.kitchen.ladle.servings_left,
+    tastes_left: world.kitchen.spoon.tastes_left(),
+    finding: world.kitchen.spoon.finding,
     has_cook: world.cook is not none,
   }
 }
@@ -42,6 +47,7 @@ fn stage_of(world: World) -> Stage {
     pieces: pieces.size,
     put_on: world.kitchen.batch.weight,
     weight: judge.weight_of(pieces),
+    tasted: world.kitchen.batch.tasted,
     gravy: world.kitchen.batch.tally(),
   })
 }
@@ -53,8 +59,18 @@ pub fn in_grams(milligrams: Int) -> Text {
 
 expect in_grams(412_030) == "412.030 g" and in_grams(0) == "0.000 g"
 
+pub fn Status.hint(self) -> Text {
+  if @stage is :served(verdict) { return "“{remark_on(verdict.marks)}”" }
+  match @finding {
+    some(:marked(marks)) => "“{remark_on(marks)}”"
+    some(:nothing_to_taste) => "Chop it smaller first."
+    none if @has_cook => "The cook is at work. Press on the griddle to take the red scraper."
+    none => "Tap to chop, hold to drum, and drag fast to toss. The blue scraper follows a beat later."
+  }
+}
+
 // The customer mentions whatever was worst.
-pub fn remark_on(marks: Marks) -> Str {
+fn remark_on(marks: Marks) -> Str {
   worst = min(marks.size, min(marks.mixing, marks.browning))
   if marks.stars() == 5 { return "Niyamai! The best on Galle Road." }
   if marks.gravy < worst {

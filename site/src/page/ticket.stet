@@ -2,7 +2,7 @@
 import ../kitchen/judge { Fault, Marks }
 import ../kitchen/plate { Verdict, saucer_at, saucer_radius, serving_place }
 import ../rules/batch { Tally }
-import ./status { Status, in_grams, remark_on }
+import ./status { Status, in_grams }
 
 pub view Ticket(status: Status) {
   <aside class="ticket" aria-label="The order">
@@ -16,6 +16,7 @@ pub view Ticket(status: Status) {
         <dl class="weights">
           <Weight label="Put on" milligrams={progress.put_on}/>
           <Weight label="{progress.pieces} pieces" milligrams={progress.weight}/>
+          <Weight label="Tasted" milligrams={progress.tasted}/>
         </dl>
         <GravyWeights tally={progress.gravy}/>
       }
@@ -25,6 +26,7 @@ pub view Ticket(status: Status) {
         <dl class="weights">
           <Weight label="Served" milligrams={verdict.served}/>
           <Weight label="Picked out" milligrams={verdict.picked.sum()}/>
+          <Weight label="Tasted" milligrams={verdict.tasted}/>
         </dl>
         <GravyWeights tally={verdict.gravy}/>
         <div class="verdict">
@@ -70,15 +72,7 @@ view Weight(label: Str, milligrams: Int) {
 }
 
 pub view Hint(status: Status) {
-  <p class="hint" role="status">
-    if status.stage is :served(verdict) {
-      "“{remark_on(verdict.marks)}”"
-    } else if status.has_cook {
-      "The cook is at work. Press on the griddle to take the red scraper."
-    } else {
-      "Tap to chop, hold to drum, and drag fast to toss. The blue scraper follows a beat later."
-    }
-  </p>
+  <p class="hint" role="status">{status.hint()}</p>
 }
 
 pub view SaucerLabels(verdict: Verdict) {
