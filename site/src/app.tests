@@ -385,3 +385,31 @@ test "plating ends a taste's words, and T then does nothing" {
   wait(50ms)
   expect hint(tab).starts_with("The cook is at work.")
 }
+
+test "a spoon is seen to lift the tasted piece, and to leave bare steel" {
+  set_time_limit(1920s)
+  tab = open_stall()
+  tab.click("Off")
+  for x in [150.0, 165.0, 180.0] {
+    point_at(tab, x, -135)
+    wait(500ms)
+    tap_at(tab, x, -135)
+    wait(500ms)
+  }
+
+  // The blue scraper has chopped a tip off a leek.
+  point_at(tab, 285, -195)
+  wait(1s)
+  look(tab)
+  expect hue_at(tab, -88, -107) == :green and hue_at(tab, -98, -170) == :dark
+
+  tab.press("t")
+  wait(867ms)
+  look(tab)
+  expect hue_at(tab, -88, -107) == :dark
+  expect hue_at(tab, -88, -156) == :green and hue_at(tab, -98, -170) == :gray
+
+  wait(1s)
+  look(tab)
+  expect [-107.0, -156.0].all(y => hue_at(tab, -88, y) == :dark)
+}

@@ -246,7 +246,8 @@ test "the cook carries on through three tastes of his Dry order, and the next ha
     leave_alone(edit world, 1)
   }
 
-  (put_on, eaten) = (world.kitchen.batch.weight, judge.weight_of(world.kitchen.spoon.eaten))
+  put_on = world.kitchen.batch.weight
+  eaten = world.kitchen.spoon.eaten.sum(spoonful => spoonful.piece.weight)
   verdict = next_verdict(edit world)
   expect world.request == :dry and verdict.marks.stars() >= 4 and verdict.tasted == eaten
   expect verdict.served + verdict.picked.sum() + verdict.tasted == put_on

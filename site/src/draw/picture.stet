@@ -13,6 +13,7 @@ import ./morsels { Morsels }
 import ./sauce
 import ./scene { Scene, camera_for, lamplight }
 import ./scrapers
+import ./spooning
 import ./stall
 import ./tableware
 
@@ -38,6 +39,7 @@ pub fn draw(canvas: HTMLCanvasElement, world: World) {
     scrapers.draw(edit pass, scene, world.kitchen.motions)
     food_on_griddle(world.kitchen, is_high: true).draw(edit pass, scene)
     ladling.draw(edit pass, scene, world.kitchen.ladle)
+    spooning.draw(edit pass, scene, world.kitchen.spoon)
     if world.plate is some(plate) and focus.x > 0 { served_food(plate).draw(edit pass, scene) }
     haze.draw(edit pass, scene, world.vapor.puffs.filter(puff => puff.kind != :oil))
     pass.fill_with_alpha(:multiply, pixel => lamplight(pixel.position_2d() - focus).opaque())
