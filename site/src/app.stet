@@ -40,6 +40,10 @@ claim never uses Batch.soak except [Kitchen.step]
 claim never uses Batch.seep except [Kitchen.step]
 claim never uses Batch.boil except [Kitchen.step]
 
+// Food is tasted only on a command.
+claim never uses Batch.taste except [Kitchen.taste]
+claim never uses Kitchen.taste except [World.obey]
+
 // A stroke has to throw a piece through the glue, or it would leave the rest of a clump behind.
 claim never uses Body.launch except [Glue.launch, Kitchen.crack_egg]
 

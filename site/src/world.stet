@@ -63,6 +63,11 @@ pub fn World.step(edit self, player: Grip) {
       and @kitchen.flame == old @kitchen.flame
   }
 
+  // Nothing is tasted in a tick, even by the cook. He may only move on to a new order.
+  claim every World.obey(_, chore) returned _ { chore is not :taste }
+  claim @kitchen.batch.tasted == old @kitchen.batch.tasted
+    or (@is_serving != old @is_serving and @kitchen.batch.tasted == 0)
+
   @ticks += 1
   @pan = (@pan + (if @is_serving { 0.7 } else { -1.0 }) * tick_seconds).clamp(0.0, 1.0)
   if edit @plate is some(plate) { plate.step() }
@@ -149,10 +154,28 @@ pub fn World.obey(edit self, command: Command) {
         == old @kitchen.ladle.servings_left - (if pours { 1 } else { 0 })
   }
 
-  // Nothing is poured once the dish is plated, and the next order has clean steel and six ladles.
+  // A taste takes at most one piece and changes no other, and no other command tastes any.
+  claim if not old @is_serving and command is :taste {
+    @kitchen.batch.weight == old @kitchen.batch.weight
+      and (identical(@kitchen.batch, old @kitchen.batch)
+        or any index in 0..old @kitchen.batch.pieces.size {
+          @kitchen.batch.has_lost_only(index, old @kitchen.batch)
+        })
+  }
+
+  claim if not old @is_serving and command is not :serve and command is not :taste {
+    @kitchen.batch.tasted == old @kitchen.batch.tasted
+      and @kitchen.spoon.tastes_left() == old @kitchen.spoon.tastes_left()
+  }
+
+  // Nothing is poured or tasted once the dish is plated, and the next order has clean steel, six
+  // ladles and three tastes.
   claim if old @is_serving {
     if command is :next_order {
-      @kitchen.batch.poured == 0 and @kitchen.ladle.servings_left == 6
+      @kitchen.batch.poured == 0
+        and @kitchen.ladle.servings_left == 6
+        and @kitchen.batch.tasted == 0
+        and @kitchen.spoon.tastes_left() == 3
     } else {
       identical(self, old self)
     }

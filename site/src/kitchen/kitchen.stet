@@ -69,6 +69,21 @@ pub fn Kitchen.crack_egg(edit self, at: Vec) {
 pub fn Kitchen.pour_gravy(edit self) { @ladle.pour(edit @batch, @pile) }
 
 pub fn Kitchen.taste(edit self, request: Request) {
+  // If there's a taste left and a piece that will do, it takes just the chosen one, and tells the
+  // marks of the rest. Otherwise it takes nothing, and isn't used up.
+  spec choice = spoon.choose(old @batch.pieces, old @pile.order)
+  claim if old @spoon.tastes_left() == 0 {
+    identical(self, old self)
+  } else if choice is some(index) {
+    @batch.has_lost_only(index, old @batch)
+      and @spoon.tastes_left() == old @spoon.tastes_left() - 1
+      and @spoon.finding == :marked(judge.mark(@batch.pieces, request))
+  } else {
+    identical(self, Kitchen { ..old self, spoon: @spoon })
+      and @spoon.tastes_left() == old @spoon.tastes_left()
+      and @spoon.finding == :nothing_to_taste
+  }
+
   if @spoon.tastes_left() == 0 { return }
   index = spoon.choose(@batch.pieces, @pile.order) else {
     @spoon.tell(:nothing_to_taste)
@@ -85,6 +100,7 @@ pub fn Kitchen.taste(edit self, request: Request) {
 pub fn Kitchen.serve(edit self, request: Request) -> Plate {
   claim @batch.pieces.is_empty() and result.verdict.total() == old @batch.weight
   claim result.verdict.gravy == (old @batch).tally()
+  claim result.verdict.tasted == old @batch.tasted
   claim result.helpings.size == old @batch.pieces.size
   claim every piece in old @batch.pieces {
     any helping in result.helpings { identical(helping.piece, piece) }
@@ -109,6 +125,9 @@ pub fn Kitchen.step(edit self, grip: Grip) {
   claim every index, piece in old @batch.pieces {
     piece.body.is_flying() or @batch.pieces[index].body.down == piece.body.down
   }
+
+  // A tick tastes nothing.
+  claim @batch.tasted == old @batch.tasted and @spoon.tastes_left() == old @spoon.tastes_left()
 
   // A tick pours no gravy, and boils none off without a flame.
   claim @batch.poured == old @batch.poured

@@ -52,7 +52,7 @@ fn Dish.portions(self) -> List<Portion> {
 }
 
 pub fn Dish.lay_out(self, edit rng: Rng) -> Batch {
-  claim result.poured == 0
+  claim result.poured == 0 and result.tasted == 0
 
   var batch = Batch()
   for portion in @portions() {

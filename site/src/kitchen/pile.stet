@@ -46,9 +46,20 @@ pub fn Pile.divide(edit self, cut: Cut) {
 
 // Forgets a piece that was tasted. What lies on what is found again when the pile next settles.
 pub fn Pile.remove(edit self, tasted: Size) {
+  claim if (old self).has_each_of(old @order.size) { @has_each_of(old @order.size - 1) }
+
   place = @order.find(tasted) else panic("a piece is missing from the pile")
   _ = @order.remove(place)
+  prove every index: Size {
+    if index != tasted and (old @order).has(index) { @order.has(index) }
+  }
+
+  spec rest = @order
   @order = @order.map(index => renumbered(index, tasted))
+  prove every index in 0..rest.size {
+    if rest.has(if index < tasted { index } else { index + 1 }) { @order.has(index) }
+  }
+
   @contacts.clear()
 }
 

@@ -45,7 +45,13 @@ pub fn verdict_on(batch: Batch, request: Request) -> Verdict {
     }
   }
 
-  Verdict { marks: judge.mark(batch.pieces, request), served, picked, tasted: batch.tasted, gravy: batch.tally() }
+  Verdict {
+    marks: judge.mark(batch.pieces, request),
+    served,
+    picked,
+    tasted: batch.tasted,
+    gravy: batch.tally(),
+  }
 }
 
 // A trip through the air, which begins this many seconds after the dish is served.

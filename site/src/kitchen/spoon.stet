@@ -27,19 +27,42 @@ pub fn Spoon.tastes_left(self) -> Size { tastes - @eaten.size }
 // The index of the piece that a taste would take. `order` is the pile's, from the lowest up, so the
 // higher of two wins a tie.
 pub fn choose(pieces: [Piece], order: [Size]) -> Size? {
-  var nearest: Size? = none
-  for index in order {
-    piece = pieces[index]
-    if is_too_big(piece) or piece.body.is_flying() { continue }
-    if nearest is some(best) and remoteness(pieces[best]) < remoteness(piece) { continue }
-    nearest = index
+  claim (result is none) == every index in order { not will_do(pieces[index]) }
+  claim if result is some(index) {
+    any layer in 0..order.size { order[layer] == index and is_best(layer, pieces, order) }
   }
 
-  nearest
+  var best: Size? = none
+  for layer, index in order {
+    invariant if best is some(leader) { leader < layer and is_best(leader, pieces, order[..layer]) }
+    invariant (best is none) == every lower in order[..layer] { not will_do(pieces[lower]) }
+
+    piece = pieces[index]
+    if is_too_big(piece) or piece.body.is_flying() { continue }
+    if best is some(leader) and not is_as_near(piece, pieces[order[leader]]) { continue }
+    best = layer
+  }
+
+  order[try best]
 }
 
-// The square of its center's distance from the middle of the griddle.
-fn remoteness(piece: Piece) -> F64 { piece.body.at.length_squared() }
+spec fn will_do(piece: Piece) -> Bool { piece.area() <= 650.0 and not piece.body.is_flying() }
+
+// Whether the piece in this layer will do, no other that would is nearer, and none above is as
+// near.
+spec fn is_best(layer: Size, pieces: [Piece], order: [Size]) -> Bool {
+  chosen = pieces[order[layer]]
+  will_do(chosen) and every other_layer, other in order {
+    if will_do(pieces[other]) {
+      (its, least) = (pieces[other].body.at.length_squared(), chosen.body.at.length_squared())
+      not (its < least or (its == least and other_layer > layer))
+    }
+  }
+}
+
+fn is_as_near(piece: Piece, other: Piece) -> Bool {
+  piece.body.at.length_squared() <= other.body.at.length_squared()
+}
 
 pub fn Spoon.lift(edit self, take piece: Piece) {
   require @tastes_left() > 0
@@ -47,7 +70,9 @@ pub fn Spoon.lift(edit self, take piece: Piece) {
   @eaten.push(Spoonful { piece })
 }
 
-pub fn Spoon.tell(edit self, finding: Finding) { (@finding, @ticks_left) = (finding, telling_ticks) }
+pub fn Spoon.tell(edit self, finding: Finding) {
+  (@finding, @ticks_left) = (finding, telling_ticks)
+}
 
 pub fn Spoon.step(edit self) {
   for edit spoonful in @eaten { spoonful.seconds += tick_seconds }

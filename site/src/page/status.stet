@@ -65,7 +65,8 @@ pub fn Status.hint(self) -> Text {
     some(:marked(marks)) => "“{remark_on(marks)}”"
     some(:nothing_to_taste) => "Chop it smaller first."
     none if @has_cook => "The cook is at work. Press on the griddle to take the red scraper."
-    none => "Tap to chop, hold to drum, and drag fast to toss. The blue scraper follows a beat later."
+    none =>
+      "Tap to chop, hold to drum, and drag fast to toss. The blue scraper follows a beat later."
   }
 }
 

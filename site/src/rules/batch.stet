@@ -51,12 +51,12 @@ pub fn Batch.taste(edit self, index: Size) -> Piece {
 
 // Whether this one piece of `before` has been tasted, whole, and all else is exactly as it was.
 pub spec fn Batch.has_lost_only(self, index: Int, before: Batch) -> Bool {
-  0 <= index < before.pieces.size and identical(self, Batch {
-    ..before,
-    pieces: before.pieces[..index] + before.pieces[index + 1..],
-    tasted: before.tasted + before.pieces[index].weight,
-    tasted_gravy: before.tasted_gravy + before.pieces[index].gravy,
-  })
+  0 <= index < before.pieces.size
+    and identical(@pieces, before.pieces[..index] + before.pieces[index + 1..])
+    and @tasted == before.tasted + before.pieces[index].weight
+    and @tasted_gravy == before.tasted_gravy + before.pieces[index].gravy
+    and (@weight, @poured, @boiled_off) == (before.weight, before.poured, before.boiled_off)
+    and identical(@puddles, before.puddles)
 }
 
 // The index that a piece has once another has been tasted.
