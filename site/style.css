@@ -74,6 +74,7 @@ footer button { font-size: inherit; padding-inline: 0.7em; white-space: nowrap; 
   .ticket, header { position: relative; inset: 0; z-index: 1; }
   .ticket { order: -1; width: auto; rotate: none; padding: 0.3em 1em; font-size: min(12px, 100vw / 84); grid-auto-flow: column; grid-template-columns: auto 1fr; align-items: center; gap: 0.4em 1.2em; }
   .meters { grid-template-columns: repeat(4, 1fr); gap: 1em; }
+  .weights { row-gap: 0; line-height: 1.1; }
   .gravy { grid-template-columns: repeat(4, auto); }
   .gravy dt:nth-of-type(even) { padding-left: 0.8em; }
   .stars { font-size: 1.2em; }
