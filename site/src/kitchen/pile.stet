@@ -54,6 +54,7 @@ pub fn Pile.remove(edit self, tasted: Size) {
     if index != tasted and (old @order).has(index) { @order.has(index) }
   }
 
+  // Each index that's left was either itself or the next one up.
   spec rest = @order
   @order = @order.map(index => renumbered(index, tasted))
   prove every index in 0..rest.size {
