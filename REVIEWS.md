@@ -40,3 +40,32 @@ The program has none of these faults. Each was planted in a copy, where all 152 
 - A crossed piece is split along some other line than the blade's.
 - The ticket's "In the food" and "On the steel" are swapped.
 - Egg holds across 40 mm.
+
+## 2027-01-08, a second review, of commit 03cdfa0
+
+The code is as it was, so the three bugs above are still open. This review looked at food that's left alone, at fingers, and at what a browser can do to the page.
+
+### Bugs, worst first
+
+1. **Clumps of egg crawl across the griddle by themselves.**
+   - **Input.** Open the page and let the cook work for 25 seconds. Press once on the near right corner of the steel, click Off, and wait five seconds for the food to settle. Then touch nothing, and watch for 30 more.
+   - **Right answer.** The food lies still, apart from a heap slumping a little. The steel is flat, no scraper touches it, and egg is meant to hold pieces together. With the flame off from the start, so that no egg sets, no piece moved more than 19 mm in ten such tries.
+   - **What it did.** Glued pieces traveled over the steel together. On the rules alone, one ended over 100 mm from where it began in 13 layouts of 20. The worst went 437 mm, on a griddle that's 580 wide. In one layout a clump still covered 53 mm in ten seconds, five minutes later. In Chromium, clumps crossed bare steel, and one left its puddle. The Mixing mark changed with nobody playing, in three tries of three: from 33 to 17, from 31 to 25, and from 50 to 54. It happens on Medium too.
+
+2. **Tapping with two thumbs in turn can sweep the griddle, where it should chop.**
+   - **Input.** On a touch screen, in a fresh order, tap the right stack of roti for a tenth of a second. Tap the left stack with the other thumb, so that it lands after the first has lifted, but within the same frame. Neither thumb moves.
+   - **Right answer.** Two chops, one under each thumb. README.md says "Tap to chop", and that it takes a fast drag to scrape. That's what happens when a frame passes between the two taps.
+   - **What it did.** The second tap never chopped. The red scraper scraped the 310 mm from one thumb to the other, and the blue one scraped back. That swept both eggs off the hot middle, and threw the roti toward the rim. It happened in Chromium in three tries of three, with the touches timed by a script. It takes that timing, so a player would meet it only now and then.
+
+### For the owner to decide
+
+- **Should a press beside the griddle send the cook away?** README.md says that he works "until you press on the griddle". A click on the ticket, the title, a bowl or the counter also dismisses him, and chops at the nearest rim. The hint changes, but the flame stays on. After one click on the gravy bowl in his 10th second, and 70 seconds more, 196 g was burnt and the dish scored 0.
+- **Should a tap count if it lands just before the other thumb lifts?** It's dropped, even if that thumb then stays down. Ignoring a second finger is deliberate, but README.md doesn't mention it.
+- **Should Sound look on before anything can be heard?** The page opens silent, as a browser requires, with the button shown as on. Someone who clicks it to get sound turns it off, and has to click again.
+- **Should the keys work on a keyboard that isn't Latin?** The G key poured nothing when it sent a Sinhala or a Russian letter.
+
+### What was tried, and held
+
+- **On the rules, built natively.** Twelve random games of three minutes had the pointer leaping, pressing on alternate ticks and going far off the griddle. In their 112,943 ticks and 7,724 cuts, only a face on the steel browned, no piece was cut in the air or away from a chopping edge, no corner left the steel, no bond spanned over 4 mm, and nothing panicked. With High chosen at the start of 18 orders, the cook still earned three stars or more.
+- **On the built page, in Chromium.** At 10, 30 and 144 frames a second, a tap chopped once, drumming kept its beat, and a taste's words lasted four seconds. The dish and the picture came back after the GPU's process was crashed. The game went on through windows from 1 by 1 to 5120 by 1440. Memory stayed flat over six of the cook's orders, with drawing turned off. The text could be read with forced colors. A double click or a quick double tap on "Next order" didn't reach the button that takes its place, though a second tap after half a second did.
+- **Not tried:** a real GPU, real fingers, another browser, or listening to the sound.
