@@ -128,6 +128,29 @@ test "drumming in one place for a minute earns no star" {
   }
 }
 
+// ## Food that's left alone
+
+// Takes the scrapers with a tap on the near right corner of the steel, where there's little food.
+fn tap_the_corner(edit world: World) { world.step(Grip { at: vec(280, 190), is_pressed: true }) }
+
+test "no piece of a glued dish strays 25 mm in half a minute, with the flame off or on" {
+  set_time_limit(1920s)
+  var left = World(u64(each(0..20)))
+  leave_alone(edit left, 25)
+  tap_the_corner(edit left)
+  for flame in [Flame.off, :medium] {
+    var world = copy left
+    world.obey(:set_flame(flame))
+    leave_alone(edit world, 5)
+    places = world.kitchen.batch.pieces.map(piece => piece.body.at)
+    leave_alone(edit world, 30)
+    expect not world.kitchen.glue.bonds.is_empty()
+    for index, piece in world.kitchen.batch.pieces {
+      expect (piece.body.at - places[index]).length() <= 25.0
+    }
+  }
+}
+
 // ## Gravy
 
 // Waits for the cook to serve, and checks on each tick that the gravy adds up.
