@@ -4,7 +4,7 @@ import ../rules/food { Food }
 import ../rules/griddle
 import ../rules/piece { Piece }
 import ../rules/plane { vec }
-import ../rules/samples { polygon, rectangle, square_at }
+import ../rules/samples { fried, polygon, rectangle, square_at }
 import ./blade { Stroke }
 import ./cook { Cook }
 import ./menu { Dish }
@@ -266,6 +266,62 @@ test "there are three eggs to spare" {
   var kitchen = kitchen_with([])
   for _ in 0..5 { kitchen.crack_egg(vec(0, 0)) }
   expect (kitchen.eggs_left, kitchen.batch.pieces.size) == (0, 3)
+}
+
+// ## Food that nothing touches
+
+// Small pieces that lie several deep around a place. About this share of them is egg that's
+// setting.
+fn heap(edit rng: Rng, middle: Vec, count: Int, egg_share: F64) -> Kitchen {
+  var pieces = List<Piece>()
+  for _ in 0..count {
+    at = middle + vec(rng.float() - 0.5, rng.float() - 0.5) * (F64(count).sqrt() * 5.0)
+    size = vec(10, 10) + vec(rng.float(), rng.float()) * 25.0
+    food: Food = if rng.chance(egg_share) { :egg } else { :roti }
+    pieces.push(fried(rectangle(food, size, Body { at, heading: rng.float() * 6.3 }), 5, 5))
+  }
+
+  kitchen_with(pieces)
+}
+
+fn places_in(kitchen: Kitchen) -> List<Vec> { kitchen.batch.pieces.map(piece => piece.body.at) }
+
+// It looks at every tick, so a piece can't pass by shuffling to and fro.
+fn expect_to_lie_still(edit kitchen: Kitchen) {
+  before = places_in(kitchen)
+  for _ in 0..60 {
+    kitchen.step(Grip { at: wrist.resting_place })
+    for index, place in places_in(kitchen) { expect (place - before[index]).length() < 0.01 }
+  }
+}
+
+test "any heap lies still six seconds after a stroke, glued or not, and at the rim too" (
+  seed: u64,
+) {
+  set_time_limit(480s)
+  var rng = random.new(seed)
+  middle = vec(rng.float() - 0.5, rng.float() - 0.5) * vec(580, 400)
+  var kitchen = heap(edit rng, middle, 30, each(0.0, 0.3))
+  for stroke in [Stroke.idle, :chop, :scrape(vec(0, 15)), :toss(vec(0, 300))] {
+    pose = Pose { at: places_in(kitchen)[0] - vec(0, 10), angle: 0 }
+    kitchen.apply(Motion { pose, stroke })
+    hold(edit kitchen, Grip { at: wrist.resting_place }, 6 * 60)
+    expect_to_lie_still(edit kitchen)
+  }
+}
+
+test "a clump never moves itself, however its pieces lie on each other" (seed: u64) {
+  var rng = random.new(seed)
+  var kitchen = heap(edit rng, vec(0, 0), 4, 1.0)
+  kitchen.step(Grip { at: wrist.resting_place })
+
+  // Three bonds hold all four pieces. Any that was sliding as it stuck is stopped here.
+  if kitchen.glue.bonds.size < 3 { return }
+  for index, piece in copy kitchen.batch.pieces {
+    kitchen.batch.move(index, Body { ..piece.body, velocity: vec(0, 0) })
+  }
+
+  expect_to_lie_still(edit kitchen)
 }
 
 // ## Refereed play
