@@ -182,7 +182,12 @@ pub fn Glue.hold(edit self, edit batch: Batch) {
     span = other.at - egg.at
     pull = span.normalize_or_zero() * ((span.length() - bond.length) / 2.0)
     shared = (egg.velocity + other.velocity) / 2.0
-    batch.move(bond.egg, Body { ..egg, at: egg.at + pull, velocity: shared, spin: 0 })
-    batch.move(bond.other, Body { ..other, at: other.at - pull, velocity: shared, spin: 0 })
+    batch.move(bond.egg, held(egg, pull, shared))
+    batch.move(bond.other, held(other, pull * -1.0, shared))
   }
+}
+
+// A glued piece doesn't slump. It would drag the heap that it's sliding off, and never get down.
+fn held(body: Body, pull: Vec, velocity: Vec) -> Body {
+  Body { ..body, at: body.at + pull, velocity, spin: 0, loose_ticks: 0 }
 }

@@ -310,6 +310,22 @@ test "any heap lies still six seconds after a stroke, glued or not, and at the r
   }
 }
 
+test "a heap that has come to rest slumps again once it's scraped or thrown" {
+  (stroke, slumps) =
+    each((Stroke.idle, false), (Stroke.scrape(vec(0, 5)), true), (Stroke.chop, true))
+  var kitchen = kitchen_with(List.filled_by(4, _ => square_at(:roti, 10, 0, 0)))
+  hold(edit kitchen, Grip { at: wrist.resting_place }, 5 * 60)
+  kitchen.apply(Motion { pose: Pose { at: vec(0, -6), angle: 0 }, stroke })
+  hold(edit kitchen, Grip { at: wrist.resting_place }, 2 * 60)
+
+  // Two slabs go under the pieces, which makes a heap of them wherever they are by now.
+  var slid =
+    kitchen_with(List.filled_by(2, _ => square_at(:roti, 200, 30, 0)) + kitchen.batch.pieces)
+  before = places_in(slid)[2]
+  hold(edit slid, Grip { at: wrist.resting_place }, 30)
+  expect ((places_in(slid)[2] - before).length() > 5.0) == slumps
+}
+
 test "a clump never moves itself, however its pieces lie on each other" (seed: u64) {
   var rng = random.new(seed)
   var kitchen = heap(edit rng, vec(0, 0), 4, 1.0)

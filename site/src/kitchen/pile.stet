@@ -9,7 +9,7 @@ const cell_size = 4.0
 const columns = (2.0 * half_width / cell_size).to_int_clamped()
 const rows = (2.0 * half_depth / cell_size).to_int_clamped()
 
-// A piece slides if there are more layers than this under it, and a small one slides fastest.
+// A loose piece slides if there are more layers than this under it, and a small one slides fastest.
 const steady_layers = 1.0
 
 // `top` is the index of the highest piece, if there are any layers.
@@ -115,10 +115,13 @@ fn Pile.lay(edit self, edit batch: Batch, index: Size) {
   }
 
   for lower in beneath { @contacts.push(Contact { upper: index, lower }) }
-  excess = (F64(layers) / F64(places.size) - steady_layers).clamp(0.0, 3.0)
-  body.velocity += downhill.normalize_or_zero()
-    * (excess * 11.0 * ease(70, 15, batch.pieces[index].figure.reach))
-  batch.move(index, body)
+  if body.loose_ticks > 0 {
+    excess = (F64(layers) / F64(places.size) - steady_layers).clamp(0.0, 3.0)
+    body.velocity += downhill.normalize_or_zero()
+      * (excess * 11.0 * ease(70, 15, batch.pieces[index].figure.reach))
+    batch.move(index, body)
+  }
+
   batch.set_down(index, covered * 2 > places.size)
 }
 

@@ -2,7 +2,7 @@
 import math { tau }
 import random { Rng }
 import ../rules/batch { Batch }
-import ../rules/body { Flight }
+import ../rules/body { Flight, settling_ticks }
 import ../rules/plane { Vec, direction, ease, tick_seconds }
 import ../rules/puddles { cell_at, cell_size, columns, middle_of, rows }
 import ./blade { Pose, half_length }
@@ -65,6 +65,7 @@ pub fn push(edit batch: Batch, pose: Pose, travel: Vec) {
 
     body.at += pose.normal() * (advance.sign() * min(depth - ahead, advance.abs()))
     body.velocity = travel * (0.12 / tick_seconds)
+    body.loose_ticks = settling_ticks
     batch.move(index, body)
   }
 }

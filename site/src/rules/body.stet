@@ -1,13 +1,17 @@
 // Where a piece is, which way up it lies, and how it slides and flies.
 import math { pi }
 import ./griddle
-import ./plane { Axes, Vec, direction, tick_seconds, vec }
+import ./plane { Axes, Vec, direction, tick_seconds, ticks_per_second, vec }
 
 // This is far weaker than real gravity, so that the eye can follow a toss.
 const gravity = 2600.0
 
 // The share of its speed that a sliding piece keeps for another tick.
 const glide = 0.84
+
+// A piece can slump for this long after it's thrown or scraped. With no limit, one that's caught
+// between two heaps would shuffle for ever, and walk whatever lies on it along.
+pub const settling_ticks = 4 * ticks_per_second
 
 pub type Face = front | back
 
@@ -24,6 +28,7 @@ pub data Flight { seconds: F64, half_turns: Int, elapsed: F64 = 0.0 } where seco
 pub type Support = steel | heap | air(Flight)
 
 // `at` is where the piece's center is. `heading` is its angle, and `spin` is in radians a second.
+// `loose_ticks` is how much longer it can slump, which counts down while it isn't in the air.
 pub data Body {
   at: Vec,
   heading: F64 = 0.0,
@@ -31,6 +36,7 @@ pub data Body {
   support: Support = :steel,
   velocity: Vec = Vec.zero(),
   spin: F64 = 0.0,
+  loose_ticks: Size = settling_ticks,
 }
 
 pub fn Body.is_flying(self) -> Bool { @support is :air(_) }
@@ -89,7 +95,7 @@ pub fn Body.to_offset(self, place: Vec) -> Vec {
 // Nothing can throw a piece that's already in the air.
 pub fn Body.launch(edit self, velocity: Vec, spin: F64, flight: Flight) {
   if @is_flying() { return }
-  (@velocity, @spin, @support) = (velocity, spin, :air(flight))
+  (@velocity, @spin, @support, @loose_ticks) = (velocity, spin, :air(flight), settling_ticks)
 }
 
 // Moves on by one tick. `offsets` has the piece's corners, which bounce off the rim.
@@ -106,6 +112,7 @@ pub fn Body.advance(edit self, offsets: [Vec]) {
   } else {
     @velocity *= glide
     @spin *= glide
+    if @loose_ticks > 0 { @loose_ticks -= 1 }
   }
 
   // This comes last, since spinning or turning over can swing a corner out. A piece that's already
