@@ -13,6 +13,9 @@ fn taken_over() -> World {
   world
 }
 
+// Takes the scrapers with a tap on the near right corner of the steel, where there's little food.
+fn tap_the_corner(edit world: World) { world.step(Grip { at: vec(280, 190), is_pressed: true }) }
+
 test "left alone, the cook serves a good dish and starts the next" {
   set_time_limit(480s)
   var world = World(1)
@@ -128,10 +131,58 @@ test "drumming in one place for a minute earns no star" {
   }
 }
 
-// ## Food that's left alone
+// ## The cook and the flame
 
-// Takes the scrapers with a tap on the near right corner of the steel, where there's little food.
-fn tap_the_corner(edit world: World) { world.step(Grip { at: vec(280, 190), is_pressed: true }) }
+fn score_of(world: World) -> Int {
+  judge.mark(world.kitchen.batch.pieces, world.request).overall()
+}
+
+// The flame as it is now, and then each that the cook turns it to before he serves.
+fn flames_until_served(edit world: World) -> List<Flame> {
+  var flames: List<Flame> = [world.kitchen.flame]
+  while not world.is_serving {
+    world.step(Grip { at: resting_place })
+    if world.kitchen.flame != flames.last() { flames.push(world.kitchen.flame) }
+  }
+
+  flames
+}
+
+test "called to a good dish that's starting to burn, he serves it as good, on no more heat" {
+  set_time_limit(1920s)
+  var world = World(u64(each(0..20)))
+  tap_the_corner(edit world)
+  leave_alone(edit world, 20)
+  world.obey(:call_cook)
+  leave_alone(edit world, 60)
+  tap_the_corner(edit world)
+  given = score_of(world)
+  expect world.cook is none and world.kitchen.flame == :medium and given >= 55
+
+  world.obey(:call_cook)
+  expect flames_until_served(edit world).is_sorted_by(flame => -flame.heat)
+  expect world.plate is some(plate) and plate.verdict.marks.overall() >= given - 5
+}
+
+test "a flame that's turned off while he works stays off, until the next order or a fresh call" {
+  set_time_limit(480s)
+  var world = World(1)
+  leave_alone(edit world, 5)
+  world.obey(:set_flame(:off))
+
+  var recalled = copy world
+  tap_the_corner(edit recalled)
+  recalled.obey(:call_cook)
+  expect recalled.kitchen.flame == :medium
+
+  // He's already at work, so this call is no fresh one.
+  world.obey(:call_cook)
+  expect flames_until_served(edit world) == [:off] and world.ticks <= 80 * 60
+  while world.is_serving { world.step(Grip { at: resting_place }) }
+  expect world.kitchen.flame == :medium and world.cook is not none
+}
+
+// ## Food that's left alone
 
 test "no piece of a glued dish strays 25 mm in half a minute, with the flame off or on" {
   set_time_limit(1920s)
