@@ -9,6 +9,7 @@ import ./kitchen/request { Request }
 import ./kitchen/vapor { Vapor }
 import ./kitchen/wrist { Grip, resting_place }
 import ./rules/griddle { Flame }
+import ./rules/piece { burnt }
 import ./rules/plane { Vec, ease, tick_seconds, ticks_per_second, vec }
 
 pub type Command =
@@ -61,6 +62,14 @@ pub fn World.step(edit self, player: Grip) {
       and @kitchen.batch.weight == old @kitchen.batch.weight
       and @kitchen.batch.poured == old @kitchen.batch.poured
       and @kitchen.flame == old @kitchen.flame
+  }
+
+  // While a dish cooks, he never lights a flame that's off. Nor does he turn one up once any face
+  // is dark enough to smoke.
+  claim if not old @is_serving and @kitchen.flame.heat > old @kitchen.flame.heat {
+    old @kitchen.flame != :off and every piece in @kitchen.batch.pieces {
+      max(piece.browning(:front), piece.browning(:back)) <= burnt * 4 / 5
+    }
   }
 
   // Nothing is tasted in a tick, even by the cook. He may only move on to a new order.

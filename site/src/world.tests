@@ -164,6 +164,38 @@ test "called to a good dish that's starting to burn, he serves it as good, on no
   expect world.plate is some(plate) and plate.verdict.marks.overall() >= given - 5
 }
 
+// A dish of any request, which has been neglected, worked on and neglected again, on any flame.
+fn dish_left_by_player(seed: u64) -> World {
+  var world = World(seed), rng = random.new(seed)
+  tap_the_corner(edit world)
+  for _ in 0..rng.below(3) {
+    for command in [Command.serve, :next_order] { world.obey(command) }
+  }
+
+  world.obey(:set_flame(Flame.all[rng.between(1, 3)]))
+  leave_alone(edit world, rng.below(25))
+  world.obey(:call_cook)
+  for _ in 0..rng.between(30, 78) {
+    var later = copy world
+    leave_alone(edit later, 1)
+    if later.is_serving { break }
+    world = later
+  }
+
+  tap_the_corner(edit world)
+  world.obey(:set_flame(Flame.all[rng.below(4)]))
+  leave_alone(edit world, rng.below(15))
+  world
+}
+
+test "whatever dish he's called to, he serves it at most five points worse" {
+  set_time_limit(1920s)
+  var world = dish_left_by_player(u64(each(0..24)))
+  given = score_of(world)
+  world.obey(:call_cook)
+  expect next_verdict(edit world).marks.overall() >= given - 5
+}
+
 test "a flame that's turned off while he works stays off, until the next order or a fresh call" {
   set_time_limit(480s)
   var world = World(1)
