@@ -1,7 +1,7 @@
 // The stall's evening: one order after another is cooked and served, by the player or by the cook.
 import random { Rng }
-import ./kitchen/cook { Cook, GravyJob, gravy_job }
-import ./kitchen/judge { Mark }
+import ./kitchen/cook { Cook, GravyJob, Stage, gravy_job, may_turn_to }
+import ./kitchen/judge
 import ./kitchen/kitchen { Kitchen }
 import ./kitchen/menu { Dish }
 import ./kitchen/plate { Plate, serving_place }
@@ -109,29 +109,35 @@ fn World.watch(edit self, player: Grip) {
 }
 
 fn World.cooks_chore(self) -> Command? {
-  ticks = try @cook?.ticks_worked
+  worker = try @cook
   if @is_serving {
     return if (try @plate?.seconds) > 12.0 { :next_order } else { none }
   }
 
-  if ticks == 0 or ticks % (2 * ticks_per_second) != 0 { return none }
+  ticks = worker.ticks_worked
+  if ticks == 0 or ticks % (2 * ticks_per_second) != 0 {
+    return if worker.finds_it_spoiling and @kitchen.flame != :off { :set_flame(:off) } else { none }
+  }
+
   marks = judge.mark(@kitchen.batch.pieces, @request)
-  chore_for(ticks / ticks_per_second, marks.browning, gravy_job(@kitchen, @request, marks.gravy))
+  stage = worker.stage_of(@kitchen.batch.pieces, marks.browning)
+  chore = chore_for(ticks / ticks_per_second, stage, gravy_job(@kitchen, @request, marks.gravy))
+  if chore is some(:set_flame(flame)) and not may_turn_to(flame, @kitchen) { none } else { chore }
 }
 
-// The cook may take over at any point, so he goes by the browning as well as by how long he's
-// worked. He pours early enough to stir the gravy in, and turns the flame down under a dish that's
-// browned before that's done.
-table chore_for(seconds: Int, browning: Mark, gravy: GravyJob) -> Command? {
-  _       | 80..=100 | :nothing => :serve
-  80      | _        | _        => :serve
-  34      | 0..=65   | _        => :crack_egg
-  4..=18  | 80..=100 | :pour    => :pour_gravy
-  20..=56 | _        | :pour    => :pour_gravy
-  58..=78 | 80..=100 | :pour    => :serve
-  _       | 80..=100 | _        => :set_flame(:low)
-  62      | _        | _        => :set_flame(:high)
-  _       | _        | _        => none
+// The cook may take over at any point, so he goes by the dish as well as by how long he's worked.
+// He pours early enough to stir the gravy in, and turns the flame down under a dish that's done
+// before the gravy is.
+table chore_for(seconds: Int, stage: Stage, gravy: GravyJob) -> Command? {
+  _       | :done | :nothing => :serve
+  80      | _     | _        => :serve
+  34      | :pale | _        => :crack_egg
+  4..=18  | :done | :pour    => :pour_gravy
+  20..=56 | _     | :pour    => :pour_gravy
+  58..=78 | :done | :pour    => :serve
+  _       | :done | _        => :set_flame(:low)
+  62      | _     | _        => :set_flame(:high)
+  _       | _     | _        => none
 }
 
 // A command that doesn't apply now is ignored.

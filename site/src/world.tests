@@ -196,6 +196,16 @@ test "whatever dish he's called to, he serves it at most five points worse" {
   expect next_verdict(edit world).marks.overall() >= given - 5
 }
 
+test "he goes to High for a dish that needs it, and to Off for one that's spoiling" {
+  set_time_limit(480s)
+  (neglect, flames) = each((0, [Flame.medium, :high]), (40, [Flame.medium, :off]))
+  var world = World(2)
+  if neglect > 0 { tap_the_corner(edit world) }
+  leave_alone(edit world, neglect)
+  world.obey(:call_cook)
+  expect flames_until_served(edit world) == flames
+}
+
 test "a flame that's turned off while he works stays off, until the next order or a fresh call" {
   set_time_limit(480s)
   var world = World(1)

@@ -1,9 +1,9 @@
 // The stall's own cook, who works the scrapers until the player takes them. He has only a grip to
 // move, just as the player has.
 import random { Rng }
-import ../rules/griddle
-import ../rules/piece { Piece }
-import ../rules/plane { Vec, ease, vec }
+import ../rules/griddle { Flame }
+import ../rules/piece { Piece, smoking }
+import ../rules/plane { Vec, ease, ticks_per_second, vec }
 import ./echo { beat_ticks }
 import ./judge { Mark }
 import ./kitchen { Kitchen }
@@ -14,9 +14,14 @@ import ./wrist { Grip, resting_place }
 // The grip glides to `to` over this many ticks.
 data Gesture { to: Vec, ticks: Int, is_pressed: Bool }
 
+// What he sees of a dish: its score apart from the gravy, and the percentage that's burnt.
+data Look { score: Mark = 0, burnt: Mark = 0 }
+
 // `elapsed` is how many ticks of the plan's first gesture have passed, since it began at `from`.
 pub type Cook {
   pub readonly ticks_worked: Int = 0,
+  pub readonly finds_it_spoiling: Bool = false,
+  best: Look = Look {},
   plan: List<Gesture>,
   plans_made: Int = 0,
   from: Vec = resting_place,
@@ -33,6 +38,7 @@ pub fn Cook.new(seed: u64) -> Cook {
 }
 
 pub fn Cook.step(edit self, pieces: [Piece]) -> Grip {
+  if @ticks_worked % (ticks_per_second / 2) == 0 { @look_over(pieces) }
   @ticks_worked += 1
   if @plan.is_empty() { @plan = @next_plan(pieces) }
   gesture = @plan[0]
@@ -95,6 +101,37 @@ fn sweep(from: Vec, to: Vec) -> List<Gesture> {
   ]
 }
 
+// ## The heat
+
+// This percentage of burnt food is more than a stray crumb or two.
+const burning_share = 2
+
+// How far he finds that a dish has come. One that's `done` would gain nothing from more heat.
+pub type Stage = pale | coloring | done
+
+// A dish is spoiling once its score has dropped from its best, and more of it has burnt since. The
+// score alone wavers with each toss, and a raw dish can gain more by chopping than it loses.
+fn Cook.look_over(edit self, pieces: [Piece]) {
+  now = Look { score: judge.mark(pieces, :dry).cooking(), burnt: judge.burnt_share(pieces) }
+  if now.score >= @best.score { @best = now }
+  if now.score <= @best.score - 2 and now.burnt >= @best.burnt + burning_share {
+    @finds_it_spoiling = true
+  }
+}
+
+pub fn Cook.stage_of(self, pieces: [Piece], browning: Mark) -> Stage {
+  if browning >= 80 or @finds_it_spoiling { return :done }
+  if browning <= 65 and not is_burning(pieces) { :pale } else { :coloring }
+}
+
+fn is_burning(pieces: [Piece]) -> Bool { judge.burnt_share(pieces) >= burning_share }
+
+// A flame that's off was meant to be, and food that's about to burn needs no more heat.
+pub fn may_turn_to(flame: Flame, kitchen: Kitchen) -> Bool {
+  flame.heat <= kitchen.flame.heat
+    or (kitchen.flame != :off and kitchen.batch.pieces.all(piece => piece.darker_face() <= smoking))
+}
+
 // ## Gravy
 
 // What the cook can still do about the gravy.
@@ -110,7 +147,13 @@ pub fn gravy_job(kitchen: Kitchen, request: Request, mark: Mark) -> GravyJob {
 
   // He pours if a ladle would bring the dish nearer to the middle of the request's range.
   is_short = (held + ladleful / 2) * 200 < food * (request.from + request.under)
-  if request != :dry and is_short and kitchen.ladle.servings_left > 0 { return :pour }
+
+  // A ladle makes a dish worse until it's stirred in, so he doesn't top up one that's burning.
+  will_do = mark >= 70 and is_burning(batch.pieces)
+  if request != :dry and is_short and not will_do and kitchen.ladle.servings_left > 0 {
+    return :pour
+  }
+
   would_suit = food * request.from <= held * 100 < food * request.under
   if would_suit and mark < 90 { :stir } else { :nothing }
 }

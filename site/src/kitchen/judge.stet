@@ -30,10 +30,9 @@ const largest_bite = 650.0
 pub fn is_too_big(piece: Piece) -> Bool { piece.area() > largest_bite }
 
 pub fn fault_of(piece: Piece) -> Fault? {
-  darker_face = max(piece.browning(:front), piece.browning(:back))
-  if darker_face >= burnt { return :burnt }
+  if piece.darker_face() >= burnt { return :burnt }
   if is_too_big(piece) { return :too_big }
-  if darker_face < golden / 5 { return :pale }
+  if piece.darker_face() < golden / 5 { return :pale }
   if piece.is_as_wet_as(30) { :soggy } else { none }
 }
 
@@ -56,12 +55,16 @@ pub fn mark(pieces: [Piece], request: Request) -> Marks {
   }
 }
 
-// The average of the first three marks, for the part of the dish that's fit to serve. The wrong
-// gravy costs up to half of that.
-pub fn Marks.overall(self) -> Mark {
-  cooking = (@size + @mixing + @browning) * (100 - @neglected) / 300
-  cooking * (100 + @gravy) / 200
+// The percentage of the weight that's burnt.
+pub fn burnt_share(pieces: [Piece]) -> Mark {
+  if pieces.is_empty() { 0 } else { to_mark(share(pieces, piece => fault_of(piece) == :burnt)) }
 }
+
+// The average of the first three marks, for the part of the dish that's fit to serve.
+pub fn Marks.cooking(self) -> Mark { (@size + @mixing + @browning) * (100 - @neglected) / 300 }
+
+// The wrong gravy costs up to half of the score.
+pub fn Marks.overall(self) -> Mark { @cooking() * (100 + @gravy) / 200 }
 
 pub fn Marks.stars(self) -> Int { [15, 35, 55, 72, 85].count(needed => @overall() >= needed) }
 

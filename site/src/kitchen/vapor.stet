@@ -3,7 +3,7 @@
 import math { tau }
 import random { Rng }
 import ../rules/griddle { Flame, heat_at }
-import ../rules/piece { Piece, burnt }
+import ../rules/piece { Piece, smoking }
 import ../rules/plane { Vec, direction, tick_seconds, vec }
 import ../rules/puddles { Puddles, middle_of }
 import ./blade { Motion }
@@ -78,7 +78,7 @@ pub fn Vapor.rise_from(edit self, pieces: [Piece], puddles: Puddles, flame: Flam
 fn Vapor.give_off(edit self, piece: Piece) {
   outward = direction(@rng.float() * tau)
   at = piece.body.at + outward * (piece.figure.reach * 0.8)
-  if piece.browning(piece.body.down) > burnt * 4 / 5 {
+  if piece.browning(piece.body.down) > smoking {
     @puffs.push(Puff { kind: :smoke, at, velocity: breeze })
   } else if @rng.chance(0.12) {
     @puffs.push(Puff { kind: :steam, at, velocity: breeze + outward * 12.0 })

@@ -11,6 +11,7 @@ import ./trickle { trickle }
 // The sum of the heat that something has had. A face is as black as it gets at `charcoal`.
 pub type Browning = Int where 0 <= it <= charcoal
 pub const golden = 100_000
+pub const smoking = burnt * 4 / 5
 pub const burnt = 290_000
 pub const charcoal = 600_000
 
@@ -56,6 +57,8 @@ pub fn Piece.browning(self, face: Face) -> Browning {
     :back => @back
   }
 }
+
+pub fn Piece.darker_face(self) -> Browning { max(@front, @back) }
 
 // In square millimeters.
 pub fn Piece.area(self) -> F64 { F64(@weight) / F64(@food.thickness) }
