@@ -273,6 +273,21 @@ test "a finger chops, and a second finger is ignored" {
   expect not tab.is_visible("24 pieces") and tab.has_text(css(".weights"), "pieces")
 }
 
+test "two thumbs that take turns within one frame chop twice, and sweep nothing" {
+  set_time_limit(1920s)
+  tab = open_stall()
+  for (finger, x) in [(1, 155.0), (2, -155.0)] {
+    tab.finger_down(css("canvas"), 480.0 + x, 270, finger: finger)
+    wait(100ms)
+    tab.finger_up(finger: finger)
+  }
+
+  wait(1s)
+  look(tab)
+  expect hue_at(tab, -5, -38) == :orange and hue_at(tab, 5, 38) == :orange
+  expect tab.texts(css(".weights dt"))[1] == "30 pieces"
+}
+
 // How bright the bare steel is along the far side, where the steam drifts.
 fn haziness(tab: BrowserTab) -> Int {
   List.filled_by(13, k => color_at(tab, F64(k) * 10.0 - 60.0, -185).g).max() else 0
