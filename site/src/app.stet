@@ -9,7 +9,7 @@ import ./kitchen/kitchen { Kitchen }
 import ./kitchen/menu { Dish }
 import ./kitchen/pile { Pile }
 import ./page/controls { Controls }
-import ./page/pointer
+import ./page/pointer { Pointer }
 import ./page/sound
 import ./page/status { Status, status_of }
 import ./page/ticket { Hint, SaucerLabels, Ticket }
@@ -55,6 +55,7 @@ var has_gpu: Bool? = none
 var report: Status? = none
 var commands: List<Command> = []
 var listener = shortcuts.Listener()
+var pointer = Pointer()
 
 // Whoever has used a control can hear the stall, however they pressed it.
 tested claim sound.is_awake or (@commands.is_empty() and sound.is_on)
@@ -99,7 +100,7 @@ task play {
 fn tick(edit world: World) {
   asked = replace(edit @commands, [])
   for command in asked { world.obey(command) }
-  world.step(pointer.grip_for_tick(world.focus()))
+  world.step(@pointer.grip_for_tick(world.focus()))
   sound.play(world.kitchen, world.ticks)
 
   has_news = not asked.is_empty()
@@ -129,10 +130,10 @@ view Page() {
       role="img"
       aria-label="Two scrapers chop roti, vegetables and egg on a griddle."
       on.mount={@screen = element}
-      on.pointerdown={pointer.press(event)}
-      on.pointermove={pointer.move(event)}
-      on.pointerup={pointer.release(event)}
-      on.pointercancel={pointer.release(event)}
+      on.pointerdown={@pointer.press(event)}
+      on.pointermove={@pointer.move(event)}
+      on.pointerup={@pointer.release(event)}
+      on.pointercancel={@pointer.release(event)}
     ></canvas>
     <header>
       <h1>"Two Blades on a Griddle"</h1>
