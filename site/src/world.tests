@@ -1,4 +1,4 @@
-import ./kitchen/kitchen { kitchen_with }
+import ./kitchen/kitchen { kitchen_with, moved }
 import ./kitchen/plate { Verdict }
 import ./page/status { status_of }
 import ./rules/samples { fried, roti_at, square_at }
@@ -316,7 +316,7 @@ test "six ladles stay in a cold dish through a minute of play, and the next orde
       is_pressed: rng.chance(0.7),
     }
 
-    for _ in 0..12 { world.step(grip) }
+    for _ in 0..12 { world.step(moved(world.kitchen, grip)) }
   }
 
   tally = world.kitchen.batch.tally()

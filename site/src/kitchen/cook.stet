@@ -18,6 +18,7 @@ data Gesture { to: Vec, ticks: Int, is_pressed: Bool }
 data Look { score: Mark = 0, burnt: Mark = 0 }
 
 // `elapsed` is how many ticks of the plan's first gesture have passed, since it began at `from`.
+// `hand` is where it has got to.
 pub type Cook {
   pub readonly ticks_worked: Int = 0,
   pub readonly finds_it_spoiling: Bool = false,
@@ -25,6 +26,7 @@ pub type Cook {
   plan: List<Gesture>,
   plans_made: Int = 0,
   from: Vec = resting_place,
+  hand: Vec = resting_place,
   elapsed: Int = 0,
   rng: Rng,
 }
@@ -49,7 +51,7 @@ pub fn Cook.step(edit self, pieces: [Piece]) -> Grip {
     _ = @plan.remove(0)
   }
 
-  Grip { at, is_pressed: gesture.is_pressed }
+  Grip { at, is_pressed: gesture.is_pressed, drag: at - replace(edit @hand, at) }
 }
 
 // He drums on the largest pieces for a few strokes, and then brings in a stray, or spreads the food

@@ -145,7 +145,7 @@ fn lying(kitchen: Kitchen, is_there: fn(Vec) -> Bool) -> Int {
 fn scrape_down(edit kitchen: Kitchen, x: F64, y: F64) {
   hold(edit kitchen, Grip { at: vec(x, -200) }, 30)
   for tick in 0..60 {
-    kitchen.step(Grip { at: vec(x, min(F64(tick) * 10.0 - 200.0, y)), is_pressed: true })
+    hold(edit kitchen, Grip { at: vec(x, min(F64(tick) * 10.0 - 200.0, y)), is_pressed: true }, 1)
   }
 }
 

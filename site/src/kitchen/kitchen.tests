@@ -9,6 +9,7 @@ import ./blade { Stroke }
 import ./cook { Cook }
 import ./menu { Dish }
 import ./referee { Referee, check_layers }
+import ./wrist { dragged }
 
 pub fn kitchen_with(pieces: [Piece]) -> Kitchen {
   var batch = Batch()
@@ -21,14 +22,17 @@ pub fn put_on(edit kitchen: Kitchen, take piece: Piece) {
   kitchen.batch.add(piece)
 }
 
+// The grip of a hand that has moved there since the last tick.
+pub fn moved(kitchen: Kitchen, grip: Grip) -> Grip { dragged(kitchen.wrist, grip) }
+
 pub fn hold(edit kitchen: Kitchen, grip: Grip, ticks: Int) {
-  for _ in 0..ticks { kitchen.step(grip) }
+  for _ in 0..ticks { kitchen.step(moved(kitchen, grip)) }
 }
 
 // Drags leftward from the right rim to x = 100, and lets go.
 fn sweep(edit kitchen: Kitchen) {
   for tick in 0..=19 {
-    kitchen.step(Grip { at: vec(290.0 - F64(tick) * 10.0, 0), is_pressed: true })
+    hold(edit kitchen, Grip { at: vec(290.0 - F64(tick) * 10.0, 0), is_pressed: true }, 1)
   }
 
   kitchen.step(Grip { at: vec(100, 0) })
@@ -103,7 +107,7 @@ test "of all the strokes, only a chop cuts the piece that's under the edge" {
 test "food that's scraped against the rim keeps its corners on the steel" {
   var kitchen = kitchen_with([menu.whole(:leek, vec(170, 0), 0)]), farthest = 0.0
   for tick in 0..90 {
-    kitchen.step(Grip { at: vec(F64(tick) * 10.0, 0), is_pressed: tick < 35 })
+    hold(edit kitchen, Grip { at: vec(F64(tick) * 10.0, 0), is_pressed: tick < 35 }, 1)
     for piece in kitchen.batch.pieces {
       for corner in piece.corners() { farthest = max(farthest, corner.x) }
     }
@@ -401,7 +405,9 @@ fn play_wildly(dish: Dish, seed: u64, gestures: Int) -> Referee {
     if gesture % 40 == 15 { kitchen.pour_gravy() }
     if gesture % 50 == 20 { refereed_taste(edit kitchen, edit referee) }
     grip = Grip { at, is_pressed: rng.chance(0.6) }
-    for _ in 0..rng.between(1, 12) { refereed_step(edit kitchen, edit referee, grip) }
+    for _ in 0..rng.between(1, 12) {
+      refereed_step(edit kitchen, edit referee, moved(kitchen, grip))
+    }
   }
 
   referee

@@ -19,20 +19,28 @@ const stalling_speed = 90.0
 
 pub const resting_place = vec(215, 95)
 
-pub data Grip { at: Vec, is_pressed: Bool = false }
+// `drag` is how far the hand has moved in this tick. `at` can change without it, as when another
+// finger lands or the view slides. `is_new_press` parts two presses that have no tick between them.
+pub data Grip {
+  at: Vec,
+  is_pressed: Bool = false,
+  is_new_press: Bool = false,
+  drag: Vec = Vec.zero(),
+}
 
 // The first three count down their ticks. A scrape remembers its best recent velocity, for the
 // toss.
 type Phase = raised(Int) | falling(Int) | planted(Int) | scraping(Vec)
 
-// `velocity` is the grip's, `aim` is the angle that the blade is turning to, and `owes_chop` keeps
-// a press that came in the middle of a stroke. `is_drumming` means that neither a press nor a drag
-// began this stroke.
+// `velocity` is the grip's, `target` and `aim` are the place and the angle that the blade is going
+// to, and `owes_chop` keeps a press that came in the middle of a stroke. `is_drumming` means that
+// neither a press nor a drag began this stroke.
 pub type Wrist {
   pub readonly pose: Pose,
   grip: Grip,
   phase: Phase = :raised(0),
   velocity: Vec = Vec.zero(),
+  target: Vec = resting_place,
   aim: F64 = -0.6,
   chops: Int = 0,
   owes_chop: Bool = false,
@@ -47,6 +55,18 @@ pub fn Wrist.new() -> Wrist {
 }
 
 pub fn Wrist.step(edit self, grip: Grip) -> Motion {
+  // Each press starts out steady, and stays so until it's dragged. Meanwhile it never scrapes or
+  // tosses, though it may end the scrape of the press before it with a toss.
+  claim if grip.is_pressed and (grip.is_new_press or not old @grip.is_pressed) {
+    @is_steady()
+      and result.stroke is not :scrape(_)
+      and (result.stroke is not :toss(_) or old @phase is :scraping(_))
+  }
+
+  claim if (old self).is_steady() and grip.drag == Vec.zero() {
+    @is_steady() and (result.stroke is :idle or result.stroke is :chop)
+  }
+
   @feel(grip)
   stroke = match @phase {
     :raised(ticks) => @hover(ticks)
@@ -58,23 +78,26 @@ pub fn Wrist.step(edit self, grip: Grip) -> Motion {
   Motion { pose: @pose, stroke, is_drummed: stroke == :chop and @is_drumming }
 }
 
+spec fn Wrist.is_steady(self) -> Bool { @velocity == Vec.zero() and @phase is not :scraping(_) }
+
 // After this, any press is a new one.
 pub fn Wrist.let_go(edit self) { @grip.is_pressed = false }
 
 fn Wrist.feel(edit self, grip: Grip) {
-  @velocity = @velocity.mix((grip.at - @grip.at) / tick_seconds, 0.25)
+  @velocity = @velocity.mix(grip.drag / tick_seconds, 0.25)
+  if grip.is_pressed and (grip.is_new_press or not @grip.is_pressed) {
+    (@owes_chop, @velocity) = (true, Vec.zero())
+  }
 
-  // A finger that lands somewhere new hasn't dragged its way there.
-  if grip.is_pressed and not @grip.is_pressed { (@owes_chop, @velocity) = (true, Vec.zero()) }
+  // A blade that's falling for one press doesn't swerve to the next.
+  if not (@owes_chop and @phase is :falling(_)) { @target = griddle.keep_inside(grip.at, 0) }
   @grip = grip
 }
-
-fn Wrist.target(self) -> Vec { griddle.keep_inside(@grip.at, 0) }
 
 fn Wrist.is_dragged(self) -> Bool { @grip.is_pressed and @velocity.length() > scraping_speed }
 
 fn Wrist.hover(edit self, ticks: Int) -> Stroke {
-  travel = (@target() - @pose.at) * 0.4
+  travel = (@target - @pose.at) * 0.4
   @pose.at += travel
   @pose.lift += (hover_height - @pose.lift) * 0.22
   if not @grip.is_pressed { @aim_across(travel, 0.012) }
@@ -89,7 +112,7 @@ fn Wrist.hover(edit self, ticks: Int) -> Stroke {
 }
 
 fn Wrist.fall(edit self, ticks: Int) -> Stroke {
-  @pose.at = @pose.at.mix(@target(), 1.0 / F64(ticks))
+  @pose.at = @pose.at.mix(@target, 1.0 / F64(ticks))
   @pose.lift -= @pose.lift / F64(ticks)
   @phase = if ticks > 1 { :falling(ticks - 1) } else { :planted(planted_ticks) }
   if ticks > 1 { :idle } else { :chop }
@@ -116,7 +139,7 @@ fn Wrist.scrape(edit self, best: Vec) -> Stroke {
     return :toss(best)
   }
 
-  travel = (@target() - @pose.at) * 0.5
+  travel = (@target - @pose.at) * 0.5
   @pose.at += travel
   @aim_across(travel, 0.12)
   @turn(@velocity.normalize_or_zero() * -1.0)

@@ -1,8 +1,11 @@
 import ./echo { Echo }
 
+// The grip of a hand that has moved there from where the wrist last had it.
+pub fn dragged(wrist: Wrist, grip: Grip) -> Grip { Grip { ..grip, drag: grip.at - wrist.grip.at } }
+
 fn perform(ticks: Size, grip_at: fn(Int) -> Grip) -> List<Motion> {
   var wrist = Wrist(), motions = List<Motion>()
-  for tick in 0..ticks { motions.push(wrist.step(grip_at(tick))) }
+  for tick in 0..ticks { motions.push(wrist.step(dragged(wrist, grip_at(tick)))) }
   motions
 }
 

@@ -3,25 +3,39 @@ import ../draw/scene { camera_for }
 import ../kitchen/wrist { Grip, resting_place }
 import ../rules/plane { Vec, vec }
 
-// Where the pointer is, in shares of the canvas's width and height. The view may slide under it.
-data Spot { share: Vec, aspect: F64 }
+// Where the pointer is, in shares of the canvas's `size`. The view may slide under it.
+data Spot { share: Vec, size: Vec }
+
+// Something that a pressed pointer did.
+type Touch = landed(Spot) | dragged(from: Spot, to: Spot)
 
 // `holder` is the pointer that's pressed. A second finger is ignored, or the scraper would leap
-// between the two. A quick click can begin and end between two ticks, and should still chop.
-pub type Pointer { spot: Spot? = none, holder: Int? = none, has_unseen_press: Bool = false }
+// between the two. Several presses can begin and end between two ticks, so `unseen` keeps what they
+// did, and each tick takes the oldest.
+pub type Pointer { spot: Spot? = none, holder: Int? = none, unseen: List<Touch> = [] }
 
 pub fn Pointer.new() -> Pointer { Pointer {} }
 
 pub fn Pointer.move(edit self, event: PointerEvent) {
   if @holder is some(id) and id != event.id { return }
-  size = vec(event.width, event.height).max(vec(1, 1))
-  @spot = Spot { share: vec(event.x, event.y) / size, aspect: size.x / size.y }
+  to = spot_of(event)
+  if @holder is not none and @spot is some(from) { @drag(from, to) }
+  @spot = to
+}
+
+// Moves are joined up, since they may come faster than ticks.
+fn Pointer.drag(edit self, from: Spot, to: Spot) {
+  if @unseen.last() is some(:dragged(start, _)) {
+    @unseen[@unseen.size - 1] = :dragged(start, to)
+  } else {
+    @unseen.push(:dragged(from, to))
+  }
 }
 
 pub fn Pointer.press(edit self, event: PointerEvent) {
   if event.button != 0 or @holder is not none { return }
-  @move(event)
-  (@holder, @has_unseen_press) = (event.id, true)
+  (@holder, @spot) = (event.id, spot_of(event))
+  @unseen.push(:landed(spot_of(event)))
 }
 
 pub fn Pointer.release(edit self, event: PointerEvent) {
@@ -30,12 +44,28 @@ pub fn Pointer.release(edit self, event: PointerEvent) {
 
 // `focus` is the place that's in the middle of the view.
 pub fn Pointer.grip_for_tick(edit self, focus: Vec) -> Grip {
-  was_pressed = replace(edit @has_unseen_press, false)
-  Grip { at: @place_on_counter(focus), is_pressed: was_pressed or @holder is not none }
+  if @unseen.is_empty() {
+    at = @spot.map(spot => spot.on_counter(focus)) else resting_place
+    return Grip { at, is_pressed: @holder is not none }
+  }
+
+  match @unseen.remove(0) {
+    :landed(spot) => Grip { at: spot.on_counter(focus), is_pressed: true, is_new_press: true }
+    :dragged(from, to) => {
+      // If the window has changed, the two spots don't say how far the pointer went.
+      at = to.on_counter(focus)
+      drag = if from.size == to.size { at - from.on_counter(focus) } else { Vec.zero() }
+      Grip { at, is_pressed: true, drag }
+    }
+  }
 }
 
-fn Pointer.place_on_counter(self, focus: Vec) -> Vec {
-  Spot { share, aspect } = @spot else return resting_place
-  camera = camera_for(F32(aspect), focus.to_f32())
-  camera.top_left.to_f64() + share * camera.size.to_f64()
+fn spot_of(event: PointerEvent) -> Spot {
+  size = vec(event.width, event.height).max(vec(1, 1))
+  Spot { share: vec(event.x, event.y) / size, size }
+}
+
+fn Spot.on_counter(self, focus: Vec) -> Vec {
+  camera = camera_for(F32(@size.x / @size.y), focus.to_f32())
+  camera.top_left.to_f64() + @share * camera.size.to_f64()
 }
