@@ -185,6 +185,31 @@ test "the cook stays away from a dish that the player has left, until C is press
   expect tab.has_text(css(".hint"), "The cook is at work.") and not tab.is_visible("26 pieces")
 }
 
+test "clicks beside the griddle leave the cook at work, and a drag onto it sends him away" {
+  set_time_limit(1920s)
+  tab = open_stall()
+  tab.set_frame_rate(10)
+
+  // These are the gravy bowl, the counter, the title and the ticket.
+  for (x, y) in [(368.0, 146.0), (-330.0, -60.0), (0.0, -253.0), (380.0, -100.0)] {
+    tap_at(tab, x, y)
+    point_at(tab, 0, 0)  // The pointer is over the steel by the next frame, but isn't pressed.
+    wait(200ms)
+    expect hint(tab).starts_with("The cook is at work.")
+  }
+
+  expect gravy_weights(tab)[0] == 0 and tab.is_visible("24 pieces")
+  for key in ["p", "n"] { tab.press(key) }
+  wait(1s)
+  point_at(tab, -330, -60)
+  tab.pointer_down()
+  for (x, words) in [(-301.0, "The cook is at work."), (-297.0, "Tap to chop")] {
+    point_at(tab, x, -60)
+    wait(200ms)
+    expect hint(tab).starts_with(words)
+  }
+}
+
 test "holding E cracks one egg, and holding G pours one ladle" {
   set_time_limit(1920s)
   tab = open_stall()
