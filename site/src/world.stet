@@ -51,6 +51,15 @@ pub fn World.step(edit self, player: Grip) {
   // The cook works until the player presses on the griddle, and no tick brings him back.
   claim (@cook is none) == (old @cook is none or (player.is_pressed and not old @is_serving))
 
+  // Nothing beyond the rim sends him away, and any press on the steel does.
+  claim if old @cook is not none and @cook is none {
+    player.is_pressed and player.at.x.abs() <= 299.0 and player.at.y.abs() <= 209.0
+  }
+
+  claim if player.is_pressed and player.at.x.abs() <= 290.0 and player.at.y.abs() <= 200.0 {
+    @cook is none or old @is_serving
+  }
+
   // While he's away, only the player's grip reaches the dish, and nothing serves it, clears it,
   // adds an egg, pours gravy or sets the flame.
   claim if @cook is none { World.obey never called and Cook.step never called }

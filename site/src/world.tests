@@ -1,6 +1,8 @@
+import math
 import ./kitchen/kitchen { kitchen_with, moved }
 import ./kitchen/plate { Verdict }
 import ./page/status { status_of }
+import ./rules/plane { direction }
 import ./rules/samples { fried, roti_at, square_at }
 
 fn leave_alone(edit world: World, seconds: Int) {
@@ -71,6 +73,42 @@ test "a press in the middle of the cook's sweep is a chop, and doesn't drag his 
   }
 
   expect world.kitchen.motions[0].stroke == :chop
+}
+
+// The steel is 580 by 400 mm, with corners that are rounded by 13, and its rim is 9 mm wide.
+test "a press just inside the rim's edge sends the cook away, and one outside it changes nothing" {
+  angle = F64(each(0..24)) * math.tau / 24.0
+  (outward, along) = (direction(angle), each(0.0, 0.7, 1.0))
+  corner = vec(277.0.copysign(outward.x), 187.0.copysign(outward.y))
+
+  // Where the edge is straight, the place goes along it too.
+  inner = corner * vec(
+    if outward.x.abs() < 0.01 { along } else { 1.0 },
+    if outward.y.abs() < 0.01 { along } else { 1.0 },
+  )
+
+  var untouched = World(1)
+  leave_alone(edit untouched, 1)
+  for distance in [0.0, 21.9, 22.1, 300.0] {
+    var world = copy untouched, twin = copy untouched
+    for _ in 0..20 {
+      world.step(Grip { at: inner + outward * distance, is_pressed: true })
+      twin.step(Grip { at: resting_place })
+    }
+
+    expect (world.cook is none) == (distance < 22.0)
+    if world.cook is none { continue }
+    expect world.kitchen.batch == twin.kitchen.batch
+      and world.kitchen.motions == twin.kitchen.motions
+  }
+}
+
+test "with the cook away, a press beyond the rim chops at the nearest place on the steel" {
+  var world = taken_over()
+  leave_alone(edit world, 1)
+  for _ in 0..4 { world.step(Grip { at: vec(368, 146), is_pressed: true }) }
+  motion = world.kitchen.motions[0]
+  expect motion.stroke == :chop and (motion.pose.at - vec(290, 146)).length() < 1e-9
 }
 
 test "the player's plate stays until the next order is asked for" {
