@@ -49,7 +49,9 @@ pub fn World.step(edit self, player: Grip) {
   claim Kitchen.step.calls.size == 1
 
   // The cook works until the player presses on the griddle, and no tick brings him back.
-  claim (@cook is none) == (old @cook is none or (player.is_pressed and not old @is_serving))
+  claim (@cook is none)
+    == (old @cook is none
+      or (player.is_pressed and griddle.covers(player.at) and not old @is_serving))
 
   // Nothing beyond the rim sends him away, and any press on the steel does.
   claim if old @cook is not none and @cook is none {
@@ -109,9 +111,9 @@ fn World.stir_the_air(edit self) {
   if @pan == 1.0 and @plate?.verdict.served != 0 { @vapor.rise_from_plate() }
 }
 
-// A press takes the scrapers from the cook.
+// A press on the griddle takes the scrapers from the cook.
 fn World.watch(edit self, player: Grip) {
-  if player.is_pressed and @cook is not none {
+  if player.is_pressed and griddle.covers(player.at) and @cook is not none {
     @cook = none
     @kitchen.hand_over()
   }

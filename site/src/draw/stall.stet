@@ -6,7 +6,7 @@ import ./scene { Scene, distance_to_box, lit, mottle }
 
 const half_size = vec2(F32(griddle.half_width), F32(griddle.half_depth))
 const corner_radius = F32(griddle.corner_radius)
-const rim_width: F32 = 9
+const rim_width = F32(griddle.rim_width)
 
 pub fn draw(edit pass: RenderPass, scene: Scene) {
   pass.fill(pixel => {

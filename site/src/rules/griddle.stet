@@ -4,6 +4,7 @@ import ./plane { Axes, Vec, ease, vec }
 pub const half_width = 290.0
 pub const half_depth = 200.0
 pub const corner_radius = 13.0
+pub const rim_width = 9.0
 
 // Food stays this far inside the rim, which is enough to clear the steel's rounded corners.
 const clearance = 4.0
@@ -31,6 +32,17 @@ pub fn heat_at(at: Vec, flame: Flame) -> Heat {
 
   from_middle = (at / vec(half_width, half_depth)).length()
   (F64(flame.heat) * ease(cold_radius, hot_radius, from_middle)).to_int_clamped(0, flame.heat)
+}
+
+// Whether a place is over the steel or its rim.
+pub fn covers(at: Vec) -> Bool {
+  claim if result { at.x.abs() <= 299.0 and at.y.abs() <= 209.0 }
+  claim if at.x.abs() <= 290.0 and at.y.abs() <= 200.0 { result }
+
+  // The four rounded corners have their centers at the corners of a smaller box.
+  (x, y) = (at.x.abs() - (half_width - corner_radius), at.y.abs() - (half_depth - corner_radius))
+  reach = corner_radius + rim_width
+  x <= reach and y <= reach and (x <= 0.0 or y <= 0.0 or x * x + y * y <= reach * reach)
 }
 
 // The nearest place that's at least `margin` inside the rim.
