@@ -10,6 +10,11 @@ with test_tabs
 
 const phones = [(320, 568), (360, 640), (375, 553), (375, 667), (390, 844), (667, 375), (844, 390)]
 
+// These have the browser's bars showing.
+const small_phones = [
+  (802, 293), (568, 270), (667, 331), (658, 320), (320, 454), (375, 500), (414, 568),
+]
+
 const larger = [
   (768, 1024), (1024, 768), (700, 800), (800, 760), (900, 600), (960, 600), (960, 540),
   (1920, 1080),
@@ -108,10 +113,18 @@ test "no button is alone on a row, and nothing overlaps" {
   // The second order has the longest name, and six ladles make the widest figures.
   for key in ["p", "n", "g", "g", "g", "g", "g", "g"] { tab.press(key) }
   var faults = List<Text>()
-  for is_served in [false, true] {
-    if is_served { tab.press("p") }
+  for hint in ["The cook is at work.", "Tap to chop", "Chop it smaller", "Some of this needs"] {
+    is_served = hint == "Some of this needs"
+    match hint {
+      "Tap to chop" => tab.click(css("canvas"))
+      "Chop it smaller" => tab.press("t")
+      "Some of this needs" => tab.press("p")
+      else => {}
+    }
+
     wait(50ms)
-    for (width, height) in phones[..] + larger {
+    expect tab.has_text(css(".hint"), hint)
+    for (width, height) in small_phones[..] + phones + larger {
       tab.resize(width, height)
       window = vec(F64(width), F64(height))
       faults.append(
