@@ -1,10 +1,14 @@
 @import "stet/look";
 @palette { color: #f0a020; gray: warm }
 
-/* --mm is one millimeter on the counter, and has to agree with camera_for in draw/scene.stet. */
+/* --mm is one millimeter on the counter, and has to agree with camera_for in draw/scene.stet.
+   The text has --above the picture to fit in, which ends at the first saucer, and the controls have
+   --below it. */
 :root {
   --mm: max(min(100dvh / 540, 100vw / 780), min(100dvh / 780, 100vw / 620));
-  --beyond-rim: calc(50dvh - 209 * var(--mm));
+  --above: calc(50dvh - 218 * var(--mm));
+  --below: calc(50dvh - 209 * var(--mm));
+  --button: 32px;
   --serif: "Iowan Old Style", Palatino, Georgia, serif;
 }
 
@@ -14,14 +18,22 @@ canvas { position: fixed; inset: 0; width: 100%; height: 100%; touch-action: non
 header, footer, .ticket, .saucers { position: fixed; margin: 0; pointer-events: none; }
 
 header { inset: calc(5 * var(--mm)) 1rem auto; text-align: center; text-shadow: 0 1px 4px #000c; }
-h1 { margin: 0; font: italic 700 max(20px, 20 * var(--mm)) / 1.2 var(--serif); color: #ffd27a; }
+h1 { margin: 0; font: italic 700 max(min(20px, 46 * var(--mm) - 16px), 20 * var(--mm)) / 1.2 var(--serif); color: #ffd27a; }
 .hint { width: fit-content; margin: 0 auto; font-size: max(13px, 10.5 * var(--mm)); line-height: 1.35; }
 
-/* The controls shrink to stay on one row. */
-footer { inset: auto 0.5rem calc(10 * var(--mm)); font-size: min(14px, 100vw / 55); }
+/* The controls shrink to stay on one row, and come nearer the window's edge to clear the picture. */
+footer {
+  --row: min(var(--button), var(--below) - 4px);
+  --height: var(--row);
+  inset: auto 0.5rem min(10 * var(--mm), var(--below) - var(--height) - 2px);
+  font-size: clamp(10px, min(100vw / 55, 100dvh / 22), 14px);
+}
 footer, .actions { display: flex; gap: 0.5em; justify-content: center; }
 footer > :not(.actions), .actions > * { pointer-events: auto; box-shadow: 0 2px 8px #0008; }
-footer button { font-size: inherit; padding-inline: 0.7em; white-space: nowrap; }
+footer * { min-height: 0; }
+footer button, .segmented { box-sizing: border-box; height: var(--row); }
+footer button { font-size: inherit; padding: 0 0.7em; white-space: nowrap; }
+.segmented button { height: 100%; }
 .segmented > span { display: flex; align-items: center; padding-inline: 0.5rem 0.2rem; color: #6db1ff; }
 
 .ticket {
@@ -53,26 +65,29 @@ footer button { font-size: inherit; padding-inline: 0.7em; white-space: nowrap; 
 .stars { font-size: 1.9em; line-height: 1.1; color: #cf6a12; }
 
 .saucers { top: 50%; left: 50%; width: calc(100 * var(--mm)); height: calc(100 * var(--mm)); padding: 0; list-style: none; animation: appear 0.6s 2s both; }
-.saucers li { position: absolute; margin: 0; translate: -50% -15%; padding: 0.1em 0.6em; border-radius: 1em; white-space: nowrap; font-size: max(8px, 9.5 * var(--mm)); background: #1c130cdd; }
+.saucers li { position: absolute; margin: 0; translate: min(-50%, 90 * var(--mm) - 100%) -15%; padding: 0.1em 0.6em; border-radius: 1em; white-space: nowrap; font-size: max(8px, 9.5 * var(--mm)); background: #1c130cdd; }
 @keyframes appear { from { opacity: 0; } }
 
 @media (max-width: 840px) {
   .actions svg { display: none; }
 }
 
-/* A short window has no room for a touch screen's taller buttons. */
-@media (max-height: 620px) {
-  footer, footer * { min-height: 0; }
-  footer button, .segmented { box-sizing: border-box; height: min(32px, var(--beyond-rim) - 6px); }
-  footer button { padding-block: 0; }
-  .segmented button { height: 100%; }
+/* A touch screen has taller buttons, unless the window is short. */
+@media (pointer: coarse) and (min-height: 621px) {
+  :root { --button: 44px; }
+}
+
+/* A very short window has no room for the title. */
+@media (max-height: 359px) {
+  h1 { display: none; }
 }
 
 /* With no room beside the griddle, the ticket becomes a strip above it, in place of the title. */
 @media (max-aspect-ratio: 31 / 20) {
-  main { display: flex; flex-direction: column; }
+  main { --hint: max(min(13px, 100vw / 42), 10.5 * var(--mm)); display: flex; flex-direction: column; }
+  .hint { font-size: var(--hint); line-height: 1.25; }
   .ticket, header { position: relative; inset: 0; z-index: 1; }
-  .ticket { order: -1; width: auto; rotate: none; padding: 0.3em 1em; font-size: min(12px, 100vw / 84); grid-auto-flow: column; grid-template-columns: auto 1fr; align-items: center; gap: 0.4em 1.2em; }
+  .ticket { order: -1; width: auto; rotate: none; padding: 0.3em 1em; font-size: min(12px, 100vw / 84, (var(--above) - 1.25 * var(--hint) - 4px) / 4); grid-auto-flow: column; grid-template-columns: auto 1fr; align-items: center; gap: 0.4em 1.2em; }
   .meters { grid-template-columns: repeat(4, 1fr); gap: 1em; }
   .weights { row-gap: 0; line-height: 1.1; }
   .gravy { grid-template-columns: repeat(4, auto); }
@@ -84,19 +99,43 @@ footer button { font-size: inherit; padding-inline: 0.7em; white-space: nowrap; 
 
 /* A narrower window has room for a second row of it. */
 @media (max-aspect-ratio: 8 / 7) {
-  .ticket { grid-auto-flow: row; grid-template-columns: 1fr auto auto; font-size: min(12px, 100vw / 32, var(--beyond-rim) / 12); }
+  main { --hint: max(clamp(11px, var(--above) / 11, 13px), 10.5 * var(--mm)); }
+  .ticket { grid-auto-flow: row; grid-template-columns: 1fr auto auto; font-size: min(12px, 100vw / 32, (var(--above) - var(--title, 0px) - 2.5 * var(--hint) - 4px) / 8.8); }
   .meters { grid-area: 2 / 1 / 3 / -1; }
   .gravy { grid-area: 3 / 1 / 4 / -1; grid-template-columns: 1fr auto 1fr auto; }
 }
 
 @media (max-aspect-ratio: 3 / 4) and (min-height: 640px) {
+  main { --title: calc(0.6rem + max(24px, 24 * var(--mm))); }
   header { padding-top: 0.6rem; }
   h1 { display: block; }
 }
 
+/* In an upright window, the bowls are below the griddle. */
+@media (orientation: portrait) {
+  :root { --below: calc(50dvh - 329 * var(--mm)); }
+}
+
+/* A small, squarish window has room for one row only, so there the labels wrap. */
+@media (max-width: 559px) and (aspect-ratio > 3 / 4) {
+  footer { inset-inline: 2px; }
+  footer, .actions { gap: 0.2em; }
+  footer button { padding-inline: 0.3em; }
+  footer button.icon { width: 2.4em; }
+  .actions button { flex: 0 1 auto; white-space: normal; line-height: 1.1; }
+  .segmented > span { display: none; }
+}
+
 /* On an upright phone, the flame and the sound have one row, and the other controls another. */
-@media (max-aspect-ratio: 7 / 10) and (max-width: 680px) {
-  footer { flex-wrap: wrap; font-size: min(14px, 100vw / 29); }
+@media (max-aspect-ratio: 3 / 4) and (max-width: 680px) {
+  footer {
+    --gap: min(0.5em, var(--below) / 20);
+    --row: min(var(--button), (var(--below) - var(--gap) - 4px) / 2);
+    --height: calc(2 * var(--row) + var(--gap));
+    flex-wrap: wrap;
+    row-gap: var(--gap);
+    font-size: min(14px, 100vw / 29);
+  }
   .actions { order: 1; width: 100%; gap: 0.3em; }
   .actions button { padding-inline: 0.4em; }
 }

@@ -81,7 +81,7 @@ fn faults_while_cooking(tab: BrowserTab, window: Vec) -> List<Text> {
       "Off", "Low", "Medium", "High", "Crack an egg", "Pour gravy", "Taste", "Call the cook",
       "Plate it", "Sound",
     ],
-    [bowl, drawn("the steel", window, vec(0, 0), vec(290, 200))],
+    [bowl, drawn("the griddle", window, vec(0, 0), vec(299, 209))],
   )
 }
 
