@@ -168,6 +168,12 @@ pub fn Kitchen.step(edit self, grip: Grip) {
 
   claim after Batch.chop(_, edge) returned cuts { Glue.chop(edge: edge, cuts: cuts) called }
 
+  // The first scraper does what the wrist makes of this grip.
+  claim Wrist.step.calls.size == 1
+  claim every Wrist.step(_, felt) returned made {
+    identical(felt, grip) and identical(@motions[0], made)
+  }
+
   // The second scraper does what the echo says, and the echo hears the first once in each tick.
   claim Echo.follow.calls.size == 1
   claim every Echo.follow(_, heard) returned echoed {
