@@ -202,6 +202,16 @@ test "called to a good dish that's starting to burn, he serves it as good, on no
   expect world.plate is some(plate) and plate.verdict.marks.overall() >= given - 5
 }
 
+// On these layouts the score dips for a moment, just as a few pieces burn.
+test "he doesn't give up on a dish that he's still making better" {
+  set_time_limit(480s)
+  var world = World(each(154, 182))
+  for tick in 0..3 + 20 * 60 { world.step(Grip { at: vec(280, 190), is_pressed: tick < 3 }) }
+  world.obey(:call_cook)
+  leave_alone(edit world, 60)
+  expect not world.is_serving and world.kitchen.flame == :medium
+}
+
 // A dish of any request, which has been neglected, worked on and neglected again, on any flame.
 fn dish_left_by_player(seed: u64) -> World {
   var world = World(seed), rng = random.new(seed)

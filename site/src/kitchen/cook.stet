@@ -18,10 +18,11 @@ data Gesture { to: Vec, ticks: Int, is_pressed: Bool }
 data Look { score: Mark = 0, burnt: Mark = 0 }
 
 // `elapsed` is how many ticks of the plan's first gesture have passed, since it began at `from`.
-// `hand` is where it has got to.
+// `hand` is where it has got to. `given` is the score of the dish as he took it over.
 pub type Cook {
   pub readonly ticks_worked: Int = 0,
   pub readonly finds_it_spoiling: Bool = false,
+  given: Mark = 0,
   best: Look = Look {},
   plan: List<Gesture>,
   plans_made: Int = 0,
@@ -115,8 +116,12 @@ pub type Stage = pale | coloring | done
 // score alone wavers with each toss, and a raw dish can gain more by chopping than it loses.
 fn Cook.look_over(edit self, pieces: [Piece]) {
   now = Look { score: judge.mark(pieces, :dry).cooking(), burnt: judge.burnt_share(pieces) }
+  if @ticks_worked == 0 { @given = now.score }
   if now.score >= @best.score { @best = now }
-  if now.score <= @best.score - 2 and now.burnt >= @best.burnt + burning_share {
+
+  // He's slower to give up on a dish that's still better than he got it.
+  allowance = if now.score < @given { burning_share } else { 5 }
+  if now.score <= @best.score - 2 and now.burnt >= @best.burnt + allowance {
     @finds_it_spoiling = true
   }
 }
