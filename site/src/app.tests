@@ -210,6 +210,20 @@ test "clicks beside the griddle leave the cook at work, and a drag onto it sends
   }
 }
 
+test "a tap on a plated dish leaves the cook to start the next order, after twelve seconds" {
+  set_time_limit(1920s)
+  tab = open_stall()
+  tab.set_frame_rate(10)
+  tab.press("p")
+  wait(3s)
+  tap_at(tab, 0, 0)
+  wait(8800ms)
+  expect tab.texts(css("h2")) == ["Chicken kottu"] and tab.is_visible("Next order")
+  wait(900ms)
+  expect tab.texts(css("h2")) == ["Vegetable kottu"]
+  expect hint(tab).starts_with("The cook is at work.")
+}
+
 test "holding E cracks one egg, and holding G pours one ladle" {
   set_time_limit(1920s)
   tab = open_stall()
@@ -268,6 +282,25 @@ test "the ticket accounts for six ladles, keeps its figures once plated, and the
   tab.click("Pour gravy")
   wait(200ms)
   expect gravy_weights(tab)[0] == 25_000 and tab.texts(css(".meter b")).last() != "100"
+}
+
+// Most of six ladles runs off the food, so the two figures can't be taken for each other.
+test "the ticket tells the gravy in the food from that on the steel, before and after plating" {
+  set_time_limit(1920s)
+  tab = open_stall()
+  tab.set_frame_rate(10)
+  tap_at(tab, 280, 190)
+  tab.click("Off")
+  for _ in 0..6 { tab.press("g") }
+  wait(10s)
+  for is_plated in [false, true] {
+    if is_plated { tab.press("p") }
+    wait(200ms)
+    expect tab.is_visible("Next order") == is_plated
+    [poured, in_food, on_steel, boiled_off] = gravy_weights(tab) else panic("a weight is missing")
+    expect (poured, in_food + on_steel, boiled_off) == (150_000, 150_000, 0)
+    expect 40_000 <= in_food <= 55_000
+  }
 }
 
 // The page's own claim is what checks this, since a test can't listen.

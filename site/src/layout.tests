@@ -5,6 +5,7 @@ import ./draw/scene { Scene, camera_for }
 import ./kitchen/judge { Fault }
 import ./kitchen/plate { plate_at, plate_radius, saucer_at, saucer_radius, serving_place }
 import ./rules/plane { Vec, vec }
+import ./tabs { open_stall }
 
 with test_tabs
 
@@ -134,4 +135,15 @@ test "no button is alone on a row, and nothing overlaps" {
   }
 
   expect faults.join("\n") == ""
+}
+
+test "the title is shown only in a wide or an upright window that's tall enough" {
+  set_time_limit(1920s)
+  tab = open_stall()
+  for (width, height, is_shown) in [
+    (800, 360, true), (800, 359, false), (390, 640, true), (390, 639, false), (1024, 768, false),
+  ] {
+    tab.resize(width, height)
+    expect (width, height, tab.is_visible(css("h1"))) == (width, height, is_shown)
+  }
 }
