@@ -1,74 +1,64 @@
 import math
-import ./kitchen/kitchen { kitchen_with, moved }
+import ./kitchen/kitchen { kitchen_with }
 import ./kitchen/plate { Verdict }
 import ./page/status { status_of }
+import ./playing {
+  hover, leave, move_wildly, near_right_corner, press, take_the_scrapers, taken_over,
+}
 import ./rules/plane { direction }
 import ./rules/samples { fried, roti_at, square_at }
-
-fn leave_alone(edit world: World, seconds: Int) {
-  for _ in 0..seconds * 60 { world.step(Grip { at: resting_place }) }
-}
-
-fn taken_over() -> World {
-  var world = World(1)
-  world.step(Grip { at: resting_place, is_pressed: true })
-  world
-}
-
-// Takes the scrapers with a tap on the near right corner of the steel, where there's little food.
-fn tap_the_corner(edit world: World) { world.step(Grip { at: vec(280, 190), is_pressed: true }) }
 
 test "left alone, the cook serves a good dish and starts the next" {
   set_time_limit(480s)
   var world = World(1)
-  while not world.is_serving { leave_alone(edit world, 1) }
+  while not world.is_serving { leave(edit world, seconds: 1) }
   expect 60 * 60 < world.ticks < 80 * 60
-  leave_alone(edit world, 3)
+  leave(edit world, seconds: 3)
   expect world.is_serving and world.focus() == serving_place
   expect world.kitchen.batch.pieces.is_empty() and world.kitchen.eggs_left == 2
   expect world.plate is some(plate) and plate.verdict.marks.stars() >= 4
 
-  leave_alone(edit world, 11)
+  leave(edit world, seconds: 11)
   expect world.dish == :vegetable and world.focus() == vec(0, 0) and world.kitchen.flame == :medium
 }
 
 test "a dish that the player leaves waits for five minutes, and the cook serves it once called" {
   set_time_limit(480s)
-  var world = taken_over()
+  var world = taken_over(1)
   world.obey(:set_flame(:off))
-  leave_alone(edit world, 5)
+  leave(edit world, seconds: 5)
   left = world.kitchen.batch.pieces.map(piece => (piece.weight, piece.outline))
 
-  leave_alone(edit world, 295)
+  leave(edit world, seconds: 295)
   expect world.cook is none and world.dish == :chicken and world.plate is none
   expect world.kitchen.batch.pieces.map(piece => (piece.weight, piece.outline)) == left
   expect world.kitchen.eggs_left == 3 and world.kitchen.flame == :off
 
   world.obey(:call_cook)
-  leave_alone(edit world, 81)
+  leave(edit world, seconds: 81)
   expect world.is_serving and world.dish == :chicken
   expect world.plate is some(plate) and plate.helpings.size > 500
 
   // He goes on to the next order, until the player presses again.
-  leave_alone(edit world, 15)
+  leave(edit world, seconds: 15)
   expect world.dish == :vegetable and world.kitchen.batch.pieces.size > 24
-  world.step(Grip { at: resting_place, is_pressed: true })
+  take_the_scrapers(edit world)
   expect world.cook is none
 }
 
 test "once the player has the scrapers, the cook leaves the next order alone too" {
-  var world = taken_over()
+  var world = taken_over(1)
   world.obey(:serve)
   world.obey(:next_order)
-  leave_alone(edit world, 60)
+  leave(edit world, seconds: 60)
   expect world.cook is none and world.dish == :vegetable and world.kitchen.batch.pieces.size == 24
 }
 
 test "a press in the middle of the cook's sweep is a chop, and doesn't drag his blade across" {
   var world = World(1)
-  while world.kitchen.motions[0].stroke is not :scrape(_) { world.step(Grip { at: resting_place }) }
+  while world.kitchen.motions[0].stroke is not :scrape(_) { leave(edit world, ticks: 1) }
   for _ in 0..5 {
-    world.step(Grip { at: vec(-200, -150), is_pressed: true })
+    press(edit world, vec(-200, -150), ticks: 1)
     expect world.kitchen.motions[0].stroke is not :scrape(_)
   }
 
@@ -88,14 +78,11 @@ test "a press just inside the rim's edge sends the cook away, and one outside it
   )
 
   var untouched = World(1)
-  leave_alone(edit untouched, 1)
+  leave(edit untouched, seconds: 1)
   for distance in [0.0, 21.9, 22.1, 300.0] {
     var world = copy untouched, twin = copy untouched
-    for _ in 0..20 {
-      world.step(Grip { at: inner + outward * distance, is_pressed: true })
-      twin.step(Grip { at: resting_place })
-    }
-
+    press(edit world, inner + outward * distance, ticks: 20)
+    leave(edit twin, ticks: 20)
     expect (world.cook is none) == (distance < 22.0)
     if world.cook is none { continue }
     expect world.kitchen.batch == twin.kitchen.batch
@@ -104,17 +91,17 @@ test "a press just inside the rim's edge sends the cook away, and one outside it
 }
 
 test "with the cook away, a press beyond the rim chops at the nearest place on the steel" {
-  var world = taken_over()
-  leave_alone(edit world, 1)
-  for _ in 0..4 { world.step(Grip { at: vec(368, 146), is_pressed: true }) }
+  var world = taken_over(1)
+  leave(edit world, seconds: 1)
+  press(edit world, vec(368, 146), ticks: 4)
   motion = world.kitchen.motions[0]
   expect motion.stroke == :chop and (motion.pose.at - vec(290, 146)).length() < 1e-9
 }
 
 test "the player's plate stays until the next order is asked for" {
-  var world = taken_over()
+  var world = taken_over(1)
   world.obey(:serve)
-  leave_alone(edit world, 60)
+  leave(edit world, seconds: 60)
   expect world.is_serving
   world.obey(:next_order)
   expect not world.is_serving and world.cook is none
@@ -129,7 +116,7 @@ test "a dish can't be skipped, served twice or given an egg once it's served" {
 }
 
 test "the requests go round, beside the dishes" {
-  var world = taken_over(), orders = List<(Dish, Request)>()
+  var world = taken_over(1), orders = List<(Dish, Request)>()
   for _ in 0..5 {
     orders.push((world.dish, world.request))
     world.obey(:serve)
@@ -146,7 +133,7 @@ test "the requests go round, beside the dishes" {
 fn roti_chopped_by_drumming(seed: u64) -> Int {
   var world = World(seed)
   put_on = world.kitchen.batch.weight
-  for _ in 0..20 * 60 { world.step(Grip { at: vec(155, 0), is_pressed: true }) }
+  press(edit world, vec(155, 0), seconds: 20)
   expect judge.weight_of(world.kitchen.batch.pieces) == put_on
 
   roti = world.kitchen.batch.pieces.filter(piece => piece.food == :roti)
@@ -164,7 +151,7 @@ test "drumming in one place for a minute earns no star" {
   var world = World(1)
   at = each(vec(155, 0), vec(70, 0))
   for _ in 0..12 {
-    for _ in 0..5 * 60 { world.step(Grip { at, is_pressed: true }) }
+    press(edit world, at, seconds: 5)
     expect judge.mark(world.kitchen.batch.pieces, :dry).stars() == 0
   }
 }
@@ -179,7 +166,7 @@ fn score_of(world: World) -> Int {
 fn flames_until_served(edit world: World) -> List<Flame> {
   var flames: List<Flame> = [world.kitchen.flame]
   while not world.is_serving {
-    world.step(Grip { at: resting_place })
+    leave(edit world, ticks: 1)
     if world.kitchen.flame != flames.last() { flames.push(world.kitchen.flame) }
   }
 
@@ -188,12 +175,11 @@ fn flames_until_served(edit world: World) -> List<Flame> {
 
 test "called to a good dish that's starting to burn, he serves it as good, on no more heat" {
   set_time_limit(1920s)
-  var world = World(u64(each(0..20)))
-  tap_the_corner(edit world)
-  leave_alone(edit world, 20)
+  var world = taken_over(u64(each(0..20)))
+  leave(edit world, seconds: 20)
   world.obey(:call_cook)
-  leave_alone(edit world, 60)
-  tap_the_corner(edit world)
+  leave(edit world, seconds: 60)
+  take_the_scrapers(edit world)
   given = score_of(world)
   expect world.cook is none and world.kitchen.flame == :medium and given >= 55
 
@@ -206,33 +192,33 @@ test "called to a good dish that's starting to burn, he serves it as good, on no
 test "he doesn't give up on a dish that he's still making better" {
   set_time_limit(480s)
   var world = World(each(154, 182))
-  for tick in 0..3 + 20 * 60 { world.step(Grip { at: vec(280, 190), is_pressed: tick < 3 }) }
+  press(edit world, near_right_corner, ticks: 3)
+  hover(edit world, near_right_corner, seconds: 20)
   world.obey(:call_cook)
-  leave_alone(edit world, 60)
+  leave(edit world, seconds: 60)
   expect not world.is_serving and world.kitchen.flame == :medium
 }
 
 // A dish of any request, which has been neglected, worked on and neglected again, on any flame.
 fn dish_left_by_player(seed: u64) -> World {
-  var world = World(seed), rng = random.new(seed)
-  tap_the_corner(edit world)
+  var world = taken_over(seed), rng = random.new(seed)
   for _ in 0..rng.below(3) {
     for command in [Command.serve, :next_order] { world.obey(command) }
   }
 
   world.obey(:set_flame(Flame.all[rng.between(1, 3)]))
-  leave_alone(edit world, rng.below(25))
+  leave(edit world, seconds: rng.below(25))
   world.obey(:call_cook)
   for _ in 0..rng.between(30, 78) {
     var later = copy world
-    leave_alone(edit later, 1)
+    leave(edit later, seconds: 1)
     if later.is_serving { break }
     world = later
   }
 
-  tap_the_corner(edit world)
+  take_the_scrapers(edit world)
   world.obey(:set_flame(Flame.all[rng.below(4)]))
-  leave_alone(edit world, rng.below(15))
+  leave(edit world, seconds: rng.below(15))
   world
 }
 
@@ -248,8 +234,8 @@ test "he goes to High for a dish that needs it, and to Off for one that's spoili
   set_time_limit(480s)
   (neglect, flames) = each((0, [Flame.medium, :high]), (40, [Flame.medium, :off]))
   var world = World(2)
-  if neglect > 0 { tap_the_corner(edit world) }
-  leave_alone(edit world, neglect)
+  if neglect > 0 { take_the_scrapers(edit world) }
+  leave(edit world, seconds: neglect)
   world.obey(:call_cook)
   expect flames_until_served(edit world) == flames
 }
@@ -257,18 +243,18 @@ test "he goes to High for a dish that needs it, and to Off for one that's spoili
 test "a flame that's turned off while he works stays off, until the next order or a fresh call" {
   set_time_limit(480s)
   var world = World(1)
-  leave_alone(edit world, 5)
+  leave(edit world, seconds: 5)
   world.obey(:set_flame(:off))
 
   var recalled = copy world
-  tap_the_corner(edit recalled)
+  take_the_scrapers(edit recalled)
   recalled.obey(:call_cook)
   expect recalled.kitchen.flame == :medium
 
   // He's already at work, so this call is no fresh one.
   world.obey(:call_cook)
   expect flames_until_served(edit world) == [:off] and world.ticks <= 80 * 60
-  while world.is_serving { world.step(Grip { at: resting_place }) }
+  while world.is_serving { leave(edit world, ticks: 1) }
   expect world.kitchen.flame == :medium and world.cook is not none
 }
 
@@ -277,14 +263,14 @@ test "a flame that's turned off while he works stays off, until the next order o
 test "no piece of a glued dish strays 25 mm in half a minute, with the flame off or on" {
   set_time_limit(1920s)
   var left = World(u64(each(0..20)))
-  leave_alone(edit left, 25)
-  tap_the_corner(edit left)
+  leave(edit left, seconds: 25)
+  take_the_scrapers(edit left)
   for flame in [Flame.off, :medium] {
     var world = copy left
     world.obey(:set_flame(flame))
-    leave_alone(edit world, 5)
+    leave(edit world, seconds: 5)
     places = world.kitchen.batch.pieces.map(piece => piece.body.at)
-    leave_alone(edit world, 30)
+    leave(edit world, seconds: 30)
     expect not world.kitchen.glue.bonds.is_empty()
     for index, piece in world.kitchen.batch.pieces {
       expect (piece.body.at - places[index]).length() <= 25.0
@@ -296,12 +282,12 @@ test "no piece of a glued dish strays 25 mm in half a minute, with the flame off
 
 // Waits for the cook to serve, and checks on each tick that the gravy adds up.
 fn next_verdict(edit world: World) -> Verdict {
-  while world.is_serving { world.step(Grip { at: resting_place }) }
+  while world.is_serving { leave(edit world, ticks: 1) }
   while not world.is_serving {
     batch = world.kitchen.batch
     expect batch.poured
       == batch.pieces.sum(piece => piece.gravy) + batch.puddles.cells.sum() + batch.boiled_off
-    world.step(Grip { at: resting_place })
+    leave(edit world, ticks: 1)
   }
 
   world.plate?.verdict else panic("nothing was served")
@@ -320,10 +306,10 @@ test "the cook earns four stars on each of his first three orders, and pours not
 test "the cook allows for the gravy that's already in a dish" {
   set_time_limit(480s)
   (ladles, poured) = each((1, 50_000), (3, 75_000))
-  var world = taken_over()
+  var world = taken_over(1)
   for _ in 0..ladles { world.obey(:pour_gravy) }
   world.obey(:call_cook)
-  leave_alone(edit world, 24)
+  leave(edit world, seconds: 24)
   expect world.kitchen.batch.poured == poured
 }
 
@@ -332,8 +318,8 @@ test "the cook stirs gravy into a dish that's already browned, before he serves 
   set_time_limit(480s)
   var world = World(1)
   world.request = :dry
-  while judge.mark(world.kitchen.batch.pieces, :dry).browning < 79 { leave_alone(edit world, 1) }
-  world.step(Grip { at: resting_place, is_pressed: true })
+  while judge.mark(world.kitchen.batch.pieces, :dry).browning < 79 { leave(edit world, seconds: 1) }
+  take_the_scrapers(edit world)
 
   world.request = each(Request.with_gravy, :extra_gravy)
   world.obey(:call_cook)
@@ -343,7 +329,7 @@ test "the cook stirs gravy into a dish that's already browned, before he serves 
 
 test "called with the flame off, the cook lights it at once, and leaves any other as it is" {
   (before, after) = each((Flame.off, Flame.medium), (:low, :low), (:high, :high))
-  var world = taken_over()
+  var world = taken_over(1)
   world.obey(:set_flame(before))
   world.obey(:call_cook)
   expect world.kitchen.flame == after
@@ -351,35 +337,28 @@ test "called with the flame off, the cook lights it at once, and leaves any othe
 
 test "six ladles stay in a cold dish through a minute of play, and the next order starts afresh" {
   set_time_limit(480s)
-  var world = taken_over(), rng = random.new(1)
+  var world = taken_over(1), rng = random.new(1)
   world.obey(:set_flame(:off))
   for _ in 0..7 {
     world.obey(:pour_gravy)
-    leave_alone(edit world, 2)
+    leave(edit world, seconds: 2)
   }
 
-  for _ in 0..300 {
-    grip = Grip {
-      at: vec(rng.float() - 0.5, rng.float() - 0.5) * 500.0,
-      is_pressed: rng.chance(0.7),
-    }
-
-    for _ in 0..12 { world.step(moved(world.kitchen, grip)) }
-  }
-
+  until = world.ticks + 60 * 60
+  while world.ticks < until { move_wildly(edit world, edit rng) }
   tally = world.kitchen.batch.tally()
   expect (tally.poured, tally.in_food + tally.on_steel, tally.boiled_off) == (150_000, 150_000, 0)
   expect world.kitchen.batch.weight == 442_131 and world.kitchen.batch.pieces.size > 100
 
   world.obey(:serve)
-  leave_alone(edit world, 5)
+  leave(edit world, seconds: 5)
   expect world.plate?.verdict.gravy == tally
   world.obey(:next_order)
   expect world.kitchen.batch.puddles.cells.sum() == 0 and world.kitchen.ladle.servings_left == 6
 }
 
 test "nothing is poured once the dish is plated" {
-  var world = taken_over()
+  var world = taken_over(1)
   for command in [Command.serve, :pour_gravy] { world.obey(command) }
   expect world.kitchen.batch.poured == 0 and world.kitchen.ladle.servings_left == 6
 }
@@ -400,14 +379,14 @@ test "the cook carries on through three tastes of his Dry order, and the next ha
   set_time_limit(960s)
   var world = World(1)
   _ = next_verdict(edit world)
-  while world.is_serving { world.step(Grip { at: resting_place }) }
-  leave_alone(edit world, 40)
+  while world.is_serving { leave(edit world, ticks: 1) }
+  leave(edit world, seconds: 40)
   for tastes_left in [2, 1, 0, 0] {
     (had_one, count) = (world.kitchen.spoon.tastes_left() > 0, world.kitchen.batch.pieces.size)
     world.obey(:taste)
     expect world.kitchen.spoon.tastes_left() == tastes_left and world.cook is not none
     expect world.kitchen.batch.pieces.size == if had_one { count - 1 } else { count }
-    leave_alone(edit world, 1)
+    leave(edit world, seconds: 1)
   }
 
   put_on = world.kitchen.batch.weight
@@ -416,13 +395,13 @@ test "the cook carries on through three tastes of his Dry order, and the next ha
   expect world.request == :dry and verdict.marks.stars() >= 4 and verdict.tasted == eaten
   expect verdict.served + verdict.picked.sum() + verdict.tasted == put_on
 
-  while world.is_serving { world.step(Grip { at: resting_place }) }
+  while world.is_serving { leave(edit world, ticks: 1) }
   expect world.kitchen.batch.tasted == 0 and world.kitchen.spoon.tastes_left() == 3
 }
 
 test "a taste does nothing once the dish is plated" {
   var world = World(1)
-  leave_alone(edit world, 10)
+  leave(edit world, seconds: 10)
   for command in [Command.taste, :serve] { world.obey(command) }
   (spoon, verdict) = (world.kitchen.spoon, world.plate?.verdict)
   world.obey(:taste)
@@ -433,7 +412,7 @@ test "a taste does nothing once the dish is plated" {
 
 // The hint that the page shows, after a wait.
 fn hint_after(edit world: World, seconds: Int) -> Text {
-  leave_alone(edit world, seconds)
+  leave(edit world, seconds: seconds)
   status_of(world).hint()
 }
 
@@ -450,7 +429,7 @@ test "for four seconds, the hint has the customer's remark on what a taste left"
     fried(square_at(if k < 11 { :leek } else { :roti }, width, x, y), 12, 13)
   })
 
-  var world = taken_over()
+  var world = taken_over(1)
   (world.kitchen, world.request) = (kitchen_with(dish + [roti_at(2600, 0, 0)]), request)
   world.obey(:taste)
   marks = judge.mark(world.kitchen.batch.pieces, request)

@@ -1,3 +1,4 @@
+import ../playing { leave }
 import ../rules/samples { roti_at, square_at, wetted }
 import ./judge
 import ./kitchen { Kitchen, kitchen_with }
@@ -23,7 +24,7 @@ test "two ladles that are left unstirred don't wet half of a chopped dish" {
     for _ in 0..800 { kitchen.step(cook.step(kitchen.batch.pieces)) }
     var left = copy kitchen
     for _ in 0..2 { left.pour_gravy() }
-    for _ in 0..600 { left.step(Grip { at: resting_place }) }
+    leave(edit left, seconds: 10)
     expect judge.mark(left.batch.pieces, :with_gravy).gravy < 50
   }
 }

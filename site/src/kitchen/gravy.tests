@@ -1,4 +1,5 @@
 // Gravy in the kitchen: how it's poured, and where it goes from there.
+import ../playing { hover, leave, press }
 import ../rules/batch { Tally }
 import ../rules/body { Body, Flight }
 import ../rules/griddle { Flame }
@@ -6,13 +7,8 @@ import ../rules/piece { Piece }
 import ../rules/plane { Vec, vec }
 import ../rules/puddles { middle_of, wet_places }
 import ../rules/samples { rectangle, square, square_at, wetted }
-import ./kitchen { Kitchen, hold, kitchen_with, put_on }
+import ./kitchen { Kitchen, kitchen_with, put_on }
 import ./menu
-import ./wrist { Grip, resting_place }
-
-fn leave(edit kitchen: Kitchen, seconds: Int) {
-  hold(edit kitchen, Grip { at: resting_place }, seconds * 60)
-}
 
 fn gravy_in(kitchen: Kitchen) -> List<Int> { kitchen.batch.pieces.map(piece => piece.gravy) }
 
@@ -55,7 +51,7 @@ test "a ladle leaves a small piece no more than 50% wet" {
 
 test "a ladle on bare steel is all there after five minutes with the flame off" {
   var kitchen = ladled([], :off)
-  leave(edit kitchen, 300)
+  leave(edit kitchen, seconds: 300)
   expect kitchen.batch.tally()
     == Tally { poured: 25_000, in_food: 0, on_steel: 25_000, boiled_off: 0 }
 }
@@ -76,9 +72,9 @@ test "on Medium, each ladle on bare steel is gone in 10 to 30 seconds, with some
   var kitchen = kitchen_with([])
   for poured in 25_000..=150_000 by 25_000 {
     kitchen.pour_gravy()
-    leave(edit kitchen, 10)
+    leave(edit kitchen, seconds: 10)
     expect kitchen.batch.puddles.weight > 5000
-    leave(edit kitchen, 15)
+    leave(edit kitchen, seconds: 15)
     expect kitchen.batch.tally() == Tally { poured, in_food: 0, on_steel: 0, boiled_off: poured }
   }
 }
@@ -87,24 +83,24 @@ test "a piece in a fresh puddle soaks it up and doesn't brown, and one on bare s
   var kitchen = ladled([], :medium)
   put_on(edit kitchen, each(bite(15, -10), menu.whole(:roti, vec(15, -10), 0)))
   put_on(edit kitchen, bite(-70, 45))
-  leave(edit kitchen, 1)
+  leave(edit kitchen, seconds: 1)
   expect kitchen.batch.pieces.map(piece => piece.browning(:back)) == [0, 6000]
   expect gravy_in(kitchen).map(gravy => gravy > 0) == [true, false]
 }
 
 test "a piece soaks until it's 50% wet, and still doesn't brown while the puddle lasts" {
   var kitchen = ladled([bite(15, -10)], :off)
-  leave(edit kitchen, 10)
+  leave(edit kitchen, seconds: 10)
   expect gravy_in(kitchen) == [1000]
 
   kitchen.flame = :medium
-  leave(edit kitchen, 5)
+  leave(edit kitchen, seconds: 5)
   expect kitchen.batch.pieces[0].browning(:back) == 0 and kitchen.batch.pieces[0].doneness == 30_000
 }
 
 test "a wet piece on bare steel browns as a dry one does, and slowly dries" {
   var kitchen = kitchen_with([bite(-40, 0, gravy: 600), bite(40, 0)])
-  leave(edit kitchen, 30)
+  leave(edit kitchen, seconds: 30)
   expect kitchen.batch.pieces.map(piece => piece.browning(:back)) == [180_000, 180_000]
   expect 500 < gravy_in(kitchen)[0] < 570
 }
@@ -112,7 +108,7 @@ test "a wet piece on bare steel browns as a dry one does, and slowly dries" {
 test "nothing boils off a piece that's on the heap, or in a cold corner" {
   var kitchen = kitchen_with([bite(270, -183, gravy: 600), bite(0, 0), bite(0, 0, gravy: 1)])
   kitchen.flame = :high
-  leave(edit kitchen, 30)
+  leave(edit kitchen, seconds: 30)
   expect gravy_in(kitchen) == [600, 0, 1]
 }
 
@@ -120,14 +116,14 @@ test "gravy passes up or down between pieces that touch, and not to one that's 5
   (lower, upper) = each((0, 400), (400, 0))
   var kitchen = kitchen_with([bite(0, 0, gravy: lower), bite(0, 0, gravy: upper), bite(75, 0)])
   kitchen.flame = :off
-  leave(edit kitchen, 10)
+  leave(edit kitchen, seconds: 10)
   expect gravy_in(kitchen) == [200, 200, 0]
 }
 
 test "gravy passes from the wetter piece, though the drier one holds more" {
   var kitchen = kitchen_with([wetted(square_at(:roti, 50, 0, 0), 1000), bite(0, 0, gravy: 800)])
   kitchen.flame = :off
-  leave(edit kitchen, 10)
+  leave(edit kitchen, seconds: 10)
   expect gravy_in(kitchen) == [1500, 300]
 }
 
@@ -143,16 +139,16 @@ fn lying(kitchen: Kitchen, is_there: fn(Vec) -> Bool) -> Int {
 
 // Drags from the far rim toward the cook, as far as `y`.
 fn scrape_down(edit kitchen: Kitchen, x: F64, y: F64) {
-  hold(edit kitchen, Grip { at: vec(x, -200) }, 30)
+  hover(edit kitchen, vec(x, -200), ticks: 30)
   for tick in 0..60 {
-    hold(edit kitchen, Grip { at: vec(x, min(F64(tick) * 10.0 - 200.0, y)), is_pressed: true }, 1)
+    press(edit kitchen, vec(x, min(F64(tick) * 10.0 - 200.0, y)), ticks: 1)
   }
 }
 
 test "scraping pushes a puddle along, and leaves one that it misses" {
   (x, is_pushed) = each((0.0, true), (200.0, false))
   var kitchen = ladled([], :off)
-  leave(edit kitchen, 3)
+  leave(edit kitchen, seconds: 3)
   expect lying(kitchen, place => place.y > 70.0) == 0
 
   scrape_down(edit kitchen, x, 140)

@@ -1,4 +1,5 @@
 import math { pi }
+import ../playing { Playable, anywhere, hover, leave, move_wildly, press }
 import ../rules/body { Body }
 import ../rules/food { Food }
 import ../rules/griddle
@@ -23,30 +24,28 @@ pub fn put_on(edit kitchen: Kitchen, take piece: Piece) {
 }
 
 // The grip of a hand that has moved there since the last tick.
-pub fn moved(kitchen: Kitchen, grip: Grip) -> Grip { dragged(kitchen.wrist, grip) }
-
-pub fn hold(edit kitchen: Kitchen, grip: Grip, ticks: Int) {
-  for _ in 0..ticks { kitchen.step(moved(kitchen, grip)) }
+pub fn moved(kitchen: Kitchen, at: Vec, is_pressed: Bool) -> Grip {
+  dragged(kitchen.wrist, at, is_pressed)
 }
 
 // Drags leftward from the right rim to x = 100, and lets go.
 fn sweep(edit kitchen: Kitchen) {
   for tick in 0..=19 {
-    hold(edit kitchen, Grip { at: vec(290.0 - F64(tick) * 10.0, 0), is_pressed: true }, 1)
+    press(edit kitchen, vec(290.0 - F64(tick) * 10.0, 0), ticks: 1)
   }
 
-  kitchen.step(Grip { at: vec(100, 0) })
+  hover(edit kitchen, vec(100, 0), ticks: 1)
 }
 
 test "a tap cuts under the pointer, and a beat later on the other side" {
   var kitchen = kitchen_with([
     square_at(:roti, 60, 150, 0), square_at(:onion, 60, -150, 0), square_at(:leek, 60, 0, 0),
   ])
-  hold(edit kitchen, Grip { at: vec(150, 0), is_pressed: true }, 4)
+  press(edit kitchen, vec(150, 0), ticks: 4)
   expect kitchen.batch.pieces.map(piece => piece.food) == [:roti, :onion, :leek, :roti]
-  hold(edit kitchen, Grip { at: vec(150, 0) }, 11)
+  hover(edit kitchen, vec(150, 0), ticks: 11)
   expect kitchen.batch.pieces.size == 4
-  hold(edit kitchen, Grip { at: vec(150, 0) }, 1)
+  hover(edit kitchen, vec(150, 0), ticks: 1)
   expect kitchen.batch.pieces.map(piece => piece.food) == [:roti, :onion, :leek, :roti, :onion]
   expect kitchen.batch.pieces[4].body.is_flying() and kitchen.batch.pieces[2].body.at == vec(0, 0)
 }
@@ -57,8 +56,8 @@ fn drummed(food: Food, seed: u64) -> List<Piece> {
   var rng = random.new(seed)
   at = vec(rng.float() - 0.5, rng.float() - 0.5) * vec(440, 260)
   var kitchen = kitchen_with([menu.whole(food, at, rng.float() * 6.3)])
-  hold(edit kitchen, Grip { at }, 30)
-  hold(edit kitchen, Grip { at, is_pressed: true }, 20 * 60)
+  hover(edit kitchen, at, ticks: 30)
+  press(edit kitchen, at, seconds: 20)
   kitchen.batch.pieces
 }
 
@@ -89,9 +88,9 @@ test "a sweep carries and tosses what's in its path, and nothing else" {
 test "a beat later, the second scraper carries and tosses food the opposite way" {
   var kitchen = kitchen_with([square_at(:roti, 10, -170, 0)])
   sweep(edit kitchen)
-  hold(edit kitchen, Grip { at: vec(100, 0) }, 11)
+  hover(edit kitchen, vec(100, 0), ticks: 11)
   expect not kitchen.batch.pieces[0].body.is_flying()
-  hold(edit kitchen, Grip { at: vec(100, 0) }, 1)
+  hover(edit kitchen, vec(100, 0), ticks: 1)
   swept = kitchen.batch.pieces[0].body
   expect swept.is_flying() and swept.at.x > -105.0
   expect kitchen.motions[1].stroke is :toss(velocity) and velocity.x > 0.0
@@ -107,7 +106,7 @@ test "of all the strokes, only a chop cuts the piece that's under the edge" {
 test "food that's scraped against the rim keeps its corners on the steel" {
   var kitchen = kitchen_with([menu.whole(:leek, vec(170, 0), 0)]), farthest = 0.0
   for tick in 0..90 {
-    hold(edit kitchen, Grip { at: vec(F64(tick) * 10.0, 0), is_pressed: tick < 35 }, 1)
+    kitchen.play(vec(F64(tick) * 10.0, 0), tick < 35)
     for piece in kitchen.batch.pieces {
       for corner in piece.corners() { farthest = max(farthest, corner.x) }
     }
@@ -118,7 +117,7 @@ test "food that's scraped against the rim keeps its corners on the steel" {
 
 test "of two stacked pieces, only the underside of the lower one browns" {
   var kitchen = kitchen_with([square_at(:roti, 60, 0, 0), square_at(:roti, 40, 0, 0)])
-  hold(edit kitchen, Grip { at: vec(200, 0) }, 60)
+  hover(edit kitchen, vec(200, 0), ticks: 60)
   expect kitchen.batch.pieces.map(piece => (piece.browning(:front), piece.browning(:back)))
     == [(0, 6000), (0, 0)]
 }
@@ -127,10 +126,7 @@ test "wild play keeps all the food on the griddle, and in the pile" {
   set_time_limit(480s)
   var rng = random.new(each(0..3))
   var kitchen = Kitchen(Dish.egg.lay_out(edit rng), rng.next())
-  for _ in 0..200 {
-    at = vec(rng.float() - 0.5, rng.float() - 0.5) * 700.0
-    hold(edit kitchen, Grip { at, is_pressed: rng.chance(0.6) }, rng.between(1, 12))
-  }
+  for _ in 0..200 { move_wildly(edit kitchen, edit rng) }
 
   pieces = kitchen.batch.pieces
   expect pieces.size > 60
@@ -142,13 +138,13 @@ test "an egg that's cracked over a piece glues it as it sets" {
   var kitchen = kitchen_with([square_at(:leek, 20, 20, 0)])
   kitchen.crack_egg(vec(0, 0))
   expect (kitchen.eggs_left, kitchen.batch.pieces.size) == (2, 2)
-  hold(edit kitchen, Grip { at: vec(200, 0) }, 300)
+  hover(edit kitchen, vec(200, 0), ticks: 300)
   expect kitchen.glue.bonds.is_empty()
-  hold(edit kitchen, Grip { at: vec(200, 0) }, 400)
+  hover(edit kitchen, vec(200, 0), ticks: 400)
   expect bonds_of(kitchen) == [(1, 0)]
 
   // This chop is near enough to jolt the egg, but not the leek.
-  hold(edit kitchen, Grip { at: vec(-25, -38), is_pressed: true }, 5)
+  press(edit kitchen, vec(-25, -38), ticks: 5)
   expect kitchen.batch.pieces[0].body.is_flying()
 }
 
@@ -160,7 +156,7 @@ fn bonds_of(kitchen: Kitchen) -> List<(Size, Size)> {
 test "an egg that's cracked over two pieces glues them together" {
   var kitchen = kitchen_with([square_at(:leek, 12, -20, 0), square_at(:leek, 12, 20, 0)])
   kitchen.crack_egg(vec(0, 0))
-  hold(edit kitchen, Grip { at: wrist.resting_place }, 700)
+  leave(edit kitchen, ticks: 700)
   expect bonds_of(kitchen) == [(2, 0), (2, 1)]
 }
 
@@ -168,7 +164,7 @@ test "a piece that lies on an egg is glued, though its tip is on something else"
   var kitchen = kitchen_with([
     square_at(:egg, 60, 0, 0), square_at(:roti, 40, 50, 0), square_at(:leek, 24, 22, 0),
   ])
-  hold(edit kitchen, Grip { at: wrist.resting_place }, 700)
+  leave(edit kitchen, ticks: 700)
   expect bonds_of(kitchen) == [(0, 2)]
 }
 
@@ -177,7 +173,7 @@ fn clump() -> Kitchen {
   var kitchen = kitchen_with([
     square_at(:egg, 60, 0, 0), square_at(:leek, 12, -28, 0), square_at(:leek, 12, 28, 0),
   ])
-  hold(edit kitchen, Grip { at: wrist.resting_place }, 700)
+  leave(edit kitchen, ticks: 700)
   kitchen
 }
 
@@ -186,7 +182,7 @@ test "a clump is tossed as one, however much of it the scraper reaches" {
   x = each(0.0, 100.0)
   var kitchen = clump()
   kitchen.apply(Motion { pose: Pose { at: vec(x, -35), angle: 0 }, stroke: :toss(vec(0, 600)) })
-  kitchen.step(Grip { at: wrist.resting_place })
+  leave(edit kitchen, ticks: 1)
   bodies = kitchen.batch.pieces.map(piece => piece.body)
   expect bonds_of(kitchen) == [(0, 1), (0, 2)]
   expect bodies.all(body => body.is_flying() and body.support == bodies[0].support)
@@ -196,8 +192,8 @@ test "a clump is tossed as one, however much of it the scraper reaches" {
 fn bonds_after_tap(at: Vec) -> List<(Size, Size)> {
   var kitchen = kitchen_with([square_at(:leek, 20, 30, 0)])
   kitchen.crack_egg(vec(0, 0))
-  hold(edit kitchen, Grip { at: wrist.resting_place }, 700)
-  hold(edit kitchen, Grip { at, is_pressed: true }, 4)
+  leave(edit kitchen, ticks: 700)
+  press(edit kitchen, at, ticks: 4)
   bonds_of(kitchen)
 }
 
@@ -214,7 +210,7 @@ test "a tap that cuts an egg leaves its bond with the part that the leek is unde
 // A strip of egg whose near side is at y = 10. It has glued the leek, and is too dry to glue more.
 fn set_egg_with(leek: Piece) -> Kitchen {
   var kitchen = kitchen_with([rectangle(:egg, vec(120, 20), Body { at: vec(0, 0) }), leek])
-  hold(edit kitchen, Grip { at: wrist.resting_place }, 1200)
+  leave(edit kitchen, ticks: 1200)
   expect bonds_of(kitchen) == [(0, 1)]
   kitchen
 }
@@ -223,7 +219,7 @@ fn set_egg_with(leek: Piece) -> Kitchen {
 fn is_leek_tossed_with_egg(take kitchen: Kitchen) -> Bool {
   behind = kitchen.batch.pieces[0].body.at - vec(0, 70)
   kitchen.apply(Motion { pose: Pose { at: behind, angle: 0 }, stroke: :toss(vec(0, 600)) })
-  kitchen.step(Grip { at: wrist.resting_place })
+  leave(edit kitchen, ticks: 1)
   expect kitchen.batch.pieces[0].body.is_flying()
   kitchen.batch.pieces[1].body.support == kitchen.batch.pieces[0].body.support
 }
@@ -245,7 +241,7 @@ test "a cut that leaves 5 mm between two glued pieces tears their bond, and 3 mm
   expect kitchen.batch.pieces.size == 3 and kitchen.batch.pieces[1].body.is_flying()
   expect kitchen.batch.pieces[0].body.is_flying() == holds
 
-  hold(edit kitchen, Grip { at: wrist.resting_place }, 60)
+  leave(edit kitchen, ticks: 60)
   expect bonds_of(kitchen) == if holds { [(0, 1)] } else { [] }
   expect is_leek_tossed_with_egg(kitchen) == holds
 }
@@ -259,7 +255,7 @@ test "a flip that leaves 5 mm between two glued pieces tears their bond, and 3 m
   kitchen.glue.launch(edit kitchen.batch, 0, vec(0, 0), 0, Flight { seconds: 0.3, half_turns: 1 })
   while kitchen.batch.pieces[0].body.is_flying() {
     expect bonds_of(kitchen) == [(0, 1)]
-    kitchen.step(Grip { at: wrist.resting_place })
+    leave(edit kitchen, ticks: 1)
   }
 
   expect bonds_of(kitchen) == if holds { [(0, 1)] } else { [] }
@@ -294,7 +290,7 @@ fn places_in(kitchen: Kitchen) -> List<Vec> { kitchen.batch.pieces.map(piece => 
 fn expect_to_lie_still(edit kitchen: Kitchen) {
   before = places_in(kitchen)
   for _ in 0..60 {
-    kitchen.step(Grip { at: wrist.resting_place })
+    leave(edit kitchen, ticks: 1)
     for index, place in places_in(kitchen) { expect (place - before[index]).length() < 0.01 }
   }
 }
@@ -309,7 +305,7 @@ test "any heap lies still six seconds after a stroke, glued or not, and at the r
   for stroke in [Stroke.idle, :chop, :scrape(vec(0, 15)), :toss(vec(0, 300))] {
     pose = Pose { at: places_in(kitchen)[0] - vec(0, 10), angle: 0 }
     kitchen.apply(Motion { pose, stroke })
-    hold(edit kitchen, Grip { at: wrist.resting_place }, 6 * 60)
+    leave(edit kitchen, seconds: 6)
     expect_to_lie_still(edit kitchen)
   }
 }
@@ -318,22 +314,22 @@ test "a heap that has come to rest slumps again once it's scraped or thrown" {
   (stroke, slumps) =
     each((Stroke.idle, false), (Stroke.scrape(vec(0, 5)), true), (Stroke.chop, true))
   var kitchen = kitchen_with(List.filled_by(4, _ => square_at(:roti, 10, 0, 0)))
-  hold(edit kitchen, Grip { at: wrist.resting_place }, 5 * 60)
+  leave(edit kitchen, seconds: 5)
   kitchen.apply(Motion { pose: Pose { at: vec(0, -6), angle: 0 }, stroke })
-  hold(edit kitchen, Grip { at: wrist.resting_place }, 2 * 60)
+  leave(edit kitchen, seconds: 2)
 
   // Two slabs go under the pieces, which makes a heap of them wherever they are by now.
   var slid =
     kitchen_with(List.filled_by(2, _ => square_at(:roti, 200, 30, 0)) + kitchen.batch.pieces)
   before = places_in(slid)[2]
-  hold(edit slid, Grip { at: wrist.resting_place }, 30)
+  leave(edit slid, ticks: 30)
   expect ((places_in(slid)[2] - before).length() > 5.0) == slumps
 }
 
 test "a clump never moves itself, however its pieces lie on each other" (seed: u64) {
   var rng = random.new(seed)
   var kitchen = heap(edit rng, vec(0, 0), 4, 1.0)
-  kitchen.step(Grip { at: wrist.resting_place })
+  leave(edit kitchen, ticks: 1)
 
   // Three bonds hold all four pieces. Any that was sliding as it stuck is stopped here.
   if kitchen.glue.bonds.size < 3 { return }
@@ -346,9 +342,17 @@ test "a clump never moves itself, however its pieces lie on each other" (seed: u
 
 // ## Refereed play
 
+data Refereed { kitchen: Kitchen, referee: Referee = Referee {} }
+
+Refereed is Playable {
+  fn play(edit self, at: Vec, is_pressed: Bool) { @step(moved(@kitchen, at, is_pressed)) }
+}
+
 // The second scraper meets the food as the first one left it, so a copy of the kitchen takes the
 // tick's strokes one at a time. The real one then has to end with the same pieces.
-fn refereed_step(edit kitchen: Kitchen, edit referee: Referee, grip: Grip) {
+fn Refereed.step(edit self, grip: Grip) {
+  edit kitchen = @kitchen
+  edit referee = @referee
   before = kitchen
   kitchen.step(grip)
 
@@ -374,43 +378,38 @@ fn refereed_step(edit kitchen: Kitchen, edit referee: Referee, grip: Grip) {
   referee.watch_clumps(after, kitchen.glue.bonds)
 }
 
-fn refereed_taste(edit kitchen: Kitchen, edit referee: Referee) {
-  before = kitchen
-  kitchen.taste(:dry)
-  referee.watch_taste(before, kitchen)
+fn Refereed.taste(edit self) {
+  before = @kitchen
+  @kitchen.taste(:dry)
+  @referee.watch_taste(before, @kitchen)
 }
 
 test "both scrapers may chop one heap in the same tick" {
-  var kitchen = kitchen_with([]), referee = Referee {}
-  for tick in 0..15 {
-    kitchen.step(Grip { at: vec(0, 0), is_pressed: tick % 12 == 0 })
-  }
+  var kitchen = kitchen_with([])
+  for tick in 0..15 { kitchen.play(vec(0, 0), tick % 12 == 0) }
 
   // The food goes on just before the second tap lands, along with the echo of the first.
   for x in [-45.0, 0.0, 45.0] {
     for y in [-30.0, 0.0, 30.0] { put_on(edit kitchen, square_at(:roti, 32, x, y)) }
   }
 
-  refereed_step(edit kitchen, edit referee, Grip { at: vec(0, 0) })
-  expect kitchen.motions.all(motion => motion.stroke == :chop) and referee.cuts >= 4
+  var game = Refereed { kitchen }
+  hover(edit game, vec(0, 0), ticks: 1)
+  expect game.kitchen.motions.all(motion => motion.stroke == :chop) and game.referee.cuts >= 4
 }
 
-fn play_wildly(dish: Dish, seed: u64, gestures: Int) -> Referee {
-  var rng = random.new(seed), referee = Referee {}
-  var kitchen = Kitchen(dish.lay_out(edit rng), rng.next())
-  for gesture in 0..gestures {
-    at = vec(rng.float() - 0.5, rng.float() - 0.5) * 700.0
-    if rng.chance(0.1) { kitchen.flame = Flame.all[rng.below(4)] }
-    if rng.chance(0.02) { kitchen.crack_egg(at) }
-    if gesture % 40 == 15 { kitchen.pour_gravy() }
-    if gesture % 50 == 20 { refereed_taste(edit kitchen, edit referee) }
-    grip = Grip { at, is_pressed: rng.chance(0.6) }
-    for _ in 0..rng.between(1, 12) {
-      refereed_step(edit kitchen, edit referee, moved(kitchen, grip))
-    }
+fn play_wildly(dish: Dish, seed: u64, moves: Int) -> Referee {
+  var rng = random.new(seed)
+  var game = Refereed { kitchen: Kitchen(dish.lay_out(edit rng), rng.next()) }
+  for move in 0..moves {
+    if rng.chance(0.1) { game.kitchen.flame = Flame.all[rng.below(4)] }
+    if rng.chance(0.02) { game.kitchen.crack_egg(anywhere(edit rng)) }
+    if move % 40 == 15 { game.kitchen.pour_gravy() }
+    if move % 50 == 20 { game.taste() }
+    move_wildly(edit game, edit rng)
   }
 
-  referee
+  game.referee
 }
 
 test "every tick of wild play keeps the rules" {
@@ -430,31 +429,31 @@ test "every tick of a short game keeps the rules" (dish: Dish, seed: u64) {
 
 test "every tick of drumming keeps the rules, with an egg setting in the heap" {
   set_time_limit(960s)
-  var rng = random.new(3), referee = Referee {}
-  var kitchen = Kitchen(Dish.egg.lay_out(edit rng), 3)
-  kitchen.crack_egg(vec(120, 0))
-  for _ in 0..20 * 60 {
-    refereed_step(edit kitchen, edit referee, Grip { at: vec(120, 0), is_pressed: true })
-  }
-
-  expect referee.cuts > 200 and referee.flips > 200 and referee.carried > 100
+  var rng = random.new(3)
+  var game = Refereed { kitchen: Kitchen(Dish.egg.lay_out(edit rng), 3) }
+  game.kitchen.crack_egg(vec(120, 0))
+  press(edit game, vec(120, 0), seconds: 20)
+  seen = game.referee
+  expect seen.cuts > 200 and seen.flips > 200 and seen.carried > 100
 }
 
 test "every tick of the cook's first minute keeps the rules" {
   set_time_limit(960s)
-  var rng = random.new(2), referee = Referee {}
-  var kitchen = Kitchen(Dish.egg.lay_out(edit rng), 2), cook = Cook(2)
+  var rng = random.new(2)
+  var game = Refereed { kitchen: Kitchen(Dish.egg.lay_out(edit rng), 2) }, cook = Cook(2)
   for tick in 0..3600 {
-    refereed_step(edit kitchen, edit referee, cook.step(kitchen.batch.pieces))
+    game.step(cook.step(game.kitchen.batch.pieces))
 
     // A dish has only three tastes, so these are taken from copies of it.
     if tick % 30 == 0 {
-      var sample = copy kitchen
-      for _ in 0..4 { refereed_taste(edit sample, edit referee) }
+      var sample = copy game
+      for _ in 0..4 { sample.taste() }
+      game.referee = sample.referee
     }
   }
 
-  expect referee.cuts > 500 and referee.flips > 500 and not kitchen.glue.bonds.is_empty()
-  expect referee.stuck > 50 and referee.carried > 1000 and referee.severed > 10
-  expect referee.torn > 10 and referee.tasted > 200 and referee.tasted_glued > 10
+  seen = game.referee
+  expect seen.cuts > 500 and seen.flips > 500 and not game.kitchen.glue.bonds.is_empty()
+  expect seen.stuck > 50 and seen.carried > 1000 and seen.severed > 10
+  expect seen.torn > 10 and seen.tasted > 200 and seen.tasted_glued > 10
 }

@@ -1,17 +1,13 @@
 // Tasting in the kitchen: which piece is taken, and what becomes of the rest.
+import ../playing { leave }
 import ../rules/batch { Tally }
 import ../rules/body { Body, Flight }
 import ../rules/piece { Piece }
 import ../rules/plane { vec }
 import ../rules/samples { fried, rectangle, roti_at, square_at, wetted }
 import ./judge
-import ./kitchen { Kitchen, hold, kitchen_with }
+import ./kitchen { Kitchen, kitchen_with }
 import ./request { Request }
-import ./wrist { Grip, resting_place }
-
-fn leave(edit kitchen: Kitchen, ticks: Int) {
-  hold(edit kitchen, Grip { at: resting_place }, ticks)
-}
 
 fn weights_in(kitchen: Kitchen) -> List<Int> { kitchen.batch.pieces.map(piece => piece.weight) }
 
@@ -32,7 +28,7 @@ test "tastes take the nearest pieces that aren't too big, and one that finds non
   kitchen.flame = :off
   for (left, tasted, tastes_left) in [(5000, 2600, 2), (4000, 3600, 1), (4000, 3600, 1)] {
     kitchen.taste(:dry)
-    leave(edit kitchen, 60)
+    leave(edit kitchen, ticks: 60)
     expect (kitchen.batch.weight, weights_in(kitchen).sum()) == (7600, left)
     expect (kitchen.batch.tasted, kitchen.spoon.tastes_left()) == (tasted, tastes_left)
   }
@@ -45,19 +41,19 @@ test "tastes take the nearest pieces that aren't too big, and one that finds non
 test "a taste passes over a piece in the air, and takes the upper of two at one place" {
   var kitchen =
     kitchen_with([thrown(roti_at(1000, 0, 0)), roti_at(2000, 60, 0), roti_at(1500, 60, 0)])
-  leave(edit kitchen, 1)
+  leave(edit kitchen, ticks: 1)
   before = kitchen.batch.pieces
   kitchen.taste(:dry)
   expect kitchen.batch.tasted == 1500 and kitchen.batch.pieces == before[..2]
 
-  leave(edit kitchen, 10)
+  leave(edit kitchen, ticks: 10)
   expect kitchen.batch.pieces[1].browning(:back) == before[1].browning(:back) * 11
   expect before[1].browning(:back) > 0
 }
 
 test "a tie goes by the pile, and not by which piece came first" {
   var kitchen = kitchen_with([thrown(roti_at(1000, 36, 48)), roti_at(2000, -60, 0)])
-  leave(edit kitchen, 60)
+  leave(edit kitchen, ticks: 60)
   kitchen.taste(:dry)
   expect weights_in(kitchen) == [2000]
 }
@@ -79,10 +75,10 @@ test "there are three tastes" {
 
 test "a piece that lay on the tasted one comes down onto the steel, and browns" {
   var kitchen = kitchen_with([roti_at(2000, 0, 0), roti_at(1500, 1, 0)])
-  leave(edit kitchen, 10)
+  leave(edit kitchen, ticks: 10)
   kitchen.taste(:dry)
   expect kitchen.batch.pieces.map(piece => (piece.weight, piece.browning(:back))) == [(1500, 0)]
-  leave(edit kitchen, 10)
+  leave(edit kitchen, ticks: 10)
   expect kitchen.batch.pieces[0].browning(:back) == 1000
 }
 
@@ -90,10 +86,10 @@ test "a tasted piece comes out of its clump alone, and the other bonds hold" {
   var kitchen = kitchen_with([
     square_at(:leek, 12, -20, 0), square_at(:leek, 14, 28, 0), square_at(:egg, 60, 0, 0),
   ])
-  leave(edit kitchen, 700)
+  leave(edit kitchen, ticks: 700)
   expect kitchen.glue.bonds.size == 2
   kitchen.taste(:dry)
-  leave(edit kitchen, 1)
+  leave(edit kitchen, ticks: 1)
   expect weights_in(kitchen) == [588, 18_000]
   expect kitchen.glue.bonds.map(bond => (bond.egg, bond.other)) == [(1, 0)]
 }
@@ -102,7 +98,7 @@ test "a tasted piece's gravy is eaten with it, and still counts as in the food" 
   var kitchen = kitchen_with([wetted(roti_at(2000, 0, 0), 700), wetted(roti_at(1000, 50, 0), 100)])
   kitchen.flame = :off
   kitchen.taste(:dry)
-  leave(edit kitchen, 60)
+  leave(edit kitchen, ticks: 60)
   expect kitchen.batch.pieces.map(piece => piece.gravy) == [100]
 
   verdict = kitchen.serve(:with_gravy).verdict
@@ -122,30 +118,30 @@ test "a taste has the marks that plating would give just after it, however the d
   var plated = copy kitchen
   marks = plated.serve(request).verdict.marks
 
-  leave(edit kitchen, 239)
+  leave(edit kitchen, ticks: 239)
   expect kitchen.spoon.finding == :marked(marks)
   expect marks != before and marks != judge.mark(kitchen.batch.pieces, request)
-  leave(edit kitchen, 1)
+  leave(edit kitchen, ticks: 1)
   expect kitchen.spoon.finding is none
 }
 
 test "another taste starts the four seconds again, even if it finds nothing" {
   var kitchen = kitchen_with([roti_at(1000, 0, 0), roti_at(4000, 50, 0)])
   kitchen.taste(:dry)
-  leave(edit kitchen, 180)
+  leave(edit kitchen, ticks: 180)
   kitchen.taste(:dry)
-  leave(edit kitchen, 239)
+  leave(edit kitchen, ticks: 239)
   expect kitchen.spoon.finding == :nothing_to_taste
-  leave(edit kitchen, 1)
+  leave(edit kitchen, ticks: 1)
   expect kitchen.spoon.finding is none
 }
 
 test "asking for a fourth taste neither replaces the third's words nor prolongs them" {
   var kitchen = kitchen_with(List.filled_by(3, k => roti_at(1000, F64(k) * 30.0, 0)))
   for _ in 0..3 { kitchen.taste(:dry) }
-  leave(edit kitchen, 239)
+  leave(edit kitchen, ticks: 239)
   kitchen.taste(:dry)
   expect kitchen.spoon.finding is some(:marked(_))
-  leave(edit kitchen, 1)
+  leave(edit kitchen, ticks: 1)
   expect kitchen.spoon.finding is none
 }
