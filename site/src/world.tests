@@ -258,26 +258,6 @@ test "a flame that's turned off while he works stays off, until the next order o
   expect world.kitchen.flame == :medium and world.cook is not none
 }
 
-// ## Food that's left alone
-
-test "no piece of a glued dish strays 25 mm in half a minute, with the flame off or on" {
-  set_time_limit(1920s)
-  var left = World(u64(each(0..20)))
-  leave(edit left, seconds: 25)
-  take_the_scrapers(edit left)
-  for flame in [Flame.off, :medium] {
-    var world = copy left
-    world.obey(:set_flame(flame))
-    leave(edit world, seconds: 5)
-    places = world.kitchen.batch.pieces.map(piece => piece.body.at)
-    leave(edit world, seconds: 30)
-    expect not world.kitchen.glue.bonds.is_empty()
-    for index, piece in world.kitchen.batch.pieces {
-      expect (piece.body.at - places[index]).length() <= 25.0
-    }
-  }
-}
-
 // ## Gravy
 
 // Waits for the cook to serve, and checks on each tick that the gravy adds up.

@@ -1,5 +1,7 @@
+import ../playing { hover }
 import ../rules/body { Body, Flight }
 import ../rules/samples { edge_at, rectangle, square_at }
+import ./kitchen { kitchen_with }
 
 fn settled(pieces: [Piece]) -> (Pile, Batch) {
   var pile = Pile(), batch = Batch()
@@ -27,6 +29,13 @@ test "a piece is off the steel if most of it lies on others" {
   ])
   expect on_steel(batch) == [true, false, false, true, true]
   expect pile.contacts.map(contact => (contact.upper, contact.lower)) == [(1, 0), (2, 0), (3, 0)]
+}
+
+test "of two stacked pieces, only the underside of the lower one browns" {
+  var kitchen = kitchen_with([square_at(:roti, 60, 0, 0), square_at(:roti, 40, 0, 0)])
+  hover(edit kitchen, vec(200, 0), ticks: 60)
+  expect kitchen.batch.pieces.map(piece => (piece.browning(:front), piece.browning(:back)))
+    == [(0, 6000), (0, 0)]
 }
 
 // In some of these places, the sliver falls between two rows of cells.
