@@ -1,7 +1,7 @@
 // Measures the page's text and controls, in windows of many shapes.
 import test_tabs { BoundingBox, BrowserTab, css, open_blank_tab, wait }
 import ./draw/condiments
-import ./draw/scene { Scene, camera_for }
+import ./draw/scene { Scene, sample_scene }
 import ./kitchen/judge { Fault }
 import ./kitchen/plate { plate_at, plate_radius, saucer_at, saucer_radius, serving_place }
 import ./rules/plane { Vec, vec }
@@ -27,14 +27,7 @@ fn part(tab: BrowserTab, target: Str) -> Part {
   Part { name: target, box: tab.bounding_box(target) }
 }
 
-fn scene_in(window: Vec) -> Scene {
-  Scene {
-    camera: camera_for(F32(window.x / window.y), vec(0, 0).to_f32()),
-    pixel: 1,
-    time: 0,
-    flame: 1,
-  }
-}
+fn scene_in(window: Vec) -> Scene { sample_scene(aspect: F32(window.x / window.y)) }
 
 // Something in the picture, which is this many millimeters from its middle.
 fn drawn(name: Str, window: Vec, at: Vec, half_size: Vec) -> Part {

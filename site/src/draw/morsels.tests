@@ -2,7 +2,7 @@
 import ../rules/body { Body }
 import ../rules/plane { Vec, vec }
 import ../rules/samples { edge_at, fried, rectangle, square_at, wetted }
-import ./scene { camera_for }
+import ./scene { sample_scene }
 
 fn paint_at(piece: Piece, place: Vec) -> Rgba? {
   var food = Morsels()
@@ -11,9 +11,8 @@ fn paint_at(piece: Piece, place: Vec) -> Rgba? {
   offset = place.to_f32() - morsel.at
   if offset.max_abs_component() > morsel.radius { return none }
 
-  scene = Scene { camera: camera_for(1, Vec2.zero()), pixel: 0.1, time: 0, flame: 1 }
   (outside, outward) = morsel.nearest_side(offset, food.sides)
-  color = try morsel.color(offset, outside, outward, scene)
+  color = try morsel.color(offset, outside, outward, sample_scene())
   if color.a > 0.5 { color } else { none }
 }
 

@@ -1,18 +1,10 @@
 // These run the puddles' shader on the CPU, to see where it paints.
 import ../rules/plane { Vec, vec }
-import ../rules/puddles { cell_at }
-import ./scene { camera_for }
-
-fn puddle_at(place: Vec) -> Puddles {
-  var lying = Puddles()
-  lying.add(cell_at(place), 25_000)
-  for _ in 0..300 { lying.spread() }
-  lying
-}
+import ../rules/samples { puddle_at }
+import ./scene { sample_scene }
 
 fn paint_at(depths: [F32], place: Vec, flame: F32 = 0) -> Rgba? {
-  scene = Scene { camera: camera_for(1, Vec2.zero()), pixel: 0.1, time: 3, flame }
-  paint = try color(place.to_f32(), depths, scene)
+  paint = try color(place.to_f32(), depths, sample_scene(time: 3, flame: flame))
   if paint.a > 0.5 { paint } else { none }
 }
 

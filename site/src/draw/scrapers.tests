@@ -1,10 +1,9 @@
 // These run the scraper's shader on the CPU, to see where it paints.
 import ../rules/plane { Vec, vec }
-import ./scene { camera_for }
+import ./scene { sample_scene }
 
 fn is_painted(scraper: Scraper, place: Vec) -> Bool {
-  scene = Scene { camera: camera_for(1, Vec2.zero()), pixel: 0.1, time: 0, flame: 1 }
-  scraper.color(place.to_f32(), scene) is some(color) and color.a > 0.5
+  scraper.color(place.to_f32(), sample_scene()) is some(color) and color.a > 0.5
 }
 
 test "the edge that cuts is the one that's drawn" (x: i8, y: i8, tenths: i8, is_far_side: Bool) {

@@ -1,9 +1,9 @@
 import ../rules/samples { roti_at }
-import ./scene { camera_for }
+import ./scene { sample_scene }
 
 test "a tasted piece waits for the spoon, rides in its bowl, and leaves the view of any window" {
   (aspect, x, y) = (each(F32(0.45), 1, 2.2), each(-270.0, 0.0, 270.0), each(-180.0, 180.0))
-  scene = Scene { camera: camera_for(aspect, Vec2.zero()), pixel: 1, time: 0, flame: 1 }
+  scene = sample_scene(aspect: aspect)
   piece = roti_at(2600, x, y)
   [coming, under, lifted, gone] = [0.0, 0.3, 0.9, gone_seconds].map(
     seconds => placements(scene, Spoonful { piece, seconds })

@@ -1,5 +1,5 @@
 import ../playing { leave }
-import ../rules/samples { roti_at, square_at, wetted }
+import ../rules/samples { roti_at, square_at }
 import ./judge
 import ./kitchen { Kitchen, kitchen_with }
 import ./menu { Dish }
@@ -33,7 +33,7 @@ test "two ladles that are left unstirred don't wet half of a chopped dish" {
 // 122.5 g and 129.6 g.
 test "the cook pours for what a taste has left, without the piece or its gravy" {
   (width, gravy, before, after) = each((175.0, 0, true, false), (180.0, 1000, false, true))
-  var kitchen = kitchen_with([square_at(:roti, width, 0, 0), wetted(roti_at(2600, 0, 0), gravy)])
+  var kitchen = kitchen_with([square_at(:roti, width, 0, 0), roti_at(2600, 0, 0, gravy: gravy)])
   expect (gravy_job(kitchen, :with_gravy, 0) == :pour) == before
   kitchen.taste(:with_gravy)
   expect (gravy_job(kitchen, :with_gravy, 0) == :pour) == after

@@ -6,7 +6,7 @@ import ../rules/griddle { Flame }
 import ../rules/piece { Piece }
 import ../rules/plane { Vec, vec }
 import ../rules/puddles { middle_of, wet_places }
-import ../rules/samples { rectangle, square, square_at, wetted }
+import ../rules/samples { roti_at, square, square_at, wetted }
 import ./kitchen { Kitchen, kitchen_with, put_on }
 import ./menu
 
@@ -63,11 +63,6 @@ test "plating leaves the puddles behind" {
   expect kitchen.batch.puddles == puddles and puddles.weight == 12_500
 }
 
-// Two grams of raw roti.
-fn bite(x: F64, y: F64, gravy: Size = 0) -> Piece {
-  wetted(rectangle(:roti, vec(25, 20), Body { at: vec(x, y) }), gravy)
-}
-
 test "on Medium, each ladle on bare steel is gone in 10 to 30 seconds, with some to spare" {
   var kitchen = kitchen_with([])
   for poured in 25_000..=150_000 by 25_000 {
@@ -81,15 +76,15 @@ test "on Medium, each ladle on bare steel is gone in 10 to 30 seconds, with some
 
 test "a piece in a fresh puddle soaks it up and doesn't brown, and one on bare steel browns" {
   var kitchen = ladled([], :medium)
-  put_on(edit kitchen, each(bite(15, -10), menu.whole(:roti, vec(15, -10), 0)))
-  put_on(edit kitchen, bite(-70, 45))
+  put_on(edit kitchen, each(roti_at(2000, 15, -10), menu.whole(:roti, vec(15, -10), 0)))
+  put_on(edit kitchen, roti_at(2000, -70, 45))
   leave(edit kitchen, seconds: 1)
   expect kitchen.batch.pieces.map(piece => piece.browning(:back)) == [0, 6000]
   expect gravy_in(kitchen).map(gravy => gravy > 0) == [true, false]
 }
 
 test "a piece soaks until it's 50% wet, and still doesn't brown while the puddle lasts" {
-  var kitchen = ladled([bite(15, -10)], :off)
+  var kitchen = ladled([roti_at(2000, 15, -10)], :off)
   leave(edit kitchen, seconds: 10)
   expect gravy_in(kitchen) == [1000]
 
@@ -99,14 +94,18 @@ test "a piece soaks until it's 50% wet, and still doesn't brown while the puddle
 }
 
 test "a wet piece on bare steel browns as a dry one does, and slowly dries" {
-  var kitchen = kitchen_with([bite(-40, 0, gravy: 600), bite(40, 0)])
+  var kitchen = kitchen_with([roti_at(2000, -40, 0, gravy: 600), roti_at(2000, 40, 0)])
   leave(edit kitchen, seconds: 30)
   expect kitchen.batch.pieces.map(piece => piece.browning(:back)) == [180_000, 180_000]
   expect 500 < gravy_in(kitchen)[0] < 570
 }
 
 test "nothing boils off a piece that's on the heap, or in a cold corner" {
-  var kitchen = kitchen_with([bite(270, -183, gravy: 600), bite(0, 0), bite(0, 0, gravy: 1)])
+  var kitchen = kitchen_with([
+    roti_at(2000, 270, -183, gravy: 600),
+    roti_at(2000, 0, 0),
+    roti_at(2000, 0, 0, gravy: 1),
+  ])
   kitchen.flame = :high
   leave(edit kitchen, seconds: 30)
   expect gravy_in(kitchen) == [600, 0, 1]
@@ -114,14 +113,19 @@ test "nothing boils off a piece that's on the heap, or in a cold corner" {
 
 test "gravy passes up or down between pieces that touch, and not to one that's 50 mm away" {
   (lower, upper) = each((0, 400), (400, 0))
-  var kitchen = kitchen_with([bite(0, 0, gravy: lower), bite(0, 0, gravy: upper), bite(75, 0)])
+  var kitchen = kitchen_with([
+    roti_at(2000, 0, 0, gravy: lower),
+    roti_at(2000, 0, 0, gravy: upper),
+    roti_at(2000, 75, 0),
+  ])
   kitchen.flame = :off
   leave(edit kitchen, seconds: 10)
   expect gravy_in(kitchen) == [200, 200, 0]
 }
 
 test "gravy passes from the wetter piece, though the drier one holds more" {
-  var kitchen = kitchen_with([wetted(square_at(:roti, 50, 0, 0), 1000), bite(0, 0, gravy: 800)])
+  var kitchen =
+    kitchen_with([wetted(square_at(:roti, 50, 0, 0), 1000), roti_at(2000, 0, 0, gravy: 800)])
   kitchen.flame = :off
   leave(edit kitchen, seconds: 10)
   expect gravy_in(kitchen) == [1500, 300]

@@ -1,6 +1,6 @@
 import ../rules/body { Body }
 import ../rules/plane { vec }
-import ../rules/samples { fried, rectangle, square_at, wetted }
+import ../rules/samples { fried, rectangle, roti_at, square_at }
 
 // Eight rows of eight golden squares.
 fn grid(is_leek: fn(Int, Int) -> Bool) -> List<Piece> {
@@ -12,7 +12,8 @@ fn grid(is_leek: fn(Int, Int) -> Bool) -> List<Piece> {
 
 fn checkered() -> List<Piece> { grid((x, y) => (x + y) % 2 == 0) }
 
-fn bite(front_seconds: Int, back_seconds: Int) -> Piece {
+// A small piece, after this long on each face.
+fn roti_fried_for(front_seconds: Int, back_seconds: Int) -> Piece {
   fried(square_at(:roti, 12, 0, 0), front_seconds, back_seconds)
 }
 
@@ -37,15 +38,15 @@ test "one slab spoils the mark for size, and is picked out" {
 }
 
 test "each face earns half of the mark for browning" {
-  expect mark([bite(0, 0)], :dry).browning == 0
-  expect mark([bite(0, 20)], :dry).browning == 50
-  expect mark([bite(70, 20)], :dry).browning == 50
+  expect mark([roti_fried_for(0, 0)], :dry).browning == 0
+  expect mark([roti_fried_for(0, 20)], :dry).browning == 50
+  expect mark([roti_fried_for(70, 20)], :dry).browning == 50
 }
 
 test "a piece is neglected if it's burnt, too big or was never browned" {
-  expect fault_of(bite(0, 4)) is none and fault_of(bite(48, 20)) is none
-  expect fault_of(bite(3, 3)) == :pale
-  expect fault_of(bite(49, 0)) == :burnt
+  expect fault_of(roti_fried_for(0, 4)) is none and fault_of(roti_fried_for(48, 20)) is none
+  expect fault_of(roti_fried_for(3, 3)) == :pale
+  expect fault_of(roti_fried_for(49, 0)) == :burnt
   expect fault_of(fried(square_at(:roti, 26, 0, 0), 20, 20)) == :too_big
 }
 
@@ -67,24 +68,22 @@ test "the stars come at scores of 15, 35, 55, 72 and 85" {
   for score in lowest..=highest { expect stars_for(score) == stars }
 }
 
-// Two grams of roti that holds this much gravy, after this long on each face.
-fn wet_bite(gravy: Size, seconds: Int = 20) -> Piece {
-  wetted(fried(rectangle(:roti, vec(25, 20), Body { at: vec(0, 0) }), seconds, seconds), gravy)
-}
+// Two grams of golden roti that holds this much gravy.
+fn golden_roti(gravy: Size) -> Piece { fried(roti_at(2000, 0, 0, gravy: gravy), 20, 20) }
 
 fn suited_by(piece: Piece) -> List<Request> {
   Request.all.filter(request => mark([piece], request).gravy == 100)
 }
 
 test "the requests meet at wetnesses of 5%, 15% and 30%" {
-  for gravy in [0, 99] { expect suited_by(wet_bite(gravy)) == [:dry] }
-  for gravy in [100, 299] { expect suited_by(wet_bite(gravy)) == [:with_gravy] }
-  for gravy in [300, 599] { expect suited_by(wet_bite(gravy)) == [:extra_gravy] }
-  expect suited_by(wet_bite(600)) == []
+  for gravy in [0, 99] { expect suited_by(golden_roti(gravy)) == [:dry] }
+  for gravy in [100, 299] { expect suited_by(golden_roti(gravy)) == [:with_gravy] }
+  for gravy in [300, 599] { expect suited_by(golden_roti(gravy)) == [:extra_gravy] }
+  expect suited_by(golden_roti(600)) == []
 }
 
 test "the mark for gravy is the share of the weight that suits, rounded down" {
-  pieces = [wet_bite(200), wet_bite(200), wet_bite(0)]
+  pieces = [golden_roti(200), golden_roti(200), golden_roti(0)]
   expect [Request.with_gravy, :dry, :extra_gravy].map(request => mark(pieces, request).gravy)
     == [66, 33, 0]
 
@@ -93,9 +92,12 @@ test "the mark for gravy is the share of the weight that suits, rounded down" {
 }
 
 test "a dish leans wet only if more weight is over the request than under it" {
-  expect mark([wet_bite(300), wet_bite(100)], :with_gravy).leans_wet
-  expect not mark([wet_bite(300), wet_bite(99)], :with_gravy).leans_wet
-  expect not mark([wet_bite(900), wet_bite(900), square_at(:roti, 50, 0, 0)], :with_gravy).leans_wet
+  expect mark([golden_roti(300), golden_roti(100)], :with_gravy).leans_wet
+  expect not mark([golden_roti(300), golden_roti(99)], :with_gravy).leans_wet
+  expect not mark(
+    [golden_roti(900), golden_roti(900), square_at(:roti, 50, 0, 0)],
+    :with_gravy,
+  ).leans_wet
 }
 
 test "the mark for gravy scales the score, down to a half" {

@@ -4,7 +4,7 @@ import ../rules/batch { Tally }
 import ../rules/body { Body, Flight }
 import ../rules/piece { Piece }
 import ../rules/plane { vec }
-import ../rules/samples { fried, rectangle, roti_at, square_at, wetted }
+import ../rules/samples { fried, rectangle, roti_at, square_at }
 import ./judge
 import ./kitchen { Kitchen, kitchen_with }
 import ./request { Request }
@@ -64,7 +64,7 @@ expect taste_of([rectangle(:roti, vec(31, 21), Body { at: vec(0, 0) })]) == 0  /
 
 test "only size rules out a piece that's lying down, whatever other fault it has" {
   expect taste_of([fried(roti_at(4000, 0, 0), 60, 60), fried(roti_at(1000, 50, 0), 60, 60)]) == 1000
-  expect taste_of([wetted(roti_at(2600, 0, 0), 1300)]) == 2600
+  expect taste_of([roti_at(2600, 0, 0, gravy: 1300)]) == 2600
 }
 
 test "there are three tastes" {
@@ -95,7 +95,7 @@ test "a tasted piece comes out of its clump alone, and the other bonds hold" {
 }
 
 test "a tasted piece's gravy is eaten with it, and still counts as in the food" {
-  var kitchen = kitchen_with([wetted(roti_at(2000, 0, 0), 700), wetted(roti_at(1000, 50, 0), 100)])
+  var kitchen = kitchen_with([roti_at(2000, 0, 0, gravy: 700), roti_at(1000, 50, 0, gravy: 100)])
   kitchen.flame = :off
   kitchen.taste(:dry)
   leave(edit kitchen, ticks: 60)
@@ -111,7 +111,9 @@ test "a tasted piece's gravy is eaten with it, and still counts as in the food" 
 test "a taste has the marks that plating would give just after it, however the dish cooks on" {
   request = each(Request.all)
   var kitchen = kitchen_with([
-    wetted(roti_at(2000, 0, 0), 900), fried(roti_at(1000, 50, 0), 10, 10), roti_at(3000, -50, 0),
+    roti_at(2000, 0, 0, gravy: 900),
+    fried(roti_at(1000, 50, 0), 10, 10),
+    roti_at(3000, -50, 0),
   ])
   before = judge.mark(kitchen.batch.pieces, request)
   kitchen.taste(request)

@@ -1,5 +1,4 @@
-import ../rules/puddles { cell_at }
-import ../rules/samples { fried, square_at }
+import ../rules/samples { fried, puddle_at, square_at }
 
 fn kinds_from(piece: Piece, flame: Flame, puddles: Puddles = Puddles()) -> List<Kind> {
   var vapor = Vapor(1)
@@ -25,10 +24,7 @@ test "a puddle steams and hisses only over heat, and a piece in it doesn't smoke
     (vec(0, 0), Flame.off, false),
     (vec(285, 195), Flame.high, false),
   )
-  var puddles = Puddles()
-  puddles.add(cell_at(at), if boils { 25_000 } else { 1000 })
-  for _ in 0..300 { puddles.spread() }
-
+  puddles = puddle_at(at, if boils { 25_000 } else { 1000 })
   scorched = fried(square_at(:roti, 100, at.x, at.y), 0, 45)
   expect kinds_from(scorched, flame, puddles) == if boils { [Kind.steam] } else { [] }
   expect if boils { 0.8 < hiss_of(puddles, flame) < 1.3 } else { hiss_of(puddles, flame) == 0.0 }

@@ -1,13 +1,8 @@
+import ./samples { puddle_at }
+
 // The middle of each cell that has any gravy.
 pub fn wet_places(puddles: Puddles) -> List<Vec> {
   List.filled_by(columns * rows, cell => middle_of(cell)).filter(place => puddles.cover(place))
-}
-
-fn spread_from(place: Vec, milligrams: Size) -> Puddles {
-  var puddles = Puddles()
-  puddles.add(cell_at(place), milligrams)
-  for _ in 0..600 { puddles.spread() }
-  puddles
 }
 
 // The steel is 580 by 400 mm, and its corners are rounded by 13.
@@ -19,7 +14,7 @@ test "the middle of every cell is on the steel, and in that cell" {
 }
 
 test "a ladleful spreads into a round puddle, and then stays as it is" {
-  var puddles = spread_from(vec(5, 5), 25_000)
+  var puddles = puddle_at(vec(5, 5))
   expect wet_places(puddles).all(place => (place - vec(5, 5)).length() < 80.0)
   expect wet_places(puddles).count(place => (place - vec(5, 5)).length() < 50.0) == 69
 
@@ -30,7 +25,7 @@ test "a ladleful spreads into a round puddle, and then stays as it is" {
 
 test "a puddle at the rim doesn't run over it, or round to the other side" {
   corner = vec(each(-290.0, 290.0), each(-200.0, 200.0))
-  puddles = spread_from(corner * 2.0, 25_000)
+  puddles = puddle_at(corner * 2.0)
   expect puddles.cells.sum() == 25_000
   expect wet_places(puddles).all(place => (place - corner).length() < 170.0)
 }

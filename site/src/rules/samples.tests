@@ -1,9 +1,10 @@
-// Pieces and edges for the tests of other modules.
+// Pieces, edges and puddles for the tests of other modules.
 import ./body { Body }
 import ./food { Food }
 import ./outline { Outline }
 import ./piece { Edge, Piece }
 import ./plane { Vec, vec }
+import ./puddles { Puddles, cell_at }
 import ./shapes
 
 pub fn polygon(food: Food, corners: [Vec], body: Body) -> Piece {
@@ -25,8 +26,8 @@ pub fn square_at(food: Food, width: F64, x: F64, y: F64) -> Piece {
 }
 
 // Raw roti that's 25 mm wide, and as long as this weight makes it.
-pub fn roti_at(milligrams: Int, x: F64, y: F64) -> Piece {
-  rectangle(:roti, vec(F64(milligrams) / 100.0, 25), Body { at: vec(x, y) })
+pub fn roti_at(milligrams: Int, x: F64, y: F64, gravy: Size = 0) -> Piece {
+  wetted(rectangle(:roti, vec(F64(milligrams) / 100.0, 25), Body { at: vec(x, y) }), gravy)
 }
 
 // An edge that runs toward the cook, 200 mm long.
@@ -44,4 +45,12 @@ pub fn fried(take piece: Piece, front_seconds: Int, back_seconds: Int) -> Piece 
 pub fn wetted(take piece: Piece, milligrams: Size) -> Piece {
   piece.gain_gravy(milligrams)
   piece
+}
+
+// Gravy that was poured at one place, and has had ten seconds to spread.
+pub fn puddle_at(place: Vec, milligrams: Size = 25_000) -> Puddles {
+  var puddles = Puddles()
+  puddles.add(cell_at(place), milligrams)
+  for _ in 0..600 { puddles.spread() }
+  puddles
 }
