@@ -4,6 +4,7 @@ import gpu
 import graphics
 import widgets/shortcuts
 import ./draw/picture
+import ./kitchen/command { Command }
 import ./kitchen/glue { Glue }
 import ./kitchen/kitchen { Kitchen }
 import ./kitchen/menu { Dish }
@@ -17,7 +18,7 @@ import ./rules/batch { Batch }
 import ./rules/body { Body }
 import ./rules/piece { Piece }
 import ./rules/plane { tick_seconds }
-import ./world { Command, World }
+import ./world { World }
 
 // No handler or task can cut, cook or move food except by a tick, whose claims say how.
 claim never uses Batch.chop except [Kitchen.step]

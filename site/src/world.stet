@@ -1,25 +1,16 @@
 // The stall's evening: one order after another is cooked and served, by the player or by the cook.
 import random { Rng }
-import ./kitchen/cook { Cook, GravyJob, Stage, gravy_job, may_turn_to }
-import ./kitchen/judge
+import ./kitchen/command { Command }
+import ./kitchen/cook { Cook, chore_once_served, flame_for }
 import ./kitchen/kitchen { Kitchen }
 import ./kitchen/menu { Dish }
 import ./kitchen/plate { Plate, serving_place }
 import ./kitchen/request { Request }
 import ./kitchen/vapor { Vapor }
 import ./kitchen/wrist { Grip, resting_place }
-import ./rules/griddle { Flame }
+import ./rules/griddle
 import ./rules/piece { burnt }
-import ./rules/plane { Vec, ease, tick_seconds, ticks_per_second, vec }
-
-pub type Command =
-  | crack_egg
-  | pour_gravy
-  | taste
-  | set_flame(Flame)
-  | serve
-  | next_order
-  | call_cook
+import ./rules/plane { Vec, ease, tick_seconds, vec }
 
 // `cook` is none while the player has the scrapers. `plate` is the last dish that was served, and
 // `pan` goes from 0.0 to 1.0 as the view moves to it.
@@ -121,34 +112,7 @@ fn World.watch(edit self, player: Grip) {
 
 fn World.cooks_chore(self) -> Command? {
   worker = try @cook
-  if @is_serving {
-    return if (try @plate?.seconds) > 12.0 { :next_order } else { none }
-  }
-
-  ticks = worker.ticks_worked
-  if ticks == 0 or ticks % (2 * ticks_per_second) != 0 {
-    return if worker.finds_it_spoiling and @kitchen.flame != :off { :set_flame(:off) } else { none }
-  }
-
-  marks = judge.mark(@kitchen.batch.pieces, @request)
-  stage = worker.stage_of(@kitchen.batch.pieces, marks.browning)
-  chore = chore_for(ticks / ticks_per_second, stage, gravy_job(@kitchen, @request, marks.gravy))
-  if chore is some(:set_flame(flame)) and not may_turn_to(flame, @kitchen) { none } else { chore }
-}
-
-// The cook may take over at any point, so he goes by the dish as well as by how long he's worked.
-// He pours early enough to stir the gravy in, and turns the flame down under a dish that's done
-// before the gravy is.
-table chore_for(seconds: Int, stage: Stage, gravy: GravyJob) -> Command? {
-  _       | :done | :nothing => :serve
-  80      | _     | _        => :serve
-  34      | :pale | _        => :crack_egg
-  4..=18  | :done | :pour    => :pour_gravy
-  20..=56 | _     | :pour    => :pour_gravy
-  58..=78 | :done | :pour    => :serve
-  _       | :done | _        => :set_flame(:low)
-  62      | _     | _        => :set_flame(:high)
-  _       | _     | _        => none
+  if @is_serving { chore_once_served(try @plate) } else { worker.chore(@kitchen, @request) }
 }
 
 // A command that doesn't apply now is ignored.
@@ -221,7 +185,7 @@ pub fn World.obey(edit self, command: Command) {
 
 fn World.bring_cook(edit self) {
   @cook = Cook(@rng.next())
-  if @kitchen.flame == :off { @kitchen.flame = :medium }
+  @kitchen.flame = flame_for(:called, @kitchen.flame)
 }
 
 fn World.take_order(edit self) {

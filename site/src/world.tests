@@ -1,4 +1,5 @@
 import math
+import ./kitchen/judge
 import ./kitchen/kitchen { kitchen_with }
 import ./page/status { status_of }
 import ./playing { leave, move_wildly, press, take_the_scrapers, taken_over }

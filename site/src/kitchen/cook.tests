@@ -1,6 +1,8 @@
+import random
 import ../playing { hover, leave, near_right_corner, press, take_the_scrapers, taken_over }
+import ../rules/plane { vec }
 import ../rules/samples { roti_at, square_at }
-import ../world { Command, World, change_request }
+import ../world { World, change_request }
 import ./kitchen { kitchen_with }
 import ./menu { Dish }
 import ./plate { Verdict, serving_place }

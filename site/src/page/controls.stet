@@ -1,8 +1,8 @@
 // The buttons under the griddle, and their keys.
 import icons { Icon }
 import widgets/shortcuts
+import ../kitchen/command { Command }
 import ../rules/griddle { Flame }
-import ../world { Command }
 import ./sound
 import ./status { Status }
 
