@@ -42,21 +42,31 @@ pub fn World.step(edit self, player: Grip) {
   // The cook works until the player presses on the griddle, and no tick brings him back.
   claim (@cook is none)
     == (old @cook is none
-      or (player.is_pressed and griddle.covers(player.at) and not old @is_serving))
+      or (player.press != :up and griddle.covers(player.at) and not old @is_serving))
 
   // Nothing beyond the rim sends him away, and any press on the steel does.
   claim if old @cook is not none and @cook is none {
-    player.is_pressed and player.at.x.abs() <= 299.0 and player.at.y.abs() <= 209.0
+    player.press != :up and player.at.x.abs() <= 299.0 and player.at.y.abs() <= 209.0
   }
 
-  claim if player.is_pressed and player.at.x.abs() <= 290.0 and player.at.y.abs() <= 200.0 {
+  claim if player.press != :up and player.at.x.abs() <= 290.0 and player.at.y.abs() <= 200.0 {
     @cook is none or old @is_serving
   }
 
   // While he's away, only the player's grip reaches the dish, and nothing serves it, clears it,
   // adds an egg, pours gravy or sets the flame.
   claim if @cook is none { World.obey never called and Cook.step never called }
-  claim if @cook is none and not old @is_serving { Kitchen.step(grip: player) called }
+  claim if @cook is none and not old @is_serving {
+    is_handed_over = old @cook is not none or old @kitchen.ticks == 0
+    Kitchen.step(
+      grip: if is_handed_over and player.press == :held {
+        Grip { ..player, press: :new }
+      } else {
+        player
+      }
+    ) called
+  }
+
   claim if @cook is none {
     @dish == old @dish
       and @request == old @request
@@ -82,14 +92,22 @@ pub fn World.step(edit self, player: Grip) {
   @ticks += 1
   @pan = (@pan + (if @is_serving { 0.7 } else { -1.0 }) * tick_seconds).clamp(0.0, 1.0)
   if edit @plate is some(plate) { plate.step() }
-  if @is_serving {
-    @kitchen.step(Grip { at: resting_place })
+
+  is_taking_over =
+    @cook is not none and not @is_serving and player.is_pressed() and griddle.covers(player.at)
+  if is_taking_over { @cook = none }
+  grip = if @is_serving {
+    Grip { at: resting_place }
+  } else if edit @cook is some(cook) {
+    cook.step(@kitchen.batch.pieces)
+  } else if is_taking_over or @kitchen.ticks == 0 {
+    // The press may have begun while the cook had the scrapers, or before this order came.
+    player.afresh()
   } else {
-    @watch(player)
-    grip = if edit @cook is some(cook) { cook.step(@kitchen.batch.pieces) } else { player }
-    @kitchen.step(grip)
+    player
   }
 
+  @kitchen.step(grip)
   @stir_the_air()
   if @cooks_chore() is some(chore) { @obey(chore) }
 }
@@ -100,14 +118,6 @@ fn World.stir_the_air(edit self) {
   @vapor.rise_from_puddles(@kitchen.batch.puddles, @kitchen.flame)
   for motion in @kitchen.motions { @vapor.splash(motion) }
   if @pan == 1.0 and @plate?.verdict.served != 0 { @vapor.rise_from_plate() }
-}
-
-// A press on the griddle takes the scrapers from the cook.
-fn World.watch(edit self, player: Grip) {
-  if player.is_pressed and griddle.covers(player.at) and @cook is not none {
-    @cook = none
-    @kitchen.hand_over()
-  }
 }
 
 fn World.cooks_chore(self) -> Command? {

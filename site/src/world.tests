@@ -52,6 +52,17 @@ test "a press in the middle of the cook's sweep is a chop, and doesn't drag his 
   expect world.kitchen.motions[0].stroke == :chop
 }
 
+test "a press that's already held chops afresh on a new order, or as it sends the cook away" {
+  commands = each([Command.serve, :next_order][..], [Command.call_cook][..])
+  var world = taken_over(1)
+  leave(edit world, seconds: 1)
+  press(edit world, vec(155, 0), ticks: 12)
+  for command in commands { world.obey(command) }
+  for _ in 0..4 { world.step(Grip { at: vec(155, 0), press: :held }) }
+  motion = world.kitchen.motions[0]
+  expect world.cook is none and motion.stroke == :chop and not motion.is_drummed
+}
+
 // The steel is 580 by 400 mm, with corners that are rounded by 13, and its rim is 9 mm wide.
 test "a press just inside the rim's edge sends the cook away, and one outside it changes nothing" {
   angle = F64(each(0..24)) * math.tau / 24.0

@@ -51,7 +51,7 @@ pub fn Cook.chore(self, kitchen: Kitchen, request: Request) -> Command? {
   }
 
   could_smoke = not pieces.all(piece => piece.darker_face() <= smoking)
-  flame_chore(:taking_stock(second, condition, could_smoke), kitchen.flame)
+  flame_chore(:stocktake(second, condition, could_smoke), kitchen.flame)
 }
 
 pub fn chore_once_served(plate: Plate) -> Command? {
@@ -74,17 +74,17 @@ table food_chore(second: Int, condition: Condition, gravy: GravyJob) -> Command?
 pub type Occasion =
   | called
   | working(is_spoiling: Bool)
-  | taking_stock(second: Int, condition: Condition, could_smoke: Bool)
+  | stocktake(second: Int, condition: Condition, could_smoke: Bool)
 
 // These are all his changes of flame. Only a call lights one, since a flame that's turned off while
 // he works was meant to be. A spoiling dish gets Low only if the player lights it just as he takes
 // stock, and he turns that off in the next tick.
 pub table flame_for(occasion: Occasion, flame: Flame) -> Flame {
-  :called                                   | :off              => :medium
-  :working(true)                            | _                 => :off
-  :taking_stock(_, :browned | :spoiling, _) | :medium or :high  => :low
-  :taking_stock(62, :pale | :coloring, false) | :low or :medium => :high
-  _                                         | _                 => flame
+  :called                                  | :off             => :medium
+  :working(true)                           | _                => :off
+  :stocktake(_, :browned | :spoiling, _)   | :medium or :high => :low
+  :stocktake(62, :pale | :coloring, false) | :low or :medium  => :high
+  _                                        | _                => flame
 }
 
 fn flame_chore(occasion: Occasion, flame: Flame) -> Command? {

@@ -4,9 +4,9 @@ import ../rules/griddle
 import ../rules/piece { Piece }
 import ../rules/plane { Vec, ease, vec }
 import ./echo { beat_ticks }
-import ./wrist { Grip, resting_place }
+import ./wrist { Grip, Press, resting_place }
 
-// The grip glides to `to` over this many ticks.
+// The grip glides to `to` over this many ticks. Each one that's pressed is a press of its own.
 data Gesture { to: Vec, ticks: Int, is_pressed: Bool }
 
 // `elapsed` is how many ticks of the plan's first gesture have passed, since it began at `from`.
@@ -31,6 +31,7 @@ pub fn Hand.new(seed: u64) -> Hand {
 pub fn Hand.step(edit self, pieces: [Piece]) -> Grip {
   if @plan.is_empty() { @plan = @next_plan(pieces) }
   gesture = @plan[0]
+  press: Press = if not gesture.is_pressed { :up } else if @elapsed == 0 { :new } else { :held }
   @elapsed += 1
   at = @from.mix(gesture.to, ease(0, F64(gesture.ticks), F64(@elapsed)))
   if @elapsed == gesture.ticks {
@@ -38,7 +39,7 @@ pub fn Hand.step(edit self, pieces: [Piece]) -> Grip {
     _ = @plan.remove(0)
   }
 
-  Grip { at, is_pressed: gesture.is_pressed, drag: at - replace(edit @at, at) }
+  Grip { at, press, drag: at - replace(edit @at, at) }
 }
 
 // He drums on the largest pieces for a few strokes, and then brings in a stray, or spreads the food

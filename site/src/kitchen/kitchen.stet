@@ -27,7 +27,7 @@ pub type Kitchen {
   pub readonly eggs_left: Size = 3,
   pub readonly motions: [Motion; 2],
   pub flame: Flame = :medium,
-  ticks: Size = 0,
+  pub readonly ticks: Size = 0,
   wrist: Wrist,
   echo: Echo,
   rng: Rng,
@@ -111,8 +111,6 @@ pub fn Kitchen.serve(edit self, request: Request) -> Plate {
   (@pile, @glue) = (Pile(), Glue())
   plate
 }
-
-pub fn Kitchen.hand_over(edit self) { @wrist.let_go() }
 
 pub fn Kitchen.step(edit self, grip: Grip) {
   claim @batch.weight == old @batch.weight and @batch.pieces.size >= old @batch.pieces.size

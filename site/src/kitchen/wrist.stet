@@ -19,13 +19,19 @@ const stalling_speed = 90.0
 
 pub const resting_place = vec(215, 95)
 
+// A press is `new` in its first tick and `held` after that, so two presses need no tick between
+// them.
+pub type Press = up | new | held
+
 // `drag` is how far the hand has moved in this tick. `at` can change without it, as when another
-// finger lands or the view slides. `is_new_press` parts two presses that have no tick between them.
-pub data Grip {
-  at: Vec,
-  is_pressed: Bool = false,
-  is_new_press: Bool = false,
-  drag: Vec = Vec.zero(),
+// finger lands or the view slides.
+pub data Grip { at: Vec, press: Press = :up, drag: Vec = Vec.zero() }
+
+pub fn Grip.is_pressed(self) -> Bool { @press != :up }
+
+// The same grip, for a scraper that hasn't felt its press begin.
+pub fn Grip.afresh(self) -> Grip {
+  if @press == :held { Grip { ..self, press: :new } } else { self }
 }
 
 // The first three count down their ticks. A scrape remembers its best recent velocity, for the
@@ -57,7 +63,7 @@ pub fn Wrist.new() -> Wrist {
 pub fn Wrist.step(edit self, grip: Grip) -> Motion {
   // Each press starts out steady, and stays so until it's dragged. Meanwhile it never scrapes or
   // tosses, though it may end the scrape of the press before it with a toss.
-  claim if grip.is_pressed and (grip.is_new_press or not old @grip.is_pressed) {
+  claim if grip.press == :new {
     @is_steady()
       and result.stroke is not :scrape(_)
       and (result.stroke is not :toss(_) or old @phase is :scraping(_))
@@ -80,31 +86,26 @@ pub fn Wrist.step(edit self, grip: Grip) -> Motion {
 
 spec fn Wrist.is_steady(self) -> Bool { @velocity == Vec.zero() and @phase is not :scraping(_) }
 
-// After this, any press is a new one.
-pub fn Wrist.let_go(edit self) { @grip.is_pressed = false }
-
 fn Wrist.feel(edit self, grip: Grip) {
   @velocity = @velocity.mix(grip.drag / tick_seconds, 0.25)
-  if grip.is_pressed and (grip.is_new_press or not @grip.is_pressed) {
-    (@owes_chop, @velocity) = (true, Vec.zero())
-  }
+  if grip.press == :new { (@owes_chop, @velocity) = (true, Vec.zero()) }
 
   // A blade that's falling for one press doesn't swerve to the next.
   if not (@owes_chop and @phase is :falling(_)) { @target = griddle.keep_inside(grip.at, 0) }
   @grip = grip
 }
 
-fn Wrist.is_dragged(self) -> Bool { @grip.is_pressed and @velocity.length() > scraping_speed }
+fn Wrist.is_dragged(self) -> Bool { @grip.is_pressed() and @velocity.length() > scraping_speed }
 
 fn Wrist.hover(edit self, ticks: Int) -> Stroke {
   travel = (@target - @pose.at) * 0.4
   @pose.at += travel
   @pose.lift += (hover_height - @pose.lift) * 0.22
-  if not @grip.is_pressed { @aim_across(travel, 0.012) }
+  if not @grip.is_pressed() { @aim_across(travel, 0.012) }
   @turn(vec(@pose.at.x / 250.0, 0.7))
 
   is_asked = @owes_chop or @is_dragged()
-  @is_drumming = not is_asked and @grip.is_pressed and ticks <= 1
+  @is_drumming = not is_asked and @grip.is_pressed() and ticks <= 1
   is_due = is_asked or @is_drumming
   @phase = if is_due { :falling(falling_ticks) } else { :raised(max(ticks - 1, 0)) }
   @owes_chop = false
@@ -134,7 +135,7 @@ fn Wrist.rest(edit self, ticks: Int) -> Stroke {
 }
 
 fn Wrist.scrape(edit self, best: Vec) -> Stroke {
-  if not @grip.is_pressed or @velocity.length() < stalling_speed {
+  if not @grip.is_pressed() or @velocity.length() < stalling_speed {
     @phase = :raised(raised_ticks)
     return :toss(best)
   }

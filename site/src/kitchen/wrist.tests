@@ -2,7 +2,8 @@ import ./echo { Echo }
 
 // The grip of a hand that has moved there from where the wrist last had it.
 pub fn dragged(wrist: Wrist, at: Vec, is_pressed: Bool) -> Grip {
-  Grip { at, is_pressed, drag: at - wrist.grip.at }
+  press: Press = if not is_pressed { :up } else if wrist.grip.is_pressed() { :held } else { :new }
+  Grip { at, press, drag: at - wrist.grip.at }
 }
 
 // `hand` gives each tick's place, and whether it's pressed.

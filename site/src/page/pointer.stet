@@ -14,9 +14,21 @@ type Touch = landed(Spot) | dragged(from: Spot, to: Spot)
 // did, and each tick takes the oldest.
 pub type Pointer { spot: Spot? = none, holder: Int? = none, unseen: List<Touch> = [] }
 
-pub fn Pointer.new() -> Pointer { Pointer {} }
+pub fn Pointer.new() -> Pointer {
+  claim result.is_between_presses()
+
+  Pointer {}
+}
+
+// Whether the next grip is up or a new press. The claims that use this show that no press reaches
+// the scraper without its first tick.
+spec fn Pointer.is_between_presses(self) -> Bool {
+  if @unseen.is_empty() { @holder is none } else { @unseen[0] is :landed(_) }
+}
 
 pub fn Pointer.move(edit self, event: PointerEvent) {
+  claim if (old self).is_between_presses() { @is_between_presses() }
+
   if @holder is some(id) and id != event.id { return }
   to = spot_of(event)
   if @holder is not none and @spot is some(from) { @drag(from, to) }
@@ -33,29 +45,36 @@ fn Pointer.drag(edit self, from: Spot, to: Spot) {
 }
 
 pub fn Pointer.press(edit self, event: PointerEvent) {
+  claim if (old self).is_between_presses() { @is_between_presses() }
+
   if event.button != 0 or @holder is not none { return }
   (@holder, @spot) = (event.id, spot_of(event))
   @unseen.push(:landed(spot_of(event)))
 }
 
 pub fn Pointer.release(edit self, event: PointerEvent) {
+  claim if (old self).is_between_presses() { @is_between_presses() }
+
   if @holder == event.id { @holder = none }
 }
 
 // `focus` is the place that's in the middle of the view.
 pub fn Pointer.grip_for_tick(edit self, focus: Vec) -> Grip {
+  claim if (old self).is_between_presses() { result.press != :held }
+  claim if result.press == :up { @is_between_presses() }
+
   if @unseen.is_empty() {
     at = @spot.map(spot => spot.on_counter(focus)) else resting_place
-    return Grip { at, is_pressed: @holder is not none }
+    return Grip { at, press: if @holder is none { :up } else { :held } }
   }
 
   match @unseen.remove(0) {
-    :landed(spot) => Grip { at: spot.on_counter(focus), is_pressed: true, is_new_press: true }
+    :landed(spot) => Grip { at: spot.on_counter(focus), press: :new }
     :dragged(from, to) => {
       // If the window has changed, the two spots don't say how far the pointer went.
       at = to.on_counter(focus)
       drag = if from.size == to.size { at - from.on_counter(focus) } else { Vec.zero() }
-      Grip { at, is_pressed: true, drag }
+      Grip { at, press: :held, drag }
     }
   }
 }
