@@ -36,58 +36,27 @@ pub fn World.new(seed: u64) -> World {
 // The place that's in the middle of the view.
 pub fn World.focus(self) -> Vec { serving_place * ease(0, 1, @pan) }
 
+// The numbered rules are README.md's, and their spec functions are at the end of this file.
 pub fn World.step(edit self, player: Grip) {
   claim Kitchen.step.calls.size == 1
 
-  // The cook works until the player presses on the griddle, and no tick brings him back.
-  claim (@cook is none)
-    == (old @cook is none
-      or (player.press != :up and griddle.covers(player.at) and not old @is_serving))
-
-  // Nothing beyond the rim sends him away, and any press on the steel does.
-  claim if old @cook is not none and @cook is none {
-    player.press != :up and player.at.x.abs() <= 299.0 and player.at.y.abs() <= 209.0
-  }
-
-  claim if player.press != :up and player.at.x.abs() <= 290.0 and player.at.y.abs() <= 200.0 {
-    @cook is none or old @is_serving
-  }
-
-  // While he's away, only the player's grip reaches the dish, and nothing serves it, clears it,
-  // adds an egg, pours gravy or sets the flame.
+  // Rule 6: the cook never touches your dish unless he's called.
+  claim (@cook is none) == (old @cook is none or (old self).is_taken_over_by(player))
   claim if @cook is none { World.obey never called and Cook.step never called }
+  claim if @cook is none { @has_the_same_order_as(old self) }
   claim if @cook is none and not old @is_serving {
-    is_handed_over = old @cook is not none or old @kitchen.ticks == 0
-    Kitchen.step(
-      grip: if is_handed_over and player.press == :held {
-        Grip { ..player, press: :new }
-      } else {
-        player
-      }
-    ) called
+    Kitchen.step(grip: (old self).felt(player)) called
   }
 
-  claim if @cook is none {
-    @dish == old @dish
-      and @request == old @request
-      and @is_serving == old @is_serving
-      and @kitchen.batch.weight == old @kitchen.batch.weight
-      and @kitchen.batch.poured == old @kitchen.batch.poured
-      and @kitchen.flame == old @kitchen.flame
-  }
-
-  // While a dish cooks, he never lights a flame that's off. Nor does he turn one up once any face
-  // is dark enough to smoke.
-  claim if not old @is_serving and @kitchen.flame.heat > old @kitchen.flame.heat {
-    old @kitchen.flame != :off and every piece in @kitchen.batch.pieces {
-      max(piece.browning(:front), piece.browning(:back)) <= burnt * 4 / 5
-    }
-  }
-
-  // Nothing is tasted in a tick, even by the cook. He may only move on to a new order.
+  // Rule 11: nothing is tasted in a tick, even by the cook. He may only move on to a new order.
   claim every World.obey(_, chore) returned _ { chore is not :taste }
   claim @kitchen.batch.tasted == old @kitchen.batch.tasted
     or (@is_serving != old @is_serving and @kitchen.batch.tasted == 0)
+
+  // Rule 14: the cook never lights a flame that you turned off, or raises one under smoking food.
+  claim if not old @is_serving and @kitchen.flame.heat > old @kitchen.flame.heat {
+    old @kitchen.flame != :off and is_too_pale_to_smoke(@kitchen)
+  }
 
   @ticks += 1
   @pan = (@pan + (if @is_serving { 0.7 } else { -1.0 }) * tick_seconds).clamp(0.0, 1.0)
@@ -125,63 +94,37 @@ fn World.cooks_chore(self) -> Command? {
   if @is_serving { chore_once_served(try @plate) } else { worker.chore(@kitchen, @request) }
 }
 
+// A plated dish only waits for the next order, and one that's cooking can't be skipped.
+table applies(command: Command, is_serving: Bool) -> Bool {
+  :next_order | _ => is_serving
+  _           | _ => not is_serving
+}
+
 // A command that doesn't apply now is ignored.
 pub fn World.obey(edit self, command: Command) {
   claim never uses Kitchen.step
 
-  // Only a call brings the cook back, and no command sends him away, not even the next order.
+  // Rule 6: only a call brings the cook back, and no command sends him away.
   claim (@cook is not none)
     == (old @cook is not none or (command is :call_cook and not old @is_serving))
 
-  // A dish that's cooking loses nothing until it's served, except to a taste.
-  claim if not old @is_serving and command is not :serve and command is not :taste {
-    @kitchen.batch.pieces.size >= old @kitchen.batch.pieces.size
-      and every index, piece in old @kitchen.batch.pieces {
-        if command is :pour_gravy {
-          @kitchen.batch.pieces[index].is_only_wetted_from(piece)
-            and @kitchen.batch.pieces[index].gravy >= piece.gravy
-        } else {
-          identical(@kitchen.batch.pieces[index], piece)
-        }
-      }
-  }
+  spec cooks_on = not old @is_serving and command is not :serve
+  spec before = old @kitchen
 
-  // Asking for gravy pours exactly one ladle, if there's one left, and no other command pours any.
-  spec pours = command is :pour_gravy and old @kitchen.ladle.servings_left > 0
-  claim if not old @is_serving and command is not :serve {
-    @kitchen.batch.poured == old @kitchen.batch.poured + (if pours { 25_000 } else { 0 })
-      and @kitchen.ladle.servings_left
-        == old @kitchen.ladle.servings_left - (if pours { 1 } else { 0 })
-  }
+  // Rules 8 and 9: gravy is poured a ladle at a time when it's asked for, and only wets the food.
+  claim if cooks_on { pours_only_if_asked(command, before, @kitchen) }
+  claim if cooks_on and command is not :taste { keeps_each_piece(command, before, @kitchen) }
 
-  // A taste takes at most one piece and changes no other, and no other command tastes any.
-  claim if not old @is_serving and command is :taste {
-    @kitchen.batch.weight == old @kitchen.batch.weight
-      and (identical(@kitchen.batch, old @kitchen.batch)
-        or any index in 0..old @kitchen.batch.pieces.size {
-          @kitchen.batch.has_lost_only(index, old @kitchen.batch)
-        })
-  }
+  // Rules 10 and 11: a taste takes at most one piece, and no other command tastes any.
+  claim if cooks_on and command is :taste { takes_one_piece_at_most(before, @kitchen) }
+  claim if cooks_on and command is not :taste { @kitchen.has_tasted_as_much_as(before) }
 
-  claim if not old @is_serving and command is not :serve and command is not :taste {
-    @kitchen.batch.tasted == old @kitchen.batch.tasted
-      and @kitchen.spoon.tastes_left() == old @kitchen.spoon.tastes_left()
-  }
-
-  // Nothing is poured or tasted once the dish is plated, and the next order has clean steel, six
-  // ladles and three tastes.
+  // Rules 8 and 11: nothing changes a plated dish, and the next order starts afresh.
   claim if old @is_serving {
-    if command is :next_order {
-      @kitchen.batch.poured == 0
-        and @kitchen.ladle.servings_left == 6
-        and @kitchen.batch.tasted == 0
-        and @kitchen.spoon.tastes_left() == 3
-    } else {
-      identical(self, old self)
-    }
+    if command is :next_order { is_fresh(@kitchen) } else { identical(self, old self) }
   }
 
-  if @is_serving != (command == :next_order) { return }
+  if not applies(command, @is_serving) { return }
   match command {
     :crack_egg => @kitchen.crack_egg(vec(@rng.float() - 0.5, @rng.float() - 0.5) * 110.0)
     :pour_gravy => @kitchen.pour_gravy()
@@ -202,4 +145,71 @@ fn World.take_order(edit self) {
   (@dish, @request, @is_serving) = (@dish.next(), @request.next(), false)
   @kitchen = Kitchen(@dish.lay_out(edit @rng), @rng.next())
   if @cook is not none { @cook = Cook(@rng.next()) }
+}
+
+// ## What a tick and a command promise
+
+// The figures here are spelled out on purpose, as README.md gives them. If they came from the
+// code's constants, a slip in one of those would change the claim too.
+
+// `griddle.covers` claims how far the steel and its rim reach.
+spec fn World.is_taken_over_by(self, player: Grip) -> Bool {
+  not @is_serving and player.press != :up and griddle.covers(player.at)
+}
+
+// Whether nothing has served or cleared the dish, added an egg, poured gravy or set the flame.
+spec fn World.has_the_same_order_as(self, before: World) -> Bool {
+  @dish == before.dish
+    and @request == before.request
+    and @is_serving == before.is_serving
+    and @kitchen.batch.weight == before.kitchen.batch.weight
+    and @kitchen.batch.poured == before.kitchen.batch.poured
+    and @kitchen.flame == before.kitchen.flame
+}
+
+// The player's grip as the scrapers feel it. A held press is new to them as they're handed over.
+spec fn World.felt(self, player: Grip) -> Grip {
+  are_handed_over = @cook is not none or @kitchen.ticks == 0
+  if are_handed_over and player.press == :held { Grip { ..player, press: :new } } else { player }
+}
+
+spec fn is_too_pale_to_smoke(kitchen: Kitchen) -> Bool {
+  every piece in kitchen.batch.pieces {
+    max(piece.browning(:front), piece.browning(:back)) <= burnt * 4 / 5
+  }
+}
+
+// Asking for gravy pours exactly one ladle, if there's one left, and no other command pours any.
+spec fn pours_only_if_asked(command: Command, before: Kitchen, after: Kitchen) -> Bool {
+  ladles = if command is :pour_gravy and before.ladle.servings_left > 0 { 1 } else { 0 }
+  after.batch.poured == before.batch.poured + ladles * 25_000
+    and after.ladle.servings_left == before.ladle.servings_left - ladles
+}
+
+// Each piece is just as it was, except that a ladle may have made it wetter.
+spec fn keeps_each_piece(command: Command, before: Kitchen, after: Kitchen) -> Bool {
+  after.batch.pieces.size >= before.batch.pieces.size
+    and every index, piece in before.batch.pieces {
+      now = after.batch.pieces[index]
+      if command is :pour_gravy {
+        now.is_only_wetted_from(piece) and now.gravy >= piece.gravy
+      } else {
+        identical(now, piece)
+      }
+    }
+}
+
+spec fn takes_one_piece_at_most(before: Kitchen, after: Kitchen) -> Bool {
+  after.batch.weight == before.batch.weight
+    and (identical(after.batch, before.batch) or any index in 0..before.batch.pieces.size {
+      after.batch.has_lost_only(index, before.batch)
+    })
+}
+
+// Whether it has clean steel, six ladles and three tastes.
+spec fn is_fresh(kitchen: Kitchen) -> Bool {
+  kitchen.batch.poured == 0
+    and kitchen.ladle.servings_left == 6
+    and kitchen.batch.tasted == 0
+    and kitchen.spoon.tastes_left() == 3
 }

@@ -32,7 +32,7 @@ pub type Kitchen {
   echo: Echo,
   rng: Rng,
 }
-  // A piece that was missing from the pile would never be drawn, set down or served.
+  // Rule 1: a piece that was missing from the pile would never be drawn, set down or served.
   claim @pile.has_each_of(@batch.pieces.size)
 
 pub fn Kitchen.new(take batch: Batch, seed: u64) -> Kitchen {
@@ -69,8 +69,8 @@ pub fn Kitchen.crack_egg(edit self, at: Vec) {
 pub fn Kitchen.pour_gravy(edit self) { @ladle.pour(edit @batch, @pile) }
 
 pub fn Kitchen.taste(edit self, request: Request) {
-  // If there's a taste left and a piece that will do, it takes just the chosen one, and tells the
-  // marks of the rest. Otherwise it takes nothing, and isn't used up.
+  // Rule 10: if there's a taste left and a piece that will do, it takes just the chosen one, and
+  // tells the marks of the rest. Otherwise it takes nothing, and isn't used up.
   spec choice = spoon.choose(old @batch.pieces, old @pile.order)
   claim if old @spoon.tastes_left() == 0 {
     identical(self, old self)
@@ -98,6 +98,7 @@ pub fn Kitchen.taste(edit self, request: Request) {
 
 // Empties the griddle onto a plate, and leaves the puddles behind.
 pub fn Kitchen.serve(edit self, request: Request) -> Plate {
+  // Rules 1 and 7: every piece reaches the plate, and the verdict keeps the weights.
   claim @batch.pieces.is_empty() and result.verdict.total() == old @batch.weight
   claim result.verdict.gravy == (old @batch).tally()
   claim result.verdict.tasted == old @batch.tasted
@@ -112,71 +113,23 @@ pub fn Kitchen.serve(edit self, request: Request) -> Plate {
   plate
 }
 
+// The numbered rules are README.md's, and their spec functions are at the end of this file.
 pub fn Kitchen.step(edit self, grip: Grip) {
-  claim @batch.weight == old @batch.weight and @batch.pieces.size >= old @batch.pieces.size
-  claim every piece in @batch.pieces { piece.is_within_rim() }
-
-  // Egg holds together only pieces that lie within 4 mm of each other.
-  claim every bond in @glue.bonds { bond.can_reach(@batch.pieces) }
-
-  // A piece turns over only in the air.
-  claim every index, piece in old @batch.pieces {
-    piece.body.is_flying() or @batch.pieces[index].body.down == piece.body.down
-  }
-
-  // A tick tastes nothing.
-  claim @batch.tasted == old @batch.tasted and @spoon.tastes_left() == old @spoon.tastes_left()
-
-  // A tick pours no gravy, and boils none off without a flame.
-  claim @batch.poured == old @batch.poured
-  claim old @flame != :off or @batch.boiled_off == old @batch.boiled_off
-
-  // A piece in the air neither gains gravy nor loses any.
-  claim every index, piece in old @batch.pieces {
-    if piece.body.is_flying() and @batch.pieces[index].body.is_flying() {
-      @batch.pieces[index].gravy == piece.gravy
-    }
-  }
-
-  // The face that ends the tick on the steel gets one tick of the heat at that place, unless
-  // there's a puddle there.
-  claim every index, piece in old @batch.pieces {
-    @batch.pieces[index].has_browned_from(
-      piece,
-      @batch.searing_at(@batch.pieces[index].body.at, old @flame),
-    )
-  }
-
-  // Only a chop cuts, and it cuts along the edge of a scraper that `motions` shows chopping.
-  claim if every motion in @motions { motion.stroke is not :chop } {
-    @batch.pieces.size == old @batch.pieces.size
-      and every index, piece in old @batch.pieces { @batch.pieces[index].is_shaped_like(piece) }
-  }
-
-  claim every Batch.chop(_, edge) returned _ {
-    any motion in @motions {
-      motion.stroke is :chop and identical(motion.pose.edge(), edge)
-    }
-  }
-
-  // Every chop reaches the food, and then the glue.
-  claim every motion in @motions {
-    motion.stroke is not :chop or Batch.chop(edge: motion.pose.edge()) called
-  }
-
-  claim after Batch.chop(_, edge) returned cuts { Glue.chop(edge: edge, cuts: cuts) called }
-
-  // The first scraper does what the wrist makes of this grip.
-  claim Wrist.step.calls.size == 1
-  claim every Wrist.step(_, felt) returned made {
-    identical(felt, grip) and identical(@motions[0], made)
-  }
-
-  // The second scraper does what the echo says, and the echo hears the first once in each tick.
-  claim Echo.follow.calls.size == 1
-  claim every Echo.follow(_, heard) returned echoed {
-    identical(@motions[0], heard) and identical(@motions[1], echoed)
-  }
+  claim loses_no_food(old @batch, @batch)                                   // Rule 1
+  claim cuts_only_in_a_chop(old @batch, @batch, @motions)                   // Rule 2
+  claim chops_only_under_a_scraper(@motions)                                // Rule 2
+  claim every_chop_reaches_the_food(@motions)                               // Rule 2
+  claim browns_just_the_faces_on_the_steel(old @batch, @batch, old @flame)  // Rule 3
+  claim turns_over_only_in_the_air(old @batch, @batch)                      // Rule 3
+  claim every piece in @batch.pieces { piece.is_within_rim() }              // Rule 4
+  claim every bond in @glue.bonds { bond.can_reach(@batch.pieces) }         // Rule 5
+  claim every_chop_reaches_the_glue()                                       // Rule 5
+  claim red_scraper_obeys(grip, @motions)                                   // Rules 6 and 15
+  claim @batch.poured == old @batch.poured                                  // Rule 8
+  claim old @flame != :off or @batch.boiled_off == old @batch.boiled_off    // Rule 9
+  claim moves_no_gravy_in_the_air(old @batch, @batch)                       // Rule 9
+  claim @has_tasted_as_much_as(old self)                                    // Rule 11
+  claim blue_scraper_echoes_the_red(@motions)                               // Rule 12
 
   lead = @wrist.step(grip)
   follower = @echo.follow(lead)
@@ -185,16 +138,7 @@ pub fn Kitchen.step(edit self, grip: Grip) {
   @motions = [lead, follower]
 
   @glue.hold(edit @batch)
-  prove keeps_faces(old @batch, @batch)
   @batch.advance()
-  prove every index, piece in old @batch.pieces {
-    if piece.body.is_flying() {
-      @batch.pieces[index].gravy == piece.gravy
-    } else {
-      @batch.pieces[index].body.down == piece.body.down
-    }
-  }
-
   @pile.settle(edit @batch)
   @move_gravy()
   @glue.tear(@batch.pieces)
@@ -251,6 +195,80 @@ fn Kitchen.chop(edit self, pose: Pose, is_drummed: Bool) {
 
   @glue.chop(@batch.pieces, pose.edge(), cuts)
   strokes.jolt(edit @batch, @glue, pose, is_drummed, edit @rng)
+}
+
+// ## What a tick promises
+
+spec fn loses_no_food(before: Batch, after: Batch) -> Bool {
+  after.weight == before.weight and after.pieces.size >= before.pieces.size
+}
+
+spec fn cuts_only_in_a_chop(before: Batch, after: Batch, motions: [Motion]) -> Bool {
+  if every motion in motions { motion.stroke is not :chop } {
+    after.pieces.size == before.pieces.size
+      and every index, piece in before.pieces { after.pieces[index].is_shaped_like(piece) }
+  }
+}
+
+spec fn chops_only_under_a_scraper(motions: [Motion]) -> Bool {
+  every Batch.chop(_, edge) returned _ {
+    any motion in motions {
+      motion.stroke is :chop and identical(motion.pose.edge(), edge)
+    }
+  }
+}
+
+spec fn every_chop_reaches_the_food(motions: [Motion]) -> Bool {
+  every motion in motions {
+    motion.stroke is not :chop or Batch.chop(edge: motion.pose.edge()) called
+  }
+}
+
+// The face that ends the tick on the steel gets one tick of the heat at that place, unless there's
+// a puddle there.
+spec fn browns_just_the_faces_on_the_steel(before: Batch, after: Batch, flame: Flame) -> Bool {
+  after.pieces.size >= before.pieces.size and every index, piece in before.pieces {
+    now = after.pieces[index]
+    now.has_browned_from(piece, after.searing_at(now.body.at, flame))
+  }
+}
+
+spec fn turns_over_only_in_the_air(before: Batch, after: Batch) -> Bool {
+  after.pieces.size >= before.pieces.size and every index, piece in before.pieces {
+    piece.body.is_flying() or after.pieces[index].body.down == piece.body.down
+  }
+}
+
+spec fn every_chop_reaches_the_glue() -> Bool {
+  after Batch.chop(_, edge) returned cuts { Glue.chop(edge: edge, cuts: cuts) called }
+}
+
+// It does what the wrist makes of this grip.
+spec fn red_scraper_obeys(grip: Grip, motions: [Motion; 2]) -> Bool {
+  Wrist.step.calls.size == 1
+    and every Wrist.step(_, felt) returned made {
+      identical(felt, grip) and identical(motions[0], made)
+    }
+}
+
+spec fn moves_no_gravy_in_the_air(before: Batch, after: Batch) -> Bool {
+  after.pieces.size >= before.pieces.size and every index, piece in before.pieces {
+    if piece.body.is_flying() and after.pieces[index].body.is_flying() {
+      after.pieces[index].gravy == piece.gravy
+    }
+  }
+}
+
+pub spec fn Kitchen.has_tasted_as_much_as(self, before: Kitchen) -> Bool {
+  @batch.tasted == before.batch.tasted and @spoon.tastes_left() == before.spoon.tastes_left()
+}
+
+// The echo hears the red scraper once in each tick, and the blue one does what it says.
+spec fn blue_scraper_echoes_the_red(motions: [Motion; 2]) -> Bool {
+  Echo.follow.calls.size == 1
+    and every Echo.follow(_, heard) returned echoed {
+      identical(motions[0], heard) and identical(motions[1], echoed)
+    }
 }
 
 // Whether each piece, or what's left of it, is as brown as it was and has the same face down, and
