@@ -149,8 +149,8 @@ fn World.take_order(edit self) {
 
 // ## What a tick and a command promise
 
-// The figures here are spelled out on purpose, as README.md gives them. If they came from the
-// code's constants, a slip in one of those would change the claim too.
+// Figures such as 25_000 and `burnt * 4 / 5` are spelled out here on purpose. If they came from the
+// code's own constants, a slip in one of those would change the claim too.
 
 // `griddle.covers` claims how far the steel and its rim reach.
 spec fn World.is_taken_over_by(self, player: Grip) -> Bool {

@@ -11,6 +11,7 @@ pub fn Echo.new(at_rest: Motion) -> Echo { Echo { waiting: List.filled(beat_tick
 
 // Takes the first scraper's motion for this tick, and returns the second's.
 pub fn Echo.follow(edit self, lead: Motion) -> Motion {
+  // Rule 12: the second scraper follows the first, a beat later.
   claim identical(result, (old @waiting)[0].mirrored())
   claim identical(@waiting, (old @waiting)[1..] + [lead])
 

@@ -84,6 +84,7 @@ pub fn Glue.remove(edit self, tasted: Size) {
 // A bond to a piece that was cut goes to the part on its own side of the edge, if it can reach
 // that, and any that runs under the edge is severed.
 pub fn Glue.chop(edit self, pieces: [Piece], edge: Edge, cuts: [Cut]) {
+  // Rule 5: a chop drops each bond that's found under its edge.
   claim every bond in @bonds { not bond.runs_under(edge, pieces) }
   claim if cuts.is_empty() {
     identical(@bonds, (old @bonds).filter(bond => not bond.runs_under(edge, pieces)))

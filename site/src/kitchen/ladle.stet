@@ -22,6 +22,7 @@ pub fn Ladle.new() -> Ladle { Ladle {} }
 
 // It all lands at once, so neither plating nor taking over from the cook can cut a ladleful short.
 pub fn Ladle.pour(edit self, edit batch: Batch, pile: Pile) {
+  // Rule 8: a ladle is exactly 25 g. That's spelled out on purpose, so that it checks `ladleful`.
   claim @servings_left == max(old @servings_left - 1, 0)
   claim batch.poured == old batch.poured + (old @servings_left - @servings_left) * 25_000
   claim batch.is_only_wetted_from(old batch)

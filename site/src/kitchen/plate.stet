@@ -30,7 +30,7 @@ pub spec fn Verdict.total(self) -> Int {
 }
 
 pub fn verdict_on(batch: Batch, request: Request) -> Verdict {
-  // Serving loses nothing either.
+  // Rule 1: serving loses nothing either.
   claim result.total() == batch.weight
 
   var served = 0, picked = [0; 4]

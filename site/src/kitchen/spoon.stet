@@ -18,6 +18,7 @@ pub type Spoon {
   pub readonly finding: Finding? = none,
   ticks_left: Size = 0,
 }
+  // Rule 11: a dish has three tastes at most.
   claim @eaten.size <= tastes
 
 pub fn Spoon.new() -> Spoon { Spoon {} }
@@ -27,6 +28,7 @@ pub fn Spoon.tastes_left(self) -> Size { tastes - @eaten.size }
 // The index of the piece that a taste would take. `order` is the pile's, from the lowest up, so the
 // higher of two wins a tie.
 pub fn choose(pieces: [Piece], order: [Size]) -> Size? {
+  // Rule 10: it takes the nearest piece that will do, and none only if none will.
   claim (result is none) == every index in order { not will_do(pieces[index]) }
   claim if result is some(index) {
     any layer in 0..order.size { order[layer] == index and is_best(layer, pieces, order) }
@@ -46,6 +48,7 @@ pub fn choose(pieces: [Piece], order: [Size]) -> Size? {
   order[try best]
 }
 
+// The 650 mm² is spelled out on purpose, so that it checks the judge's `is_too_big`.
 spec fn will_do(piece: Piece) -> Bool { piece.area() <= 650.0 and not piece.body.is_flying() }
 
 // Whether the piece in this layer will do, no other that would is nearer, and none above is as

@@ -61,8 +61,8 @@ pub fn Wrist.new() -> Wrist {
 }
 
 pub fn Wrist.step(edit self, grip: Grip) -> Motion {
-  // Each press starts out steady, and stays so until it's dragged. Meanwhile it never scrapes or
-  // tosses, though it may end the scrape of the press before it with a toss.
+  // Rule 15: each press starts out steady, and stays so until it's dragged. Meanwhile it never
+  // scrapes or tosses, though it may end the scrape of the press before it with a toss.
   claim if grip.press == :new {
     @is_steady()
       and result.stroke is not :scrape(_)

@@ -1,8 +1,8 @@
 // All the food and the gravy on the griddle. Other modules can change them only through these
 // methods, so the spec's rules hold whatever they do.
-import ./body { Body, Face }
+import ./body { Body }
 import ./griddle { Flame, Heat, heat_at }
-import ./piece { Edge, Piece, charcoal }
+import ./piece { Edge, Piece }
 import ./plane { Vec }
 import ./puddles { Cell, Puddles, cell_at }
 import ./trickle { trickle }
@@ -19,7 +19,9 @@ pub type Batch {
   pub readonly boiled_off: Size = 0,
   pub readonly tasted_gravy: Size = 0,
 }
+  // Rule 1: the pieces add up.
   claim @pieces.sum(piece => piece.weight) + @tasted == @weight
+  // Rule 7: the gravy adds up.
   claim @pieces.sum(piece => piece.gravy) + @tasted_gravy + @puddles.weight + @boiled_off == @poured
 
 // The indexes of the two parts of a piece that was cut. `first` is the one that it had when whole.
@@ -69,15 +71,15 @@ pub fn Batch.chop(edit self, edge: Edge) -> List<Cut> {
   claim @weight == old @weight
   claim @pieces.size == old @pieces.size + result.size
 
-  // A piece that the blade doesn't cross is left exactly as it was.
+  // Rule 2: a piece that the blade doesn't cross is left exactly as it was.
   claim every index, piece in old @pieces {
     piece.is_crossed_by(edge) or identical(@pieces[index], piece)
   }
 
-  // Every piece that can be cut is, and no other changes.
+  // Rule 2: every piece that can be cut is, and no other changes.
   claim every index, piece in old @pieces { identical(@pieces[index], remainder(piece, edge)) }
 
-  // Each new piece is the other part of one that was cut.
+  // Rules 1, 3 and 7: each new piece is the other part of one that was cut.
   claim every k, cut in result {
     cut.first < old @pieces.size
       and cut.second == old @pieces.size + k
@@ -123,15 +125,13 @@ spec fn is_divided(whole: Piece, edge: Edge, first: Piece, second: Piece) -> Boo
 // Cooks everything for one tick.
 pub fn Batch.cook(edit self, flame: Flame) {
   claim @weight == old @weight and @pieces.size == old @pieces.size
-  claim every index, piece in old @pieces {
-    browns_only_on_hot_steel(piece, @pieces[index], flame, @puddles)
-  }
 
+  // Rule 3: only the face on the hot steel gets browner.
   claim every index, piece in old @pieces {
     @pieces[index].has_browned_from(piece, @searing_at(piece.body.at, flame))
   }
 
-  // Heat neither cuts nor moves anything.
+  // Rule 2: heat neither cuts nor moves anything.
   claim every index, piece in old @pieces {
     @pieces[index].is_shaped_like(piece) and identical(@pieces[index].body, piece.body)
   }
@@ -144,24 +144,6 @@ pub fn Batch.cook(edit self, flame: Flame) {
 // The heat that browns a piece whose center is at this place.
 pub spec fn Batch.searing_at(self, place: Vec, flame: Flame) -> Heat {
   if @puddles.cover(place) { 0 } else { heat_at(place, flame) }
-}
-
-spec fn browns_only_on_hot_steel(
-  before: Piece,
-  after: Piece,
-  flame: Flame,
-  puddles: Puddles,
-) -> Bool {
-  after.weight == before.weight and every face: Face {
-    if before.touches_steel_with(face)
-        and flame != :off
-        and heat_at(before.body.at, flame) > 0
-        and not puddles.cover(before.body.at) {
-      after.browning(face) > before.browning(face) or after.browning(face) == charcoal
-    } else {
-      after.browning(face) == before.browning(face)
-    }
-  }
 }
 
 // Whether nothing has been added, cut, cooked, wetted, turned over or set down since `before`.
@@ -278,7 +260,7 @@ pub fn Batch.soak(edit self, tick: Size) {
   claim @poured == old @poured and @boiled_off == old @boiled_off
   claim @is_only_wetted_from(old self)
 
-  // Only a piece on the steel with its center in a puddle gains any, and not beyond 50%.
+  // Rule 9: only a piece on the steel with its center in a puddle gains any, and not beyond 50%.
   claim every index, piece in old @pieces { may_soak(piece, @pieces[index], old @puddles) }
 
   if @puddles.weight == 0 { return }
@@ -314,7 +296,7 @@ pub fn Batch.seep(edit self, from: Size, to: Size, tick: Size) {
   claim @poured == old @poured and @boiled_off == old @boiled_off
   claim @is_only_wetted_from(old self)
 
-  // The piece that gives doesn't end up the drier.
+  // Rule 9: the piece that gives doesn't end up the drier.
   claim @pieces[from].gravy == (old @pieces)[from].gravy
     or (@pieces[from].gravy < (old @pieces)[from].gravy
       and @pieces[from].gravy * @pieces[to].weight >= @pieces[to].gravy * @pieces[from].weight)
@@ -328,8 +310,10 @@ pub fn Batch.seep(edit self, from: Size, to: Size, tick: Size) {
 // Boils the gravy for one tick. Nothing else adds to what has boiled off.
 pub fn Batch.boil(edit self, flame: Flame, tick: Size) {
   claim @poured == old @poured and @boiled_off >= old @boiled_off
-  claim flame != :off or @boiled_off == old @boiled_off
   claim @is_only_wetted_from(old self)
+
+  // Rule 9: nothing boils off without heat, or from a piece that isn't on the steel.
+  claim flame != :off or @boiled_off == old @boiled_off
   claim every index, piece in old @pieces {
     @pieces[index].gravy == piece.gravy
       or (piece.body.support is :steel and heat_at(piece.body.at, flame) > 0)

@@ -1,3 +1,4 @@
+import ./body { Face }
 import ./plane { Vec, direction, vec }
 import ./samples { edge_at, square, square_at }
 

@@ -122,8 +122,8 @@ pub fn Body.advance(edit self, offsets: [Vec]) {
   if (ahead.y - @at.y) * @velocity.y > 0.0 { @velocity.y *= -0.4 }
 }
 
-// A body lies as it did until its flight is over, which is never in the tick that it began. It only
-// turns over as it lands.
+// Rule 3: a body lies as it did until its flight is over, which is never in the tick that it began.
+// It only turns over as it lands.
 pub spec fn Body.has_advanced_from(self, before: Body) -> Bool {
   :air(flight) = before.support else return @lies_like(before)
   if flight.elapsed + tick_seconds >= flight.seconds {

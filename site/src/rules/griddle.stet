@@ -26,7 +26,9 @@ pub const cold_radius = 1.2
 pub fn heat_at(at: Vec, flame: Flame) -> Heat {
   claim result <= flame.heat
 
-  // The middle has all of the flame's heat, and the corners have none.
+  // Rule 3: the middle has all of the flame's heat, and there's none in the corners or with the
+  // flame off.
+  claim if flame == :off { result == 0 }
   claim if at.x.abs() <= 75.0 and at.y.abs() <= 50.0 { result == flame.heat }
   claim if 255.0 <= at.x.abs() <= half_width and 175.0 <= at.y.abs() <= half_depth { result == 0 }
 
@@ -36,6 +38,8 @@ pub fn heat_at(at: Vec, flame: Flame) -> Heat {
 
 // Whether a place is over the steel or its rim.
 pub fn covers(at: Vec) -> Bool {
+  // Rule 6: the steel is 580 by 400 mm, and its rim is 9 mm wide. The figures are spelled out on
+  // purpose, so that these claims check the constants above.
   claim if result { at.x.abs() <= 299.0 and at.y.abs() <= 209.0 }
   claim if at.x.abs() <= 290.0 and at.y.abs() <= 200.0 { result }
 

@@ -104,8 +104,8 @@ spec fn distance_along(blade: Segment, point: Point) -> Int {
     + (blade.to.y - blade.from.y) * (point.y - blade.from.y)
 }
 
-// A blade does no harm at a distance. It never crosses a shape that lies wholly to one side of it,
-// or wholly beyond one of its tips.
+// Rule 2: a blade does no harm at a distance. It never crosses a shape that lies wholly to one side
+// of it, or wholly beyond one of its tips.
 pub proof fn a_miss_cuts_nothing(outline: Outline, blade: Segment) {
   require outline.is_crossed_by(blade)
   claim any corner in outline.corners { blade.offset_of(corner) > 0 }

@@ -112,6 +112,7 @@ pub spec fn Piece.is_wet_like(self, whole: Piece) -> Bool {
 
 // The two parts that the edge makes, or none if it misses or would only shave off a crumb.
 pub fn Piece.cut(self, edge: Edge) -> (Piece, Piece)? {
+  // Rules 1, 2 and 3: only a crossed piece is cut, and its parts weigh and are cooked as it was.
   claim if result is some((first, second)) {
     @is_crossed_by(edge)
       and first.weight + second.weight == @weight
@@ -119,6 +120,7 @@ pub fn Piece.cut(self, edge: Edge) -> (Piece, Piece)? {
       and second.is_cooked_like(self)
   }
 
+  // Rule 7: they share its gravy by weight.
   claim if result is some((first, second)) {
     first.gravy + second.gravy == @gravy and first.is_wet_like(self) and second.is_wet_like(self)
   }
