@@ -66,7 +66,8 @@ fn faults_in(tab: BrowserTab, window: Vec, labels: [Str], picture: [Part]) -> Li
 }
 
 fn faults_while_cooking(tab: BrowserTab, window: Vec) -> List<Text> {
-  bowl = drawn("the gravy", window, condiments.bowls(scene_in(window))[3].to_f64(), vec(49, 49))
+  (at, radius) = (condiments.bowls(scene_in(window)).gravy.to_f64(), F64(condiments.bowl_radius))
+  bowl = drawn("the gravy bowl", window, at, vec(radius, radius))
   expect middle_of(bowl.box).x < window.x and middle_of(bowl.box).y < window.y
   faults_in(
     tab,

@@ -14,20 +14,39 @@ data Item { kind: Kind, at: Vec2, radii: Vec2, turn: Vec2 = vec2(1, 0) }
 
 fn is_narrow(scene: Scene) -> Bool { scene.camera.size.x < scene.camera.size.y }
 
-// The bowls of eggs, limes, chili and gravy are beside the griddle, or in a narrow window below it.
-pub fn bowls(scene: Scene) -> [Vec2; 4] {
+// The radius of each clay bowl, and of the gravy in its bowl when that's full.
+pub const bowl_radius: F32 = 57
+const full_gravy_radius: F32 = 49
+
+// Where the middle of each bowl is.
+pub data Bowls { eggs: Vec2, limes: Vec2, chili: Vec2, gravy: Vec2 }
+
+pub fn Bowls.all(self) -> [Vec2; 4] { [@eggs, @limes, @chili, @gravy] }
+
+// They're beside the griddle, or in a narrow window below it.
+pub fn bowls(scene: Scene) -> Bowls {
   if is_narrow(scene) {
-    return [vec2(-228, 272), vec2(-84, 272), vec2(60, 272), vec2(204, 272)]
+    return Bowls {
+      eggs: vec2(-228, 272),
+      limes: vec2(-84, 272),
+      chili: vec2(60, 272),
+      gravy: vec2(204, 272),
+    }
   }
 
-  [vec2(-378, -140), vec2(-386, -5), vec2(-377, 130), vec2(368, 146)]
+  Bowls {
+    eggs: vec2(-378, -140),
+    limes: vec2(-386, -5),
+    chili: vec2(-377, 130),
+    gravy: vec2(368, 146),
+  }
 }
 
 fn items(scene: Scene, eggs_left: Int, ladles_left: Int) -> List<Item> {
-  [eggs, limes, chili, gravy] = bowls(scene)
+  Bowls { eggs, limes, chili, gravy } = bowls(scene)
   var all: List<Item> = [Item { kind: :chili_flakes, at: chili, radii: vec2(44, 44) }]
   if ladles_left > 0 {
-    radius = 13 + 36 * F32(ladles_left) / F32(servings)
+    radius = 13 + (full_gravy_radius - 13) * F32(ladles_left) / F32(servings)
     all.push(Item { kind: :gravy, at: gravy, radii: vec2(radius, radius) })
   }
 
@@ -81,7 +100,7 @@ fn Item.color(self, offset: Vec2, scene: Scene) -> Rgba {
     :lime => lit(lime(at, specks), dome * 0.2, 0.1)
     :leaf => lit(rgb(0.04, 0.2, 0.015) * (1 + smoothstep(0.16, 0, abs(at.y))), dome * 0.5, 0.05)
     :chili_flakes => lit(chili_flakes(specks), dome * 0.5, 0)
-    :gravy => lit(gravy(at * 49, specks), dome * -0.1, 0.1)
+    :gravy => lit(gravy(at * full_gravy_radius, specks), dome * -0.1, 0.1)
   }
 
   shadow = smoothstep(5, -3, @distance_to(offset - vec2(1.5, 2))) * 0.65

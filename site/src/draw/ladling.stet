@@ -15,9 +15,9 @@ const handle = vec2(0.8, -0.6)
 
 type Part = shadow | stream | metal
 
-// `at` is the middle of the cup in the picture, and the stream lands at `target`. `tip`, `flow` and
-// `fill` are from 0.0 to 1.0.
-data Figure {
+// One part of the ladle's picture. `at` is the middle of the cup, and the stream lands at `target`.
+// `tip`, `flow` and `fill` are from 0.0 to 1.0.
+data LadleLayer {
   part: Part = :metal,
   at: Vec2,
   target: Vec2,
@@ -29,21 +29,21 @@ data Figure {
 
 pub fn draw(edit pass: RenderPass, scene: Scene, ladle: Ladle) {
   pass.draw_quads(
-    gpu.Buffer.of(figures(scene, ladle)),
+    gpu.Buffer.of(layers(scene, ladle)),
     :alpha,
-    figure => Quad.square(figure.at, 120),
-    (pixel, figure) => figure.color(pixel.position_2d(), scene),
+    layer => Quad.square(layer.at, 120),
+    (pixel, layer) => layer.color(pixel.position_2d(), scene),
   )
 }
 
 // The gravy has already landed, so the ladle is quick to get there, and slower to go back.
-fn figures(scene: Scene, ladle: Ladle) -> List<Figure> {
+fn layers(scene: Scene, ladle: Ladle) -> List<LadleLayer> {
   seconds = F32(ladle.last?.seconds else 60.0)
   target = ladle.last?.at.to_f32() else Vec2.zero()
   out = smoothstep(0, 0.1, seconds) * smoothstep(1.7, 1, seconds)
-  under = (condiments.bowls(scene)[3] + vec2(27, 27)).mix(target + vec2(30, 0), out)
+  under = (condiments.bowls(scene).gravy + vec2(27, 27)).mix(target + vec2(30, 0), out)
   height = out * pouring_height
-  figure = Figure {
+  layer = LadleLayer {
     at: under + upward * height,
     target,
     size: 1 + out * 0.4,
@@ -53,10 +53,14 @@ fn figures(scene: Scene, ladle: Ladle) -> List<Figure> {
   }
 
   shadow_at = under + shadow_cast * height + vec2(1.5, 2.5)
-  [Figure { ..figure, part: :shadow, at: shadow_at }, figure, Figure { ..figure, part: :stream }]
+  [
+    LadleLayer { ..layer, part: :shadow, at: shadow_at },
+    layer,
+    LadleLayer { ..layer, part: :stream },
+  ]
 }
 
-fn Figure.color(self, at: Vec2, scene: Scene) -> Rgba? {
+fn LadleLayer.color(self, at: Vec2, scene: Scene) -> Rgba? {
   if @part == :stream { return @stream(at, scene) }
 
   // It tips toward the stream, which narrows the cup as it's seen from above.
@@ -78,7 +82,7 @@ fn Figure.color(self, at: Vec2, scene: Scene) -> Rgba? {
 }
 
 // It curves out from the lip, thins as it falls, and spreads where it lands.
-fn Figure.stream(self, at: Vec2, scene: Scene) -> Rgba? {
+fn LadleLayer.stream(self, at: Vec2, scene: Scene) -> Rgba? {
   if @flow == 0 { return none }
   lip = @at + vec2(-0.62, 0.1) * (cup_radius * @size)
   fallen = saturate((at.y - lip.y) / max(@target.y - lip.y, 1))

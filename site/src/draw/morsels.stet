@@ -5,7 +5,7 @@ import shading { Quad, Rgba, Vec2, black, direction, mix, noise, saturate, smoot
 import ../rules/body { Face, Placement, opposite }
 import ../rules/food { Food }
 import ../rules/piece { Piece, cooked_through, golden }
-import ./scene { Scene, lit, shadow_cast, upward }
+import ./scene { Scene, doubling_height, lit, shadow_cast, upward }
 import ./skins
 
 // One side of a piece, as a line that's `distance` from its center.
@@ -40,7 +40,7 @@ pub fn Morsels.new() -> Morsels { Morsels {} }
 pub fn Morsels.add(edit self, piece: Piece, placement: Placement, toward_egg: Vec2 = Vec2.zero()) {
   // A piece looks larger as it flies toward the viewer, and still has some width when it's on edge.
   flatness = max(placement.facing.abs(), 0.2).copysign(placement.facing)
-  stretch = vec2(1, F32(flatness)) * F32(1.0 + placement.height / 420.0)
+  stretch = vec2(1, F32(flatness)) * F32(1.0 + placement.height / doubling_height)
   turn = direction(F32(placement.heading))
   up: Face = if flatness > 0.0 { :front } else { :back }
   first_side = u32(@sides.size)

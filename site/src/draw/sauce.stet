@@ -4,7 +4,7 @@ import graphics { RenderPass }
 import shading { Quad, Rgb, Rgba, Vec2, floor, fract, mix, noise, rgb, saturate, smoothstep, vec2 }
 import ../rules/griddle
 import ../rules/puddles { Puddles }
-import ./scene { Scene, distance_to_box, lit }
+import ./scene { Scene, distance_to_box, heat_share, lit }
 
 const half_size = vec2(F32(griddle.half_width), F32(griddle.half_depth))
 const cell_size = F32(puddles.cell_size)
@@ -71,7 +71,7 @@ fn color(at: Vec2, depths: [F32], scene: Scene) -> Rgba? {
 
   edge =
     max((0.46 - film.cover) * cell_size, distance_to_box(at, half_size, F32(griddle.corner_radius)))
-  heat = smoothstep(F32(griddle.cold_radius), F32(griddle.hot_radius), (at / half_size).length())
+  heat = heat_share((at / half_size).length())
   bubble = bubble_at(at, heat * scene.flame, scene.time)
   swell = vec2(noise(at * 0.045 + scene.time * 0.4), noise(at * 0.045 + 9 - scene.time * 0.4)) - 0.5
 

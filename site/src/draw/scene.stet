@@ -1,11 +1,15 @@
 // What all the shaders share: the view, the time and the light.
 import shading { Camera2d, Rgb, Rgba, Vec2, Vec3, noise, rgb, saturate, smoothstep, vec2, vec3 }
+import ../rules/griddle
 
 // `pixel` is a pixel's width in millimeters, and `flame` is 1.0 when the burner is on medium.
 pub data Scene { camera: Camera2d, pixel: F32, time: F32, flame: F32 }
 
 // The viewer stands a little toward the cook, so a thing that rises moves up the picture.
 pub const upward = vec2(0, -0.55)
+
+// A thing looks larger as it rises, and at this many millimeters it would look twice its size.
+pub const doubling_height = 420.0
 
 // Where a thing's shadow falls, for each millimeter of its height.
 pub const shadow_cast = vec2(0.22, 0.16)
@@ -30,6 +34,12 @@ pub fn Scene.over_shadow(self, color: Rgb, distance: F32, shadow: F32) -> Rgba {
 pub fn distance_to_box(at: Vec2, half_size: Vec2, rounding: F32) -> F32 {
   beyond = at.abs() - half_size + rounding
   beyond.max(Vec2.zero()).length() + min(max(beyond.x, beyond.y), 0) - rounding
+}
+
+// The share of the burner's heat that reaches this far from the middle, in halves of the griddle's
+// size. It's the fading of `griddle.heat_at`, for shaders.
+pub fn heat_share(from_middle: F32) -> F32 {
+  smoothstep(F32(griddle.cold_radius), F32(griddle.hot_radius), from_middle)
 }
 
 // Noise at three scales, from 0.0 to 1.0. Each is turned, which hides the grid that noise is on.

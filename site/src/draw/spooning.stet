@@ -6,7 +6,7 @@ import ../kitchen/spoon { Spoon, Spoonful }
 import ../rules/body { Placement }
 import ../rules/plane { ease, vec }
 import ./morsels { Morsels }
-import ./scene { Scene, distance_to_box, lit, shadow_cast, upward }
+import ./scene { Scene, distance_to_box, doubling_height, lit, shadow_cast, upward }
 
 const bowl = vec2(31, 22)
 const lifting_height = 90.0
@@ -15,18 +15,18 @@ const gone_seconds = 1.8
 // The way from the bowl along the handle.
 const handle = vec2(0.8, 0.6)
 
-// `at` is the middle of the bowl in the picture.
-data Figure { at: Vec2, size: F32, is_shadow: Bool = false }
+// The spoon or its shadow. `at` is the middle of the bowl in the picture.
+data SpoonLayer { at: Vec2, size: F32, is_shadow: Bool = false }
 
 pub fn draw(edit pass: RenderPass, scene: Scene, spoon: Spoon) {
   for spoonful in spoon.eaten {
     if spoonful.seconds >= gone_seconds { continue }
     (of_spoon, of_piece) = placements(scene, spoonful)
     pass.draw_quads(
-      gpu.Buffer.of(figures(of_spoon)),
+      gpu.Buffer.of(layers(of_spoon)),
       :alpha,
-      figure => Quad.square(figure.at + handle * 70, 120),
-      (pixel, figure) => figure.color(pixel.position_2d(), scene),
+      layer => Quad.square(layer.at + handle * 70, 120),
+      (pixel, layer) => layer.color(pixel.position_2d(), scene),
     )
 
     var food = Morsels()
@@ -50,16 +50,16 @@ fn placements(scene: Scene, spoonful: Spoonful) -> (Placement, Placement) {
 }
 
 // It looks larger as it rises, just as the piece does.
-fn figures(placement: Placement) -> List<Figure> {
+fn layers(placement: Placement) -> List<SpoonLayer> {
   (under, height) = (placement.at.to_f32(), F32(placement.height))
-  size = 1 + height / 420
+  size = 1 + height / doubling_height
   [
-    Figure { at: under + shadow_cast * height + vec2(1.5, 2.5), size, is_shadow: true },
-    Figure { at: under + upward * height, size },
+    SpoonLayer { at: under + shadow_cast * height + vec2(1.5, 2.5), size, is_shadow: true },
+    SpoonLayer { at: under + upward * height, size },
   ]
 }
 
-fn Figure.color(self, at: Vec2, scene: Scene) -> Rgba? {
+fn SpoonLayer.color(self, at: Vec2, scene: Scene) -> Rgba? {
   // Its own x axis runs along the handle, which widens toward its end.
   offset = ((at - @at) / @size).rotate(handle * vec2(1, -1))
   beyond_bowl = ((offset / bowl).length() - 1) * bowl.y

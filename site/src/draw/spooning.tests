@@ -16,8 +16,8 @@ test "a tasted piece waits for the spoon, rides in its bowl, and leaves the view
   }
 
   for (of_spoon, _) in [coming, gone] {
-    for figure in figures(of_spoon) {
-      expect figure.at.y - bowl.x * figure.size > scene.camera.size.y / 2
+    for layer in layers(of_spoon) {
+      expect layer.at.y - bowl.x * layer.size > scene.camera.size.y / 2
     }
   }
 }

@@ -2,7 +2,7 @@
 import graphics { RenderPass }
 import shading { Rgb, Vec2, abs, exp, floor, fract, noise, rgb, smoothstep, vec2 }
 import ../rules/griddle
-import ./scene { Scene, distance_to_box, lit, mottle }
+import ./scene { Scene, distance_to_box, heat_share, lit, mottle }
 
 const half_size = vec2(F32(griddle.half_width), F32(griddle.half_depth))
 const corner_radius = F32(griddle.corner_radius)
@@ -45,7 +45,7 @@ fn rim(at: Vec2, outside: F32) -> Rgb {
 fn steel(at: Vec2, outside: F32) -> Rgb {
   stain = mottle(at * 0.016)
   from_middle = (at / half_size).length() + (stain - 0.5) * 0.22
-  heat = smoothstep(F32(griddle.cold_radius), F32(griddle.hot_radius), from_middle)
+  heat = heat_share(from_middle)
   tempered = rgb(0.06, 0.066, 0.075)
     .mix(rgb(0.04, 0.031, 0.026), smoothstep(0, 0.25, heat))
     .mix(rgb(0.016, 0.017, 0.028), smoothstep(0.2, 0.6, heat))

@@ -7,22 +7,25 @@ import ../kitchen/plate { plate_at, plate_radius, saucer_at, saucer_radius }
 import ./condiments
 import ./scene { Scene, lit, mottle }
 
-data Dish { at: Vec2, radius: F32, is_plate: Bool = false }
+data Vessel { at: Vec2, radius: F32, is_plate: Bool = false }
 
 pub fn draw(edit pass: RenderPass, scene: Scene) {
-  var dishes =
-    Fault.all.map(fault => Dish { at: saucer_at(fault).to_f32(), radius: F32(saucer_radius) })
-  for at in condiments.bowls(scene) { dishes.push(Dish { at, radius: 57 }) }
-  dishes.push(Dish { at: plate_at.to_f32(), radius: F32(plate_radius), is_plate: true })
+  var vessels =
+    Fault.all.map(fault => Vessel { at: saucer_at(fault).to_f32(), radius: F32(saucer_radius) })
+  for at in condiments.bowls(scene).all() {
+    vessels.push(Vessel { at, radius: condiments.bowl_radius })
+  }
+
+  vessels.push(Vessel { at: plate_at.to_f32(), radius: F32(plate_radius), is_plate: true })
   pass.draw_quads(
-    gpu.Buffer.of(dishes),
+    gpu.Buffer.of(vessels),
     :alpha,
-    dish => Quad.square(dish.at, dish.radius + 24),
-    (pixel, dish) => dish.color(pixel.position_2d() - dish.at, scene),
+    vessel => Quad.square(vessel.at, vessel.radius + 24),
+    (pixel, vessel) => vessel.color(pixel.position_2d() - vessel.at, scene),
   )
 }
 
-fn Dish.color(self, offset: Vec2, scene: Scene) -> Rgba {
+fn Vessel.color(self, offset: Vec2, scene: Scene) -> Rgba {
   color = if @is_plate { leaf_on_enamel(offset, @radius, scene) } else { clay(offset, @radius) }
   shadow = smoothstep(14, -6, (offset - vec2(5, 7)).length() - @radius) * 0.75
   scene.over_shadow(color, offset.length() - @radius, shadow)

@@ -85,7 +85,7 @@ pub fn weight_of(pieces: [Piece]) -> Int { pieces.sum(piece => piece.weight) }
 fn evenness(pieces: [Piece]) -> F64 {
   typical = average(pieces, piece => piece.area().ln())
   spread = average(pieces, piece => (piece.area().ln() - typical).powi(2)).sqrt()
-  share(pieces, piece => piece.area() <= largest_bite) * ease(1.4, 0.3, spread)
+  share(pieces, piece => not is_too_big(piece)) * ease(1.4, 0.3, spread)
 }
 
 // A face is at its best from golden to a deep brown.

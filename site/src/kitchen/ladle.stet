@@ -1,6 +1,6 @@
 // The ladle, and the gravy that's left in its bowl.
 import ../rules/batch { Batch }
-import ../rules/plane { Vec, direction, tick_seconds }
+import ../rules/plane { Vec, direction, golden_angle, tick_seconds }
 import ./pile { Pile }
 
 pub const servings = 6
@@ -30,10 +30,12 @@ pub fn Ladle.pour(edit self, edit batch: Batch, pile: Pile) {
 
   if @servings_left == 0 { return }
   @servings_left -= 1
-  at = direction(F64(@servings_left) * 2.4) * 20.0
+
+  // Each ladle lands on another side of the middle.
+  at = direction(F64(@servings_left) * golden_angle) * 20.0
   @last = Pouring { at }
   for k in 0..drops {
-    place = at + direction(F64(k) * 2.4) * (splash_radius * (F64(k) / F64(drops)).sqrt())
+    place = at + direction(F64(k) * golden_angle) * (splash_radius * (F64(k) / F64(drops)).sqrt())
     batch.drip(drop_weight, place, pile.top_at(batch.pieces, place))
   }
 }

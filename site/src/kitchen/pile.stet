@@ -12,8 +12,8 @@ const rows = (2.0 * half_depth / cell_size).to_int_clamped()
 // A loose piece slides if there are more layers than this under it, and a small one slides fastest.
 const steady_layers = 1.0
 
-// `top` is the index of the highest piece, if there are any layers.
-data Cell { layers: Int = 0, top: Size = 0 }
+// What lies in one cell. `top` is the index of the highest piece, if there are any layers.
+data Stack { layers: Int = 0, top: Size = 0 }
 
 pub data Contact { upper: Size, lower: Size }
 
@@ -22,10 +22,10 @@ pub data Contact { upper: Size, lower: Size }
 pub type Pile {
   pub readonly order: List<Size> = [],
   pub readonly contacts: List<Contact> = [],
-  cells: List<Cell>,
+  cells: List<Stack>,
 }
 
-pub fn Pile.new() -> Pile { Pile { cells: List.filled(columns * rows, Cell {}) } }
+pub fn Pile.new() -> Pile { Pile { cells: List.filled(columns * rows, Stack {}) } }
 
 // Whether each of this many pieces is in the pile just once.
 pub spec fn Pile.has_each_of(self, count: Int) -> Bool {

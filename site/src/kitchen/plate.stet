@@ -4,7 +4,7 @@ import math { pi, tau }
 import ../rules/batch { Batch, Tally }
 import ../rules/body { Placement }
 import ../rules/piece { Piece }
-import ../rules/plane { Vec, direction, ease, tick_seconds, vec }
+import ../rules/plane { Vec, direction, ease, golden_angle, tick_seconds, vec }
 import ./judge { Fault, Marks, fault_of }
 import ./request { Request }
 
@@ -113,9 +113,10 @@ fn mound(pieces: [Piece]) -> List<Vec> {
   places
 }
 
-// Successive numbers give points that are spread evenly over a circle of radius 1.0.
+// Successive numbers give points that are spread evenly over a circle of radius 1.0. Steps of 0.755
+// spread their distances, and don't fall into time with their turns.
 fn strewn(number: Int) -> Vec {
-  direction(F64(number) * 2.4) * (F64(number) * 0.755).floor_mod(1.0).sqrt()
+  direction(F64(number) * golden_angle) * (F64(number) * 0.755).floor_mod(1.0).sqrt()
 }
 
 pub fn Plate.step(edit self) { @seconds += tick_seconds }

@@ -10,6 +10,10 @@ pub fn vec(x: F64, y: F64) -> Vec { vectors.vec2(x, y) }
 
 pub fn direction(angle: F64) -> Vec { vec(angle.cos(), angle.sin()) }
 
+// About 137.5 degrees. Points that are each turned by this from the last don't line up, so they
+// cover a circle evenly, as a sunflower's seeds do.
+pub const golden_angle = 2.4
+
 // A shape's own axes. Its x axis runs `along`, and its y axis is scaled by `facing`.
 pub data Axes { along: Vec, facing: F64 }
 
