@@ -2,6 +2,7 @@
 // Measures the built page in a grid of windows, from the smallest that the README says will fit. A
 // page test can't read a size of type, and would take too long over so many.
 import assert from "node:assert/strict";
+import { readFileSync } from "node:fs";
 import { close, inPage, openStall, openTab, resize, send, wait } from "./support/chromium.mjs";
 
 const widths = [320, 341, 360, 375, 414, 454, 500, 540, 568, 600, 667, 720, 802, 900, 1100];
@@ -10,16 +11,14 @@ const windows = widths
   .flatMap((width) => heights.map((height) => [width, height]))
   .filter(([width, height]) => width >= 568 || height >= 454);
 
-const remarks = [
-  "“Niyamai! The best on Galle Road.”", "“It's too wet. I didn't order soup.”",
-  "“It's too dry. Where's my gravy?”", "“Some of this needs a knife and fork.”",
-  "“Each spoonful is a different dish.”", "“I like it golden, on both sides.”",
-];
-const advice = [
-  "The cook is at work. Press on the griddle to take the red scraper.",
-  "Tap to chop, hold to drum, and drag fast to toss. The blue scraper follows a beat later.",
-  "Chop it smaller first.",
-];
+// The words in each row of one of the page's own tables.
+function wordsOf(table) {
+  const source = readFileSync(new URL("../src/page/hints.stet", import.meta.url), "utf8");
+  const [, rows] = source.match(new RegExp(`^pub table ${table} .*\\{\\n([^]*?)\\n\\}`, "m"));
+  return rows.split("\n").map((row) => JSON.parse(row.slice(row.indexOf("|") + 1)));
+}
+
+const [advice, remarks] = [wordsOf("Advice"), wordsOf("Remark")];
 
 // This runs in the page. layout.tests measures fewer windows, against the picture's own code.
 function faultsWith(hints) {
@@ -44,14 +43,15 @@ function faultsWith(hints) {
     label.firstChild.data = label.textContent.replace(/[0-9.]+/, "405.933");
   }
 
+  // The clay bowl, whose radius is `bowl_radius` in draw/condiments.stet, and not just its gravy.
+  const [bowlX, bowlY] = width < height ? [204, 272] : [368, 146];
+  const bowl = drawn("the gravy bowl", bowlX, bowlY, 57);
+
   const labels = all(".saucers li").map(measured);
   const picture = labels.length > 0
     ? [drawn("the plate", -95, 0, 200), ...labels]
       .concat([0, 1, 2, 3].map((k) => drawn("a saucer", 215, k * 113 - 172, 46)))
-    : [
-      drawn("the griddle's rim", 0, 0, 299, 209),
-      width < height ? drawn("the gravy bowl", 204, 272, 57) : drawn("the gravy bowl", 368, 146, 57),
-    ];
+    : [drawn("the griddle's rim", 0, 0, 299, 209), bowl];
 
   const faults = new Set();
   for (const button of all("button")) {
@@ -65,6 +65,7 @@ function faultsWith(hints) {
 
   const words = [...document.querySelector(".hint").childNodes].find((node) => node.nodeName == "#text");
   const shown = words.data;
+  if (!hints.includes(shown)) faults.add(`"${shown}" isn't in hints.stet`);
   for (words.data of hints) {
     const parts = all("button, .ticket, .hint, h1").filter((part) => part.checkVisibility()).map(measured);
     for (const [k, [name, box]] of parts.entries()) {

@@ -7,6 +7,7 @@ import ../kitchen/spoon { Finding }
 import ../rules/batch { Tally }
 import ../rules/griddle { Flame }
 import ../world { World }
+import ./hints { Advice, Remark }
 
 // `put_on` is what the whole ingredients weighed, and `weight` is what their pieces add up to now.
 pub data Progress { marks: Marks, pieces: Int, put_on: Int, weight: Int, tasted: Int, gravy: Tally }
@@ -60,48 +61,41 @@ pub fn in_grams(milligrams: Int) -> Text {
 expect in_grams(412_030) == "412.030 g" and in_grams(0) == "0.000 g"
 
 pub fn Status.hint(self) -> Text {
-  if @stage is :served(verdict) { return "“{remark_on(verdict.marks)}”" }
+  if @stage is :served(verdict) { return remark_on(verdict.marks).words }
   match @finding {
-    some(:marked(marks)) => "“{remark_on(marks)}”"
-    some(:nothing_to_taste) => "Chop it smaller first."
-    none if @has_cook => "The cook is at work. Press on the griddle to take the red scraper."
-    none =>
-      "Tap to chop, hold to drum, and drag fast to toss. The blue scraper follows a beat later."
+    some(:marked(marks)) => remark_on(marks).words
+    some(:nothing_to_taste) => Advice.chop_smaller.words
+    none if @has_cook => Advice.cook_at_work.words
+    none => Advice.how_to_play.words
   }
 }
 
 // The customer mentions whatever was worst.
-fn remark_on(marks: Marks) -> Str {
+fn remark_on(marks: Marks) -> Remark {
   worst = min(marks.size, min(marks.mixing, marks.browning))
-  if marks.stars() == 5 { return "Niyamai! The best on Galle Road." }
+  if marks.stars() == 5 { return :delighted }
   if marks.gravy < worst {
-    return if marks.leans_wet {
-      "It's too wet. I didn't order soup."
-    } else {
-      "It's too dry. Where's my gravy?"
-    }
+    return if marks.leans_wet { :too_wet } else { :too_dry }
   }
 
-  if marks.size == worst { return "Some of this needs a knife and fork." }
-  if marks.mixing == worst {
-    "Each spoonful is a different dish."
-  } else {
-    "I like it golden, on both sides."
-  }
+  if marks.size == worst { return :uneven }
+  if marks.mixing == worst { :unmixed } else { :badly_browned }
 }
 
-expect remark_on(Marks { size: 90, mixing: 20, browning: 60, gravy: 100 })
-  .starts_with("Each spoonful")
+expect remark_on(Marks { size: 90, mixing: 20, browning: 60, gravy: 100 }).words
+  .starts_with("“Each spoonful")
 
-expect remark_on(Marks { size: 90, mixing: 80, browning: 60, gravy: 100 })
-  .starts_with("I like it golden")
+expect remark_on(Marks { size: 90, mixing: 80, browning: 60, gravy: 100 }).words
+  .starts_with("“I like it golden")
 
-expect remark_on(Marks { size: 90, mixing: 80, browning: 90, gravy: 100 }).starts_with("Niyamai")
+expect remark_on(Marks { size: 90, mixing: 80, browning: 90, gravy: 100 }).words
+  .starts_with("“Niyamai")
 
 test "the customer speaks of the gravy only below five stars, and if it's the lowest mark" {
   marks = Marks { size: 90, mixing: 90, browning: 75, gravy: 0 }
-  expect remark_on(marks).contains("too dry")
-  expect remark_on(Marks { ..marks, gravy: 74, leans_wet: true }).contains("too wet")
-  expect remark_on(Marks { ..marks, gravy: 75 }).starts_with("I like it golden")
-  expect remark_on(Marks { size: 99, mixing: 99, browning: 99, gravy: 80 }).starts_with("Niyamai")
+  expect remark_on(marks).words.contains("too dry")
+  expect remark_on(Marks { ..marks, gravy: 74, leans_wet: true }).words.contains("too wet")
+  expect remark_on(Marks { ..marks, gravy: 75 }).words.starts_with("“I like it golden")
+  expect remark_on(Marks { size: 99, mixing: 99, browning: 99, gravy: 80 }).words
+    .starts_with("“Niyamai")
 }
