@@ -10,6 +10,45 @@ test "the page says so if there's no GPU" {
   expect open_tab("/").is_visible("This page needs WebGPU.")
 }
 
+test "the first dish goes as README.md says" {
+  set_time_limit(1920s)
+  tab = open_stall()
+  tab.set_frame_rate(10)
+  expect tab.texts(css("hgroup > *")) == ["Chicken kottu", "With gravy"]
+  expect tab.is_visible("24 pieces") and milligrams_in(tab, ".weights dd")[0] == 442_131
+  wait(3s)
+
+  tap_at(tab, 280, 190)
+  wait(1s)
+  expect hint(tab).starts_with("Tap to chop")
+
+  point_at(tab, 155, 0)
+  tab.pointer_down()
+  wait(20s)
+  tab.pointer_up()
+  expect tab.texts(css(".weights dt"))[1].replace(" pieces", "").to_int() is some(count)
+    and count > 100
+  expect milligrams_in(tab, ".weights dd") == [442_131, 442_131, 0]
+
+  tab.set_frame_rate(60)
+  sweep_up(tab, 180, 0)
+  tab.set_frame_rate(10)
+  for key in ["g", "g", "t"] { tab.press(key) }
+  wait(1s)
+  expect gravy_weights(tab)[0] == 50_000 and hint(tab).starts_with("“")
+  expect 0 < milligrams_in(tab, ".weights dd")[2] < 5000
+
+  tab.press("p")
+  wait(5s)
+  expect milligrams_in(tab, ".weights dd").sum() == 442_131
+  expect tab.texts(css(".stars")) == ["☆☆☆☆☆"] and not tab.is_visible("Too big: 0.000 g")
+
+  for key in ["n", "c"] { tab.press(key) }
+  wait(1s)
+  expect tab.texts(css("hgroup > *")) == ["Vegetable kottu", "Dry"]
+  expect hint(tab).starts_with("The cook is at work.")
+}
+
 test "the first picture has the stall and every ingredient" {
   set_time_limit(1920s)
   tab = open_stall()

@@ -53,7 +53,7 @@ pub fn World.step(edit self, player: Grip) {
   claim @kitchen.batch.tasted == old @kitchen.batch.tasted
     or (@is_serving != old @is_serving and @kitchen.batch.tasted == 0)
 
-  // Rule 14: the cook never lights a flame that you turned off, or raises one under smoking food.
+  // Rule 13: the cook never lights a flame that you turned off, or raises one under smoking food.
   claim if not old @is_serving and @kitchen.flame.heat > old @kitchen.flame.heat {
     old @kitchen.flame != :off and is_too_pale_to_smoke(@kitchen)
   }

@@ -124,7 +124,7 @@ pub fn Kitchen.step(edit self, grip: Grip) {
   claim every piece in @batch.pieces { piece.is_within_rim() }              // Rule 4
   claim every bond in @glue.bonds { bond.can_reach(@batch.pieces) }         // Rule 5
   claim every_chop_reaches_the_glue()                                       // Rule 5
-  claim red_scraper_obeys(grip, @motions)                                   // Rules 6 and 15
+  claim red_scraper_obeys(grip, @motions)                                   // Rules 6 and 14
   claim @batch.poured == old @batch.poured                                  // Rule 8
   claim old @flame != :off or @batch.boiled_off == old @batch.boiled_off    // Rule 9
   claim moves_no_gravy_in_the_air(old @batch, @batch)                       // Rule 9

@@ -61,7 +61,7 @@ pub fn Wrist.new() -> Wrist {
 }
 
 pub fn Wrist.step(edit self, grip: Grip) -> Motion {
-  // Rule 15: each press starts out steady, and stays so until it's dragged. Meanwhile it never
+  // Rule 14: each press starts out steady, and stays so until it's dragged. Meanwhile it never
   // scrapes or tosses, though it may end the scrape of the press before it with a toss.
   claim if grip.press == :new {
     @is_steady()

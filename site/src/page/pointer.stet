@@ -20,7 +20,7 @@ pub fn Pointer.new() -> Pointer {
   Pointer {}
 }
 
-// Whether the next grip is up or a new press. The claims that use this are for rule 15, and show
+// Whether the next grip is up or a new press. The claims that use this are for rule 14, and show
 // that no press is held before it has been new.
 spec fn Pointer.is_between_presses(self) -> Bool {
   if @unseen.is_empty() { @holder is none } else { @unseen[0] is :landed(_) }
