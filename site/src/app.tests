@@ -2,7 +2,9 @@ import test_tabs { BrowserTab, css, open_tab, wait }
 import ./kitchen/blade { Pose }
 import ./kitchen/wrist { Wrist }
 import ./rules/plane { vec }
-import ./tabs { color_at, hold_key, hue_at, look, open_stall, point_at, sweep_up, tap_at }
+import ./tabs {
+  color_at, hold_key, hue_at, look, open_stall, point_at, sweep_up, take_the_scrapers, tap_at,
+}
 
 with test_tabs
 
@@ -18,7 +20,7 @@ test "the first dish goes as README.md says" {
   expect tab.is_visible("24 pieces") and milligrams_in(tab, ".weights dd")[0] == 442_131
   wait(3s)
 
-  tap_at(tab, 280, 190)
+  take_the_scrapers(tab)
   wait(1s)
   expect hint(tab).starts_with("Tap to chop")
 
@@ -328,7 +330,7 @@ test "the ticket tells the gravy in the food from that on the steel, before and 
   set_time_limit(1920s)
   tab = open_stall()
   tab.set_frame_rate(10)
-  tap_at(tab, 280, 190)
+  take_the_scrapers(tab)
   tab.click("Off")
   for _ in 0..6 { tab.press("g") }
   wait(10s)
@@ -394,7 +396,7 @@ test "an egg sets and steams but stays pale on top, and a toss shows its burnt u
   set_time_limit(1920s)
   tab = open_stall()
   tab.click("High")
-  tap_at(tab, 285, 195)
+  take_the_scrapers(tab)
   look(tab)
   (raw_white, clear_air) = (color_at(tab, -42, -38), haziness(tab))
 

@@ -1,5 +1,6 @@
 // Opens the page on a GPU, and finds places in its picture by their millimeters on the counter.
 import test_tabs { BrowserTab, TestColor, css, open_blank_tab, wait }
+import ./playing { near_right_corner }
 
 // This window shows one millimeter in each pixel. Drawing is slow, so it's off until `look`.
 pub fn open_stall() -> BrowserTab {
@@ -27,6 +28,8 @@ pub fn tap_at(tab: BrowserTab, x: F64, y: F64) {
   tab.pointer_down()
   tab.pointer_up()
 }
+
+pub fn take_the_scrapers(tab: BrowserTab) { tap_at(tab, near_right_corner.x, near_right_corner.y) }
 
 // Keeps a key down for long enough that it repeats three times.
 pub fn hold_key(tab: BrowserTab, key: Str) {
