@@ -29,9 +29,13 @@ const flags = [
   "--enable-features=Vulkan", "--use-vulkan=swiftshader", "--use-angle=swiftshader",
 ];
 const browser = spawn(CHROME ?? CHROME_PATH ?? "chromium", flags, {
-  stdio: ["ignore", "ignore", "ignore", "pipe", "pipe"],
+  stdio: ["ignore", "ignore", "pipe", "pipe", "pipe"],
   timeout: 540_000,
 });
+
+// Chromium's helpers outlive it for a moment, and may still write to the profile. They all share its
+// stderr, so with that as a pipe, "close" waits for the last of them.
+browser.stderr.resume();
 const closed = once(browser, "close");
 
 // Chromium's messages each end in a zero byte.
